@@ -1,0 +1,88 @@
+// Finds code, addresses and identifiers. Each public function gives the size of the code that
+// `rest` starts with.
+import unicode
+import ./letters { first_line, first_paragraph, is_word_letter }
+
+// Whole lines of code. `rest` starts a line.
+pub fn block(before: Str, rest: Str) -> Int? {
+  line = first_line(rest)
+  if line.is_blank() { return none }
+  if line.trim_start().starts_with("~~~") { return fenced(rest, "~~~") }
+  if is_statement(line.trim()) { return line.size }
+  if is_indented(line) and (before.is_empty() or before.ends_with("\n\n")) {
+    return indented_size(rest)
+  }
+
+  none
+}
+
+pub fn inline(rest: Str) -> Int? {
+  fence = rest[..rest.size - rest.trim_start_chars(backtick).size]
+  if fence.size >= 3 { return fenced(rest, fence) }
+  if fence.size > 0 { return fenced(first_paragraph(rest), fence) }
+
+  if not could_start_identifier(rest) { return none }
+  chunk = unicode.split_prefix_where(rest, is_in_chunk).0.trim_end_chars(closing_punctuation)
+  if is_identifier(chunk) { chunk.size } else { none }
+}
+
+const backtick = ascii_set("`")
+const closing_punctuation = ascii_set(".,;:!?*_")
+const sigils = ascii_set("@#$/\\<")
+
+// Code that's never closed takes all of the text.
+fn fenced(text: Str, fence: Str) -> Int {
+  inside = text.cut_text(fence).1 else panic("the text has an opening fence")
+  text.size - (inside.cut_text(fence).1 else "").size
+}
+
+fn is_statement(line: Str) -> Bool {
+  ["$ ", "// "].any(start => line.starts_with(start))
+    or ["\{", "}", ");"].any(end => line.ends_with(end))
+    or (line.words().list() is [_, "=", ..] | [_, _, "=", ..])
+}
+
+fn is_indented(line: Str) -> Bool {
+  is_list_item = ["- ", "* "].any(bullet => line.trim_start().starts_with(bullet))
+  (line.starts_with("    ") or line.starts_with("\t")) and not is_list_item
+}
+
+fn indented_size(text: Str) -> Int {
+  var size = first_line(text).size
+  while size < text.size and is_indented(first_line(text[size + 1..])) {
+    size += 1 + first_line(text[size + 1..]).size
+  }
+
+  size
+}
+
+fn could_start_identifier(text: Str) -> Bool {
+  match text.first_chars(2).char_list() {
+    [first, ..] if is_word_letter(first) => true
+    ['-', '-'] => true
+    [_, second] => sigils.has(text[0]) and is_word_letter(second)
+    else => false
+  }
+}
+
+fn is_in_chunk(letter: Char) -> Bool {
+  not letter.is_space() and letter is not '"' | '`' | '«' | '“' | '\'' | '‘' | '\u{a0}'
+}
+
+// Such as an address, a path, a flag, a call, snake_case or camelCase.
+fn is_identifier(chunk: Str) -> Bool {
+  if chunk.size < 2 { return false }
+  if chunk.starts_with("--") or sigils.has(chunk[0]) { return true }
+
+  letters = chunk.char_list()
+  for at in 1..letters.size {
+    (previous, letter) = (letters[at - 1], letters[at])
+    if not is_word_letter(previous) { continue }
+    if letter is '(' | '[' | '=' | '/' | '\\' | '@' | '_' { return true }
+    if unicode.is_lower(previous) and unicode.is_upper(letter) { return true }
+    joins_words = letters.get(at + 1) is some(next) and (is_word_letter(next) or next is '/' | ':')
+    if letter is '.' | '-' | ':' and joins_words { return true }
+  }
+
+  false
+}

@@ -1,0 +1,73 @@
+fn found(message: Str, kind: Kind) -> List<Text> {
+  scan(message).filter(span => span.kind == kind).map(span => span.text)
+}
+
+test "words are cut at punctuation, and keep their accents" {
+  expect found("¿Podés? Sí...avisá, *ya* _mismo_", :word) == ["Podés", "Sí", "avisá", "ya", "mismo"]
+  expect found("avisa\u{301} ya", :word) == ["avisa\u{301}", "ya"]
+  expect found("con vos, con Ud. o con voseo", :word) == ["con vos", "con Ud.", "o", "con", "voseo"]
+}
+
+test "every kind of quotation mark" {
+  expect found(`a "b" c «d» e “f” g 'h i' j ‘k’`, :quotation)
+    == [`"b"`, "«d»", "“f”", "'h i'", "‘k’"]
+  expect found("> ¿Podés?\nSí", :quotation) == ["> ¿Podés?"]
+}
+
+test "a quotation may hold another, or run over paragraphs" {
+  expect found("«a «b» c» d", :quotation) == ["«a «b» c»"]
+  expect found(`"a "b" c" d`, :quotation) == [`"a "b" c"`]
+  expect found("«a\n\n»b» c", :quotation) == ["«a\n\n»b»"]
+}
+
+test "a quotation that's never closed ends with its paragraph, and doesn't upset the next" {
+  expect found("\"a\nb\n\nc \"d\" e", :quotation) == ["\"a\nb", "\"d\""]
+}
+
+test "inches and apostrophes aren't quotations" {
+  expect found(`un monitor de 27" pa' vos, de los '90`, :quotation).is_empty()
+}
+
+test "code between backticks or fences" {
+  expect found("a `b c` d ``e ` f`` g", :code) == ["`b c`", "``e ` f``"]
+  expect found("a\n```js\nb\n\nc\n```\nd", :code) == ["```js\nb\n\nc\n```"]
+  expect found("a\n~~~\nb\n~~~\nd", :code) == ["~~~\nb\n~~~"]
+  expect found("a\n```\nb\n\nc", :code) == ["```\nb\n\nc"]
+}
+
+test "lines that are plainly code" {
+  expect found("a\n\n    tu b\n\tc\nd", :code) == ["    tu b\n\tc"]
+  expect found("$ git te\nlet tu = 1\nif (vos) \{\nhola", :code)
+    == ["$ git te", "let tu = 1", "if (vos) \{"]
+  expect found("a\n\n    - avisame", :code).is_empty()
+}
+
+test "addresses and identifiers" {
+  name = each(
+    "https://x.ar/tu?te=1",
+    "vos@coop.ar",
+    "/tu/casa",
+    "tu_cuenta",
+    "tuCuenta",
+    "tu.cuenta",
+    "tu-cuenta",
+    "avisame()",
+    "--avisame",
+    "@vos",
+    "#avisame",
+    "<tu>",
+    "$tu",
+    "tu::te",
+  )
+  expect found("Mirá {name}, dale.", :code) == [name]
+}
+
+test "any text is cut into spans that follow one another" (message: Text) {
+  var start = 0
+  for span in scan(message) {
+    expect span.start == start and not span.text.is_empty()
+    start += span.text.size
+  }
+
+  expect start == message.size
+}
