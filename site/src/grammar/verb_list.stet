@@ -38,7 +38,7 @@ pub const verbs: List<Verb> = [
   Verb { infinitive: "compartir", english: "share", object: :indirect },
   Verb { infinitive: "completar", english: "fill in" },
   Verb { infinitive: "comprar", english: "buy" },
-  Verb { infinitive: "comunicar", english: "get in touch" },
+  Verb { infinitive: "comunicar", english: "get in touch", object: :reflexive },
   Verb { infinitive: "conectar", english: "connect", object: :reflexive },
   Verb { infinitive: "confiar", english: "trust", stressed: "confí" },
   Verb { infinitive: "configurar", english: "configure" },
@@ -144,7 +144,7 @@ pub const verbs: List<Verb> = [
     command: "mantén",
   },
   Verb { infinitive: "mirar", english: "look" },
-  Verb { infinitive: "molestar", english: "bother" },
+  Verb { infinitive: "molestar", english: "bother", object: :direct },
   Verb { infinitive: "mostrar", english: "show", object: :indirect, stressed: "muestr" },
   Verb { infinitive: "mover", english: "move", stressed: "muev" },
   Verb { infinitive: "necesitar", english: "need", object: :direct, takes_commands: false },

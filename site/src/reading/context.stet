@@ -1,0 +1,86 @@
+// What stands around a word: its neighbors, and its place in the sentence.
+import unicode
+import ./spans { Span }
+
+// A word, a quotation, some code, or a mark that ends a clause. Spaces are left out.
+pub data Token {
+  start: Int,
+  // This is empty for punctuation.
+  word: Text,
+  starts_sentence: Bool = false,
+  is_capitalized: Bool = false,
+  // It has a capital that the sentence doesn't call for, or it's a quotation or code.
+  is_name: Bool = false,
+}
+
+// The spelling that a word is looked up by.
+pub fn lookup_key(text: Str) -> Text { unicode.nfc(unicode.lower(unicode.words(text).join(" "))) }
+
+pub fn tokens(spans: [Span]) -> List<Token> {
+  var found = List<Token>(), starts_sentence = true, line_breaks = 0
+  for span in spans {
+    if span.kind == :gap and is_spacing(span.text) {
+      if span.text == "\n" { line_breaks += 1 }
+      continue
+    }
+
+    token = token_for(span, starts_sentence or line_breaks > 0)
+
+    // A line that was only wrapped goes on in lower case.
+    if line_breaks > 1 or (line_breaks == 1 and token.is_capitalized) {
+      found.push(Token { start: span.start - 1, word: "", starts_sentence: true })
+    }
+
+    starts_sentence = match span.kind {
+      :word => span.text.ends_with(".")
+      :gap => token.starts_sentence or span.text is not "," | ";" | ")"
+      :quotation | :code => true
+    }
+
+    line_breaks = 0
+    found.push(token)
+  }
+
+  found
+}
+
+// Markdown's marks for emphasis don't come between two words.
+fn is_spacing(gap: Str) -> Bool { gap is "*" | "_" or unicode.trim(gap).is_empty() }
+
+fn token_for(span: Span, starts_sentence: Bool) -> Token {
+  start = span.start
+  match span.kind {
+    :gap => Token { start, word: "", starts_sentence: starts_sentence and span.text != "," }
+    :quotation | :code => Token { start, word: "…", is_name: true }
+    :word => {
+      letters = span.text.char_list()
+      is_capitalized = unicode.is_upper(letters[0])
+      is_name = letters[if starts_sentence { 1 } else { 0 }..].any(unicode.is_upper)
+      Token { start, word: lookup_key(span.text), starts_sentence, is_capitalized, is_name }
+    }
+  }
+}
+
+pub type Context { tokens: [Token], at: Int }
+
+pub fn Context.new(tokens: [Token], start: Int) -> Context {
+  Context { tokens, at: tokens.partition_point(token => token.start < start) }
+}
+
+pub fn Context.previous(self) -> Context { Context { tokens: @tokens, at: @at - 1 } }
+pub fn Context.next(self) -> Context { Context { tokens: @tokens, at: @at + 1 } }
+
+// This is empty past either end of the clause.
+pub fn Context.word(self) -> Str {
+  if @tokens.get(@at) is some(token) { token.word } else { "" }
+}
+
+pub fn Context.start(self) -> Int { @tokens[@at].start }
+pub fn Context.is_name(self) -> Bool { @tokens.get(@at)?.is_name else false }
+pub fn Context.starts_sentence(self) -> Bool { @tokens[@at].starts_sentence }
+
+// Whether the period of an abbreviation here is also the sentence's.
+pub fn Context.ends_sentence(self) -> Bool {
+  next = @tokens.get(@at + 1) else return true
+  next.is_capitalized or (next.word.is_empty() and next.starts_sentence)
+}
