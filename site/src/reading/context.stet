@@ -27,13 +27,13 @@ pub fn tokens(spans: [Span]) -> List<Token> {
     token = token_for(span, starts_sentence or line_breaks > 0)
 
     // A line that was only wrapped goes on in lower case.
-    if line_breaks > 1 or (line_breaks == 1 and token.is_capitalized) {
+    if line_breaks > 1 or (line_breaks == 1 and (token.is_capitalized or span.kind == :gap)) {
       found.push(Token { start: span.start - 1, word: "", starts_sentence: true })
     }
 
     starts_sentence = match span.kind {
       :word => span.text.ends_with(".")
-      :gap => token.starts_sentence or span.text is not "," | ";" | ")"
+      :gap => span.text is not "," | ";"
       :quotation | :code => true
     }
 
@@ -50,7 +50,7 @@ fn is_spacing(gap: Str) -> Bool { gap is "*" | "_" or unicode.trim(gap).is_empty
 fn token_for(span: Span, starts_sentence: Bool) -> Token {
   start = span.start
   match span.kind {
-    :gap => Token { start, word: "", starts_sentence: starts_sentence and span.text != "," }
+    :gap => Token { start, word: "", starts_sentence: span.text is "¿" | "¡" }
     :quotation | :code => Token { start, word: "…", is_name: true }
     :word => {
       letters = span.text.char_list()

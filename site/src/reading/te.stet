@@ -1,0 +1,98 @@
+// Vos and tú have one object pronoun, "te", where usted has four: le, lo, la and se. This works out
+// which it is from the verbs around it, and gives all that are possible if they don't say.
+import ../grammar/address { shared }
+import ../grammar/conjugation { Verb }
+import ../grammar/lexicon { Form, Infinitive, Lexicon, direct_pronouns }
+import ./context { Context }
+import ./meaning { Meaning }
+import ./word_classes { is_auxiliary }
+
+pub type Subject = reader | someone_else | unknown
+
+table Role  | formal: Str | gloss: Str {
+  indirect  | "le"        | "to or for the reader"
+  man       | "lo"        | "direct object, to a man"
+  woman     | "la"        | "direct object, to a woman"
+  reflexive | "se"        | "done to oneself"
+  doubled   | "se"        | "before another pronoun"
+}
+
+pub fn before_verb(lexicon: Lexicon, context: Context) -> List<Meaning> {
+  next = context.next()
+  if direct_pronouns.has(next.word()) { return meanings([:doubled]) }
+  if context.previous().word() == "se" or is_like_gustar(next.word()) {
+    return meanings([:indirect])
+  }
+
+  meanings(roles(subject(lexicon, next.word()), main_verb(lexicon, next)))
+}
+
+pub fn on_infinitive(lexicon: Lexicon, infinitive: Infinitive, context: Context) -> List<Meaning> {
+  if not infinitive.pronouns.second.is_empty() { return meanings([:doubled]) }
+  meanings(roles(infinitive_subject(lexicon, context), infinitive.verb))
+}
+
+fn roles(doer: Subject, verb: Frozen<Verb>?) -> List<Role> {
+  match (doer, verb?.object else :unclear) {
+    (:reader, _) => [:reflexive]
+    (:someone_else, :indirect) => [:indirect]
+    (:someone_else, :direct) => [:man, :woman, :indirect]
+    (:someone_else, _) => [:indirect, :man, :woman]
+    (:unknown, :indirect) => [:indirect, :reflexive]
+    (:unknown, :direct) => [:man, :woman, :indirect, :reflexive]
+    (:unknown, :reflexive) => [:reflexive, :indirect, :man, :woman]
+    (:unknown, :unclear) => [:indirect, :reflexive, :man, :woman]
+  }
+}
+
+fn meanings(possible: [Role]) -> List<Meaning> {
+  possible.map(role => Meaning { gloss: role.gloss, forms: shared("te", role.formal) })
+}
+
+// A verb that follows its pronoun is never a command.
+fn statements(lexicon: Lexicon, word: Str) -> List<Form> {
+  lexicon.forms_of(word).filter(form => form.tense != :command)
+}
+
+pub fn subject(lexicon: Lexicon, word: Str) -> Subject {
+  forms = statements(lexicon, word)
+  if forms.is_empty() { return :unknown }
+  if forms.all(form => form.is_familiar()) { :reader } else { :someone_else }
+}
+
+// The verb that the pronoun belongs to. In "te voy a llamar", that's the last one.
+pub fn main_verb(lexicon: Lexicon, context: Context) -> Frozen<Verb>? {
+  var verb = (try statements(lexicon, context.word()).first()).verb, at = context
+  while is_auxiliary(verb.infinitive) {
+    at = if is_link(at.next().word()) { at.next().next() } else { at.next() }
+    verb = lexicon.infinitive(at.word())?.verb else try lexicon.participle(at.word())
+  }
+
+  verb
+}
+
+fn infinitive_subject(lexicon: Lexicon, context: Context) -> Subject {
+  previous = context.previous()
+  is_purpose = previous.word() == "para"
+  governor = if is_purpose or is_link(previous.word()) { previous.previous() } else { previous }
+  forms = statements(lexicon, governor.word())
+  lends_subject = not is_purpose and forms.any(form => is_auxiliary(form.verb.infinitive))
+
+  match subject(lexicon, governor.word()) {
+    :reader if lends_subject => :reader
+    // In "te escribo para contarte" the writer does both, but not in "te invito a sumarte".
+    :someone_else
+        if (lends_subject or is_purpose) and forms.any(form => form.person is :yo | :we) => {
+      :someone_else
+    }
+    else => :unknown
+  }
+}
+
+fn is_link(word: Str) -> Bool { word is "a" | "que" }
+
+// These aren't conjugated, since the reader is hardly ever their subject.
+fn is_like_gustar(word: Str) -> Bool {
+  word is "gusta" | "gustan" | "gustó" | "gustaría" | "parece" | "parecen" | "pareció" | "sirve"
+    | "sirven" | "sirvió" | "interesa" | "interesan" | "conviene" | "importa" | "falta" | "faltan"
+}
