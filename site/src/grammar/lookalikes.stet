@@ -1,0 +1,21 @@
+// Words that are spelled like a form for vos or tú, and can be something else. These were found by
+// reading through the forms of every listed verb, so look again when you add one.
+
+fn word_set(text: Str) -> Set<Text> { Set.of(text.words().list().map(word => Text(word))) }
+
+// Nouns, adjectives, names, and forms of verbs that aren't on the list.
+pub const lookalikes = word_set("""
+  abras adjuntas agendas andas andes armas ayudas borras buscas cancelas cargas cargues cierres
+  cobras cobres comas comete completas compras consultas copias correrías cuentas date debes dejes
+  descargas dinos disculpas diste dormite dudas entregas eras escribas escuchas esperas fijas firmas
+  firmes guardas hablas haces hayas haz informes llamas mandala mandalas mándala mándalas mandas
+  miras molestas muestras pagas paganos pasas pases preguntas presentes pruebas publicas quedas sacas
+  sal sales salte saques subas sumas tomas tomás tomate vete viste vivas
+  """)
+
+// These are nearly always something else, so the page marks them only faintly.
+pub const rarely_reader = word_set("""
+  abriles andale dale dela delas delo delos entre es era estela estelas fue fuera habrá habría había
+  hace haya hubo informales registrales salinos salle sé sea sela selas sele seles selo selos seme
+  senos sépalo sépalos será sería sete terminales vela velas vele veles velo velos
+  """)

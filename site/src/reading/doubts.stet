@@ -1,0 +1,44 @@
+// Whether a word has to be asked about. Its spelling alone is enough to raise a doubt, and nothing
+// around it can settle one.
+import ../grammar/lexicon { Form, Lexicon }
+import ../grammar/lookalikes { lookalikes, rarely_reader }
+import ./context { Context }
+import ./word_classes { is_determiner, is_usted }
+
+pub type Doubt = third_person | speaker | noun | name
+
+pub fn doubt_about(lexicon: Lexicon, word: Str, context: Context) -> Doubt? {
+  claim if might_be_something_else(lexicon, word) { result is not none }
+
+  forms = lexicon.forms_of(word)
+  if lookalikes.has(word) { return :noun }
+  if is_third_person_pronoun(word) or forms.any(is_third_person) { return :third_person }
+  if forms.any(form => not form.is_familiar()) { return :speaker }
+  if rarely_reader.has(word) { return :noun }
+  if has_third_person_ending(lexicon, word) { return :third_person }
+
+  // People write "Usted" with a capital out of respect.
+  if context.is_name() and not is_usted(word.trim_prefix("con ")) { return :name }
+  if is_determiner(context.previous().word()) { :noun } else { none }
+}
+
+// What the brief says must never be converted without asking.
+pub spec fn might_be_something_else(lexicon: Lexicon, word: Str) -> Bool {
+  lexicon.forms_of(word).any(form => form.person != :vos and form.person != :tu)
+    or word is "le" | "lo" | "la" | "se" | "su" | "sus" | "suyo" | "suya" | "suyos" | "suyas"
+    or lexicon.infinitive(word) is some(infinitive) and infinitive.pronouns.first != "te"
+    or lookalikes.has(word)
+    or rarely_reader.has(word)
+}
+
+fn is_third_person(form: Form) -> Bool { form.person is :third | :they }
+
+fn is_third_person_pronoun(word: Str) -> Bool {
+  word is "le" | "lo" | "la" | "se" | "su" | "sus" | "suyo" | "suya" | "suyos" | "suyas"
+}
+
+// "Avisarle" may be to anyone, and "véase" or "regístrese" to nobody in particular.
+fn has_third_person_ending(lexicon: Lexicon, word: Str) -> Bool {
+  (lexicon.infinitive(word) is some(infinitive) and infinitive.pronouns.first != "te")
+    or lexicon.commands_in(word).any(it => it.pronouns.first == "se" and not it.form.is_familiar())
+}

@@ -1,0 +1,78 @@
+// Reads a message, and finds every word that may address its reader.
+import unicode
+import ../grammar/lexicon { Lexicon }
+import ./context { Context, Token, lookup_key, tokens }
+import ./doubts { Doubt, doubt_about, might_be_something_else }
+import ./meaning { Meaning, distinct }
+import ./pronouns
+import ./spans { Span, scan }
+import ./verbs
+import ./word_classes { is_usted }
+
+// A word that addresses the reader, or may. The forms of its meanings have the word's own capitals.
+pub data Mention { meanings: List<Meaning>, doubt: Doubt? }
+
+pub data Piece { span: Span, mention: Mention? }
+
+pub fn read(lexicon: Lexicon, message: Str) -> List<Piece> {
+  claim result.map(piece => piece.span) == scan(message)
+  claim every piece in result { is_cautious(lexicon, piece) }
+
+  spans = scan(message)
+  words = tokens(spans)
+  spans.map(span => Piece { span, mention: mention_in(lexicon, span, words) })
+}
+
+pub spec fn is_cautious(lexicon: Lexicon, piece: Piece) -> Bool {
+  word = lookup_key(piece.span.text)
+  if piece.mention is some(mention) {
+    piece.span.kind == :word
+      and is_listed(lexicon, word)
+      and (mention.doubt is not none or not might_be_something_else(lexicon, word))
+  }
+}
+
+// Whether the word is a pronoun, or comes from a verb on the list.
+pub spec fn is_listed(lexicon: Lexicon, word: Str) -> Bool {
+  pronouns.is_pronoun(word)
+    or not lexicon.forms_of(word).is_empty()
+    or not lexicon.commands_in(word).is_empty()
+    or lexicon.infinitive(word) is not none
+}
+
+fn mention_in(lexicon: Lexicon, span: Span, words: [Token]) -> Mention? {
+  claim is_cautious(lexicon, Piece { span, mention: result })
+
+  if span.kind != :word { return none }
+  (word, context) = (lookup_key(span.text), Context(words, span.start))
+  meanings = meanings_of(lexicon, word, context)
+  if meanings.is_empty() { return none }
+
+  Mention {
+    meanings: distinct(meanings).map(it => {
+      Meaning { ..it, forms: it.forms.map(form => styled(form, span.text, context)) }
+    }),
+    doubt: doubt_about(lexicon, word, context),
+  }
+}
+
+fn meanings_of(lexicon: Lexicon, word: Str, context: Context) -> List<Meaning> {
+  claim result.is_empty() or is_listed(lexicon, word)
+
+  if pronouns.is_pronoun(word) { return pronouns.pronoun_meanings(lexicon, word, context) }
+  if lexicon.infinitive(word) is some(infinitive) {
+    return pronouns.infinitive_meanings(lexicon, infinitive, context)
+  }
+
+  verbs.conjugated_meanings(lexicon, word, context) + verbs.command_meanings(lexicon, word)
+}
+
+// Writes a form the way that the word it replaces was typed.
+fn styled(form: Str, typed: Str, context: Context) -> Text {
+  if form == context.word() { return typed }
+  if typed == unicode.upper(typed) { return unicode.upper(form) }
+
+  is_only_polite = is_usted(context.word()) and not context.starts_sentence()
+  if typed.first_chars(1) == unicode.lower(typed.first_chars(1)) or is_only_polite { return form }
+  unicode.upper(form.first_chars(1)) + form[form.first_chars(1).size..]
+}
