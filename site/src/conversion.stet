@@ -1,0 +1,118 @@
+// Converts a message to one way of addressing its reader.
+import ./answers { Answer, Answers }
+import ./grammar/address { Address, Forms }
+import ./grammar/lexicon { Lexicon }
+import ./reading/context { lookup_key }
+import ./reading/doubts { might_be_something_else }
+import ./reading/pieces { Mention, Piece, is_listed, read }
+import ./reading/spans { Span }
+
+pub type Verdict =
+  // It doesn't address the reader.
+  | plain
+  // It addresses the reader, and this is how the client expects it.
+  | settled(Text)
+  // It's uncertain, and needs an answer.
+  | waiting
+  // It's uncertain, but would be spelled the same whatever the answer.
+  | moot
+  // The writer said to leave it.
+  | left
+
+pub data Converted { piece: Piece, verdict: Verdict }
+
+pub fn Converted.text(self) -> Str {
+  if @verdict is :settled(text) { text } else { @piece.span.text }
+}
+
+pub fn Converted.is_changed(self) -> Bool { @text() != @piece.span.text }
+
+pub fn convert(
+  lexicon: Lexicon,
+  message: Str,
+  target: Address,
+  answers: Answers,
+) -> List<Converted> {
+  // The pieces are the whole message, in order.
+  claim result.map(word => word.piece.span).flat_map(span => span.text.bytes) == message.bytes
+  claim every word in result {
+    not word.is_changed() or may_change(lexicon, word.piece.span, answers)
+  }
+
+  claim every word in result {
+    word.verdict == verdict(word.piece, target, answers.get(word.piece.span.start))
+  }
+
+  read(lexicon, message).map(piece => {
+    Converted { piece, verdict: verdict(piece, target, answers.get(piece.span.start)) }
+  })
+}
+
+// The brief's rules. Quotations, code and unlisted verbs never change, and a word that might be a
+// noun or about someone else changes only once the writer has said that it's about the reader.
+spec fn may_change(lexicon: Lexicon, span: Span, answers: Answers) -> Bool {
+  word = lookup_key(span.text)
+  span.kind == :word
+    and is_listed(lexicon, word)
+    and (answers.get(span.start) is some(:reader(_)) or not might_be_something_else(lexicon, word))
+}
+
+pub fn whole_text(converted: [Converted]) -> Text {
+  claim result.bytes == converted.flat_map(word => word.text().bytes)
+
+  var text = ""
+  for word in converted { text.add(word.text()) }
+
+  text
+}
+
+fn verdict(piece: Piece, target: Address, answer: Answer?) -> Verdict {
+  mention = piece.mention else return :plain
+  if answer == some(:leave) { return :left }
+  if chosen_forms(mention, answer) is some(forms) { return :settled(forms.said_to(target)) }
+
+  if mention.doubt is none and mention.meanings.first() is some(first) {
+    spelling = first.forms.said_to(target)
+    if is_always(mention, target, spelling) { return :settled(spelling) }
+  }
+
+  if is_always(mention, target, piece.span.text) { :moot } else { :waiting }
+}
+
+// An answer lapses if the words around it change so that it's no longer possible.
+pub fn chosen_forms(mention: Mention, answer: Answer?) -> Forms? {
+  :reader(forms) = try answer else return none
+  if mention.meanings.any(meaning => meaning.forms == forms) { forms } else { none }
+}
+
+fn is_always(mention: Mention, target: Address, spelling: Str) -> Bool {
+  mention.meanings.all(meaning => meaning.forms.said_to(target) == spelling)
+}
+
+// Leaving everything alone would keep the brief's rules too, so this says what does get converted.
+pub proof fn converts_what_is_known(
+  piece: Piece,
+  mention: Mention,
+  target: Address,
+  answer: Answer?,
+) {
+  require piece.mention == some(mention)
+
+  spec word = Converted { piece, verdict: verdict(piece, target, answer) }
+
+  // With no answer, a word that's beyond doubt and has one meaning is converted.
+  claim if answer is none and mention.doubt is none and mention.meanings is [only] {
+    word.text() == only.forms.said_to(target)
+  }
+
+  claim every meaning in mention.meanings {
+    if answer == some(:reader(meaning.forms)) { word.text() == meaning.forms.said_to(target) }
+  }
+
+  claim if answer == some(:leave) { word.text() == piece.span.text }
+
+  // No word that may be wrong for the client passes unmarked.
+  claim every meaning in mention.meanings {
+    if answer is none and word.text() != meaning.forms.said_to(target) { word.verdict == :waiting }
+  }
+}

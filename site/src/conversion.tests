@@ -1,0 +1,85 @@
+import ./grammar/address { conjugate, shared }
+import ./grammar/conjugation { Person, Tense }
+import ./grammar/verb_list { verbs }
+
+// A word that waits for an answer is put in brackets.
+fn shown(lexicon: Lexicon, message: Str, target: Address, answers: Answers = Map()) -> Text {
+  convert(lexicon, message, target, answers)
+    .map(word => if word.verdict == :waiting { "[{word.text()}]" } else { Text(word.text()) })
+    .join("")
+}
+
+test "the brief's example, from any of the three to any other" {
+  lexicon = Lexicon()
+  for word in ["avisame", "avísame", "avíseme"] {
+    expect Address.all.map(target => shown(lexicon, word, target))
+      == ["avisame", "avísame", "avíseme"]
+  }
+}
+
+test "a whole message" {
+  lexicon = Lexicon()
+  message = "¿Vos podés? Te lo mando a tu casa, fijate y decímelo. No te olvides: cuento con vos."
+  expect shown(lexicon, message, :vos) == message
+  expect shown(lexicon, message, :tu)
+    == "¿Tú puedes? Te lo mando a tu casa, fíjate y dímelo. No te olvides: cuento contigo."
+  expect shown(lexicon, message, :usted)
+    == "¿Usted puede? Se lo mando a su casa, fíjese y dígamelo. No se olvide: cuento con usted."
+}
+
+test "a doubtful word waits, unless the answer would make no difference" {
+  lexicon = Lexicon()
+  expect shown(lexicon, "si puede, pruebas", :vos) == "si [puede], [pruebas]"
+  expect shown(lexicon, "si puede, pruebas", :tu) == "si [puede], pruebas"
+  expect shown(lexicon, "si puede, pruebas", :usted) == "si puede, [pruebas]"
+  expect shown(lexicon, "te llamo", :tu) == "te llamo"
+  expect shown(lexicon, "te llamo", :usted) == "[te] llamo"
+}
+
+test "an answer settles its own word and no other" {
+  lexicon = Lexicon()
+  var answers: Answers = Map()
+  answers[0] = :reader(Forms { vos: "podés", tu: "puedes", usted: "puede" })
+  answers[12] = :leave
+  expect shown(lexicon, "puede puede puede", :vos, answers) == "podés [puede] puede"
+}
+
+test "an answer that the word can't have is ignored" {
+  var answers: Answers = Map()
+  answers[0] = :reader(shared("te", "la"))
+  expect shown(Lexicon(), "puede", :vos, answers) == "[puede]"
+}
+
+test "quotations, code and other verbs stay as typed" {
+  message = "«avisame» \"podés\" `fijate` deployás\n> vos\n```\ntenés\n```\nhttps://x.ar/tu/vos"
+  expect shown(Lexicon(), message, each(Address.all)) == message
+}
+
+test "no form of any verb that another person has is converted unasked" {
+  set_time_limit(120s)
+  lexicon = Lexicon()
+  for verb in verbs {
+    words = Tense.all.flat_map(tense => {
+      [Person.yo, :third, :we, :they].filter_map(person => verb.form(tense, person))
+    })
+
+    converted = convert(lexicon, words.join(", usted "), :vos, Map())
+    expect converted.all(word => not word.is_changed() or word.text() == "vos")
+  }
+}
+
+test "every command is recognized again after a pronoun is attached" {
+  set_time_limit(120s)
+  lexicon = Lexicon()
+  for verb in verbs {
+    bare = conjugate(verb, :command) else continue
+    for pronouns in [shared("me", "me"), shared("noslo", "noslo"), shared("te", "se")] {
+      forms = bare.attach(pronouns)
+      for address in Address.all {
+        mention =
+          read(lexicon, forms.said_to(address))[0].mention else panic("{forms.vos} was missed")
+        expect mention.meanings.any(meaning => meaning.forms == forms)
+      }
+    }
+  }
+}
