@@ -3,16 +3,25 @@ import unicode
 import ../grammar/lexicon { Lexicon }
 import ./context { Context, Token, lookup_key, tokens }
 import ./doubts { Doubt, doubt_about, might_be_something_else }
+import ./hunches
 import ./meaning { Meaning, distinct }
 import ./pronouns
 import ./spans { Span, scan }
+import ./unlisted
 import ./verbs
 import ./word_classes { is_usted }
 
 // A word that addresses the reader, or may. The forms of its meanings have the word's own capitals.
-pub data Mention { meanings: List<Meaning>, doubt: Doubt? }
+pub data Mention {
+  meanings: List<Meaning>,
+  doubt: Doubt?,
+  // The words around it suggest that it isn't about the reader.
+  is_unlikely: Bool,
+  // The start of the verb whose answer goes for this word too.
+  leader: Int?,
+}
 
-pub data Piece { span: Span, mention: Mention? }
+pub data Piece { span: Span, mention: Mention?, is_unlisted_verb: Bool = false }
 
 pub fn read(lexicon: Lexicon, message: Str) -> List<Piece> {
   claim result.map(piece => piece.span) == scan(message)
@@ -20,7 +29,13 @@ pub fn read(lexicon: Lexicon, message: Str) -> List<Piece> {
 
   spans = scan(message)
   words = tokens(spans)
-  spans.map(span => Piece { span, mention: mention_in(lexicon, span, words) })
+  spans.map(span => {
+    mention = mention_in(lexicon, span, words)
+    is_unlisted_verb = span.kind == :word
+      and mention is none
+      and unlisted.looks_familiar(lexicon, Context(words, span.start))
+    Piece { span, mention, is_unlisted_verb }
+  })
 }
 
 pub spec fn is_cautious(lexicon: Lexicon, piece: Piece) -> Bool {
@@ -48,11 +63,14 @@ fn mention_in(lexicon: Lexicon, span: Span, words: [Token]) -> Mention? {
   meanings = meanings_of(lexicon, word, context)
   if meanings.is_empty() { return none }
 
+  doubt = doubt_about(lexicon, word, context)
   Mention {
     meanings: distinct(meanings).map(it => {
       Meaning { ..it, forms: it.forms.map(form => styled(form, span.text, context)) }
     }),
-    doubt: doubt_about(lexicon, word, context),
+    doubt,
+    is_unlikely: doubt is not none and hunches.is_unlikely(lexicon, context),
+    leader: hunches.reflexive_verb(lexicon, context),
   }
 }
 

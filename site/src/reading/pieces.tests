@@ -47,3 +47,56 @@ test "capitals are kept, except for a polite Usted" {
 test "an accent that's typed after its vowel is understood" {
   expect said_to_tu(Lexicon(), "pode\u{301}s avi\u{301}same") == ["puedes", "avi\u{301}same"]
 }
+
+// The uncertain words that are worth a question.
+fn questions(lexicon: Lexicon, message: Str) -> Text {
+  read(lexicon, message)
+    .filter(piece => piece.mention is some(it) and it.doubt is not none and not it.is_unlikely)
+    .map(piece => piece.span.text)
+    .join(" ")
+}
+
+test "nouns and other people's verbs are set aside" {
+  lexicon = Lexicon()
+  for message in [
+    "las pruebas de tu cuenta",
+    "un entorno de prueba",
+    "el módulo de pagos ya está listo",
+    "creo que Ana puede",
+    "`npm` tiene un error",
+    "ya te escribí",
+    "quería avisarte que te llega hoy",
+    "es importante",
+    "se rompió",
+    "se lo mandás y le avisás",
+    "dale",
+  ] {
+    expect questions(lexicon, message) == ""
+  }
+}
+
+test "words that may well be the reader are asked about" {
+  lexicon = Lexicon()
+  expect questions(lexicon, "usted no es") == "es"
+  expect questions(lexicon, "¿es usted?") == "es"
+  expect questions(lexicon, "esta semana puede") == "puede"
+  expect questions(lexicon, "en el servidor puede") == "puede"
+  expect questions(lexicon, "el informe que envió") == "envió"
+  expect questions(lexicon, "el informe lo puede revisar") == "puede"
+  expect questions(lexicon, "la puede revisar") == "puede"
+  expect questions(lexicon, "si lo pruebas") == "pruebas"
+  expect questions(lexicon, "no se preocupe por su clave") == "se preocupe su"
+}
+
+test "se goes with its verb" {
+  leaders =
+    read(Lexicon(), "no se preocupe, se lo mando").filter_map(piece => piece.mention?.leader)
+  expect leaders == [6]
+}
+
+test "verbs that aren't listed are spotted by their endings" {
+  pieces =
+    read(Lexicon(), "Después deployá, si te logueas y mergeaste; podés, «commiteás», fallará")
+  expect pieces.filter(piece => piece.is_unlisted_verb).map(piece => piece.span.text)
+    == ["deployá", "logueas", "mergeaste"]
+}

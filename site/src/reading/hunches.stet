@@ -1,0 +1,97 @@
+// Guesses at which uncertain words aren't worth a question, such as "pruebas" in "las pruebas". A
+// hunch never converts anything. It only makes a word's mark fainter.
+import ../grammar/lexicon { Lexicon, direct_pronouns, object_pronouns }
+import ../grammar/lookalikes { lookalikes, rarely_reader }
+import ./context { Context }
+import ./te
+import ./verbs { rules_out_command }
+import ./word_classes
+
+pub fn is_unlikely(lexicon: Lexicon, context: Context) -> Bool {
+  (word, next) = (context.word(), context.next())
+  match word {
+    "se" if direct_pronouns.has(next.word()) => te.subject(lexicon, next.next().word()) == :reader
+    "se" => reflexive_verb(lexicon, context) is none or is_unlikely(lexicon, next)
+    "le" => te.subject(lexicon, next.word()) == :reader
+    "lo" | "la" => is_also_noun(next.word()) and word == "la"
+    _ if lexicon.forms_of(word).is_empty() => rarely_reader.has(word) or looks_like_noun(context)
+    else => is_unlikely_verb(lexicon, context)
+  }
+}
+
+// In "no se preocupe", the "se" is the reader just if the verb is. This gives that verb's start.
+pub fn reflexive_verb(lexicon: Lexicon, context: Context) -> Int? {
+  next = context.next()
+  has_verb = lexicon.forms_of(next.word()).any(form => form.person == :third)
+  if context.word() == "se" and has_verb { next.start() } else { none }
+}
+
+fn is_unlikely_verb(lexicon: Lexicon, context: Context) -> Bool {
+  word = context.word()
+  subject = before_pronouns(context)
+  if word_classes.is_usted(subject.word()) or word_classes.is_usted(context.next().word()) {
+    return false
+  }
+
+  if rarely_reader.has(word) or looks_like_noun(context) { return true }
+  if te.subject(lexicon, word) == :reader { return false }
+
+  could_be_command =
+    lexicon.forms_of(word).any(form => form.tense == :command) and not rules_out_command(context)
+  could_be_usted =
+    lexicon.forms_of(word).any(form => form.person == :third and form.tense != :command)
+  if not (could_be_command or could_be_usted) { return true }
+  has_te(lexicon, context) or has_other_subject(context)
+}
+
+fn is_also_noun(word: Str) -> Bool { lookalikes.has(word) or lookalikes.has("{word}s") }
+
+fn looks_like_noun(context: Context) -> Bool {
+  previous = context.previous().word()
+  may_be_determiner =
+    direct_pronouns.has(previous) or word_classes.is_demonstrative(previous) or previous == "tu"
+  is_verb_or_noun = is_also_noun(context.word())
+  word_classes.is_determiner(previous)
+    or (is_verb_or_noun and may_be_determiner and previous != "lo")
+    or (is_verb_or_noun and word_classes.is_preposition(previous))
+}
+
+// If the reader is the object, as in "te llega" or "quería avisarte", the subject is someone else.
+fn has_te(lexicon: Lexicon, context: Context) -> Bool {
+  var previous = context.previous()
+  if direct_pronouns.has(previous.word()) { previous = previous.previous() }
+  previous.word() == "te" or lexicon.infinitive(context.next().word())?.pronouns.first == some("te")
+}
+
+// Whether the verb's own part of the sentence starts with a subject, as "el informe nuevo" is.
+fn has_other_subject(context: Context) -> Bool {
+  // In "el informe lo puede ver", that's the object.
+  if direct_pronouns.has(context.previous().word()) { return false }
+
+  var first = context
+  while not starts_phrase(first) { first = first.previous() }
+  if first.start() == context.start() { return false }
+
+  word = first.word()
+  has_determiner = (word_classes.is_determiner(word) and word is not "al" | "del")
+    or word_classes.is_demonstrative(word)
+    or (word is "la" | "tu" and first.next().start() != context.start())
+  first.is_name()
+    or word_classes.is_other_subject(word)
+    or (has_determiner and not word_classes.is_time(first.next().word()))
+}
+
+fn starts_phrase(context: Context) -> Bool {
+  previous = context.previous().word()
+  previous.is_empty() or word_classes.is_conjunction(previous)
+}
+
+// Steps back over what may stand between a subject and its verb.
+fn before_pronouns(context: Context) -> Context {
+  var at = context.previous()
+  while object_pronouns.has(at.word()) or at.word() is "no" | "ya" | "también" | "mismo" | "misma" {
+    at = at.previous()
+  }
+
+  at
+}
