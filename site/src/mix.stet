@@ -1,0 +1,46 @@
+// Which ways of addressing the reader a message uses, and which words stray from the main one.
+import ./answers { Answers }
+import ./conversion { chosen_forms }
+import ./grammar/address { Address }
+import ./reading/pieces { Piece }
+
+// The addresses that a word is right for as it was typed. "Te" is right for both vos and tú.
+pub data Usage { addresses: List<Address>, is_certain: Bool }
+
+// Returns none for a word that doesn't address the reader, or is unlikely to.
+pub fn usage(piece: Piece, answers: Answers) -> Usage? {
+  mention = try piece.mention
+  answer = answers.get(piece.span.start)
+  chosen = chosen_forms(mention, answer)
+  if answer == some(:leave) or (mention.is_unlikely and chosen is none) { return none }
+
+  possible = mention.meanings.filter(meaning => chosen is none or chosen == meaning.forms)
+  Usage {
+    addresses: Address.all.filter(address => {
+      possible.any(meaning => meaning.forms.said_to(address) == piece.span.text)
+    }),
+    is_certain: mention.doubt is none or chosen is not none,
+  }
+}
+
+// An uncertain word is never called a stray, since it may not be about the reader at all.
+pub fn Usage.strays_from(self, main: Address) -> Bool { @is_certain and not @addresses.has(main) }
+
+fn strays(usages: [Usage], main: Address) -> Int { usages.count(it => it.strays_from(main)) }
+
+// The address that most of the message is in. A tie goes to the one that the client expects.
+pub fn main_address(usages: [Usage], expected: Address) -> Address {
+  claim every other: Address { strays(usages, result) <= strays(usages, other) }
+  claim if strays(usages, expected) == strays(usages, result) { result == expected }
+
+  // Something is marked as a stray just when no one address suits every certain word.
+  claim usages.any(it => it.strays_from(result)) == every address: Address {
+    usages.any(it => it.is_certain and not it.addresses.has(address))
+  }
+
+  var main = expected
+  if strays(usages, :vos) < strays(usages, main) { main = :vos }
+  if strays(usages, :tu) < strays(usages, main) { main = :tu }
+  if strays(usages, :usted) < strays(usages, main) { main = :usted }
+  main
+}
