@@ -1,5 +1,5 @@
 // Converts a message to one way of addressing its reader.
-import ./answers { Answer, Answers }
+import ./draft { Answer, Answers }
 import ./grammar/address { Address, Forms }
 import ./grammar/lexicon { Lexicon }
 import ./reading/context { lookup_key }

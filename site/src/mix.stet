@@ -1,5 +1,5 @@
 // Which ways of addressing the reader a message uses, and which words stray from the main one.
-import ./answers { Answers }
+import ./draft { Answers }
 import ./conversion { chosen_forms }
 import ./grammar/address { Address }
 import ./reading/pieces { Piece }

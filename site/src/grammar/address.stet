@@ -1,4 +1,5 @@
 // The three ways to address a reader, and how a verb is said in each.
+import json { Json }
 import ./accents
 import ./conjugation { Person, Tense, Verb }
 
@@ -10,6 +11,7 @@ pub table Address | label: Str | person: Person {
 
 // One thing to say, in each of the three ways.
 pub data Forms { vos: Text, tu: Text, usted: Text }
+pub Forms is Json
 
 pub fn Forms.said_to(self, address: Address) -> Str {
   match address {

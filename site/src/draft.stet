@@ -1,0 +1,66 @@
+// The message as it was typed, and what the writer has said about its uncertain words.
+import json { Json }
+import ./grammar/address { Forms }
+import ./reading/letters { word_size }
+
+// An answer holds all three forms, so it's still good when another client is chosen.
+pub type Answer = reader(Forms) | leave
+pub Answer is Json
+
+// Each is filed under the byte where its word starts.
+pub type Answers = Map<Int, Answer>
+
+pub data Draft { text: Text = "", answers: Answers = Map() }
+pub Draft is Json
+
+// An answer follows its word through an edit. It's forgotten if the word changes, or anything
+// before it in its sentence does, since "Ana puede" isn't what was asked about "puede".
+pub fn Draft.edited(self, text: Str) -> Draft {
+  claim result.text == text
+  claim every start, answer in result.answers {
+    any old_start, old_answer in @answers {
+      answer == old_answer and lead_in(text, start) == lead_in(@text, old_start)
+    }
+  }
+
+  (same_start, same_end) = unchanged_ends(@text, text)
+  is_new_message = (same_start + same_end) * 2 < min(@text.size, text.size)
+
+  var answers: Answers = Map()
+  if is_new_message { return Draft { text, answers } }
+  for start, answer in @answers {
+    if same_start <= start < @text.size - same_end { continue }
+    moved = if start < same_start { start } else { start + text.size - @text.size }
+    if lead_in(text, moved) == lead_in(@text, start) { answers[moved] = answer }
+  }
+
+  Draft { text, answers }
+}
+
+const sentence_ends = ascii_set(".!?\n")
+
+// The sizes of what an edit left alone at the start and at the end.
+fn unchanged_ends(before: Str, after: Str) -> (Int, Int) {
+  start = before.common_prefix(after).size
+  end = before[start..].common_suffix(after[start..]).size
+
+  // When a whole sentence comes or goes, its neighbor may only happen to begin the same way.
+  crosses_sentences = [before, after].any(text => {
+    text[start..text.size - end].cut_in(sentence_ends).1 is some(rest) and not rest.is_blank()
+  })
+
+  (if crosses_sentences { sentence_start(before, start) } else { start }, end)
+}
+
+// The sentence up to the end of the word at `start`.
+fn lead_in(text: Str, start: Int) -> Str? {
+  end = start + word_size(try text.slice(start, text.size))
+  text[sentence_start(text, start)..end].trim_start()
+}
+
+fn sentence_start(text: Str, inside: Int) -> Int {
+  var start = inside
+  while start > 0 and not sentence_ends.has(text[start - 1]) { start -= 1 }
+
+  start
+}
