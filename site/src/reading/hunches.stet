@@ -1,6 +1,6 @@
 // Guesses at which uncertain words aren't worth a question, such as "pruebas" in "las pruebas". A
 // hunch never converts anything. It only makes a word's mark fainter.
-import ../grammar/lexicon { Lexicon, direct_pronouns, object_pronouns }
+import ../grammar/lexicon { Lexicon, Pronouns, direct_pronouns, object_pronouns }
 import ../grammar/lookalikes { lookalikes, rarely_reader }
 import ./context { Context }
 import ./te
@@ -8,10 +8,12 @@ import ./verbs { rules_out_command }
 import ./word_classes
 
 pub fn is_unlikely(lexicon: Lexicon, context: Context) -> Bool {
+  if leading_verb(lexicon, context) is some(verb) { return is_unlikely_verb(lexicon, verb) }
+
   (word, next) = (context.word(), context.next())
   match word {
     "se" if direct_pronouns.has(next.word()) => te.subject(lexicon, next.next().word()) == :reader
-    "se" => reflexive_verb(lexicon, context) is none or is_unlikely(lexicon, next)
+    "se" => true
     "le" => te.subject(lexicon, next.word()) == :reader
     "lo" | "la" => is_also_noun(next.word()) and word == "la"
     _ if lexicon.forms_of(word).is_empty() => rarely_reader.has(word) or looks_like_noun(context)
@@ -19,11 +21,26 @@ pub fn is_unlikely(lexicon: Lexicon, context: Context) -> Bool {
   }
 }
 
-// In "no se preocupe", the "se" is the reader just if the verb is. This gives that verb's start.
-pub fn reflexive_verb(lexicon: Lexicon, context: Context) -> Int? {
-  next = context.next()
-  has_verb = lexicon.forms_of(next.word()).any(form => form.person == :third)
-  if context.word() == "se" and has_verb { next.start() } else { none }
+// In "no se preocupe" and "puede conectarse", the "se" is the reader just if the conjugated verb
+// is. This finds that verb.
+pub fn leading_verb(lexicon: Lexicon, context: Context) -> Context? {
+  if context.word() == "se" {
+    next = context.next()
+    return if lexicon.forms_of(next.word()).any(form => form.person == :third) {
+      next
+    } else {
+      none
+    }
+  }
+
+  if lexicon.infinitive(context.word())?.pronouns != some(Pronouns { first: "se" }) { return none }
+  previous = context.previous()
+  verb = if word_classes.is_link(previous.word()) { previous.previous() } else { previous }
+  is_auxiliary = lexicon.forms_of(verb.word()).any(form => {
+    form.person == :third and word_classes.is_auxiliary(form.verb.infinitive)
+  })
+
+  if is_auxiliary { verb } else { none }
 }
 
 fn is_unlikely_verb(lexicon: Lexicon, context: Context) -> Bool {
@@ -34,7 +51,7 @@ fn is_unlikely_verb(lexicon: Lexicon, context: Context) -> Bool {
   }
 
   if rarely_reader.has(word) or looks_like_noun(context) { return true }
-  if te.subject(lexicon, word) == :reader { return false }
+  if te.subject(lexicon, word) == :reader { return is_object_of_verb(lexicon, context) }
 
   could_be_command =
     lexicon.forms_of(word).any(form => form.tense == :command) and not rules_out_command(context)
@@ -54,6 +71,13 @@ fn looks_like_noun(context: Context) -> Bool {
   word_classes.is_determiner(previous)
     or (is_verb_or_noun and may_be_determiner and previous != "lo")
     or (is_verb_or_noun and word_classes.is_preposition(previous))
+}
+
+// Two conjugated verbs don't stand together, so "dudas" in "tienes dudas" is a noun.
+fn is_object_of_verb(lexicon: Lexicon, context: Context) -> Bool {
+  previous = context.previous().word()
+  is_verb = previous == "hay" or not lexicon.forms_of(previous).is_empty()
+  lookalikes.has(context.word()) and is_verb and not word_classes.is_conjunction(previous)
 }
 
 // If the reader is the object, as in "te llega" or "quería avisarte", the subject is someone else.

@@ -70,7 +70,7 @@ fn mention_in(lexicon: Lexicon, span: Span, words: [Token]) -> Mention? {
     }),
     doubt,
     is_unlikely: doubt is not none and hunches.is_unlikely(lexicon, context),
-    leader: hunches.reflexive_verb(lexicon, context),
+    leader: hunches.leading_verb(lexicon, context)?.start(),
   }
 }
 

@@ -70,6 +70,8 @@ test "nouns and other people's verbs are set aside" {
     "se rompió",
     "se lo mandás y le avisás",
     "dale",
+    "si tienes dudas",
+    "el sitio va a conectarse",
   ] {
     expect questions(lexicon, message) == ""
   }
@@ -89,9 +91,9 @@ test "words that may well be the reader are asked about" {
 }
 
 test "se goes with its verb" {
-  leaders =
-    read(Lexicon(), "no se preocupe, se lo mando").filter_map(piece => piece.mention?.leader)
-  expect leaders == [6]
+  leaders = read(Lexicon(), "no se preocupe, se lo mando y va a reunirse")
+    .filter_map(piece => piece.mention?.leader)
+  expect leaders == [6, 30]
 }
 
 test "verbs that aren't listed are spotted by their endings" {

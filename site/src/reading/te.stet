@@ -5,7 +5,7 @@ import ../grammar/conjugation { Verb }
 import ../grammar/lexicon { Form, Infinitive, Lexicon, direct_pronouns }
 import ./context { Context }
 import ./meaning { Meaning }
-import ./word_classes { is_auxiliary }
+import ./word_classes { is_auxiliary, is_link }
 
 pub type Subject = reader | someone_else | unknown
 
@@ -88,8 +88,6 @@ fn infinitive_subject(lexicon: Lexicon, context: Context) -> Subject {
     else => :unknown
   }
 }
-
-fn is_link(word: Str) -> Bool { word is "a" | "que" }
 
 // These aren't conjugated, since the reader is hardly ever their subject.
 fn is_like_gustar(word: Str) -> Bool {

@@ -38,3 +38,6 @@ pub fn is_auxiliary(infinitive: Str) -> Bool {
   infinitive is "deber" | "estar" | "haber" | "ir" | "necesitar" | "poder" | "querer" | "seguir"
     | "tener" | "volver"
 }
+
+// What may stand between an auxiliary and its infinitive.
+pub fn is_link(word: Str) -> Bool { word is "a" | "que" }
