@@ -5,7 +5,7 @@
 :root {
   --radius: 10px;
   --serif: "Iowan Old Style", Charter, Georgia, "Liberation Serif", serif;
-  --font-heading: var(--serif);
+  --font-size: 15px;
   --desk: light-dark(#f5f0e6, #171512);
   --paper: light-dark(#fffefb, #23201c);
 
@@ -19,7 +19,8 @@
   --stray: light-dark(#d21f1f, #ff7b6e);
 }
 
-body { background: var(--desk) }
+h1, h2 { font-family: var(--serif) }
+html, body { background: var(--desk) }
 
 /* Anything that names an address takes its colors from here. */
 [data-address="vos"] { --ink: var(--vos-ink); --tint: var(--vos-tint) }
@@ -79,11 +80,12 @@ body { background: var(--desk) }
     align-items: center;
     gap: 0.4rem;
     min-height: 3.6rem;
+    margin: 0;
     padding: 0.5rem 0.9rem 0.5rem 1.4rem;
     border-bottom: 1px solid var(--border);
   }
 
-  > header h2 { flex: 1; min-width: 0; font-size: 1.15rem; overflow-wrap: anywhere }
+  > header h2 { flex: 1; min-width: 0; margin: 0; font-size: 1.25rem; overflow-wrap: anywhere }
 }
 
 /* The draft, its tints and the converted message have to break their lines in the same places. */
@@ -94,6 +96,7 @@ body { background: var(--desk) }
   font-kerning: none;
   font-variant-ligatures: none;
   letter-spacing: normal;
+  word-spacing: 0.1em;
   white-space: pre-wrap;
   overflow-wrap: anywhere;
   tab-size: 4;

@@ -1,4 +1,7 @@
+import widgets/toasts
+import ./views/client_bar { ClientBar }
 import ./views/draft_sheet { DraftSheet }
+import ./views/letter_sheet { LetterSheet }
 
 view Page() {
   <main class="page">
@@ -12,8 +15,11 @@ view Page() {
       </h1>
       <p>"Write in Spanish the way you talk. Send it the way your client expects."</p>
     </header>
+    <ClientBar/>
     <div class="sheets">
       <DraftSheet/>
+      <LetterSheet/>
     </div>
+    <toasts.ToastList/>
   </main>
 }

@@ -27,6 +27,11 @@ pub fn Converted.text(self) -> Str {
 
 pub fn Converted.is_changed(self) -> Bool { @text() != @piece.span.text }
 
+// Whether the page should bring the word up by itself. Any other that waits is only marked.
+pub fn Converted.is_question(self) -> Bool {
+  @verdict == :waiting and @piece.mention is some(it) and not it.is_unlikely and it.leader is none
+}
+
 pub fn convert(
   lexicon: Lexicon,
   message: Str,

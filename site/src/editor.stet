@@ -1,5 +1,6 @@
 // The state of the editor, and all that follows from it.
 import storage
+import ./client_book
 import ./conversion { convert }
 import ./draft { Draft }
 import ./grammar/lexicon { Lexicon }
@@ -10,11 +11,12 @@ var known_words = Lexicon()
 
 live saved = storage.slot("draft", Draft { text: Sample.mixed.text })
 
+pub live target = client_book.chosen.address
 pub live text = @saved.value.text
 pub live answers = @saved.value.answers
-pub live words = convert(@known_words, @text, :tu, @answers)
+pub live words = convert(@known_words, @text, @target, @answers)
 pub live usages = @words.filter_map(word => usage(word.piece, @answers))
-pub live prevailing = main_address(@usages, :tu)
+pub live prevailing = main_address(@usages, @target)
 
 pub live strays =
   @words.filter(word => usage(word.piece, @answers)?.strays_from(@prevailing) else false)

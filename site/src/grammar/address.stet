@@ -9,6 +9,8 @@ pub table Address | label: Str | person: Person {
   usted           | "usted"    | :third
 }
 
+pub Address is Json
+
 // One thing to say, in each of the three ways.
 pub data Forms { vos: Text, tu: Text, usted: Text }
 pub Forms is Json

@@ -21,8 +21,8 @@ textarea {
 
 /* The negative margin gives back the padding, so that the tint stays under its word. */
 mark, .verbatim {
-  margin-inline: -0.1em;
-  padding: 0.08em 0.1em;
+  margin-inline: -2px;
+  padding: 2px;
   border-radius: 0.25em;
   background: var(--tint);
   color: transparent;

@@ -6,7 +6,7 @@ footer {
   font-size: 0.9rem;
 }
 
-.verdict { display: flex; align-items: center; gap: 0.5rem; font-size: 1rem; font-weight: 600 }
+.verdict { display: flex; margin: 0; align-items: center; gap: 0.5rem; font-size: 1rem; font-weight: 600 }
 .verdict.mixed { color: var(--stray) }
 
 ul { display: flex; flex-wrap: wrap; gap: 0.4rem 1.1rem; margin: 0; padding: 0; list-style: none }

@@ -1,0 +1,33 @@
+// The people that messages go to, and how each expects to be addressed.
+import json { Json }
+import ./grammar/address { Address }
+
+pub data Client { name: Text, address: Address }
+pub Client is Json
+
+pub fn Client.title(self) -> Str {
+  if @name.is_blank() { "Unnamed client" } else { @name.trim() }
+}
+
+// One client is always chosen, so there's always something to convert to.
+pub type Clients { pub readonly all: List<Client>, pub readonly chosen_index: Int }
+  claim 0 <= @chosen_index < @all.size
+
+pub Clients is Json
+
+pub fn Clients.new() -> Clients {
+  Clients {
+    all: [
+      Client { name: "La cooperativa", address: :vos },
+      Client { name: "Tienda Nopal", address: :tu },
+      Client { name: "Banco del Litoral", address: :usted },
+    ],
+    chosen_index: 1,
+  }
+}
+
+pub fn Clients.chosen(self) -> Client { @all[@chosen_index] }
+
+pub fn Clients.choose(edit self, index: Int) {
+  if 0 <= index < @all.size { @chosen_index = index }
+}

@@ -1,0 +1,37 @@
+.address { color: var(--ink) }
+.letter, .blank { flex: 1 }
+.blank { color: var(--muted-foreground); font-style: italic }
+
+.word, .verbatim {
+  margin-inline: -2px;
+  padding: 2px;
+  border-radius: 0.25em;
+}
+
+.changed { background: var(--tint); color: var(--ink) }
+.kept { color: var(--ink) }
+.verbatim { background: var(--muted) }
+.faint { text-decoration: underline dotted var(--muted-foreground) 1px; text-underline-offset: 0.25em }
+.unlisted { text-decoration: underline wavy var(--muted-foreground) 1px; text-underline-offset: 0.25em }
+
+.question, .follower {
+  margin-inline: 0;
+  padding: 1px 0.25em;
+  border: 1.5px dashed var(--foreground);
+}
+
+.question { white-space: nowrap }
+
+.question::after {
+  content: "?" / "";
+  display: inline-grid;
+  place-items: center;
+  width: 1.35em;
+  height: 1.35em;
+  margin-left: 0.3em;
+  border-radius: 50%;
+  background: var(--foreground);
+  color: var(--paper);
+  font: 700 0.62em / 1 var(--font-sans);
+  vertical-align: 0.25em;
+}
