@@ -27,11 +27,6 @@ pub fn Converted.text(self) -> Str {
 
 pub fn Converted.is_changed(self) -> Bool { @text() != @piece.span.text }
 
-// Whether the page should bring the word up by itself. Any other that waits is only marked.
-pub fn Converted.is_question(self) -> Bool {
-  @verdict == :waiting and @piece.mention is some(it) and not it.is_unlikely and it.leader is none
-}
-
 pub fn convert(
   lexicon: Lexicon,
   message: Str,
@@ -73,7 +68,7 @@ pub fn whole_text(converted: [Converted]) -> Text {
 
 fn verdict(piece: Piece, target: Address, answer: Answer?) -> Verdict {
   mention = piece.mention else return :plain
-  if answer == some(:leave) { return :left }
+  if answer is some(:leave) { return :left }
   if chosen_forms(mention, answer) is some(forms) { return :settled(forms.said_to(target)) }
 
   if mention.doubt is none and mention.meanings.first() is some(first) {
@@ -114,7 +109,7 @@ pub proof fn converts_what_is_known(
     if answer == some(:reader(meaning.forms)) { word.text() == meaning.forms.said_to(target) }
   }
 
-  claim if answer == some(:leave) { word.text() == piece.span.text }
+  claim if answer is some(:leave) { word.text() == piece.span.text }
 
   // No word that may be wrong for the client passes unmarked.
   claim every meaning in mention.meanings {

@@ -1,15 +1,20 @@
 // The state of the editor, and all that follows from it.
 import storage
 import ./client_book
-import ./conversion { convert }
-import ./draft { Draft }
+import ./conversion { Converted, convert }
+import ./draft { Answer, Draft }
 import ./grammar/lexicon { Lexicon }
 import ./mix { main_address, usage }
+import ./questions { Question, asked_at, open_questions, question_at }
 import ./samples { Sample }
 
 var known_words = Lexicon()
 
-live saved = storage.slot("draft", Draft { text: Sample.mixed.text })
+// The start of the word that was last clicked.
+var picked: Int? = none
+
+live saved =
+  storage.slot("draft", Draft { text: Sample.mixed.text }, on.outside_change: @picked = none)
 
 pub live target = client_book.chosen.address
 pub live text = @saved.value.text
@@ -21,4 +26,30 @@ pub live prevailing = main_address(@usages, @target)
 pub live strays =
   @words.filter(word => usage(word.piece, @answers)?.strays_from(@prevailing) else false)
 
-pub fn write(typed: Str) { @saved.change(it => it = it.edited(typed)) }
+pub live waiting = open_questions(@words)
+
+// The word that was clicked, or else the first that waits.
+pub live question = if (@picked else @waiting.first()) is some(start) {
+  question_at(@words, start)
+} else {
+  none
+}
+
+pub fn write(typed: Str) {
+  @picked = none
+  @saved.change(it => it = it.edited(typed))
+}
+
+pub fn pick(word: Converted) { @picked = asked_at(word) }
+
+pub fn put_back() { @picked = none }
+
+pub fn answer(asked: Question, given: Answer) {
+  shown_text = Text(@text)
+  @picked = none
+  @saved.change(it => {
+    // Another tab may have changed the draft since this one drew the question.
+    if it.text != shown_text { return }
+    for start, each_answer in asked.spread(given) { it.answers[start] = each_answer }
+  })
+}

@@ -12,7 +12,7 @@ pub fn usage(piece: Piece, answers: Answers) -> Usage? {
   mention = try piece.mention
   answer = answers.get(piece.span.start)
   chosen = chosen_forms(mention, answer)
-  if answer == some(:leave) or (mention.is_unlikely and chosen is none) { return none }
+  if answer is some(:leave) or (mention.is_unlikely and chosen is none) { return none }
 
   possible = mention.meanings.filter(meaning => chosen is none or chosen == meaning.forms)
   Usage {

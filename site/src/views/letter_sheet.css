@@ -8,19 +8,22 @@
   border-radius: 0.25em;
 }
 
+.word { cursor: pointer }
+.word:hover, .word[aria-current="true"] { box-shadow: 0 0 0 2px var(--ink) }
+.word.question[aria-current="true"] { border-color: transparent }
+
 .changed { background: var(--tint); color: var(--ink) }
 .kept { color: var(--ink) }
 .verbatim { background: var(--muted) }
 .faint { text-decoration: underline dotted var(--muted-foreground) 1px; text-underline-offset: 0.25em }
 .unlisted { text-decoration: underline wavy var(--muted-foreground) 1px; text-underline-offset: 0.25em }
 
-.question, .follower {
+.question {
   margin-inline: 0;
   padding: 1px 0.25em;
   border: 1.5px dashed var(--foreground);
+  white-space: nowrap;
 }
-
-.question { white-space: nowrap }
 
 .question::after {
   content: "?" / "";

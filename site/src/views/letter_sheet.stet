@@ -4,11 +4,13 @@ import widgets/toasts
 import ../client_book
 import ../conversion { Converted, whole_text }
 import ../editor
+import ../questions { asked_at, is_pressing }
+import ./word_card { WordCard }
 
 action copy_letter() {
   skip if running
 
-  waiting = editor.words.count(word => word.is_question())
+  waiting = editor.waiting.size
   if not await Clipboard.write(whole_text(editor.words)) {
     toasts.show(
       "This browser wouldn't copy it. Select the message and copy it by hand.",
@@ -43,13 +45,25 @@ pub view LetterSheet() {
       <div class="writing letter" lang="es">
         for index, word in editor.words key index { <Word word={word}/> }
       </div>
+      <WordCard/>
     }
   </section>
 }
 
 view Word(word: Converted) {
   if word.piece.mention is not none {
-    <span class="word {mark(word)}">{word.text()}</span>
+    // A <button> would let the line break between a word and its comma.
+    <span
+      class="word {mark(word)}"
+      role="button"
+      tabindex="0"
+      aria-current={editor.question?.start() == asked_at(word)}
+      on.click={show_card(word)}
+      on.keydown.enter.prevent={show_card(word)}
+      on.keydown.space.prevent={show_card(word)}
+    >
+      {word.text()}
+    </span>
   } else if word.piece.span.kind is :quotation | :code {
     <span class="verbatim" title="Quotations and code stay as typed">{word.text()}</span>
   } else if word.piece.is_unlisted_verb {
@@ -61,11 +75,16 @@ view Word(word: Converted) {
   }
 }
 
+fn show_card(word: Converted) {
+  editor.pick(word)
+  Window.focus("card")
+}
+
 fn mark(word: Converted) -> Literal {
   match word.verdict {
     :settled(_) => if word.is_changed() { "changed" } else { "kept" }
-    :waiting if word.is_question() => "question"
-    :waiting if not (word.piece.mention?.is_unlikely else false) => "follower"
+    :waiting if is_pressing(word) => "question"
+    :moot if word.piece.mention?.is_unlikely else false => "unmarked"
     else => "faint"
   }
 }

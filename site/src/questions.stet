@@ -1,0 +1,89 @@
+// Turns the words that wait into questions. One question may cover several, as in "se preocupe".
+import ./conversion { Converted }
+import ./draft { Answer, Answers }
+import ./grammar/address { Forms }
+import ./reading/pieces { Mention }
+
+const context_size = 8
+
+// The start of the word that carries this one's question.
+pub fn asked_at(word: Converted) -> Int { word.piece.mention?.leader else word.piece.span.start }
+
+// A word that's unlikely to be about the reader waits too, but isn't brought up.
+pub fn is_pressing(word: Converted) -> Bool {
+  word.verdict == :waiting and word.piece.mention is some(mention) and not mention.is_unlikely
+}
+
+pub fn open_questions(words: [Converted]) -> List<Int> {
+  claim every word in words { not is_pressing(word) or result.has(asked_at(word)) }
+
+  var starts = List<Int>()
+  for word in words {
+    if is_pressing(word) and not starts.has(asked_at(word)) { starts.push(asked_at(word)) }
+  }
+
+  starts
+}
+
+pub data Question {
+  word: Converted,
+  mention: Mention,
+  // The word, those that go with it, and whatever stands between them.
+  phrase: List<Converted>,
+  // A little of the line on either side.
+  before: Text,
+  after: Text,
+}
+
+pub fn question_at(words: [Converted], start: Int) -> Question? {
+  word = try words.first_where(it => it.piece.span.start == start)
+  first = try words.find_where(it => asked_at(it) == start)
+  end = (try words.find_last_where(it => asked_at(it) == start)) + 1
+  before = typed(words[max(0, first - context_size)..first])
+  after = typed(words[end..min(words.size, end + context_size)])
+  Question {
+    word,
+    mention: try word.piece.mention,
+    phrase: words[first..end],
+    before: before.cut_last('\n').1 else before,
+    after: after.cut('\n').0,
+  }
+}
+
+pub fn Question.start(self) -> Int { @word.piece.span.start }
+pub fn Question.as_typed(self) -> Text { typed(@phrase) }
+
+// How the whole phrase reads, if its main word has these forms.
+pub fn Question.phrase_forms(self, forms: Forms) -> Forms {
+  var whole = Forms { vos: "", tu: "", usted: "" }
+  for word in @phrase {
+    part = @forms_for(word, forms)
+    whole.vos.add(part?.vos else word.piece.span.text)
+    whole.tu.add(part?.tu else word.piece.span.text)
+    whole.usted.add(part?.usted else word.piece.span.text)
+  }
+
+  whole
+}
+
+// What one answer says about each word that the question covers.
+pub fn Question.spread(self, answer: Answer) -> Answers {
+  var answers: Answers = Map()
+  for word in @phrase {
+    if asked_at(word) != @start() { continue }
+    answers[word.piece.span.start] = match answer {
+      :reader(forms) => :reader(@forms_for(word, forms) else continue)
+      :leave => :leave
+    }
+  }
+
+  answers
+}
+
+// A word that follows another's lead has only one meaning.
+fn Question.forms_for(self, word: Converted, forms: Forms) -> Forms? {
+  if word.piece.span.start == @start() { return forms }
+  if asked_at(word) == @start() { (try word.piece.mention).meanings[0].forms } else { none }
+}
+
+fn typed(words: [Converted]) -> Text { words.map(word => word.piece.span.text).join("") }

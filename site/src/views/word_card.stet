@@ -1,0 +1,124 @@
+// The card under the message. It asks about an uncertain word, or explains one that was clicked.
+import icons { Icon }
+import ../conversion { chosen_forms }
+import ../draft { Answer }
+import ../editor
+import ../grammar/address { Address, Forms }
+import ../questions { Question, is_pressing }
+import ../reading/doubts { Doubt }
+
+table explain(doubt: Doubt?) -> Str {
+  some(:third_person) => "It might be about someone else. Is it about your reader?"
+  some(:speaker)      => "It might be about you, the writer. Is it about your reader?"
+  some(:noun)         => "It might be a noun, or some other word. Is it about your reader?"
+  some(:name)         => "With those capitals it might be a name. Is it about your reader?"
+  none                => "It's about your reader, and may mean more than one thing. Which is it?"
+}
+
+pub view WordCard() {
+  <aside id="card" tabindex="-1" aria-label="About this word" on.keydown.escape={editor.put_back()}>
+    if editor.question is some(question) { <Asking question={question}/> } else { <Summary/> }
+  </aside>
+}
+
+view Asking(question: Question) {
+  live given = editor.answers.get(question.start())
+  live is_plain = question.mention.doubt is none and question.mention.meanings.size == 1
+
+  // The forms that the word is being converted by, if that's settled.
+  live in_use = if @is_plain and @given is not some(:leave) {
+    question.mention.meanings[0].forms
+  } else {
+    chosen_forms(question.mention, @given)
+  }
+
+  <header>
+    <p class="snippet" lang="es">
+      {question.before} <b>{question.as_typed()}</b> {question.after}
+    </p>
+    if editor.waiting.has(question.start()) {
+      <span class="count">"{editor.waiting.size} to answer"</span>
+    } else {
+      <button class="ghost icon small" aria-label="Close" on.click={editor.put_back()}>
+        <Icon name={icons.x}/>
+      </button>
+    }
+  </header>
+  if @in_use is some(forms) {
+    <ThreeForms forms={question.phrase_forms(forms)}/>
+  } else if not @is_plain {
+    <p class="why" aria-live="polite">{explain(question.mention.doubt)}</p>
+  }
+  <div class="choices" data-address={editor.target.name}>
+    for index, meaning in question.mention.meanings key index {
+      <Choice
+        question={question}
+        answer={:reader(meaning.forms)}
+        spelling={question.phrase_forms(meaning.forms).said_to(editor.target)}
+        gloss={meaning.gloss}
+        is_chosen={@in_use == meaning.forms}
+      />
+    }
+    <Choice
+      question={question}
+      answer={:leave}
+      spelling={question.as_typed()}
+      gloss="leave as typed"
+      is_chosen={@given is some(:leave)}
+    />
+  </div>
+}
+
+view Choice(question: Question, answer: Answer, spelling: Str, gloss: Str, is_chosen: Bool) {
+  <button
+    class="plain choice"
+    class.leave={answer is :leave}
+    aria-label="{spelling}: {gloss}"
+    aria-pressed={is_chosen}
+    on.click={
+      // The next question takes this one's place, and a double click mustn't answer that too.
+      if event.click_count > 1 { return }
+      editor.answer(question, answer)
+      Window.focus("card")
+    }
+  >
+    <b lang="es">{spelling}</b>
+    <small>{gloss}</small>
+  </button>
+}
+
+view ThreeForms(forms: Forms) {
+  <dl class="forms" lang="es">
+    for address in Address.all {
+      <div data-address={address.name}>
+        <dt>{address.label}</dt>
+        <dd>{forms.said_to(address)}</dd>
+      </div>
+    }
+  </dl>
+}
+
+view Summary() {
+  live changed = editor.words.count(word => word.is_changed())
+  live set_aside = editor.words.filter(word => word.verdict == :waiting and not is_pressing(word))
+  live unlisted = editor.words.filter(word => word.piece.is_unlisted_verb)
+
+  <p class="done" role="status">
+    <Icon name={icons.check}/>
+    "{@changed.with_noun("word", "words")} converted, and no questions left."
+  </p>
+  <Note
+    title="Not on the verb list, so check by hand"
+    words={@unlisted.map(word => Text(word.text()))}
+  />
+  <Note
+    title="Probably not about your reader, so left as typed"
+    words={@set_aside.map(word => Text(word.text()))}
+  />
+  <p class="why">"Click a marked word to see its three forms, or to overrule the page."</p>
+}
+
+view Note(title: Str, words: [Text]) {
+  if words.is_empty() { return }
+  <p class="note">"{title}: " <i lang="es">{Set.of(words).keys().join(", ")}</i></p>
+}

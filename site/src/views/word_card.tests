@@ -1,0 +1,91 @@
+import test_tabs { css, open_tab }
+import ../helpers { letter, open_with, tu_client, usted_client, vos_client }
+
+with test_tabs
+
+test "uncertain words wait, and are asked about one after another" {
+  tab = open_with("Si puede, avisale a su jefa.", vos_client)
+  expect letter(tab) == "Si puede, avisale a su jefa."
+  expect tab.texts(css(".snippet")) == ["Si puede, avisale a su"]
+  expect tab.texts(css(".count")) == ["2 to answer"]
+  expect tab.texts(css(".choice b")) == ["podés", "puede"]
+  tab.click("podés: poder, present")
+  expect letter(tab) == "Si podés, avisale a su jefa."
+  expect tab.texts(css(".count")) == ["1 to answer"]
+  tab.click("su: leave as typed")
+  expect letter(tab) == "Si podés, avisale a su jefa."
+  expect tab.texts(css(".done")) == ["1 word converted, and no questions left."]
+}
+
+test "an answer holds for every client, after a reload and after an edit elsewhere" {
+  tab = open_with("Hola. ¿Puede venir?", vos_client)
+  tab.click("Podés: poder, present")
+  tab.click(tu_client)
+  tab.reload()
+  expect letter(tab) == "Hola. ¿Puedes venir?"
+  tab.paste("Draft", " Gracias.")
+  expect letter(tab).contains("¿Puedes venir?") and letter(tab).contains("Gracias.")
+}
+
+test "te is asked about when usted needs to know who the reader is" {
+  tab = open_with("Mañana te llamo.", usted_client)
+  expect tab.texts(css(".choice b")) == ["lo", "la", "le", "te"]
+  tab.click("la: direct object, to a woman")
+  expect letter(tab) == "Mañana la llamo."
+}
+
+test "one answer covers a verb and its se" {
+  tab = open_with("No se preocupe si va a conectarse.", vos_client)
+  expect tab.texts(css(".count")) == ["2 to answer"]
+  tab.click("te preocupes: preocupar, subjunctive")
+  tab.click("vas a conectarte: ir, present")
+  expect letter(tab) == "No te preocupes si vas a conectarte."
+}
+
+test "a se that's typed after its verb was answered is asked about again" {
+  tab = open_with("¿Puede", vos_client)
+  tab.click("Podés: poder, present")
+  tab.paste("Draft", " reunirse?")
+  expect letter(tab) == "¿Podés reunirse?"
+  tab.click("Podés reunirte: poder, present")
+  expect letter(tab) == "¿Podés reunirte?"
+}
+
+test "a double click answers one question" {
+  tab = open_with("su casa y su auto", vos_client)
+  tab.double_click("tu: possessive")
+  expect letter(tab) == "tu casa y su auto"
+}
+
+test "a converted word shows its three forms, and can be overruled and restored" {
+  tab = open_with("Mandámelo ya.", usted_client)
+  tab.click("Mándemelo")
+  expect tab.texts(css(".forms dd")) == ["Mandámelo", "Mándamelo", "Mándemelo"]
+  tab.click("Mandámelo: leave as typed")
+  expect letter(tab) == "Mandámelo ya."
+  tab.press_in(css(".word"), "enter")
+  tab.click("Mándemelo: mandar, command with “melo”")
+  expect letter(tab) == "Mándemelo ya."
+}
+
+test "a word that was set aside is listed, and converts on a click" {
+  tab = open_with("Si las pruebas, deployá.", vos_client)
+  expect tab.texts(css(".note")) == [
+    "Not on the verb list, so check by hand: deployá",
+    "Probably not about your reader, so left as typed: pruebas",
+  ]
+  tab.click("pruebas")
+  tab.click("probás: probar, present")
+  expect letter(tab) == "Si las probás, deployá."
+}
+
+test "the card lets go of its word on Escape, or when another tab changes the draft" {
+  tab = open_with("Avisame.", tu_client)
+  tab.click("Avísame")
+  expect tab.count(css(".forms")) == 1
+  tab.press("escape")
+  expect tab.count(css(".forms")) == 0
+  tab.click("Avísame")
+  open_tab("/").type("Draft", "Fijate.")
+  expect letter(tab) == "Fíjate." and tab.count(css(".forms")) == 0
+}
