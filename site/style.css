@@ -54,6 +54,7 @@ html, body { background: var(--desk) }
   flex-wrap: wrap;
   align-items: baseline;
   gap: 0.25rem 1.5rem;
+  margin: 0;
 
   h1 { font-size: clamp(1.9rem, 5vw, 2.6rem); font-weight: 400; letter-spacing: -0.02em }
   h1 span { color: var(--ink); font-style: italic; font-weight: 700 }

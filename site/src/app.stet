@@ -1,3 +1,4 @@
+import widgets/dialog
 import widgets/toasts
 import ./views/client_bar { ClientBar }
 import ./views/draft_sheet { DraftSheet }
@@ -20,6 +21,7 @@ view Page() {
       <DraftSheet/>
       <LetterSheet/>
     </div>
+    <dialog.ConfirmDialog/>
     <toasts.ToastList/>
   </main>
 }

@@ -1,4 +1,5 @@
-import test_tabs { css, open_tab }
+import test_tabs { BrowserTab, css, open_tab }
+import ./helpers { letter, tu_client, usted_client, vos_client }
 
 with test_tabs
 
@@ -36,4 +37,83 @@ test "the draft is still there after a reload" {
   tab.type("Draft", "Avisame")
   tab.reload()
   expect tab.value("Draft") == "Avisame"
+}
+
+test "Clear and the examples ask before they discard someone's own writing" {
+  tab = open_tab("/")
+  tab.click("Clear")
+  expect tab.value("Draft") == "" and tab.is_focused("Draft")
+  tab.type("Draft", "Avisame")
+  tab.click("Examples")
+  tab.click("A formal proposal")
+  tab.click("Cancel")
+  expect tab.value("Draft") == "Avisame"
+  tab.click("Clear")
+  tab.click("Discard")
+  expect tab.value("Draft") == ""
+}
+
+fn copied_letter(tab: BrowserTab) -> Text {
+  tab.click("Copy")
+  tab.copied() else ""
+}
+
+test "the first example, for a bank" {
+  tab = open_tab("/")
+  tab.click(usted_client)
+  expect copied_letter(tab) == """
+    Hola, Ximena:
+
+    Ya le mandé las pruebas de su tienda. Cuando pueda, mírelas y avíseme si quiere cambiar algo. Si tiene dudas, escríbame o llámeme.
+
+    Me dijo «fijate si podés apurarlo», así que corra `npm run demo` y cuéntemelo todo. ¿Puede reunirse el jueves?
+
+    ¡Cuento con usted!
+    """
+}
+
+test "the formal proposal, for the cooperative" {
+  tab = open_tab("/")
+  tab.click("Examples")
+  tab.click("A formal proposal")
+  tab.click(vos_client)
+  for choice in [
+    "Te: object",
+    "pediste: pedir, preterite",
+    "tu: possessive",
+    "te: object",
+    "te preocupes: preocupar, subjunctive",
+    "necesitás: necesitar, present",
+  ] {
+    tab.click(choice)
+  }
+
+  expect copied_letter(tab) == """
+    Estimada ingeniera Paz:
+
+    Te envío la propuesta que vos nos pediste. Revisala con tu equipo y decinos qué te parece.
+
+    No te preocupes por los plazos: el presupuesto tiene validez hasta marzo. Si necesitás más detalles, escribinos.
+
+    Será un gusto trabajar con vos.
+    """
+  expect tab.texts(css(".done")) == ["12 words converted, and no questions left."]
+}
+
+test "the instructions, for Mexico" {
+  tab = open_tab("/")
+  tab.click("Examples")
+  tab.click("Instructions, with code")
+  tab.click(tu_client)
+  expect copied_letter(tab) == """
+    > ¿Me puedes decir cómo lo instalo?
+
+    ¡Claro! Descárgalo de https://coop.example/tu-tienda, ábrelo y ejecuta esto:
+
+    ```
+    tienda instalar --usuario vos
+    ```
+
+    Si ves "No tienes permiso", no te preocupes: pídeselo a Lucas y deployá de nuevo. Después te llamo.
+    """
 }

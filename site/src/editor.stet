@@ -53,3 +53,12 @@ pub fn answer(asked: Question, given: Answer) {
     for start, each_answer in asked.spread(given) { it.answers[start] = each_answer }
   })
 }
+
+// Whether starting over would lose something that the person wrote.
+pub live has_own_writing =
+  not @text.is_blank() and not Sample.all.any(sample => sample.text == @text)
+
+pub fn start_over(fresh: Str) {
+  @picked = none
+  @saved.set(Draft { text: fresh })
+}

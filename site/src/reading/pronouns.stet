@@ -98,7 +98,7 @@ fn with_full_stop(forms: Forms, word: Str, context: Context) -> Forms {
 // done to people, as in "lo llamo".
 fn could_be_person(lexicon: Lexicon, context: Context) -> Bool {
   verb = context.next()
-  te.main_verb(lexicon, verb)?.object == some(:direct)
+  te.main_verb(lexicon, verb)?.object is some(:direct)
     and te.subject(lexicon, verb.word()) != :reader
 }
 

@@ -3,6 +3,8 @@
 
 .client {
   display: grid;
+  justify-content: start;
+  gap: 0;
   width: auto;
   min-width: 10rem;
   max-width: 16rem;

@@ -1,13 +1,42 @@
 // The draft, with a tint behind each word that addresses the reader.
+import widgets/dialog
+import widgets/menus
 import ../editor
 import ../mix { usage }
 import ../reading/pieces { Piece }
+import ../samples { Sample }
 import ./mix_report { MixReport, tint }
+
+action replace_draft(fresh: Text) {
+  skip if running
+
+  if editor.has_own_writing {
+    is_sure = await dialog.confirm(
+      "Discard your draft?",
+      detail: "Its text and your answers will be lost.",
+      accept: "Discard",
+      is_destructive: true,
+    )
+    if not is_sure { return }
+  }
+
+  editor.start_over(fresh)
+  if fresh.is_empty() { Window.focus("draft") }
+}
 
 pub view DraftSheet() {
   <section class="sheet" aria-labelledby="draft-title">
     <header>
       <h2 id="draft-title">"Your draft"</h2>
+      <menus.Menu class="ghost">
+        view label() { "Examples" }
+        for sample in Sample.all {
+          <menus.MenuItem on.click={replace_draft(sample.text)}>{sample.title}</menus.MenuItem>
+        }
+      </menus.Menu>
+      <button class="ghost" disabled={editor.text.is_empty()} on.click={replace_draft("")}>
+        "Clear"
+      </button>
     </header>
     // A textarea can't tint its words, so it lies on top of a copy of them that can.
     <div class="layers">

@@ -19,7 +19,7 @@
 .unlisted { text-decoration: underline wavy var(--muted-foreground) 1px; text-underline-offset: 0.25em }
 
 .question {
-  margin-inline: 0;
+  margin-inline: 2px;
   padding: 1px 0.25em;
   border: 1.5px dashed var(--foreground);
   white-space: nowrap;

@@ -39,6 +39,8 @@ header { display: flex; align-items: center; justify-content: space-between; gap
 .choice {
   display: grid;
   flex: 1 1 7rem;
+  justify-content: start;
+  gap: 0;
   align-content: start;
   width: auto;
   padding: 0.45rem 0.8rem;
