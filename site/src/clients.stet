@@ -31,3 +31,24 @@ pub fn Clients.chosen(self) -> Client { @all[@chosen_index] }
 pub fn Clients.choose(edit self, index: Int) {
   if 0 <= index < @all.size { @chosen_index = index }
 }
+
+pub fn Clients.add(edit self, client: Client) {
+  claim @all == old @all + [client] and @chosen_index == (old @all).size
+
+  @all.push(client)
+  @chosen_index = @all.size - 1
+}
+
+pub fn Clients.replace(edit self, index: Int, client: Client) {
+  if 0 <= index < @all.size { @all[index] = client }
+}
+
+// The last client can't be removed.
+pub fn Clients.remove(edit self, index: Int) {
+  // Removing someone else doesn't change who the message is for.
+  claim if index != old @chosen_index { @chosen() == old @chosen() }
+
+  if @all.size == 1 or not (0 <= index < @all.size) { return }
+  _ = @all.remove(index)
+  if index < @chosen_index or @chosen_index == @all.size { @chosen_index -= 1 }
+}

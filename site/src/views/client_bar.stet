@@ -1,10 +1,14 @@
 // The row of clients. Choosing one converts the message.
+import icons { Icon }
 import ../client_book
 import ../grammar/address { Forms }
+import ./clients_dialog { ClientsDialog }
 
 const example = Forms { vos: "avisame", tu: "avísame", usted: "avíseme" }
 
 pub view ClientBar() {
+  var is_editing = false
+
   <div class="clients" role="group" aria-label="Who is it for?">
     <span class="prompt">"Who is it for?"</span>
     for index, client in client_book.all key index {
@@ -19,5 +23,9 @@ pub view ClientBar() {
         <span lang="es"><i>{client.address.label}</i> " · {example.said_to(client.address)}"</span>
       </button>
     }
+    <button class="ghost" on.click={@is_editing = true}>
+      <Icon name={icons.pencil}/>"Edit clients"
+    </button>
   </div>
+  if @is_editing { <ClientsDialog on.close={@is_editing = false}/> }
 }
