@@ -3,6 +3,7 @@ import widgets/toasts
 import ./views/client_bar { ClientBar }
 import ./views/draft_sheet { DraftSheet }
 import ./views/letter_sheet { LetterSheet }
+import ./views/verb_table { VerbTable }
 
 view Page() {
   <main class="page">
@@ -21,6 +22,7 @@ view Page() {
       <DraftSheet/>
       <LetterSheet/>
     </div>
+    <VerbTable/>
     <dialog.ConfirmDialog/>
     <toasts.ToastList/>
   </main>
