@@ -16,6 +16,7 @@
   --tu-tint: light-dark(#fdd5e7, #66233f);
   --usted-ink: light-dark(#825400, #f3c969);
   --usted-tint: light-dark(#fae5ab, #574312);
+  --verbatim-tint: light-dark(#eeebe4, #38342e);
   --stray: light-dark(#d21f1f, #ff7b6e);
 }
 
@@ -56,15 +57,18 @@ html, body { background: var(--desk) }
   gap: 0.25rem 1.5rem;
   margin: 0;
 
-  h1 { font-size: clamp(1.9rem, 5vw, 2.6rem); font-weight: 400; letter-spacing: -0.02em }
+  h1 { margin: 0; font-size: clamp(1.9rem, 5vw, 2.6rem); font-weight: 400; letter-spacing: -0.02em }
   h1 span { color: var(--ink); font-style: italic; font-weight: 700 }
-  p { color: var(--muted-foreground) }
+  p { margin: 0; color: var(--muted-foreground) }
 }
 
-.sheets {
-  display: grid;
-  grid-template-columns: repeat(auto-fit, minmax(min(100%, 26rem), 1fr));
-  gap: 1.5rem;
+.sheets { display: grid; grid-template-columns: repeat(2, minmax(0, 1fr)); gap: 1.25rem 1.5rem }
+.sheets > .clients { grid-column: 1 / -1 }
+
+/* In one column, the clients go between the draft and what it becomes. */
+@media (max-width: 56rem) {
+  .sheets { grid-template-columns: minmax(0, 1fr) }
+  .sheets > .clients { grid-row: 2 }
 }
 
 .sheet {

@@ -17,8 +17,8 @@ view Page() {
       </h1>
       <p>"Write in Spanish the way you talk. Send it the way your client expects."</p>
     </header>
-    <ClientBar/>
     <div class="sheets">
+      <ClientBar/>
       <DraftSheet/>
       <LetterSheet/>
     </div>

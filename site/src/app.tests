@@ -117,3 +117,26 @@ test "the instructions, for Mexico" {
     Si ves "No tienes permiso", no te preocupes: pídeselo a Lucas y deployá de nuevo. Después te llamo.
     """
 }
+
+test "the tints lie exactly under the draft, and nothing overflows a phone" {
+  tab = open_tab("/")
+  tab.resize(360, 740)
+  tab.paste("Draft", "\n{"palabralarguísima".repeat(9)}\n\n")
+  expect tab.bounding_box("Draft").width == tab.bounding_box(css(".tints")).width
+  expect tab.bounding_box("Draft").height == tab.bounding_box(css(".tints")).height
+  expect not tab.overflows_horizontally(css("html"))
+}
+
+test "the editor goes on working when nothing can be saved" {
+  tab = open_tab("/")
+  tab.set_storage_full(true)
+  tab.type("Draft", "Avisame si pagas")
+  tab.click(usted_client)
+  tab.click("paga: pagar, present")
+  expect letter(tab) == "Avíseme si paga"
+}
+
+test "random use doesn't break the page" {
+  set_time_limit(120s)
+  open_tab("/").run_random_steps(60)
+}

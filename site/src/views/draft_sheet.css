@@ -28,6 +28,6 @@ mark, .verbatim {
   color: transparent;
 }
 
-.verbatim { background: var(--muted) }
+.verbatim { background: var(--verbatim-tint) }
 mark.uncertain { background: none; border-bottom: 2px dotted var(--ink); border-radius: 0 }
 mark.stray { text-decoration: underline wavy var(--stray) 1.5px; text-underline-offset: 0.3em }

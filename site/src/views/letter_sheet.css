@@ -1,5 +1,6 @@
 .address { color: var(--ink) }
 .letter, .blank { flex: 1 }
+.body { display: flex; flex: 1; flex-direction: column }
 .blank { color: var(--muted-foreground); font-style: italic }
 
 .word, .verbatim {
@@ -14,7 +15,7 @@
 
 .changed { background: var(--tint); color: var(--ink) }
 .kept { color: var(--ink) }
-.verbatim { background: var(--muted) }
+.verbatim { background: var(--verbatim-tint) }
 .faint { text-decoration: underline dotted var(--muted-foreground) 1px; text-underline-offset: 0.25em }
 .unlisted { text-decoration: underline wavy var(--muted-foreground) 1px; text-underline-offset: 0.25em }
 

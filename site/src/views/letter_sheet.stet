@@ -42,10 +42,13 @@ pub view LetterSheet() {
         "Write or paste a draft, and it appears here in {editor.target.label}."
       </p>
     } else {
-      <div class="writing letter" lang="es">
-        for index, word in editor.words key index { <Word word={word}/> }
+      // The card sticks inside this, so it never covers the header.
+      <div class="body">
+        <div class="writing letter" lang="es">
+          for index, word in editor.words key index { <Word word={word}/> }
+        </div>
+        <WordCard/>
       </div>
-      <WordCard/>
     }
   </section>
 }

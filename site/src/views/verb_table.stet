@@ -40,7 +40,7 @@ pub view VerbTable() {
       }
     </div>
     <div class="rows">
-      <data_table.Table table={@table} label="Verbs" cards={false} style.max-height="26rem"/>
+      <data_table.Table table={@table} label="Verbs" style.max-height="26rem"/>
     </div>
   </section>
 }
