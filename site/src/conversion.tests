@@ -83,3 +83,10 @@ test "every command is recognized again after a pronoun is attached" {
     }
   }
 }
+
+test "a verb that's missing its accent is asked about, and never corrected" {
+  lexicon = Lexicon()
+  expect shown(lexicon, "si podes, digame y avisame", :tu) == "si [podes], [digame] y avísame"
+  expect shown(lexicon, "si podes, digame", :vos) == "si podes, [digame]"
+  expect shown(lexicon, "si podes, digame", :usted) == "si [podes], digame"
+}

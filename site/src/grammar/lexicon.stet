@@ -3,7 +3,13 @@ import ./accents
 import ./conjugation { Person, Tense, Verb }
 import ./verb_list { verbs }
 
-pub data Form { verb: Frozen<Verb>, tense: Tense, person: Person }
+pub data Form {
+  verb: Frozen<Verb>,
+  tense: Tense,
+  person: Person,
+  // The word is this form only if an accent was left off, as in "tenes".
+  lacks_accent: Bool = false,
+}
 
 // Whether the form is only ever said to vos or tú.
 pub fn Form.is_familiar(self) -> Bool { @person is :vos | :tu }
@@ -37,6 +43,7 @@ pub type Lexicon {
 pub fn Lexicon.new() -> Lexicon {
   var lexicon = Lexicon {}
   for verb in verbs { lexicon.add(Frozen.of(verb)) }
+  for verb in verbs { lexicon.add_hasty_spelling(verb) }
 
   lexicon
 }
@@ -61,6 +68,12 @@ fn Lexicon.add(edit self, verb: Frozen<Verb>) {
   }
 }
 
+fn Lexicon.add_hasty_spelling(edit self, verb: Verb) {
+  word = accents.unaccented(verb.form(:present, :vos) else return)
+  if @forms.has(word) { return }
+  @forms[word] = [Form { verb: Frozen.of(verb), tense: :present, person: :vos, lacks_accent: true }]
+}
+
 // Every conjugated form that's spelled this way.
 pub fn Lexicon.forms_of(self, word: Str) -> List<Form> { @forms.get(word) else [] }
 
@@ -68,15 +81,19 @@ pub fn Lexicon.participle(self, word: Str) -> Frozen<Verb>? { @participles.get(w
 
 // Every way to read the word as a command with pronouns attached.
 pub fn Lexicon.commands_in(self, word: Str) -> List<Command> {
-  var found = List<Command>()
+  var found = List<Command>(), hasty = List<Command>()
   for (host, pronouns) in splits(word) {
     for form in @commands.get(host) else [] {
       bare = form.verb.form(:command, form.person) else panic("only real commands are filed")
-      if is_spelling_of(word, bare, pronouns) { found.push(Command { form, pronouns }) }
+      if is_spelling_of(word, bare, pronouns) {
+        found.push(Command { form, pronouns })
+      } else if word == accents.unaccented(word) {
+        hasty.push(Command { form: Form { ..form, lacks_accent: true }, pronouns })
+      }
     }
   }
 
-  found
+  if found.is_empty() and not @forms.has(word) { hasty } else { found }
 }
 
 pub fn Lexicon.infinitive(self, word: Str) -> Infinitive? {

@@ -5,7 +5,7 @@ import ../grammar/lookalikes { lookalikes, rarely_reader }
 import ./context { Context }
 import ./word_classes { is_determiner, is_usted }
 
-pub type Doubt = third_person | speaker | noun | name
+pub type Doubt = third_person | speaker | noun | name | missing_accent
 
 pub fn doubt_about(lexicon: Lexicon, word: Str, context: Context) -> Doubt? {
   claim if might_be_something_else(lexicon, word) { result is not none }
@@ -16,6 +16,7 @@ pub fn doubt_about(lexicon: Lexicon, word: Str, context: Context) -> Doubt? {
   if forms.any(form => not form.is_familiar()) { return :speaker }
   if rarely_reader.has(word) { return :noun }
   if has_third_person_ending(lexicon, word) { return :third_person }
+  if lacks_accent(lexicon, word) { return :missing_accent }
 
   // People write "Usted" with a capital out of respect.
   if context.is_name() and not is_usted(word.trim_prefix("con ")) { return :name }
@@ -41,4 +42,9 @@ fn is_third_person_pronoun(word: Str) -> Bool {
 fn has_third_person_ending(lexicon: Lexicon, word: Str) -> Bool {
   (lexicon.infinitive(word) is some(infinitive) and infinitive.pronouns.first != "te")
     or lexicon.commands_in(word).any(it => it.pronouns.first == "se" and not it.form.is_familiar())
+}
+
+fn lacks_accent(lexicon: Lexicon, word: Str) -> Bool {
+  lexicon.forms_of(word).any(form => form.lacks_accent)
+    or lexicon.commands_in(word).any(command => command.form.lacks_accent)
 }

@@ -47,8 +47,13 @@ pub fn command_meanings(lexicon: Lexicon, word: Str) -> List<Meaning> {
     verb = command.form.verb
     bare = conjugate(verb, :command) else panic("a tense has all three forms or none")
     for (detail, pronouns) in pronoun_forms(command) {
-      forms =
-        bare.attach(pronouns).map(form => if accents.sound_alike(form, word) { word } else { form })
+      // The page converts words and doesn't correct them, so the typed spelling keeps its place.
+      forms = bare.attach(pronouns).map(form => {
+        is_typed = accents.sound_alike(form, word)
+          or (command.form.lacks_accent and accents.unaccented(form) == word)
+        if is_typed { word } else { form }
+      })
+
       meanings.push(Meaning { gloss: "{verb.infinitive}, command {detail}", forms })
     }
   }

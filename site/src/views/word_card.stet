@@ -8,11 +8,12 @@ import ../questions { Question, is_pressing }
 import ../reading/doubts { Doubt }
 
 table explain(doubt: Doubt?) -> Str {
-  some(:third_person) => "It might be about someone else. Convert it only if it's about your reader."
-  some(:speaker)      => "It might be about you, the writer. Convert it only if it's about your reader."
-  some(:noun)         => "It might be a noun, or some other word. Convert it only if it's about your reader."
-  some(:name)         => "With those capitals it might be a name. Convert it only if it's about your reader."
-  none                => "It's about your reader, and may mean more than one thing. Which is it?"
+  some(:third_person)   => "It might be about someone else. Convert it only if it's about your reader."
+  some(:speaker)        => "It might be about you, the writer. Convert it only if it's about your reader."
+  some(:noun)           => "It might be a noun, or some other word. Convert it only if it's about your reader."
+  some(:name)           => "With those capitals it might be a name. Convert it only if it's about your reader."
+  some(:missing_accent) => "It looks like a verb that's missing its accent. Convert it only if it is."
+  none                  => "It's about your reader, and may mean more than one thing. Which is it?"
 }
 
 pub view WordCard() {
