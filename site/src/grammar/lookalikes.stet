@@ -6,11 +6,12 @@ fn word_set(text: Str) -> Set<Text> { Set.of(text.words().list().map(word => Tex
 // Nouns, adjectives, names, and forms of verbs that aren't on the list.
 pub const lookalikes = word_set("""
   abras adjuntas agendas andas andes armas ayudas borras buscas cancelas cargas cargues cierres
-  cobras cobres comas comete completas compras consultas copias correrías cuentas date debes dejes
-  descargas dinos disculpas diste dormite dudas entregas eras escribas escuchas esperas fijas firmas
-  firmes guardas hablas haces hayas haz informes llamas mandala mandalas mándala mándalas mandas
-  miras molestas muestras pagas paganos pasas pases preguntas presentes pruebas publicas quedas sacas
-  sal sales salte saques subas sumas tomas tomás tomate vete viste vivas
+  cobras cobres comas comete completas compras consultas contestes copias correrías cuentas date
+  debes dejes descargas descargues dinos disculpas diste dormite dudas empieces entregas eras
+  escribas escuchas esperas fijas firmas firmes guardas hablas haces hayas haz informes llamas
+  mandala mándala mandalas mándalas mandas miras molestas muestras paganos pagas pasas pases
+  preguntas presentes pruebas publicas quedas sacas sal sales salte saludes saques subas sumas tomas
+  tomás tomate vete viste vivas
   """)
 
 // These are nearly always something else, so the page marks them only faintly.

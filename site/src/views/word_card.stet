@@ -8,12 +8,25 @@ import ../questions { Question, is_pressing }
 import ../reading/doubts { Doubt }
 
 table explain(doubt: Doubt?) -> Str {
-  some(:third_person)   => "It might be about someone else. Convert it only if it's about your reader."
-  some(:speaker)        => "It might be about you, the writer. Convert it only if it's about your reader."
-  some(:noun)           => "It might be a noun, or some other word. Convert it only if it's about your reader."
-  some(:name)           => "With those capitals it might be a name. Convert it only if it's about your reader."
-  some(:missing_accent) => "It looks like a verb that's missing its accent. Convert it only if it is."
-  none                  => "It's about your reader, and may mean more than one thing. Which is it?"
+  some(:third_person)   => "It might be about someone else."
+  some(:speaker)        => "It might be about you, the writer."
+  some(:noun)           => "It might be a noun, or some other word."
+  some(:name)           => "With those capitals it might be a name."
+  some(:missing_accent) => "It might be a verb that's missing its accent."
+  none                  => "It's about your reader, but may mean more than one thing."
+}
+
+fn advise(question: Question, target: Address) -> Str {
+  is_moot = question.mention.meanings.all(meaning => {
+    question.phrase_forms(meaning.forms).said_to(target) == question.as_typed()
+  })
+
+  if is_moot { return "For this client it's spelled the same either way." }
+  if question.mention.doubt is none {
+    "Which is it?"
+  } else {
+    "Convert it only if it's about your reader."
+  }
 }
 
 pub view WordCard() {
@@ -48,7 +61,9 @@ view Asking(question: Question) {
   if @in_use is some(forms) {
     <ThreeForms forms={question.phrase_forms(forms)}/>
   } else if not @is_plain {
-    <p class="why" aria-live="polite">{explain(question.mention.doubt)}</p>
+    <p class="why" aria-live="polite">
+      "{explain(question.mention.doubt)} {advise(question, editor.target)}"
+    </p>
   }
   <div class="choices" data-address={editor.target.name}>
     for index, meaning in question.mention.meanings key index {

@@ -89,3 +89,13 @@ test "the card lets go of its word on Escape, or when another tab changes the dr
   open_tab("/").type("Draft", "Fijate.")
   expect letter(tab) == "Fíjate." and tab.count(css(".forms")) == 0
 }
+
+test "the card says why it asks, and when the answer makes no difference" {
+  tab = open_with("¿Puede?", tu_client)
+  expect tab.texts(css(".why"))
+    == ["It might be about someone else. Convert it only if it's about your reader."]
+  tab.click(usted_client)
+  tab.click("Puede")
+  expect tab.texts(css(".why"))
+    == ["It might be about someone else. For this client it's spelled the same either way."]
+}
