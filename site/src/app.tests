@@ -15,6 +15,7 @@ test "each word that addresses the reader is tinted, and the strays are marked" 
   expect tab.texts(css(".verdict")) == ["Mixed: 2 words stray from vos."]
   expect tab.texts(css(".strays li")) == ["tienes is tú", "Llámeme is usted"]
   expect tab.texts(css(".legend li")) == ["vos 3", "vos or tú 1", "tú 1", "usted 1", "uncertain 1"]
+  expect tab.texts(css(".tints .verbatim")) == ["«tu»"]
 }
 
 test "a draft with no strays says what it's in" {
@@ -139,4 +140,22 @@ test "the editor goes on working when nothing can be saved" {
 test "random use doesn't break the page" {
   set_time_limit(120s)
   open_tab("/").run_random_steps(60)
+}
+
+test "the meter is divided as the words are" {
+  tab = open_tab("/")
+  tab.type("Draft", "Fijate, contame si podés. Llámeme.")
+  vos_width = tab.bounding_box(css(".meter [data-address=vos]")).width
+  usted_width = tab.bounding_box(css(".meter [data-address=usted]")).width
+  expect (vos_width / usted_width * 10.0).round() == 30.0
+  expect tab.count(css(".meter span")) == 2
+}
+
+test "in an even mix, the strays are the words that the client doesn't expect" {
+  tab = open_tab("/")
+  tab.type("Draft", "podés, puedes")
+  expect tab.texts(css("mark.stray")) == ["podés"]
+  tab.click(vos_client)
+  expect tab.texts(css("mark.stray")) == ["puedes"]
+  expect tab.texts(css(".client span")) == ["vos · avisame", "tú · avísame", "usted · avíseme"]
 }

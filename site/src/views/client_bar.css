@@ -26,5 +26,7 @@
 @media (max-width: 46rem) {
   .prompt { flex-basis: 100% }
   .client { flex: 1 1 6rem; min-width: 0; padding-inline: 0.6rem; font-size: 0.8rem }
+  .client { align-self: stretch }
+  .client b { white-space: normal }
   .client span { font-size: 0.85rem }
 }

@@ -99,3 +99,31 @@ test "the card says why it asks, and when the answer makes no difference" {
   expect tab.texts(css(".why"))
     == ["It might be about someone else. For this client it's spelled the same either way."]
 }
+
+test "an answer moves with its word, and is forgotten when the subject changes" {
+  tab = open_with("Puede venir.", tu_client)
+  tab.click("Puedes: poder, present")
+  tab.press_in("Draft", "home")
+  tab.paste("Draft", "Hola, Inés. ")
+  expect letter(tab) == "Hola, Inés. Puedes venir."
+  tab.paste("Draft", "Ana ")
+  expect letter(tab) == "Hola, Inés. Ana Puede venir."
+}
+
+test "an example starts with no answers" {
+  tab = open_tab("/")
+  tab.click("Puedes reunirte: poder, present")
+  expect tab.count(css(".question")) == 0
+  tab.click("Examples")
+  tab.click("A message that mixes all three")
+  expect tab.texts(css(".question")) == ["Puede", "reunirse"]
+}
+
+test "the word that's on the card is outlined, and so is the choice in force" {
+  tab = open_with("Avisame si puede.", tu_client)
+  expect tab.texts(css(".word[aria-current=true]")) == ["puede"]
+  expect tab.count(css(".choice[aria-pressed=true]")) == 0
+  tab.click("Avísame")
+  expect tab.texts(css(".word[aria-current=true]")) == ["Avísame"]
+  expect tab.texts(css(".choice[aria-pressed=true] b")) == ["Avísame"]
+}
