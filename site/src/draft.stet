@@ -4,6 +4,7 @@ import ./grammar/address { Forms }
 import ./reading/letters { word_size }
 
 // An answer holds all three forms, so it's still good when another client is chosen.
+// Test an optional one with `is`. In Stet 56's pages, `== some(:leave)` is true of any answer.
 pub type Answer = reader(Forms) | leave
 pub Answer is Json
 
