@@ -1,6 +1,6 @@
 import ./conversion { convert, whole_text }
 import ./grammar/address { Address }
-import ./grammar/lexicon { Lexicon }
+import ./grammar/helpers { known_words }
 
 const vocabulary: List<Text> = [
   "se", "te", "lo", "la", "le", "su", "no", "a", "que", "con", "el", "usted", "Ud.", "vos", "puede",
@@ -13,17 +13,15 @@ test "any message can be answered to its end, one question at a time" (
   target: Address,
   accepts: Bool,
 ) {
-  set_time_limit(120s)
-  lexicon = Lexicon()
   message = picks.map(pick => vocabulary[Int(pick) % vocabulary.size]).join(" ")
   var answers: Answers = Map()
-  var words = convert(lexicon, message, target, answers)
+  var words = convert(known_words, message, target, answers)
   while open_questions(words).first() is some(start) {
     question = question_at(words, start) else panic("an open question can't be shown")
     answer: Answer = if accepts { :reader(question.mention.meanings[0].forms) } else { :leave }
     for at, each_answer in question.spread(answer) { answers[at] = each_answer }
     expected = open_questions(words).filter(other => other != start)
-    words = convert(lexicon, message, target, answers)
+    words = convert(known_words, message, target, answers)
     expect open_questions(words) == expected
   }
 }
