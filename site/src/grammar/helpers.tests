@@ -1,4 +1,73 @@
+import ./address { Forms }
+import ./conjugation { Tense }
 import ./lexicon { Lexicon }
 
 // As a constant it's built once, and not again for each generated input.
 pub const known_words = Lexicon()
+
+// A row of reference_verbs.txt. The other forms follow from these as a textbook derives them, with
+// no help from the code that's being tested.
+pub data ReferenceVerb {
+  infinitive: Text,
+  gerund: Text,
+  participle: Text,
+  present: List<Text>,
+  subjunctive: List<Text>,
+  preterite: List<Text>,
+  imperfect: Text,
+  future: Text,
+  command: Forms?,
+  command_with_me: Forms?,
+  object: Text,
+}
+
+const reference_file: [u8] = embed "reference_verbs.txt"
+
+pub const reference_verbs = rows(reference_file).map(row => reference_verb(row))
+
+// The lines of a file, apart from blank ones and comments.
+fn rows(file: [u8]) -> List<Text> {
+  file.utf8_lossy()
+    .lines()
+    .filter(line => not line.is_blank() and not line.starts_with("#"))
+    .map(line => Text(line))
+}
+
+fn reference_verb(row: Str) -> ReferenceVerb {
+  cells = row.split_text(" | ").map(cell => cell.split_text(" ").map(word => Text(word)))
+  ReferenceVerb {
+    infinitive: cells[0][0],
+    gerund: cells[0][1],
+    participle: cells[0][2],
+    present: cells[1],
+    subjunctive: cells[2],
+    preterite: cells[3],
+    imperfect: cells[4][0],
+    future: cells[4][1],
+    command: three_forms(cells[5]),
+    command_with_me: three_forms(cells[6]),
+    object: cells[7][0],
+  }
+}
+
+fn three_forms(words: [Text]) -> Forms? {
+  [vos, tu, usted] = words else return none
+  Forms { vos, tu, usted }
+}
+
+pub fn ReferenceVerb.forms(self, tense: Tense) -> Forms? {
+  past_stem = @preterite[3].trim_suffix("ron")
+  match tense {
+    :present => three_forms(@present)
+    :command => @command
+    :subjunctive => Forms { vos: @subjunctive[0], tu: @subjunctive[0], usted: @subjunctive[1] }
+    :preterite => Forms { vos: @preterite[1], tu: @preterite[1], usted: @preterite[2] }
+    :imperfect => with_familiar_s(@imperfect)
+    :future => with_familiar_s(@future)
+    :conditional => with_familiar_s("{@future.trim_suffix("á")}ía")
+    :past_subjunctive => with_familiar_s("{past_stem}ra")
+    :literary_subjunctive => with_familiar_s("{past_stem}se")
+  }
+}
+
+fn with_familiar_s(usted: Str) -> Forms { Forms { vos: "{usted}s", tu: "{usted}s", usted } }
