@@ -1,5 +1,6 @@
 import ./grammar/address { conjugate, shared }
 import ./grammar/conjugation { Person, Tense }
+import ./grammar/helpers { known_words, lookalike_sentences, reference_lookalikes }
 import ./grammar/verb_list { verbs }
 
 // A word that waits for an answer is put in brackets.
@@ -89,4 +90,17 @@ test "a verb that's missing its accent is asked about, and never corrected" {
   expect shown(lexicon, "si podes, digame y avisame", :tu) == "si [podes], [digame] y avísame"
   expect shown(lexicon, "si podes, digame", :vos) == "si podes, [digame]"
   expect shown(lexicon, "si podes, digame", :usted) == "si [podes], digame"
+}
+
+fn unasked(message: Str, target: Address) -> Text {
+  whole_text(convert(known_words, message, target, Map()))
+}
+
+test "a noun that's spelled like a verb is never converted unasked" {
+  for target in Address.all {
+    for sentence in lookalike_sentences { expect unasked(sentence, target) == sentence }
+
+    // With no neighbor or capital to raise a doubt, it all rests on the word itself.
+    for word in reference_lookalikes { expect unasked(word, target) == word }
+  }
 }

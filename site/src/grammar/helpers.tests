@@ -1,3 +1,4 @@
+import unicode
 import ./address { Forms }
 import ./conjugation { Tense }
 import ./lexicon { Lexicon }
@@ -24,6 +25,16 @@ pub data ReferenceVerb {
 const reference_file: [u8] = embed "reference_verbs.txt"
 
 pub const reference_verbs = rows(reference_file).map(row => reference_verb(row))
+
+const lookalikes_file: [u8] = embed "reference_lookalikes.txt"
+
+pub const lookalike_sentences =
+  rows(lookalikes_file).map(row => row.replace("[", "").replace("]", ""))
+
+// The words that those sentences have in brackets, in lower case.
+pub const reference_lookalikes = rows(lookalikes_file).flat_map(row => {
+  row.split_text("[")[1..].map(part => unicode.lower(part.cut(']').0))
+})
 
 // The lines of a file, apart from blank ones and comments.
 fn rows(file: [u8]) -> List<Text> {

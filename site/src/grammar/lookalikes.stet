@@ -1,17 +1,18 @@
 // Words that are spelled like a form for vos or tú, and can be something else. These were found by
-// reading through the forms of every listed verb, so look again when you add one.
+// reading through the forms of every listed verb, so look again when you add one. Each is also used
+// in a sentence of reference_lookalikes.txt, which the tests check these against.
 
 fn word_set(text: Str) -> Set<Text> { Set.of(text.words().list().map(word => Text(word))) }
 
 // Nouns, adjectives, names, and forms of verbs that aren't on the list.
 pub const lookalikes = word_set("""
   abras adjuntas agendas andas andes armas ayudas borras buscas cancelas cargas cargues cierres
-  cobras cobres comas comete completas compras consultas contestes copias correrías cuentas date
-  debes dejes descargas descargues dinos disculpas diste dormite dudas empieces entregas eras
-  escribas escuchas esperas fijas firmas firmes guardas hablas haces hayas haz informes llamas
-  mandala mándala mandalas mándalas mandas miras molestas muestras paganos pagas pasas pases
-  preguntas presentes pruebas publicas quedas sacas sal sales salte saludes saques subas sumas tomas
-  tomás tomate vete viste vivas
+  cobras cobres comas comete completas compras consultas contestas contestes copias correrías
+  cuentas date debes deciles dejes descargas descargues dinos disculpas diste dormite dudas elegías
+  empieces entregas eras escribas escuchas esperas fijas firmas firmes guardas hablas haces hayas
+  haz informes léame léeme llamas mandala mándala mandalas mándalas mandas miras molestas muestras
+  paganos pagas pasas pases perdones preguntas presentes pruebas publicas quedas sacas sal sales
+  salte saludes saques subas sumas tomas tomás tomate vete viste vivas
   """)
 
 // These are nearly always something else, so the page marks them only faintly.
