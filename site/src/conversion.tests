@@ -1,6 +1,6 @@
 import ./grammar/address { conjugate, shared }
 import ./grammar/conjugation { Person, Tense }
-import ./grammar/helpers { known_words, lookalike_sentences, reference_lookalikes }
+import ./grammar/helpers { known_words, lookalike_sentences, reference_lookalikes, reference_verbs }
 import ./grammar/verb_list { verbs }
 
 // A word that waits for an answer is put in brackets.
@@ -103,4 +103,75 @@ test "a noun that's spelled like a verb is never converted unasked" {
     // With no neighbor or capital to raise a doubt, it all rests on the word itself.
     for word in reference_lookalikes { expect unasked(word, target) == word }
   }
+}
+
+// What the reference says that a word can be.
+data Readings { for_reader: List<Forms> = [], may_be_someone_else: Bool = false }
+
+fn add_readings(edit words: Map<Text, Readings>, forms: Forms, is_third_person: Bool) {
+  for word in [forms.vos, forms.tu, forms.usted] {
+    words.get_or_insert(word, Readings {}).for_reader.push(forms)
+  }
+
+  if is_third_person {
+    words.get_or_insert(forms.usted, Readings {}).may_be_someone_else = true
+  }
+}
+
+fn reference_words() -> Map<Text, Readings> {
+  var words = Map<Text, Readings>()
+  for verb in reference_verbs {
+    for tense in Tense.all {
+      // "Está" is a command only with a pronoun.
+      if tense == :command and verb.infinitive == "estar" { continue }
+      add_readings(edit words, verb.forms(tense) else continue, true)
+    }
+
+    for pronouns in ["me", "nos", "le", "les", "lo", "las", "melo", "noslas"] {
+      add_readings(edit words, verb.command_with(pronouns, pronouns) else continue, false)
+    }
+
+    // With "se", as in "véase", a command may be to nobody in particular.
+    for (familiar, formal) in [("te", "se"), ("tela", "sela"), ("sela", "sela")] {
+      add_readings(edit words, verb.command_with(familiar, formal) else continue, true)
+    }
+
+    for host in verb.stressed_hosts() {
+      add_readings(edit words, shared("{host}telo", "{host}selo"), true)
+    }
+
+    for word in [verb.preterite[0], verb.preterite[3], "{verb.present[2]}n"] {
+      words.get_or_insert(word, Readings {}).may_be_someone_else = true
+    }
+  }
+
+  words
+}
+
+test "every form in the reference is converted if it's certain, and otherwise left as typed" {
+  target = each(Address.all)
+  for word, readings in reference_words() {
+    spellings = Set.of(readings.for_reader.map(forms => Text(forms.said_to(target)))).keys()
+    is_certain = spellings.size == 1
+      and not readings.may_be_someone_else
+      and not reference_lookalikes.has(word)
+    expect (word, unasked(word, target)) == (word, if is_certain { spellings[0] } else { word })
+  }
+}
+
+test "every form in the reference offers each of its meanings" {
+  for word, readings in reference_words() {
+    offered = (read(known_words, word)[0].mention?.meanings else []).map(meaning => meaning.forms)
+    expect readings.for_reader.filter(forms => not offered.has(forms)) == []
+  }
+}
+
+test "a verb that isn't listed stays as typed, even if a listed one is hidden in it" {
+  message = """
+    deshacé deshacelo deshaz componés suponte reescribime detenete obtienes desinstalalo prevés
+    convenís predecís distraete descuentas cortame logueate mergeálo vendés véndamelo deshacerte
+    reescribiéndotelo
+    """
+  expect unasked(message, each(Address.all)) == message
+  expect read(known_words, message).all(piece => piece.mention is none)
 }

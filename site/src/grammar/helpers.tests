@@ -82,3 +82,37 @@ pub fn ReferenceVerb.forms(self, tense: Tense) -> Forms? {
 }
 
 fn with_familiar_s(usted: Str) -> Forms { Forms { vos: "{usted}s", tu: "{usted}s", usted } }
+
+// The command with one or two pronouns attached, where `familiar` is for vos and tú.
+pub fn ReferenceVerb.command_with(self, familiar: Str, formal: Str) -> Forms? {
+  with_me = try @command_with_me
+  Forms {
+    vos: in_place_of_me(with_me.vos, familiar),
+    tu: in_place_of_me(with_me.tu, familiar),
+    usted: in_place_of_me(with_me.usted, formal),
+  }
+}
+
+const accented_vowels: List<(Text, Text)> =
+  [("a", "á"), ("e", "é"), ("i", "í"), ("o", "ó"), ("u", "ú")]
+
+// A command that has no accent with "me" is stressed on its last vowel, which takes one as soon as
+// a second pronoun follows.
+fn in_place_of_me(with_me: Str, pronouns: Str) -> Text {
+  verb = with_me.trim_suffix("me")
+  is_one_pronoun = pronouns.size <= 3
+  has_accent = accented_vowels.any(pair => verb.contains(pair.1))
+  if is_one_pronoun or has_accent { verb + pronouns } else { with_last_vowel_accented(verb) + pronouns }
+}
+
+fn with_last_vowel_accented(word: Str) -> Text {
+  (vowel, accented) = accented_vowels.max_by(pair => word.bytes.find_last(pair.0[0]) else -1)
+    else panic("there are five vowels")
+  (start, end) = word.cut_last_text(vowel)
+  "{start}{accented}{end else ""}"
+}
+
+// The infinitive and the gerund, as they're written before two pronouns.
+pub fn ReferenceVerb.stressed_hosts(self) -> List<Text> {
+  [with_last_vowel_accented(@infinitive), with_last_vowel_accented(@gerund.trim_suffix("o")) + "o"]
+}
