@@ -1,4 +1,8 @@
 // Where a Spanish word is stressed, and when that takes a written accent.
+import ./orthography {
+  has_mark, has_vowel_at, is_spelled_for, is_stressed_at, starts_syllable, syllables_from,
+  takes_mark, unmarked,
+}
 
 table without_accent(letter: Char) -> Char {
   'á'  => 'a'
@@ -36,7 +40,8 @@ fn is_heart(letters: [Char], at: Int) -> Bool {
 
 fn last_heart(letters: [Char], before: Int) -> Int? {
   require 0 <= before <= letters.size
-  claim if result is some(at) { 0 <= at < before and is_vowel(letters[at]) }
+  claim if result is some(at) { 0 <= at < before and is_heart(letters, at) }
+  claim every at in (result else -1) + 1..before { not is_heart(letters, at) }
 
   for at in reverse 0..before {
     if is_heart(letters, at) { return at }
@@ -55,6 +60,10 @@ fn natural_stress(letters: [Char]) -> Int? {
 
 // The position of the vowel that someone reading the word aloud would stress.
 fn stress(word: [Char]) -> Int? {
+  claim every at in 0..word.size { (result == at) == is_stressed_at(word, at) }
+  claim (result is none) == every at in 0..word.size { not has_vowel_at(word.map(unmarked), at) }
+
+  proof natural_stress_follows_the_rules(word)
   if word.find_where(is_accented) is some(at) { at } else { natural_stress(word) }
 }
 
@@ -74,8 +83,13 @@ pub fn attach_letters(verb: [Char], pronouns: [Char]) -> List<Char> {
     if is_accented(result[at]) { stress(verb) == at and natural_stress(bare(result)) != at }
   }
 
+  claim every at in 0..verb.size {
+    if is_stressed_at(verb, at) { is_spelled_for(result, at) }
+  }
+
   var word = bare(verb)
   word.extend(pronouns)
+  proof natural_stress_follows_the_rules(word)
   if stress(verb) is some(at) and natural_stress(word) != at { word[at] = with_accent(word[at]) }
 
   word
@@ -83,6 +97,16 @@ pub fn attach_letters(verb: [Char], pronouns: [Char]) -> List<Char> {
 
 // Joins pronouns to a verb, so that "avisá" and "me" give "avisame", and "avisa" gives "avísame".
 pub fn attach(verb: Str, pronouns: Str) -> Text {
+  spec letters = verb.char_list()
+
+  // These two are in the grammar's terms, and use none of the code above.
+  claim result.char_list().map(unmarked) == (letters + pronouns.char_list()).map(unmarked)
+  claim every at in 0..letters.size {
+    if is_stressed_at(letters, at) and not pronouns.is_empty() {
+      is_spelled_for(result.char_list(), at)
+    }
+  }
+
   if pronouns.is_empty() { return verb }
   spelled(attach_letters(verb.char_list(), bare(pronouns.char_list())))
 }
@@ -95,8 +119,60 @@ pub fn sound_alike(one: Str, other: Str) -> Bool {
 }
 
 fn spelled(letters: [Char]) -> Text {
+  claim result.char_list() == letters
+
   var text = ""
   for letter in letters { text.push_char(letter) }
 
   text
+}
+
+// The code finds the stress from the hearts of syllables, and the grammar by counting them. They
+// agree on every word.
+proof fn natural_stress_follows_the_rules(word: [Char]) {
+  claim every at in 0..word.size {
+    (natural_stress(word) == at) == (has_vowel_at(word, at) and not takes_mark(word, at))
+  } by {
+    agree_on_letter(word, at)
+  }
+}
+
+proof fn agree_on_letter(word: [Char], at: Int) {
+  require 0 <= at < word.size
+  claim (natural_stress(word) == at) == (has_vowel_at(word, at) and not takes_mark(word, at))
+
+  one_heart_to_a_syllable(word, 0)
+  one_heart_to_a_syllable(word, at + 1)
+  hearts_between(word, 0, at)
+  last = last_heart(word, word.size) else return
+  if not is_heart(word, at) { return }
+  hearts_between(word, last + 1, word.size)
+  if at < last { hearts_between(word, at + 1, last) }
+}
+
+spec fn hearts_from(word: [Char], from: Int) -> Int {
+  require from >= 0
+  decreases word.size - from
+
+  if from >= word.size { 0 } else { Int(is_heart(word, from)) + hearts_from(word, from + 1) }
+}
+
+proof fn hearts_between(word: [Char], from: Int, to: Int) {
+  require 0 <= from <= to <= word.size
+  claim hearts_from(word, from) >= hearts_from(word, to)
+  claim (hearts_from(word, from) == hearts_from(word, to))
+    == every at in from..to { not is_heart(word, at) }
+
+  if from < to { hearts_between(word, from + 1, to) }
+}
+
+// Partway through a syllable, its heart may be still to come.
+proof fn one_heart_to_a_syllable(word: [Char], from: Int) {
+  require 0 <= from <= word.size
+
+  spec is_heart_to_come =
+    has_vowel_at(word, from) and not starts_syllable(word, from) and not is_heart(word, from - 1)
+  claim hearts_from(word, from) == syllables_from(word, from) + Int(is_heart_to_come)
+
+  if from < word.size { one_heart_to_a_syllable(word, from + 1) }
 }

@@ -1,3 +1,5 @@
+import unicode
+
 test "one pronoun takes the accent from a vos command, and gives one to the others" {
   expect attach("avisá", "me") == "avisame"
   expect attach("avisa", "me") == "avísame"
@@ -44,3 +46,18 @@ test "a silent u is never stressed" {
 expect attach("avisá", "") == "avisá"
 expect sound_alike("avisáme", "avisame")
 expect not sound_alike("avísame", "avisame")
+
+// The proof shows that the code and the grammar's rules agree, and this that they're both right.
+test "words are stressed where a dictionary says, which is at the capital" {
+  marked = """
+    avIsa avisAr avIsan avIsas avisÁs verdAd relOj estOy fÁcil lÁpiz tEn dI cuIda ciudAd viUda
+    cAmbia cAmbien cambiAr Aire cAusa dEuda lEe leEr crEa chequEa paranOia envÍa reÚne paÍs sIgue
+    explIque averIgüe incluIr limpiÁis
+    """
+  for word in marked.words() {
+    expected = word.char_list().find_where(unicode.is_upper)
+    expect (word, stress(unicode.lower(word).char_list())) == (word, expected)
+  }
+}
+
+expect stress("psst".char_list()) is none

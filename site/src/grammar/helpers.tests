@@ -93,8 +93,9 @@ pub fn ReferenceVerb.command_with(self, familiar: Str, formal: Str) -> Forms? {
   }
 }
 
-const accented_vowels: List<(Text, Text)> =
-  [("a", "á"), ("e", "é"), ("i", "í"), ("o", "ó"), ("u", "ú")]
+const accented_vowels: List<(Text, Text)> = [
+  ("a", "á"), ("e", "é"), ("i", "í"), ("o", "ó"), ("u", "ú"),
+]
 
 // A command that has no accent with "me" is stressed on its last vowel, which takes one as soon as
 // a second pronoun follows.
@@ -102,7 +103,11 @@ fn in_place_of_me(with_me: Str, pronouns: Str) -> Text {
   verb = with_me.trim_suffix("me")
   is_one_pronoun = pronouns.size <= 3
   has_accent = accented_vowels.any(pair => verb.contains(pair.1))
-  if is_one_pronoun or has_accent { verb + pronouns } else { with_last_vowel_accented(verb) + pronouns }
+  if is_one_pronoun or has_accent {
+    verb + pronouns
+  } else {
+    with_last_vowel_accented(verb) + pronouns
+  }
 }
 
 fn with_last_vowel_accented(word: Str) -> Text {
