@@ -3,21 +3,29 @@
 import unicode
 import ./letters { first_line, first_paragraph, is_word_letter }
 
-// Whole lines of code. `rest` starts a line.
+// Several whole lines of code. `rest` starts a line.
 pub fn block(before: Str, rest: Str) -> Int? {
   line = first_line(rest)
   if line.is_blank() { return none }
-  if line.trim_start().starts_with("~~~") { return fenced(rest, "~~~") }
-  if is_statement(line.trim()) { return line.size }
-  if is_indented(line) and (before.is_empty() or before.ends_with("\n\n")) {
+
+  fence = run_of(line.trim_start(), tilde)
+  if fence.size >= 3 { return between_tildes(rest, fence) }
+  if is_indented(line) and not is_list_item(line) and follows_blank_line(before) {
     return indented_size(rest)
   }
 
   none
 }
 
+// A line that's plainly code. `rest` starts a line.
+pub fn statement(rest: Str) -> Int? {
+  line = first_line(rest)
+  is_fence = line.trim_start().starts_with("```")
+  if is_statement(line.trim()) and not is_fence { line.size } else { none }
+}
+
 pub fn inline(rest: Str) -> Int? {
-  fence = rest[..rest.size - rest.trim_start_chars(backtick).size]
+  fence = run_of(rest, backtick)
   if fence.size >= 3 { return fenced(rest, fence) }
   if fence.size > 0 { return fenced(first_paragraph(rest), fence) }
 
@@ -27,13 +35,38 @@ pub fn inline(rest: Str) -> Int? {
 }
 
 const backtick = ascii_set("`")
+const tilde = ascii_set("~")
 const closing_punctuation = ascii_set(".,;:!?*_")
 const sigils = ascii_set("@#$/\\<")
 
+fn run_of(text: Str, mark: AsciiSet) -> Str { text[..text.size - text.trim_start_chars(mark).size] }
+
 // Code that's never closed takes all of the text.
 fn fenced(text: Str, fence: Str) -> Int {
-  inside = text.cut_text(fence).1 else panic("the text has an opening fence")
-  text.size - (inside.cut_text(fence).1 else "").size
+  var rest = text[fence.size..]
+  while rest.cut_text(fence).1 is some(after) {
+    // A fence that's in quotes is a string in the code.
+    is_string = ["\"", "'"].any(quote => {
+      after.starts_with(quote) and text[..text.size - after.size].ends_with(quote + fence)
+    })
+
+    if fence.size < 3 or not is_string { return text.size - after.size }
+    rest = after
+  }
+
+  text.size
+}
+
+// Compilers underline with tildes, so they only close a fence at the start of a line.
+fn between_tildes(text: Str, fence: Str) -> Int {
+  var size = first_line(text).size
+  while size < text.size {
+    line = first_line(text[size + 1..])
+    size += 1 + line.size
+    if line.trim_start().starts_with(fence) { break }
+  }
+
+  size
 }
 
 fn is_statement(line: Str) -> Bool {
@@ -42,9 +75,16 @@ fn is_statement(line: Str) -> Bool {
     or (line.words().list() is [_, "=", ..] | [_, _, "=", ..])
 }
 
-fn is_indented(line: Str) -> Bool {
-  is_list_item = ["- ", "* "].any(bullet => line.trim_start().starts_with(bullet))
-  (line.starts_with("    ") or line.starts_with("\t")) and not is_list_item
+fn is_indented(line: Str) -> Bool { line.starts_with("    ") or line.starts_with("\t") }
+
+fn is_list_item(line: Str) -> Bool {
+  ["- ", "* "].any(bullet => line.trim_start().starts_with(bullet))
+}
+
+// The start of the message counts too.
+fn follows_blank_line(before: Str) -> Bool {
+  (earlier, previous) = before.trim_suffix("\n").cut_last('\n')
+  (previous else earlier).is_blank()
 }
 
 fn indented_size(text: Str) -> Int {

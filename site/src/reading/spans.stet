@@ -27,8 +27,9 @@ pub fn scan(message: Str) -> List<Span> {
 
 fn next_span(before: Str, rest: Str) -> (Kind, Int) {
   if before.is_empty() or before.ends_with("\n") {
-    if quotations.quoted_line(rest) is some(size) { return (:quotation, size) }
     if code.block(before, rest) is some(size) { return (:code, size) }
+    if quotations.quoted_line(rest) is some(size) { return (:quotation, size) }
+    if code.statement(rest) is some(size) { return (:code, size) }
   }
 
   if quotations.quotation(before, rest) is some(size) { return (:quotation, size) }

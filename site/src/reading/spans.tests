@@ -71,3 +71,21 @@ test "any text is cut into spans that follow one another" (message: Text) {
 
   expect start == message.size
 }
+
+test "a block isn't cut short by what its lines look like" {
+  block = each(
+    "```\{r}\nvos\n```",
+    "```\nsplit(\"```\")\nvos\n```",
+    "~~~~~~\nvos\n~~~~~~",
+    "~~~\n  ^~~~~\nvos\n~~~",
+    "    x = 1\n    vos",
+    "    > x\n    vos",
+    "    /*\n    * x\n    vos",
+  )
+  expect found("a\n\n{block}\nb", :code) == [block]
+}
+
+test "the blank line before an indented block may have spaces" {
+  expect found("a\n \n    vos", :code) == ["    vos"]
+  expect found("a\n    vos", :code).is_empty()
+}
