@@ -9,22 +9,38 @@ pub fn quoted_line(rest: Str) -> Int? {
 }
 
 pub fn quotation(before: Str, rest: Str) -> Int? {
-  match rest.first_chars(1) {
+  closed = match rest.first_chars(1) {
     "«" => enclosed(rest, angle_mark)
-    "“" => enclosed(rest, double_mark)
+    // People do close these with a straight mark, so that's tried next.
+    "“" => if enclosed(rest, curly_mark) is some(size) { size } else { enclosed(rest, double_mark) }
     // After a digit, it stands for inches.
     "\"" if not (before.bytes.last() is some(last) and last.is_digit()) =>
       enclosed(rest, double_mark)
-    "'" | "‘" if not ends_with_letter(before) => single_quoted(first_paragraph(rest))
-    else => none
+    else => return none
   }
+
+  // A quotation that's never closed runs to the end of its paragraph, since it's safer to leave too
+  // much alone than too little.
+  closed else first_paragraph(rest).size
+}
+
+// A single mark that's never closed is an apostrophe, as in "los '90".
+pub fn single_quoted(before: Str, rest: Str) -> Int? {
+  if rest.first_chars(1) is not "'" | "‘" or ends_with_letter(before) { return none }
+
+  paragraph = first_paragraph(rest)
+  if enclosed(paragraph, single_mark) is some(size) { return size }
+
+  // What seemed to open another quotation inside this one may have been an apostrophe.
+  enclosed(paragraph, (start, letter, after) => {
+    if single_mark(start, letter, after) is some(:closes) { :closes } else { none }
+  })
 }
 
 type Mark = opens | closes
 
-// A quotation that's never closed runs to the end of its paragraph, since it's safer to leave too
-// much alone than too little.
-fn enclosed(text: Str, mark_at: fn(Str, Char, Str) -> Mark?) -> Int {
+// The size up to the mark that matches the first one.
+fn enclosed(text: Str, mark_at: fn(Str, Char, Str) -> Mark?) -> Int? {
   var rest = text, depth = 1
   _ = rest.next_char()
   while rest.next_char() is some(letter) {
@@ -34,7 +50,7 @@ fn enclosed(text: Str, mark_at: fn(Str, Char, Str) -> Mark?) -> Int {
     if depth == 0 { return end }
   }
 
-  first_paragraph(text).size
+  none
 }
 
 // In Spanish, a » at the start of a line carries a quotation on to a new paragraph.
@@ -46,24 +62,34 @@ fn angle_mark(before: Str, letter: Char, _after: Str) -> Mark? {
   }
 }
 
-fn double_mark(before: Str, letter: Char, after: Str) -> Mark? {
-  follows_space = before.ends_with(" ") or before.ends_with("\n")
-  starts_phrase = starts_with_letter(after) or after.first_chars(1) is "¿" | "¡"
+fn curly_mark(_before: Str, letter: Char, _after: Str) -> Mark? {
   match letter {
     '“' => :opens
-    '"' if follows_space and starts_phrase => :opens
-    '"' | '”' => :closes
+    '”' => :closes
     else => none
   }
 }
 
-// A single mark that's never closed is an apostrophe, as in "los '90".
-fn single_quoted(paragraph: Str) -> Int? {
-  var rest = paragraph
-  _ = rest.next_char()
-  while rest.next_char() is some(letter) {
-    if letter is '\'' | '’' and not starts_with_letter(rest) { return paragraph.size - rest.size }
-  }
+fn double_mark(before: Str, letter: Char, after: Str) -> Mark? {
+  if letter != '"' { return curly_mark(before, letter, after) }
+  if is_opening(before, after) { :opens } else { :closes }
+}
 
-  none
+fn single_mark(before: Str, letter: Char, after: Str) -> Mark? {
+  match letter {
+    '‘' => :opens
+    '\'' if is_opening(before, after) => :opens
+    '\'' | '’' if not starts_with_letter(after) => :closes
+    else => none
+  }
+}
+
+// A straight mark looks the same at both ends, so its neighbors have to say which it is.
+fn is_opening(before: Str, after: Str) -> Bool {
+  if ends_with_letter(before) { return false }
+  if starts_with_letter(after) or after.first_chars(1) is "¿" | "¡" { return true }
+
+  follows_space = before.ends_with(" ") or before.ends_with("\n")
+  could_end = after.first_chars(1) is "" | " " | "\n" | "." | "," | ";" | ":" | "!" | "?" | ")"
+  follows_space and (not could_end or after.starts_with("..."))
 }

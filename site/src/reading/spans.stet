@@ -33,6 +33,7 @@ fn next_span(before: Str, rest: Str) -> (Kind, Int) {
   }
 
   if quotations.quotation(before, rest) is some(size) { return (:quotation, size) }
+  if quotations.single_quoted(before, rest) is some(size) { return (:quotation, size) }
   if code.inline(rest) is some(size) { return (:code, size) }
   if word_size(rest) > 0 { (:word, phrase_size(rest)) } else { (:gap, rest.first_chars(1).size) }
 }

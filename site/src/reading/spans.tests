@@ -89,3 +89,18 @@ test "the blank line before an indented block may have spaces" {
   expect found("a\n \n    vos", :code) == ["    vos"]
   expect found("a\n    vos", :code).is_empty()
 }
+
+test "a quotation isn't cut short by a mark inside it" {
+  quotation = each(
+    `“dijo ("vos") y vos”`,
+    `"dijo ("vos") y vos"`,
+    `"dijo:"vos" y vos"`,
+    `"dijo "...vos" y vos"`,
+    `“mide 27" y vos”`,
+    "‘dijo ‘vos’ y vos’",
+    "'dijo '¿vos?' y vos'",
+    "'los '90 y vos'",
+    `“cerrada con recta"`,
+  )
+  expect found("a {quotation} b", :quotation) == [quotation]
+}
