@@ -3,32 +3,30 @@
 import unicode
 import ./letters { first_line, first_paragraph, is_word_letter }
 
-// Several whole lines of code. `rest` starts a line.
-pub fn block(before: Str, rest: Str) -> Int? {
-  line = first_line(rest)
-  if line.is_blank() { return none }
-
-  fence = run_of(line.trim_start(), tilde)
-  if fence.size >= 3 { return between_tildes(rest, fence) }
-  if is_indented(line) and not is_list_item(line) and follows_blank_line(before) {
-    return indented_size(rest)
-  }
-
-  none
+// This and the next two are for a `rest` that starts a line.
+pub fn tilde_fence(rest: Str) -> Int? {
+  fence = run_of(first_line(rest).trim_start(), tilde)
+  if fence.size >= 3 { between_tildes(rest, fence) } else { none }
 }
 
-// A line that's plainly code. `rest` starts a line.
+pub fn indented_block(before: Str, rest: Str) -> Int? {
+  line = first_line(rest)
+  if line.is_blank() or not is_indented(line) or is_list_item(line) { return none }
+  if follows_blank_line(before) { indented_size(rest) } else { none }
+}
+
 pub fn statement(rest: Str) -> Int? {
   line = first_line(rest)
-  is_fence = line.trim_start().starts_with("```")
-  if is_statement(line.trim()) and not is_fence { line.size } else { none }
+  if is_statement(line.trim()) { line.size } else { none }
 }
 
-pub fn inline(rest: Str) -> Int? {
+pub fn in_backticks(rest: Str) -> Int? {
   fence = run_of(rest, backtick)
-  if fence.size >= 3 { return fenced(rest, fence) }
-  if fence.size > 0 { return fenced(first_paragraph(rest), fence) }
+  if fence.is_empty() { return none }
+  fenced(if fence.size >= 3 { rest } else { first_paragraph(rest) }, fence)
+}
 
+pub fn identifier(rest: Str) -> Int? {
   if not could_start_identifier(rest) { return none }
   chunk = unicode.split_prefix_where(rest, is_in_chunk).0.trim_end_chars(closing_punctuation)
   if is_identifier(chunk) { chunk.size } else { none }

@@ -12,41 +12,86 @@ pub fn scan(message: Str) -> List<Span> {
   // Nothing is lost, added or moved.
   claim result.flat_map(span => span.text.bytes) == message.bytes
 
-  var spans = List<Span>(), start = 0
+  var spans = List<Span>(), start = 0, is_new_line = true
   while start < message.size {
     invariant 0 <= start <= message.size
     invariant spans.flat_map(span => span.text.bytes) == message.bytes[..start]
 
-    (kind, size) = next_span(message[..start], message[start..])
-    spans.push(Span { start, text: message[start..start + size], kind })
-    start += size
+    (kind, end) = next_span(message, start, is_new_line)
+    text = message[start..end]
+    spans.push(Span { start, text, kind })
+    is_new_line = text.has('\n')
+    start = end
   }
 
   spans
 }
 
-fn next_span(before: Str, rest: Str) -> (Kind, Int) {
-  if before.is_empty() or before.ends_with("\n") {
-    if code.block(before, rest) is some(size) { return (:code, size) }
-    if quotations.quoted_line(rest) is some(size) { return (:quotation, size) }
-    if code.statement(rest) is some(size) { return (:code, size) }
+// This and the functions below give where something ends. A line is looked at as soon as it's
+// reached, even if that's partway along it, after a quotation that began above.
+fn next_span(message: Str, start: Int, is_new_line: Bool) -> (Kind, Int) {
+  if is_new_line and rest_of_line(message, start) is some(found) { return found }
+
+  (before, rest) = (message[..start], message[start..])
+  if quotations.quotation(before, rest) is some(size) { return quoted(message, start, size) }
+  if quotations.single_quoted(before, rest) is some(size) { return quoted(message, start, size) }
+  if code.in_backticks(rest) is some(size) { return (:code, start + size) }
+  if code.identifier(rest) is some(size) { return (:code, start + size) }
+  if word_size(rest) > 0 { return (:word, phrase_end(message, start)) }
+  (:gap, start + rest.first_chars(1).size)
+}
+
+// What's left of a line that's quoted or is code, with any others in its block.
+fn rest_of_line(message: Str, start: Int) -> (Kind, Int)? {
+  line_start = (message.bytes[..start].find_last('\n') else -1) + 1
+  (before, lines) = (message[..line_start], message[line_start..])
+  if start == line_start and code.tilde_fence(lines) is some(size) { return (:code, start + size) }
+
+  (kind, size) = try unfenced_lines(before, lines)
+  end = line_start + size
+  if end > start { (kind, close_marks(message, start, end)) } else { none }
+}
+
+fn unfenced_lines(before: Str, lines: Str) -> (Kind, Int)? {
+  if code.indented_block(before, lines) is some(size) { return (:code, size) }
+  if quotations.quoted_line(lines) is some(size) { return (:quotation, size) }
+  (:code, try code.statement(lines))
+}
+
+fn quoted(message: Str, start: Int, size: Int) -> (Kind, Int) {
+  var inside = message[start..start + size]
+  _ = inside.next_char()
+  from = start + size - inside.size
+  _ = inside.next_back()
+  (:quotation, max(start + size, close_marks(message, from, from + inside.size)))
+}
+
+// Goes past `end` if a quotation or backticks open before it and close later. Otherwise the rest of
+// them would be taken for the writer's own words.
+fn close_marks(message: Str, from: Int, end: Int) -> Int {
+  var at = from
+  while at < end {
+    rest = message[at..]
+    at += quotations.quotation(message[..at], rest)
+      else code.in_backticks(rest)
+      else rest.first_chars(1).size
   }
 
-  if quotations.quotation(before, rest) is some(size) { return (:quotation, size) }
-  if quotations.single_quoted(before, rest) is some(size) { return (:quotation, size) }
-  if code.inline(rest) is some(size) { return (:code, size) }
-  if word_size(rest) > 0 { (:word, phrase_size(rest)) } else { (:gap, rest.first_chars(1).size) }
+  at
 }
 
 // "Con vos" counts as one word, since it becomes "contigo". So does "Ud." with its period.
-fn phrase_size(rest: Str) -> Int {
-  size = word_size(rest)
-  word = rest[..size].lower_ascii()
-  if word is "ud" | "vd" and rest[size..].starts_with(".") { return size + 1 }
-  if word != "con" { return size }
+fn phrase_end(message: Str, start: Int) -> Int {
+  end = start + word_size(message[start..])
+  word = message[start..end].lower_ascii()
+  if word is "ud" | "vd" and message[end..].starts_with(".") { return end + 1 }
+  if word != "con" { return end }
 
-  following = rest[size..].trim_start()
+  following = message[end..].trim_start()
+  next = message.size - following.size
+  line_breaks = message[end..next].count("\n")
   is_one_phrase = following[..word_size(following)].lower_ascii() is "vos" | "usted" | "ud" | "vd"
-    and code.inline(following) is none
-  if is_one_phrase { rest.size - following.size + phrase_size(following) } else { size }
+    and code.identifier(following) is none
+    and (line_breaks == 0 or (line_breaks == 1 and rest_of_line(message, next) is none))
+  if is_one_phrase { phrase_end(message, next) } else { end }
 }

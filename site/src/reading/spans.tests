@@ -104,3 +104,25 @@ test "a quotation isn't cut short by a mark inside it" {
   )
   expect found("a {quotation} b", :quotation) == [quotation]
 }
+
+test "a quotation or a fence that opens on a line of code is kept to its end" {
+  message = each(
+    "«mirá (el anexo);\nvos» b",
+    "\"x = 1 y\nvos\" b",
+    "```if (x) \{\nvos\n``` b",
+    "\tdijo «a\nvos» b",
+    "> dijo «a\nvos» b",
+  )
+  expect found(message, :word) == ["b"]
+}
+
+test "an apostrophe above doesn't break into a quotation, a quoted line or code" {
+  verbatim = each("«pa' vos»", "> pa' vos", "x = f(y)' + vos", "```\nf(y)'\nvos\n```")
+  expect found("los '90\n{verbatim}\nb", :word) == ["los", "b"]
+}
+
+test "con joins a vos on the next line, but not in another paragraph or in code" {
+  expect found("con\nvos", :word) == ["con\nvos"]
+  expect found("con\n\nvos", :word) == ["con", "vos"]
+  expect found(each("con\nvos = 1", "con\n\n    vos", "con vos()"), :word) == ["con"]
+}
