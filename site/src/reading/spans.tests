@@ -126,3 +126,107 @@ test "con joins a vos on the next line, but not in another paragraph or in code"
   expect found("con\n\nvos", :word) == ["con", "vos"]
   expect found(each("con\nvos = 1", "con\n\n    vos", "con vos()"), :word) == ["con"]
 }
+
+// The tests from here on build messages out of parts. "Vos" is only ever put in quotations and
+// code, and "fuera" only outside them.
+table Wrapping   | opening: Str | closing: Str | is_code: Bool | holds_lines: Bool {
+  angles         | "«"          | "»"          | false         | true
+  curly          | "“"          | "”"          | false         | true
+  straight       | "\""         | "\""         | false         | true
+  single         | "'"          | "'"          | false         | true
+  curly_single   | "‘"          | "’"          | false         | true
+  backtick       | "`"          | "`"          | true          | true
+  backtick_fence | "```"        | "```"        | true          | true
+  fence_block    | "\n```js\n"  | "\n```\n"    | true          | true
+  tilde_block    | "\n~~~\n"    | "\n~~~\n"    | true          | true
+  quoted_line    | "\n> "       | "\n"         | false         | false
+  indented       | "\n\n    "   | "\n"         | true          | false
+  command_line   | "\n$ "       | "\n"         | true          | false
+  assignment     | "\nlet x = " | "\n"         | true          | false
+}
+
+table Filling | text: Str {
+  word        | "vos"
+  phrase      | "con vos"
+  question    | "¿vos?"
+  number      | "vos 27"
+  dots        | "...vos"
+  emoji       | "🙂 vos"
+  call        | "f(vos);"
+  address     | "vos@coop.ar"
+  angles      | "«vos»"
+  curly       | "“vos”"
+  straight    | "\"vos\""
+  bracketed   | "(\"vos\")"
+  single      | "'vos'"
+  backticks   | "`vos`"
+  next_line   | "vos\nvos"
+  statement   | "vos;\nx = vos \{\nvos"
+  reply       | "vos\n> vos\nvos"
+}
+
+table Neighbors | before: Str  | after: Str {
+  spaces        | "fuera "     | " fuera"
+  brackets      | "fuera ("    | ") fuera"
+  punctuation   | "fuera: ¿"   | "?, fuera"
+  emphasis      | "fuera *"    | "* fuera"
+  con           | "fuera con " | ". fuera"
+  lines         | "fuera\n"    | "\nfuera"
+  paragraphs    | "fuera\n\n"  | "\n\nfuera"
+}
+
+data Part { wrapping: Wrapping, fillings: List<Filling>, neighbors: Neighbors }
+
+fn Part.inside(self) -> Text {
+  texts = @fillings.map(filling => filling.text).filter(text => {
+    breaks_out = (text.has('\n') and not @wrapping.holds_lines)
+      or (text.has('`') and @wrapping.opening.starts_with("`"))
+    not breaks_out
+  })
+
+  if texts.is_empty() { "vos" } else { texts.join(" ") }
+}
+
+fn Part.text(self) -> Text {
+  "{@neighbors.before}{@wrapping.opening}{@inside()}{@wrapping.closing}{@neighbors.after}"
+}
+
+fn expect_only_own_words(parts: [Part]) {
+  message = parts.map(part => part.text()).join(" ")
+  words = found(message, :word).filter(word => word != "con")
+  expect (message, words.filter(word => word != "fuera")) == (message, [])
+
+  // The writer's own words are still read, unless a line of theirs has come to look like code.
+  if not parts.any(part => part.fillings.any(filling => filling is :statement | :reply | :call)) {
+    expect (message, words.size) == (message, 2 * parts.size)
+  }
+}
+
+test "every kind of quotation and code keeps any two things that are put in it" {
+  wrapping = each(Wrapping.all)
+  for neighbors in Neighbors.all {
+    for first in Filling.all {
+      for second in Filling.all {
+        expect_only_own_words([Part { wrapping, fillings: [first, second], neighbors }])
+      }
+    }
+  }
+}
+
+test "quotations and code are found in any number and order" (parts: List<Part>) {
+  expect_only_own_words(parts)
+}
+
+const scraps: List<Text> = [
+  "vos", "con", "Ud.", "é", "2", "🙂", " ", "\n", "\n\n", "\n> ", "\n\n    ", "\n~~~", " = ", ");",
+  "«", "»", "“", "”", "\"", "'", "‘", "’", "`", "```", "/", "\r", "\u{a0}",
+]
+
+test "any jumble of marks is cut up, with no word left on a quoted line" (picks: List<u8>) {
+  message = picks.map(pick => scraps[Int(pick) % scraps.size]).join("")
+  spans = scan(message)
+  expect spans.map(span => span.text).join("") == message
+  for span in spans.filter(it => it.kind == :word) {
+    expect not message[..span.start].split_text("\n").reversed()[0].starts_with(">")
+  }
+}
