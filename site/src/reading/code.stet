@@ -21,6 +21,8 @@ pub fn statement(rest: Str) -> Int? {
 }
 
 pub fn in_backticks(rest: Str) -> Int? {
+  claim if result is some(size) { size > 0 }
+
   fence = run_of(rest, backtick)
   if fence.is_empty() { return none }
   fenced(if fence.size >= 3 { rest } else { first_paragraph(rest) }, fence)

@@ -9,6 +9,8 @@ pub fn quoted_line(rest: Str) -> Int? {
 }
 
 pub fn quotation(before: Str, rest: Str) -> Int? {
+  claim if result is some(size) { size > 0 }
+
   closed = match rest.first_chars(1) {
     "«" => enclosed(rest, angle_mark)
     // People do close these with a straight mark, so that's tried next.

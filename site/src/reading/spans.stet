@@ -9,13 +9,27 @@ pub type Kind = word | gap | quotation | code
 pub data Span { start: Int, text: Text, kind: Kind }
 
 pub fn scan(message: Str) -> List<Span> {
+  claim terminates
+
   // Nothing is lost, added or moved.
   claim result.flat_map(span => span.text.bytes) == message.bytes
+
+  // Answers are filed by where a word starts, so no two spans may start at the same place.
+  claim every span in result { appears_at(message.bytes, span.text.bytes, span.start) }
+  claim every later in 0..result.size {
+    every earlier in 0..later { result[earlier].start < result[later].start }
+  }
+
+  claim every span in result {
+    span.kind != :word or not is_on_quoted_line(message.bytes, span.start)
+  }
 
   var spans = List<Span>(), start = 0, is_new_line = true
   while start < message.size {
     invariant 0 <= start <= message.size
     invariant spans.flat_map(span => span.text.bytes) == message.bytes[..start]
+    invariant every span in spans { span.start < start }
+    invariant is_new_line or not is_on_quoted_line(message.bytes, start)
 
     (kind, end) = next_span(message, start, is_new_line)
     text = message[start..end]
@@ -27,9 +41,25 @@ pub fn scan(message: Str) -> List<Span> {
   spans
 }
 
+// Whether the byte is on a line that starts with a ">".
+pub spec fn is_on_quoted_line(message: [u8], at: Int) -> Bool {
+  any line_start in 0..=at {
+    message.get(line_start) == '>'
+      and (line_start == 0 or message.get(line_start - 1) == '\n')
+      and every between in line_start..=at { between < message.size and message[between] != '\n' }
+  }
+}
+
 // This and the functions below give where something ends. A line is looked at as soon as it's
 // reached, even if that's partway along it, after a quotation that began above.
 fn next_span(message: Str, start: Int, is_new_line: Bool) -> (Kind, Int) {
+  require 0 <= start < message.size
+  claim result.1 > start
+  claim if is_new_line and is_on_quoted_line(message.bytes, start) {
+    result.0 != :word
+      and any at in start..=result.1 { at == message.size or message.bytes[at] == '\n' }
+  }
+
   if is_new_line and rest_of_line(message, start) is some(found) { return found }
 
   (before, rest) = (message[..start], message[start..])
@@ -43,6 +73,12 @@ fn next_span(message: Str, start: Int, is_new_line: Bool) -> (Kind, Int) {
 
 // What's left of a line that's quoted or is code, with any others in its block.
 fn rest_of_line(message: Str, start: Int) -> (Kind, Int)? {
+  claim if result is some((kind, end)) { kind != :word and end > start }
+  claim if is_on_quoted_line(message.bytes, start) {
+    result is some((_, end))
+      and any at in start..=end { at == message.size or message.bytes[at] == '\n' }
+  }
+
   line_start = (message.bytes[..start].find_last('\n') else -1) + 1
   (before, lines) = (message[..line_start], message[line_start..])
   if start == line_start and code.tilde_fence(lines) is some(size) { return (:code, start + size) }
@@ -69,8 +105,12 @@ fn quoted(message: Str, start: Int, size: Int) -> (Kind, Int) {
 // Goes past `end` if a quotation or backticks open before it and close later. Otherwise the rest of
 // them would be taken for the writer's own words.
 fn close_marks(message: Str, from: Int, end: Int) -> Int {
+  claim result >= end
+
   var at = from
   while at < end {
+    decreases end - at
+
     rest = message[at..]
     at += quotations.quotation(message[..at], rest)
       else code.in_backticks(rest)
@@ -82,6 +122,9 @@ fn close_marks(message: Str, from: Int, end: Int) -> Int {
 
 // "Con vos" counts as one word, since it becomes "contigo". So does "Ud." with its period.
 fn phrase_end(message: Str, start: Int) -> Int {
+  decreases message.size - start
+  claim result >= start + word_size(message[start..])
+
   end = start + word_size(message[start..])
   word = message[start..end].lower_ascii()
   if word is "ud" | "vd" and message[end..].starts_with(".") { return end + 1 }
