@@ -5,7 +5,7 @@ import ./grammar/lexicon { Lexicon }
 import ./reading/context { lookup_key }
 import ./reading/doubts { might_be_something_else }
 import ./reading/pieces { Mention, Piece, is_listed, read }
-import ./reading/spans { Span }
+import ./reading/spans { Span, is_on_quoted_line }
 
 pub type Verdict =
   // It doesn't address the reader.
@@ -36,7 +36,8 @@ pub fn convert(
   // The pieces are the whole message, in order.
   claim result.map(word => word.piece.span).flat_map(span => span.text.bytes) == message.bytes
   claim every word in result {
-    not word.is_changed() or may_change(lexicon, word.piece.span, answers)
+    word.text() == word.piece.span.text
+      or may_become(lexicon, message, word.piece.span, word.text(), target, answers)
   }
 
   claim every word in result {
@@ -49,12 +50,22 @@ pub fn convert(
 }
 
 // The brief's rules. Quotations, code and unlisted verbs never change, and a word that might be a
-// noun or about someone else changes only once the writer has said that it's about the reader.
-spec fn may_change(lexicon: Lexicon, span: Span, answers: Answers) -> Bool {
+// noun or about someone else changes only once the writer has said that it's about the reader,
+// and then only to the form that they chose.
+spec fn may_become(
+  lexicon: Lexicon,
+  message: Str,
+  span: Span,
+  text: Str,
+  target: Address,
+  answers: Answers,
+) -> Bool {
   word = lookup_key(span.text)
+  is_as_answered = answers.get(span.start) is some(:reader(forms)) and text == forms.said_to(target)
   span.kind == :word
+    and not is_on_quoted_line(message.bytes, span.start)
     and is_listed(lexicon, word)
-    and (answers.get(span.start) is some(:reader(_)) or not might_be_something_else(lexicon, word))
+    and (is_as_answered or not might_be_something_else(lexicon, word))
 }
 
 pub fn whole_text(converted: [Converted]) -> Text {
@@ -108,6 +119,9 @@ pub proof fn converts_what_is_known(
   claim every meaning in mention.meanings {
     if answer == some(:reader(meaning.forms)) { word.text() == meaning.forms.said_to(target) }
   }
+
+  // Whatever the reason for a doubt, the word waits for its answer as it was typed.
+  claim if answer is none and mention.doubt is not none { word.text() == piece.span.text }
 
   claim if answer is some(:leave) { word.text() == piece.span.text }
 

@@ -60,6 +60,13 @@ fn lead_in(text: Str, start: Int) -> Str? {
 }
 
 fn sentence_start(text: Str, inside: Int) -> Int {
+  require 0 <= inside <= text.size
+
+  // The claim on `edited` rests on this, so it names the marks itself.
+  claim 0 <= result <= inside
+  claim result == 0 or text[result - 1] is '.' | '!' | '?' | '\n'
+  claim every at in result..inside { text[at] is not '.' | '!' | '?' | '\n' }
+
   var start = inside
   while start > 0 and not sentence_ends.has(text[start - 1]) { start -= 1 }
 

@@ -9,6 +9,23 @@ pub data Usage { addresses: List<Address>, is_certain: Bool }
 
 // Returns none for a word that doesn't address the reader, or is unlikely to.
 pub fn usage(piece: Piece, answers: Answers) -> Usage? {
+  // A word is never held against a message on a guess.
+  claim if result is some(used) and used.is_certain {
+    piece.mention is some(found)
+      and (found.doubt is none or answers.get(piece.span.start) is some(:reader(_)))
+  }
+
+  // An unanswered word that's beyond doubt suits just the addresses that could have typed it.
+  claim if piece.mention is some(found)
+      and found.doubt is none
+      and not found.is_unlikely
+      and not answers.has(piece.span.start) {
+    result is some(used) and used.is_certain and every address: Address {
+      used.addresses.has(address)
+        == any meaning in found.meanings { meaning.forms.said_to(address) == piece.span.text }
+    }
+  }
+
   mention = try piece.mention
   answer = answers.get(piece.span.start)
   chosen = chosen_forms(mention, answer)

@@ -68,6 +68,16 @@ pub fn Question.phrase_forms(self, forms: Forms) -> Forms {
 
 // What one answer says about each word that the question covers.
 pub fn Question.spread(self, answer: Answer) -> Answers {
+  // A click answers only for the word that was asked about, and for those that follow its lead.
+  claim every start, _ in result {
+    any word in @phrase {
+      word.piece.span.start == start and asked_at(word) == @start()
+    }
+  }
+
+  claim if result.get(@start()) is some(given) { given == answer }
+  claim every _, given in result { (given is :leave) == (answer is :leave) }
+
   var answers: Answers = Map()
   for word in @phrase {
     if asked_at(word) != @start() { continue }

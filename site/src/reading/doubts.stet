@@ -28,6 +28,7 @@ pub spec fn might_be_something_else(lexicon: Lexicon, word: Str) -> Bool {
   lexicon.forms_of(word).any(form => form.person != :vos and form.person != :tu)
     or word is "le" | "lo" | "la" | "se" | "su" | "sus" | "suyo" | "suya" | "suyos" | "suyas"
     or lexicon.infinitive(word) is some(infinitive) and infinitive.pronouns.first != "te"
+    or lexicon.commands_in(word).any(it => it.form.person == :third and it.pronouns.first == "se")
     or lookalikes.has(word)
     or rarely_reader.has(word)
 }
