@@ -50,7 +50,9 @@ fn unchanged_ends(before: Str, after: Str) -> (Int, Int) {
     text[start..text.size - end].cut_in(sentence_ends).1 is some(rest) and not rest.is_blank()
   })
 
-  (if crosses_sentences { sentence_start(before, start) } else { start }, end)
+  if not crosses_sentences { return (start, end) }
+  sentence = sentence_start(before, start)
+  (sentence, before[sentence..].common_suffix(after[sentence..]).size)
 }
 
 // The sentence up to the end of the word at `start`.

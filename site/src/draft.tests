@@ -1,3 +1,5 @@
+import ./grammar/address { shared }
+
 // A ^ marks each word that has an answer.
 fn after_edit(before: Str, text: Str) -> Text {
   var draft = Draft {}
@@ -45,4 +47,68 @@ test "a saved answer that points nowhere does no harm" (start: i32, before: Text
 test "an answer doesn't pass to another sentence that begins the same way" {
   expect after_edit("Hola. ^Puede ir. Puede ser.", "Hola. Puede ser.") == "Hola. Puede ser."
   expect not after_edit("Hola. ^Puede ir.", "Hola. Puede ser. Puede ir.").contains("^Puede ser")
+}
+
+// Sentences that begin alike are the easiest to mix up.
+table Opening | text: Str {
+  bare        | ""
+  condition   | "Si "
+  accented    | "Quizá "
+}
+
+table Ending | text: Str {
+  period     | ". "
+  question   | "? "
+  line       | "\n"
+}
+
+data Sentence { opening: Opening, ending: Ending }
+type Edit = insert(Sentence) | delete | add_subject | add_to_end
+
+// Each sentence has one "puede", and a name that tells it from the others.
+fn Sentence.text(self, name: Str) -> Text { "{@opening.text}puede {name}{@ending.text}" }
+
+fn answer_for(sentence: Str) -> Answer { :reader(shared(sentence, sentence)) }
+
+fn answered(sentences: [Text], has_answer: fn(Str) -> Answer?) -> Draft {
+  var draft = Draft {}
+  for sentence in sentences {
+    start = draft.text.size + sentence.cut_text("puede").0.size
+    if has_answer(sentence) is some(answer) { draft.answers[start] = answer }
+    draft.text.add(sentence)
+  }
+
+  draft
+}
+
+test "an edit to one sentence leaves the answers of the others on their own words" (
+  first: Sentence,
+  others: List<Sentence>,
+  place: u8,
+  change: Edit,
+) {
+  all = [first] + others
+  before = List.filled_by(all.size, index => all[index].text("{index}x{index}"))
+  at = Int(place) % before.size
+
+  var after = copy before
+  match change {
+    :insert(sentence) => after.insert(at, sentence.text("nueva"))
+    :delete => _ = after.remove(at)
+    :add_subject => after[at] = "Ana {before[at]}"
+    :add_to_end => after[at] = before[at].replace("puede", "puede venir")
+  }
+
+  expected = answered(after, sentence => {
+    original = sentence.replace(" venir", "")
+    if before.has(original) { answer_for(original) } else { none }
+  })
+
+  draft = answered(before, sentence => answer_for(sentence))
+  expect draft.edited(expected.text) == expected
+}
+
+test "an answer stays when a sentence that begins the same way is put before its own" {
+  expect after_edit("Hola. ^Puede ir.", "Hola. Puede ser. Puede ir.")
+    == "Hola. Puede ser. ^Puede ir."
 }
