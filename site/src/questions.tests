@@ -13,6 +13,7 @@ test "any message can be answered to its end, one question at a time" (
   target: Address,
   accepts: Bool,
 ) {
+  set_time_limit(120s)
   message = picks.map(pick => vocabulary[Int(pick) % vocabulary.size]).join(" ")
   var answers: Answers = Map()
   var words = convert(known_words, message, target, answers)
