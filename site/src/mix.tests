@@ -1,4 +1,6 @@
+import ./conversion { convert, whole_text }
 import ./grammar/address { Forms }
+import ./grammar/helpers { known_words }
 import ./grammar/lexicon { Lexicon }
 import ./reading/pieces { read }
 
@@ -32,4 +34,29 @@ test "an uncertain word strays only once it's known to be about the reader" {
   expect mix(lexicon, "puede, fijate, avisame", :vos, answers) == "vos: puede"
   answers[0] = :leave
   expect mix(lexicon, "puede, fijate, avisame", :vos, answers) == "vos: "
+}
+
+const phrases: List<Text> = [
+  "avisame", "Fíjate", "DÍGAMELO", "si podés", "si tienes", "no te olvides", "te aviso", "te llamo",
+  "te lo mando", "quería contarte", "con vos", "contigo", "para ti", "de Ud.", "usted", "tú",
+  "tu clave", "su clave", "puede", "no se preocupe", "las pruebas", "«podés»",
+]
+
+type Picks = List<u8> where it.size <= 20
+
+test "once its questions are answered, a converted message has no strays" (
+  picks: Picks,
+  target: Address,
+) {
+  message = picks.map(pick => phrases[Int(pick) % phrases.size]).join(", ")
+  var answers: Answers = Map()
+  for word in convert(known_words, message, target, Map()) {
+    if word.verdict == :waiting and word.piece.mention is some(mention) {
+      answers[word.piece.span.start] = :reader(mention.meanings[0].forms)
+    }
+  }
+
+  converted = whole_text(convert(known_words, message, target, answers))
+  expect (converted, mix(known_words, converted, target)) == (converted, "{target.label}: ")
+  expect whole_text(convert(known_words, converted, target, Map())) == converted
 }

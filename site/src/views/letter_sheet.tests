@@ -1,4 +1,5 @@
-import test_tabs { css }
+import test_tabs { BrowserTab, css }
+import ../grammar/helpers as grammar { lookalike_sentences, reference_verbs }
 import ../helpers { letter, open_with, tu_client, usted_client, vos_client }
 
 with test_tabs
@@ -41,4 +42,42 @@ test "an empty draft has nothing to copy" {
   tab = open_with(" ", vos_client)
   expect tab.is_disabled("Copy")
   expect tab.is_visible("Write or paste a draft, and it appears here in vos.")
+}
+
+// Typing a long draft would convert it again at each key.
+fn open_pasted(draft: Str, client: Str) -> BrowserTab {
+  tab = open_with("", client)
+  tab.paste("Draft", draft)
+  tab
+}
+
+// The tests of the rules run as native code, so these two try the JavaScript that people get.
+test "the page converts every verb's command as the reference has it" {
+  commands = reference_verbs
+    .filter_map(verb => verb.command_with("noslo", "noslo"))
+    // "Vénoslo" is from ver for vos, but may be from ir for tú, so it waits.
+    .filter(forms => forms.vos != "vénoslo")
+  tab = open_pasted(commands.map(forms => forms.vos).join(", "), tu_client)
+  expect letter(tab) == commands.map(forms => forms.tu).join(", ")
+  tab.click(usted_client)
+  expect letter(tab) == commands.map(forms => forms.usted).join(", ")
+}
+
+test "the page copies nouns, quotations and code just as they were typed" {
+  kept = lookalike_sentences.join("\n") + """
+
+
+    «mirá (el anexo);
+    avisame», ‘dijo ‘sí’ y avisame’ y los '90
+    > pa' vos
+
+        x = 1
+        avisame
+    ```\{r}
+    vos
+    ```
+    """
+  tab = open_pasted("{kept}\nAvisame.", usted_client)
+  tab.click("Copy")
+  expect tab.copied() == "{kept}\nAvíseme."
 }

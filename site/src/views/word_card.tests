@@ -127,3 +127,16 @@ test "the word that's on the card is outlined, and so is the choice in force" {
   expect tab.texts(css(".word[aria-current=true]")) == ["Avísame"]
   expect tab.texts(css(".choice[aria-pressed=true] b")) == ["Avísame"]
 }
+
+test "two tabs that answer and edit the same draft keep each other's answers" {
+  first = open_with("Puede venir. Traiga su clave.", tu_client)
+  second = open_tab("/")
+  first.click("Puedes: poder, present")
+  second.click("su")
+  second.click("tu: possessive")
+  first.press_in("Draft", "home")
+  first.paste("Draft", "Hola. ")
+  second.click("Trae: traer, command")
+  expect letter(first) == "Hola. Puedes venir. Trae tu clave."
+  expect letter(second) == "Hola. Puedes venir. Trae tu clave."
+}
