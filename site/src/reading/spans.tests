@@ -58,6 +58,10 @@ test "addresses and identifiers" {
     "<tu>",
     "$tu",
     "tu::te",
+    "tu[0]",
+    "tu=1",
+    "tu\\casa",
+    "\\vos",
   )
   expect found("Mirá {name}, dale.", :code) == [name]
 }
@@ -96,6 +100,7 @@ test "a quotation isn't cut short by a mark inside it" {
     `"dijo ("vos") y vos"`,
     `"dijo:"vos" y vos"`,
     `"dijo "...vos" y vos"`,
+    `"dijo ("¿vos?") y vos"`,
     `“mide 27" y vos”`,
     "‘dijo ‘vos’ y vos’",
     "'dijo '¿vos?' y vos'",
@@ -125,6 +130,21 @@ test "con joins a vos on the next line, but not in another paragraph or in code"
   expect found("con\nvos", :word) == ["con\nvos"]
   expect found("con\n\nvos", :word) == ["con", "vos"]
   expect found(each("con\nvos = 1", "con\n\n    vos", "con vos()"), :word) == ["con"]
+}
+
+test "each sign of a statement is enough by itself" {
+  line = each("$ dale vos", "// dale vos", "si vos \{", "dale vos }", "dale (vos);", "vos = 1")
+  expect found("a\n{line}\nb", :code) == [line]
+}
+
+test "a quoted line may be indented a little, and an indented list is still prose" {
+  expect found("a\n  > vos", :quotation) == ["  > vos"]
+  expect found("a\n\n    * vos", :code).is_empty()
+}
+
+test "a backtick or an apostrophe doesn't pair with one in another paragraph or word" {
+  expect found("`a\n\nb `c`", :code) == ["`a", "`c`"]
+  expect found(each("los '90\n\npa' vos", "pa' vos y pa' mí"), :quotation).is_empty()
 }
 
 // The tests from here on build messages out of parts. "Vos" is only ever put in quotations and
