@@ -1,6 +1,6 @@
 // Cuts a message into words, the gaps between them, quotations and code.
 import ./code
-import ./letters { is_word_letter, word_size }
+import ./letters { first_line, word_size }
 import ./quotations
 
 pub type Kind = word | gap | quotation | code
@@ -26,7 +26,7 @@ pub fn scan(message: Str) -> List<Span> {
 
   var spans = List<Span>(), start = 0, is_new_line = true
   while start < message.size {
-    invariant 0 <= start <= message.size
+    // The spans so far are the message up to here.
     invariant spans.flat_map(span => span.text.bytes) == message.bytes[..start]
     invariant every span in spans { span.start < start }
     invariant is_new_line or not is_on_quoted_line(message.bytes, start)
@@ -50,14 +50,17 @@ pub spec fn is_on_quoted_line(message: [u8], at: Int) -> Bool {
   }
 }
 
+spec fn reaches_end_of_line(message: [u8], start: Int, end: Int) -> Bool {
+  any at in start..=end { at == message.size or message.get(at) == '\n' }
+}
+
 // This and the functions below give where something ends. A line is looked at as soon as it's
 // reached, even if that's partway along it, after a quotation that began above.
 fn next_span(message: Str, start: Int, is_new_line: Bool) -> (Kind, Int) {
   require 0 <= start < message.size
   claim result.1 > start
   claim if is_new_line and is_on_quoted_line(message.bytes, start) {
-    result.0 != :word
-      and any at in start..=result.1 { at == message.size or message.bytes[at] == '\n' }
+    result.0 != :word and reaches_end_of_line(message.bytes, start, result.1)
   }
 
   if is_new_line and rest_of_line(message, start) is some(found) { return found }
@@ -75,12 +78,20 @@ fn next_span(message: Str, start: Int, is_new_line: Bool) -> (Kind, Int) {
 fn rest_of_line(message: Str, start: Int) -> (Kind, Int)? {
   claim if result is some((kind, end)) { kind != :word and end > start }
   claim if is_on_quoted_line(message.bytes, start) {
-    result is some((_, end))
-      and any at in start..=end { at == message.size or message.bytes[at] == '\n' }
+    result is some((_, end)) and reaches_end_of_line(message.bytes, start, end)
   }
 
   line_start = (message.bytes[..start].find_last('\n') else -1) + 1
   (before, lines) = (message[..line_start], message[line_start..])
+
+  // These two say which line a quoted byte is on, and where that line ends.
+  prove if is_on_quoted_line(message.bytes, start) {
+    lines.starts_with(">") and start < line_start + first_line(lines).size
+  }
+
+  spec line_end = line_start + first_line(lines).size
+  prove line_end == message.size or message.bytes.get(line_end) == '\n'
+
   if start == line_start and code.tilde_fence(lines) is some(size) { return (:code, start + size) }
 
   (kind, size) = try unfenced_lines(before, lines)
@@ -89,11 +100,15 @@ fn rest_of_line(message: Str, start: Int) -> (Kind, Int)? {
 }
 
 fn unfenced_lines(before: Str, lines: Str) -> (Kind, Int)? {
+  claim if result is some((kind, size)) { kind != :word and size >= first_line(lines).size }
+  claim if lines.starts_with(">") { result is not none }
+
   if code.indented_block(before, lines) is some(size) { return (:code, size) }
   if quotations.quoted_line(lines) is some(size) { return (:quotation, size) }
   (:code, try code.statement(lines))
 }
 
+// The quotation's own marks are left out when looking for others that it leaves open.
 fn quoted(message: Str, start: Int, size: Int) -> (Kind, Int) {
   var inside = message[start..start + size]
   _ = inside.next_char()
@@ -105,19 +120,24 @@ fn quoted(message: Str, start: Int, size: Int) -> (Kind, Int) {
 // Goes past `end` if a quotation or backticks open before it and close later. Otherwise the rest of
 // them would be taken for the writer's own words.
 fn close_marks(message: Str, from: Int, end: Int) -> Int {
+  require end <= message.size
   claim result >= end
 
   var at = from
   while at < end {
     decreases end - at
 
-    rest = message[at..]
-    at += quotations.quotation(message[..at], rest)
-      else code.in_backticks(rest)
-      else rest.first_chars(1).size
+    at += step_size(message[..at], message[at..])
   }
 
   at
+}
+
+// The size of a quotation or of backticks, or else of one letter.
+fn step_size(before: Str, rest: Str) -> Int {
+  claim rest.is_empty() or result > 0
+
+  quotations.quotation(before, rest) else code.in_backticks(rest) else rest.first_chars(1).size
 }
 
 // "Con vos" counts as one word, since it becomes "contigo". So does "Ud." with its period.
