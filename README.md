@@ -22,18 +22,24 @@ It's written in Stet, whose pages are experimental. It has been tried only in Ch
 
 ## The rules that it keeps
 
-The proofs are about the source code, and about calls that return.
+The proofs are about the source code, and about calls that return. No rule is checked at run time.
 
 | Rule | Proved | Only tested |
 |-|-|-|
-| What might be a third person or a noun is never converted without asking. | These change only after an answer that they're about the reader: any word that the lexicon has as another person's form; le, lo, la, se, su and suyo; an infinitive with any pronoun but te; and the words in `lookalikes.stet`. | That the lexicon has the right forms, and that names and impersonal commands such as "véase" are asked about. The lookalikes were listed by hand, so a rare noun may be missing. |
-| Quotations, code and verbs outside the list stay exactly as typed. | The message is cut into pieces with nothing lost or added. A piece changes only if it was found to be a word, and is a pronoun or is in the lexicon. | Finding the quotations and the code, and looking words up. |
-| Accents are worked out again whenever a pronoun attaches. | Attaching changes no letter but for accents, keeps the stress on the same vowel, and writes an accent only where the word would be misread without it. | The rule for where a word is stressed, which that proof relies on, and that each conversion attaches the right parts. |
-| What's known gets converted, and the rest waits. | A word with one meaning and no doubt takes the client's form, and an answer is obeyed. An unanswered word that has a meaning which would be spelled otherwise waits. | Finding a word's meanings, all conjugation, and the hunches about which waiting words to bring up. |
-| Strays are marked just when a message is mixed. | The main address leaves the fewest strays, and a tie goes to the client. There are strays just when no one address suits every certain word. | Which addresses each word suits. |
-| An answer is about one word. | An answer outlasts an edit only on a word that had it before, with its sentence unchanged up to the end of that word. | That answers do outlast other edits, and finding where the sentence starts. |
+| What might be a third person or a noun is never converted without asking. | These change only after an answer that they're about the reader, and only to the form that was chosen: any word that the lexicon has as another person's form; le, lo, la, se, su and suyo; an infinitive with any pronoun but te; a command for usted with se, such as "véase"; and the words in `lookalikes.stet`. | That the lexicon and `lookalikes.stet` hold the right words, since the proof reads the same lists as the code. Each is tested against a reference. Also that names are asked about. |
+| Quotations, code and verbs outside the list stay exactly as typed. | The message is cut into pieces with nothing lost or added, and the cutting comes to an end. A piece changes only if it was found to be a word, and is a pronoun or is in the lexicon. No word that starts on a line whose first character is `>` changes. | Finding all other quotations and code, and looking words up. Each kind of quotation, and of code in backticks, blocks or lines, is tried in generated messages, nested and beside the others. Addresses and identifiers have only examples. |
+| Accents are worked out again whenever a pronoun attaches. | Attaching changes no letter but for accents, and writes just the accent that the rules in `orthography.stet` call for, to keep the verb's stress. Those rules count syllables as a school grammar does, and share nothing with the code. | That those rules are Spanish's, and that each conversion attaches the right parts. They treat h as any other consonant, which matters to no listed verb. |
+| What's known gets converted, and the rest waits. | A word with one meaning and no doubt takes the client's form, and an answer that's one of its meanings is obeyed. An unanswered word with any doubt stays as typed. One that has a meaning which would be spelled otherwise waits. | Finding a word's meanings, that no word is doubted without cause, all conjugation, and the hunches about which waiting words to bring up. |
+| Strays are marked just when a message is mixed. | The main address leaves the fewest strays, and a tie goes to the client. There are strays just when no one address suits every certain word. A word with a doubt isn't certain until it's answered. | Which addresses each word suits, beyond what its meanings say, and that a converted message has no strays. |
+| An answer is about one word. | No two words share the place that an answer is filed under. A click answers only for its own word and those that follow its lead. An answer outlasts an edit only on a word that had it before, with its sentence unchanged up to the end of that word. | That answers do outlast other edits, which words follow another's lead, and finding where a word ends. A sentence that's repeated word for word could take its twin's answer. |
 
 What the page draws, saves and copies is only tested.
+
+There are two references, in site/src/grammar, and only the tests read them. `reference_verbs.txt` has
+the principal parts of every verb. From those the tests derive each form for vos, tú and usted, with
+and without pronouns, and check what it converts to. `reference_lookalikes.txt` uses every lookalike
+in a sentence. Both were written by hand, with no dictionary or native speaker to ask. So they catch a
+slip in a list, but a rare noun that's missing from both would still convert unasked.
 
 ## Where the brief was silent
 
@@ -43,10 +49,13 @@ What the page draws, saves and copies is only tested.
 - **Vos takes Argentina's standard subjunctive,** "puedas". "Podás" is understood, and kept for vos.
 - **For usted, "te" is le, lo, la or se.** The page asks unless the verbs around it settle which.
 - **A quotation** is anything in «», “”, "" or single quotes, or a line that starts with `>`. One that's
-  never closed runs to the end of its paragraph, unless it starts with a single quote.
-- **Code** is anything in backticks or fences, an indented block, a line that's plainly a statement,
-  and any address, path, flag or identifier, which includes hyphenated words. Other code needs
-  backticks.
+  never closed runs to the end of its paragraph, unless it starts with a single quote. A `"` straight
+  after a digit stands for inches, and opens nothing.
+- **Code** is anything in backticks or fences, an indented block after a blank line, a line that's
+  plainly a statement, and any address, path, `--flag` or identifier, which includes hyphenated words.
+  Other code needs backticks.
+- **Where they overlap, both are kept.** A quotation or a fence that opens on a quoted line or a line
+  of code is kept to its own end. So a stray `"` there leaves the rest of its paragraph as typed.
 - **It doesn't correct spelling.** "Tenes" and "digame" are asked about, since they lack an accent.
 - **It converts grammar and not tone.** "Che" and "un abrazo" are yours to change, and ustedes is left
   alone. A verb that isn't listed is pointed out if its ending gives it away, as with "deployá", but
@@ -60,7 +69,8 @@ The whole draft is read again at each key. That took about 30 ms for 3,000 chara
 In site/src, `grammar/` conjugates and spells, `reading/` finds what each word may mean, and
 `conversion`, `mix`, `questions`, `draft` and `clients` hold the rest of the rules. The state is in
 `editor` and `client_book`, and `views/` draws it. To add a verb, put it in `grammar/verb_list.stet`, and
-put any of its vos or tú forms that's also a noun in `grammar/lookalikes.stet`.
+write its row in `reference_verbs.txt`. Put any of its vos or tú forms that's also a noun in
+`grammar/lookalikes.stet`, with a sentence in `reference_lookalikes.txt`.
 
 The page uses Stet's look, icons, dialogs, menus, toasts and data table. It leaves these parts:
 
