@@ -140,3 +140,16 @@ test "two tabs that answer and edit the same draft keep each other's answers" {
   expect letter(first) == "Hola. Puedes venir. Trae tu clave."
   expect letter(second) == "Hola. Puedes venir. Trae tu clave."
 }
+
+test "an answer is forgotten when the words after it come to be about someone else" {
+  tab = open_with("Hola, Inés. No se preocupe", vos_client)
+  tab.click("te preocupes: preocupar, subjunctive")
+  for _ in "preocupe".chars { tab.press_in("Draft", "backspace") }
+  tab.paste("Draft", "rompe.")
+  expect letter(tab) == "Hola, Inés. No se rompe."
+
+  tab.type("Draft", "Le envío el informe")
+  tab.click("Te: object")
+  tab.paste("Draft", " a Juan.")
+  expect letter(tab) == "Le envío el informe a Juan."
+}
