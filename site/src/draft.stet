@@ -20,7 +20,7 @@ pub fn Draft.edited(self, text: Str) -> Draft {
   claim result.text == text
   claim every start, answer in result.answers {
     any old_start, old_answer in @answers {
-      answer == old_answer and lead_in(text, start) == lead_in(@text, old_start)
+      answer == old_answer and sentence_around(text, start) == sentence_around(@text, old_start)
     }
   }
 
@@ -61,10 +61,16 @@ fn lead_in(text: Str, start: Int) -> Str? {
   text[sentence_start(text, start)..end].trim_start()
 }
 
+// The sentence that `at` is in, as its parts before and after that.
+fn sentence_around(text: Str, at: Int) -> (Str, Str)? {
+  _ = try text.slice(at, text.size)
+  (text[sentence_start(text, at)..at].trim_start(), text[at..sentence_end(text, at)].trim_end())
+}
+
 fn sentence_start(text: Str, inside: Int) -> Int {
   require 0 <= inside <= text.size
 
-  // The claim on `edited` rests on this, so it names the marks itself.
+  // The claim on `edited` rests on this and the next, so they name the marks themselves.
   claim 0 <= result <= inside
   claim result == 0 or text[result - 1] is '.' | '!' | '?' | '\n'
   claim every at in result..inside { text[at] is not '.' | '!' | '?' | '\n' }
@@ -73,4 +79,16 @@ fn sentence_start(text: Str, inside: Int) -> Int {
   while start > 0 and not sentence_ends.has(text[start - 1]) { start -= 1 }
 
   start
+}
+
+fn sentence_end(text: Str, inside: Int) -> Int {
+  require 0 <= inside <= text.size
+  claim inside <= result <= text.size
+  claim result == text.size or text[result] is '.' | '!' | '?' | '\n'
+  claim every at in inside..result { text[at] is not '.' | '!' | '?' | '\n' }
+
+  var end = inside
+  while end < text.size and not sentence_ends.has(text[end]) { end += 1 }
+
+  end
 }
