@@ -1,7 +1,6 @@
 // The message as it was typed, and what the writer has said about its uncertain words.
 import json { Json }
 import ./grammar/address { Forms }
-import ./reading/letters { word_size }
 
 // An answer holds all three forms, so it's still good when another client is chosen.
 // Test an optional one with `is`. In Stet 56's pages, `== some(:leave)` is true of any answer.
@@ -14,8 +13,8 @@ pub type Answers = Map<Int, Answer>
 pub data Draft { text: Text = "", answers: Answers = Map() }
 pub Draft is Json
 
-// An answer follows its word through an edit. It's forgotten if the word changes, or anything
-// before it in its sentence does, since "Ana puede" isn't what was asked about "puede".
+// An answer follows its word through an edit. It's forgotten if its sentence changes, since neither
+// "Ana puede" nor "puede que llueva" is what was asked about "puede".
 pub fn Draft.edited(self, text: Str) -> Draft {
   claim result.text == text
   claim every start, answer in result.answers {
@@ -32,7 +31,7 @@ pub fn Draft.edited(self, text: Str) -> Draft {
   for start, answer in @answers {
     if same_start <= start < @text.size - same_end { continue }
     moved = if start < same_start { start } else { start + text.size - @text.size }
-    if lead_in(text, moved) == lead_in(@text, start) { answers[moved] = answer }
+    if sentence_around(text, moved) == sentence_around(@text, start) { answers[moved] = answer }
   }
 
   Draft { text, answers }
@@ -53,12 +52,6 @@ fn unchanged_ends(before: Str, after: Str) -> (Int, Int) {
   if not crosses_sentences { return (start, end) }
   sentence = sentence_start(before, start)
   (sentence, before[sentence..].common_suffix(after[sentence..]).size)
-}
-
-// The sentence up to the end of the word at `start`.
-fn lead_in(text: Str, start: Int) -> Str? {
-  end = start + word_size(try text.slice(start, text.size))
-  text[sentence_start(text, start)..end].trim_start()
 }
 
 // The sentence that `at` is in, as its parts before and after that.

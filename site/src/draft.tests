@@ -22,8 +22,14 @@ test "an answer stays with its word as other sentences change" {
   expect after_edit("^Puede. Sí. ^Puede", "Puede. Quizá. Puede") == "^Puede. Quizá. ^Puede"
 }
 
-test "an answer stays as the rest of its sentence is typed" {
-  expect after_edit("Si ^puede", "Si puede, avise") == "Si ^puede, avise"
+test "an answer stays as its sentence is closed and the next is typed" {
+  expect after_edit("Si ^puede", "Si puede.") == "Si ^puede."
+  expect after_edit("Si ^puede.", "Si puede. Avise") == "Si ^puede. Avise"
+}
+
+test "an answer goes when the rest of its sentence changes" {
+  expect after_edit("Si ^puede", "Si puede, avise") == "Si puede, avise"
+  expect after_edit("Hola. ^Su pedido llegó.", "Hola. Su autor llegó.") == "Hola. Su autor llegó."
 }
 
 test "an answer goes when its word or what leads up to it changes" {
@@ -99,10 +105,8 @@ test "an edit to one sentence leaves the answers of the others on their own word
     :add_to_end => after[at] = before[at].replace("puede", "puede venir")
   }
 
-  expected = answered(after, sentence => {
-    original = sentence.replace(" venir", "")
-    if before.has(original) { answer_for(original) } else { none }
-  })
+  expected =
+    answered(after, sentence => if before.has(sentence) { answer_for(sentence) } else { none })
 
   draft = answered(before, sentence => answer_for(sentence))
   expect draft.edited(expected.text) == expected

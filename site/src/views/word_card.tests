@@ -46,7 +46,7 @@ test "a se that's typed after its verb was answered is asked about again" {
   tab = open_with("¿Puede", vos_client)
   tab.click("Podés: poder, present")
   tab.paste("Draft", " reunirse?")
-  expect letter(tab) == "¿Podés reunirse?"
+  expect letter(tab) == "¿Puede reunirse?"
   tab.click("Podés reunirte: poder, present")
   expect letter(tab) == "¿Podés reunirte?"
 }
