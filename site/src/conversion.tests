@@ -175,3 +175,15 @@ test "a verb that isn't listed stays as typed, even if a listed one is hidden in
   expect unasked(message, each(Address.all)) == message
   expect read(known_words, message).all(piece => piece.mention is none)
 }
+
+test "a flag, a placeholder or the end of a broken word isn't converted unasked" {
+  message = each(
+    "docker exec -ti web",
+    "netstat -tu",
+    "Hola \{vos}, va \{\{tu}} clave",
+    "https://x.ar/?q=a'vos",
+    "clien\u{ad}te paga",
+    "clien-\nte paga",
+  )
+  for target in Address.all { expect unasked(message, target) == message }
+}
