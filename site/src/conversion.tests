@@ -187,3 +187,23 @@ test "a flag, a placeholder or the end of a broken word isn't converted unasked"
   )
   for target in Address.all { expect unasked(message, target) == message }
 }
+
+// One of each sort of word that's converted without a question, and what it is for usted.
+const certain_words: List<(Text, Text)> = [
+  ("vos", "usted"), ("ti", "usted"), ("contigo", "con usted"), ("tus", "sus"), ("podés", "puede"),
+  ("avisame", "avíseme"), ("dártelo", "dárselo"),
+]
+
+test "a word is converted unasked just if the marks that touch it are those of prose" {
+  (word, formal) = each(certain_words)
+  for mark in `!#$%&'*+,-./:;<=>?@[\]^_{|}~)¿¡—…🙂`.char_list() + ['\u{ad}'] {
+    is_prose = "!*,.:;?_)¿¡—…🙂".char_list().has(mark)
+    expected = if is_prose { formal } else { word }
+    expect unasked("y {mark}{word} ya", :usted) == "y {mark}{expected} ya"
+    expect unasked("y {word}{mark} ya", :usted) == "y {expected}{mark} ya"
+  }
+}
+
+test "a dash that starts an item of a list isn't taken for a flag" {
+  expect unasked("-Avisame\n- avisame\n(avisame)", :usted) == "-Avíseme\n- avíseme\n(avíseme)"
+}
