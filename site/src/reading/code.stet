@@ -1,7 +1,7 @@
-// Finds code, addresses and identifiers. Each public function gives the size of the code that
-// `rest` starts with.
+// Finds code, addresses and identifiers. Each public function that takes a `rest` gives the size of
+// the code that it starts with.
 import unicode
-import ./letters { first_line, first_paragraph, is_word_letter }
+import ./letters { ends_with_letter, first_line, first_paragraph, is_word_letter }
 
 // This and the next two are for a `rest` that starts a line.
 pub fn tilde_fence(rest: Str) -> Int? {
@@ -34,6 +34,18 @@ pub fn identifier(rest: Str) -> Int? {
   if is_identifier(chunk) { chunk.size } else { none }
 }
 
+// Whether a word is touched by a symbol, as in "-ti" or "{vos}". That isn't enough to call it code,
+// since people write "-si podés-" too. A line may also have been broken inside a longer word.
+pub fn touches_symbol(before: Str, word: Str, after: Str) -> Bool {
+  is_bulleted = (before == "-" or before.ends_with("\n-")) and word != unicode.lower(word)
+  is_broken = before.ends_with("-\n") and ends_with_letter(before.trim_suffix("-\n"))
+  is_broken
+    or (symbols.any(symbol => before.ends_with(symbol)) and not is_bulleted)
+    or symbols.any(symbol => after.starts_with(symbol))
+}
+
+// The last is a soft hyphen, which can't be seen.
+const symbols = "#$%&'+-/<=>@[\\]^\{|}~\u{ad}".char_list().map(symbol => "{symbol}")
 const backtick = ascii_set("`")
 const tilde = ascii_set("~")
 const closing_punctuation = ascii_set(".,;:!?*_")

@@ -1,5 +1,6 @@
 // What stands around a word: its neighbors, and its place in the sentence.
 import unicode
+import ./code
 import ./spans { Span }
 
 // A word, a quotation, some code, or a mark that ends a clause. Spaces are left out.
@@ -11,12 +12,13 @@ pub data Token {
   is_capitalized: Bool = false,
   // It has a capital that the sentence doesn't call for, or it's a quotation or code.
   is_name: Bool = false,
+  might_be_code: Bool = false,
 }
 
 // The spelling that a word is looked up by.
 pub fn lookup_key(text: Str) -> Text { unicode.nfc(unicode.lower(unicode.words(text).join(" "))) }
 
-pub fn tokens(spans: [Span]) -> List<Token> {
+pub fn tokens(message: Str, spans: [Span]) -> List<Token> {
   var found = List<Token>(), starts_sentence = true, line_breaks = 0
   for span in spans {
     if span.kind == :gap and is_spacing(span.text) {
@@ -24,7 +26,7 @@ pub fn tokens(spans: [Span]) -> List<Token> {
       continue
     }
 
-    token = token_for(span, starts_sentence or line_breaks > 0)
+    token = token_for(message, span, starts_sentence or line_breaks > 0)
 
     // A line that was only wrapped goes on in lower case.
     if line_breaks > 1 or (line_breaks == 1 and (token.is_capitalized or span.kind == :gap)) {
@@ -47,7 +49,7 @@ pub fn tokens(spans: [Span]) -> List<Token> {
 // Markdown's marks for emphasis don't come between two words.
 fn is_spacing(gap: Str) -> Bool { gap is "*" | "_" or unicode.trim(gap).is_empty() }
 
-fn token_for(span: Span, starts_sentence: Bool) -> Token {
+fn token_for(message: Str, span: Span, starts_sentence: Bool) -> Token {
   start = span.start
   match span.kind {
     :gap => Token { start, word: "", starts_sentence: span.text is "¿" | "¡" }
@@ -56,7 +58,8 @@ fn token_for(span: Span, starts_sentence: Bool) -> Token {
       letters = span.text.char_list()
       is_capitalized = unicode.is_upper(letters[0])
       is_name = letters[if starts_sentence { 1 } else { 0 }..].any(unicode.is_upper)
-      Token { start, word: lookup_key(span.text), starts_sentence, is_capitalized, is_name }
+      might_be_code = code.touches_symbol(message[..start], span.text, message[start + span.text.size..])
+      Token { start, word: lookup_key(span.text), starts_sentence, is_capitalized, is_name, might_be_code }
     }
   }
 }
@@ -77,6 +80,7 @@ pub fn Context.word(self) -> Str {
 
 pub fn Context.start(self) -> Int { @tokens[@at].start }
 pub fn Context.is_name(self) -> Bool { @tokens.get(@at)?.is_name else false }
+pub fn Context.might_be_code(self) -> Bool { @tokens[@at].might_be_code }
 pub fn Context.starts_sentence(self) -> Bool { @tokens[@at].starts_sentence }
 
 // Whether the period of an abbreviation here is also the sentence's.

@@ -5,7 +5,7 @@ import ../grammar/lookalikes { lookalikes, rarely_reader }
 import ./context { Context }
 import ./word_classes { is_determiner, is_usted }
 
-pub type Doubt = third_person | speaker | noun | name | missing_accent
+pub type Doubt = third_person | speaker | noun | name | missing_accent | code
 
 pub fn doubt_about(lexicon: Lexicon, word: Str, context: Context) -> Doubt? {
   claim if might_be_something_else(lexicon, word) { result is not none }
@@ -17,6 +17,7 @@ pub fn doubt_about(lexicon: Lexicon, word: Str, context: Context) -> Doubt? {
   if rarely_reader.has(word) { return :noun }
   if has_third_person_ending(lexicon, word) { return :third_person }
   if lacks_accent(lexicon, word) { return :missing_accent }
+  if context.might_be_code() { return :code }
 
   // People write "Usted" with a capital out of respect.
   if context.is_name() and not is_usted(word.trim_prefix("con ")) { return :name }

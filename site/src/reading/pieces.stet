@@ -28,7 +28,7 @@ pub fn read(lexicon: Lexicon, message: Str) -> List<Piece> {
   claim every piece in result { is_cautious(lexicon, piece) }
 
   spans = scan(message)
-  words = tokens(spans)
+  words = tokens(message, spans)
   spans.map(span => {
     mention = mention_in(lexicon, span, words)
     is_unlisted_verb = span.kind == :word
