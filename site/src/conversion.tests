@@ -207,3 +207,8 @@ test "a word is converted unasked just if the marks that touch it are those of p
 test "a dash that starts an item of a list isn't taken for a flag" {
   expect unasked("-Avisame\n- avisame\n(avisame)", :usted) == "-Avíseme\n- avíseme\n(avíseme)"
 }
+
+test "an abbreviation for a unit isn't converted unasked" {
+  message = each("Van 10 ud. a $500 por ud.", "Sembraron 500 has, de 1.200 has.")
+  for target in Address.all { expect unasked(message, target) == message }
+}

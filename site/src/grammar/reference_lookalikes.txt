@@ -31,6 +31,12 @@ Un barco a [vela] dejó [estela], y dos sin [velas] dejaron [estelas].
 Compraron [velo] blanco y dos [velos] negros.
 Calculamos [senos] y cosenos en dos [terminales].
 Contamos cinco [sépalos], y otro [sépalo] seco.
+Instalaron [canceles] de baño.
+Cobraron demasiados [fueras] de juego.
+
+# English, as programmers and their clients use it
+Falla [create], pero no [terminate].
+Faltan [copies] e [invites] para clientes de real [estate].
 
 # Adjectives
 Van [adjuntas] las fotos, ya [completas].
