@@ -212,3 +212,16 @@ test "an abbreviation for a unit isn't converted unasked" {
   message = each("Van 10 ud. a $500 por ud.", "Sembraron 500 has, de 1.200 has.")
   for target in Address.all { expect unasked(message, target) == message }
 }
+
+// This doesn't depend on anyone's having thought of the noun.
+test "no form that's shaped like a plural is converted unasked after a number" {
+  number = each("3", "1.200", "dos", "muchas")
+  for word, _ in reference_words() {
+    if not (word.ends_with("as") or word.ends_with("es")) { continue }
+    expect unasked("{number} {word}", :usted) == "{number} {word}"
+  }
+}
+
+test "a word that can't be a plural is still converted after a number" {
+  expect unasked("A las 3 podés, y a las 4 avisame", :usted) == "A las 3 puede, y a las 4 avíseme"
+}
