@@ -45,7 +45,7 @@ slip in a list, but a rare noun that's missing from both would still convert una
 
 - **Spelling alone decides what's asked.** Even "usted puede" asks about "puede". A word that looks
   like a noun or someone else's verb, as in "las pruebas", gets a faint line instead of a question,
-  and converts only if you click it.
+  and converts only if you click it. After a number, "ud." and anything shaped like a plural ask too.
 - **Vos takes Argentina's standard subjunctive,** "puedas". "Podás" is understood, and kept for vos.
 - **For usted, "te" is le, lo, la or se.** The page asks unless the verbs around it settle which.
 - **A quotation** is anything in «», “”, "" or single quotes, or a line that starts with `>`. One that's

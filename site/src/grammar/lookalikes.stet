@@ -4,15 +4,16 @@
 
 fn word_set(text: Str) -> Set<Text> { Set.of(text.words().list().map(word => Text(word))) }
 
-// Nouns, adjectives, names, and forms of verbs that aren't on the list.
+// Nouns, adjectives, names, English words, and forms of verbs that aren't on the list.
 pub const lookalikes = word_set("""
-  abras adjuntas agendas andas andes armas ayudas borras buscas cancelas cargas cargues cierres
-  cobras cobres comas comete completas compras consultas contestas contestes copias correrías
-  cuentas date debes deciles dejes descargas descargues dinos disculpas diste dormite dudas elegías
-  empieces entregas eras escribas escuchas esperas fijas firmas firmes guardas hablas haces hayas
-  haz informes léame léeme llamas mandala mándala mandalas mándalas mandas miras molestas muestras
-  paganos pagas pasas pases perdones preguntas presentes pruebas publicas quedas sacas sal sales
-  salte saludes saques subas sumas tomas tomás tomate vete viste vivas
+  abras adjuntas agendas andas andes armas ayudas borras buscas cancelas canceles cargas cargues
+  cierres cobras cobres comas comete completas compras consultas contestas contestes copias copies
+  correrías create cuentas date debes deciles dejes descargas descargues dinos disculpas diste
+  dormite dudas elegías empieces entregas eras escribas escuchas esperas estate fijas firmas firmes
+  fueras guardas hablas haces hayas haz informes invites léame léeme llamas mandala mándala mandalas
+  mándalas mandas miras molestas muestras paganos pagas pasas pases perdones preguntas presentes
+  pruebas publicas quedas sacas sal sales salte saludes saques subas sumas terminate tomas tomás
+  tomate vete viste vivas
   """)
 
 // These are nearly always something else, so the page marks them only faintly.

@@ -12,6 +12,7 @@ pub data Token {
   is_capitalized: Bool = false,
   // It has a capital that the sentence doesn't call for, or it's a quotation or code.
   is_name: Bool = false,
+  is_number: Bool = false,
   might_be_code: Bool = false,
 }
 
@@ -51,15 +52,27 @@ fn is_spacing(gap: Str) -> Bool { gap is "*" | "_" or unicode.trim(gap).is_empty
 
 fn token_for(message: Str, span: Span, starts_sentence: Bool) -> Token {
   start = span.start
+
+  // With a period in it, as in "1.200", a number is cut out as code.
+  is_number = span.text.bytes.all(byte => byte.is_digit() or byte == '.')
   match span.kind {
     :gap => Token { start, word: "", starts_sentence: span.text is "¿" | "¡" }
-    :quotation | :code => Token { start, word: "…", is_name: true }
+    :quotation | :code => Token { start, word: "…", is_name: true, is_number }
     :word => {
       letters = span.text.char_list()
       is_capitalized = unicode.is_upper(letters[0])
       is_name = letters[if starts_sentence { 1 } else { 0 }..].any(unicode.is_upper)
-      might_be_code = code.touches_symbol(message[..start], span.text, message[start + span.text.size..])
-      Token { start, word: lookup_key(span.text), starts_sentence, is_capitalized, is_name, might_be_code }
+      might_be_code =
+        code.touches_symbol(message[..start], span.text, message[start + span.text.size..])
+      Token {
+        start,
+        word: lookup_key(span.text),
+        starts_sentence,
+        is_capitalized,
+        is_name,
+        is_number,
+        might_be_code,
+      }
     }
   }
 }
@@ -80,6 +93,7 @@ pub fn Context.word(self) -> Str {
 
 pub fn Context.start(self) -> Int { @tokens[@at].start }
 pub fn Context.is_name(self) -> Bool { @tokens.get(@at)?.is_name else false }
+pub fn Context.is_number(self) -> Bool { @tokens.get(@at)?.is_number else false }
 pub fn Context.might_be_code(self) -> Bool { @tokens[@at].might_be_code }
 pub fn Context.starts_sentence(self) -> Bool { @tokens[@at].starts_sentence }
 

@@ -3,7 +3,7 @@
 import ../grammar/lexicon { Form, Lexicon }
 import ../grammar/lookalikes { lookalikes, rarely_reader }
 import ./context { Context }
-import ./word_classes { is_determiner, is_usted }
+import ./word_classes { is_determiner, is_quantity, is_usted }
 
 pub type Doubt = third_person | speaker | noun | name | missing_accent | code
 
@@ -21,7 +21,11 @@ pub fn doubt_about(lexicon: Lexicon, word: Str, context: Context) -> Doubt? {
 
   // People write "Usted" with a capital out of respect.
   if context.is_name() and not is_usted(word.trim_prefix("con ")) { return :name }
-  if is_determiner(context.previous().word()) { :noun } else { none }
+  if is_determiner(context.previous().word()) or might_be_counted(word, context) {
+    :noun
+  } else {
+    none
+  }
 }
 
 // What the brief says must never be converted without asking.
@@ -44,6 +48,14 @@ fn is_third_person_pronoun(word: Str) -> Bool {
 fn has_third_person_ending(lexicon: Lexicon, word: Str) -> Bool {
   (lexicon.infinitive(word) is some(infinitive) and infinitive.pronouns.first != "te")
     or lexicon.commands_in(word).any(it => it.pronouns.first == "se" and not it.form.is_familiar())
+}
+
+// A plural that no list has, or a unit such as "ud.", which also stands for "unidad".
+fn might_be_counted(word: Str, context: Context) -> Bool {
+  previous = context.previous()
+  follows_number = previous.is_number() or is_quantity(previous.word())
+  if word is "ud" | "ud." { return follows_number or previous.word() == "por" }
+  follows_number and (word.ends_with("as") or word.ends_with("es"))
 }
 
 fn lacks_accent(lexicon: Lexicon, word: Str) -> Bool {

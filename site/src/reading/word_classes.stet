@@ -16,6 +16,13 @@ pub fn is_demonstrative(word: Str) -> Bool {
   word is "este" | "esta" | "estos" | "estas" | "ese" | "esa" | "esos" | "esas"
 }
 
+// These say how many, so a plural noun may follow.
+pub fn is_quantity(word: Str) -> Bool {
+  word is "dos" | "tres" | "cuatro" | "cinco" | "seis" | "siete" | "ocho" | "nueve" | "diez"
+    | "cien" | "mil" | "muchos" | "muchas" | "pocos" | "pocas" | "varios" | "varias" | "algunos"
+    | "algunas" | "otros" | "otras"
+}
+
 pub fn is_usted(word: Str) -> Bool { word is "usted" | "ud." | "ud" | "vd." | "vd" }
 
 pub fn is_other_subject(word: Str) -> Bool {

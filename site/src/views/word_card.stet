@@ -13,7 +13,7 @@ table explain(doubt: Doubt?) -> Str {
   some(:noun)           => "It might be a noun, or some other word."
   some(:name)           => "With those capitals it might be a name."
   some(:missing_accent) => "It might be a verb that's missing its accent."
-  some(:code) => "It might be code, or part of a longer word."
+  some(:code)           => "It might be code, or part of a longer word."
   none                  => "It's about your reader, but may mean more than one thing."
 }
 
