@@ -76,3 +76,9 @@ test "lo and la count only with a verb that's done to people" {
   sentence = each("la casa", "lo reviso", "lo llamás", "revisarlo")
   expect meanings(lexicon, sentence).is_empty()
 }
+
+test "what follows para may be for the reader to do" {
+  lexicon = Lexicon()
+  expect formal(lexicon, "el link que te mandé para ^darte de alta") == "darle darse"
+  expect formal(lexicon, "un contacto para ^comunicarte").starts_with("comunicarse")
+}
