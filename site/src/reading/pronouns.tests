@@ -1,3 +1,5 @@
+import ../grammar/conjugation { Person, Tense }
+import ../grammar/verb_list { verbs }
 import ./helpers { meanings_at }
 
 fn meanings(lexicon: Lexicon, sentence: Str) -> List<Text> {
@@ -81,4 +83,17 @@ test "what follows para may be for the reader to do" {
   lexicon = Lexicon()
   expect formal(lexicon, "el link que te mandé para ^darte de alta") == "darle darse"
   expect formal(lexicon, "un contacto para ^comunicarte").starts_with("comunicarse")
+}
+
+test "no word before para rules out the reader, unless it says why the writer is in touch" {
+  lexicon = Lexicon()
+  for verb in verbs {
+    for tense in Tense.all {
+      for word in Person.all.filter_map(person => verb.form(tense, person)) {
+        is_in_touch = word is "escribo" | "escribimos" | "llamo" | "llamamos"
+        expected = if is_in_touch { "darle" } else { "darle darse" }
+        expect (word, formal(lexicon, "{word} para ^darte")) == (word, expected)
+      }
+    }
+  }
 }
