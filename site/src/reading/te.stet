@@ -73,18 +73,21 @@ pub fn main_verb(lexicon: Lexicon, context: Context) -> Frozen<Verb>? {
 
 fn infinitive_subject(lexicon: Lexicon, context: Context) -> Subject {
   previous = context.previous()
-  is_purpose = previous.word() == "para"
-  governor = if is_purpose or is_link(previous.word()) { previous.previous() } else { previous }
+
+  // In "te escribo para contarte" the writer does both, but not in "el link que mandé para
+  // sumarte".
+  if previous.word() == "para" {
+    is_in_touch = previous.previous().word() is "escribo" | "escribimos" | "llamo" | "llamamos"
+    return if is_in_touch { :someone_else } else { :unknown }
+  }
+
+  governor = if is_link(previous.word()) { previous.previous() } else { previous }
   forms = statements(lexicon, governor.word())
-  lends_subject = not is_purpose and forms.any(form => is_auxiliary(form.verb.infinitive))
+  if not forms.any(form => is_auxiliary(form.verb.infinitive)) { return :unknown }
 
   match subject(lexicon, governor.word()) {
-    :reader if lends_subject => :reader
-    // In "te escribo para contarte" the writer does both, but not in "te invito a sumarte".
-    :someone_else
-        if (lends_subject or is_purpose) and forms.any(form => form.person is :yo | :we) => {
-      :someone_else
-    }
+    :reader => :reader
+    :someone_else if forms.any(form => form.person is :yo | :we) => :someone_else
     else => :unknown
   }
 }
