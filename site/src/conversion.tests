@@ -225,3 +225,8 @@ test "no form that's shaped like a plural is converted unasked after a number" {
 test "a word that can't be a plural is still converted after a number" {
   expect unasked("A las 3 podés, y a las 4 avisame", :usted) == "A las 3 puede, y a las 4 avíseme"
 }
+
+test "a quotation in typed angles or other marks stays as typed" {
+  message = each("<<avisame si podés venir>>", "‹si podés›", "„si podés“", "”si podés”")
+  expect unasked("Leí {message}, avisame", :usted) == "Leí {message}, avíseme"
+}
