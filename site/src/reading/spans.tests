@@ -28,6 +28,10 @@ test "inches and apostrophes aren't quotations" {
   expect found(`un monitor de 27" pa' vos, de los '90`, :quotation).is_empty()
 }
 
+test "a shift that's never closed isn't a quotation" {
+  expect found("a << 2 y vos\n\nb >> 1", :quotation).is_empty()
+}
+
 test "code between backticks or fences" {
   expect found("a `b c` d ``e ` f`` g", :code) == ["`b c`", "``e ` f``"]
   expect found("a\n```js\nb\n\nc\n```\nd", :code) == ["```js\nb\n\nc\n```"]
@@ -155,6 +159,10 @@ table Wrapping   | opening: Str | closing: Str | is_code: Bool | holds_lines: Bo
   straight       | "\""         | "\""         | false         | true
   single         | "'"          | "'"          | false         | true
   curly_single   | "‘"          | "’"          | false         | true
+  typed_angles   | "<<"         | ">>"         | false         | true
+  single_angles  | "‹"          | "›"          | false         | true
+  low            | "„"          | "“"          | false         | true
+  curly_closers  | "”"          | "”"          | false         | true
   backtick       | "`"          | "`"          | true          | true
   backtick_fence | "```"        | "```"        | true          | true
   fence_block    | "\n```js\n"  | "\n```\n"    | true          | true
@@ -165,24 +173,27 @@ table Wrapping   | opening: Str | closing: Str | is_code: Bool | holds_lines: Bo
   assignment     | "\nlet x = " | "\n"         | true          | false
 }
 
-table Filling | text: Str {
-  word        | "vos"
-  phrase      | "con vos"
-  question    | "¿vos?"
-  number      | "vos 27"
-  dots        | "...vos"
-  emoji       | "🙂 vos"
-  call        | "f(vos);"
-  address     | "vos@coop.ar"
-  angles      | "«vos»"
-  curly       | "“vos”"
-  straight    | "\"vos\""
-  bracketed   | "(\"vos\")"
-  single      | "'vos'"
-  backticks   | "`vos`"
-  next_line   | "vos\nvos"
-  statement   | "vos;\nx = vos \{\nvos"
-  reply       | "vos\n> vos\nvos"
+table Filling   | text: Str {
+  word          | "vos"
+  phrase        | "con vos"
+  question      | "¿vos?"
+  number        | "vos 27"
+  dots          | "...vos"
+  emoji         | "🙂 vos"
+  call          | "f(vos);"
+  address       | "vos@coop.ar"
+  angles        | "«vos»"
+  curly         | "“vos”"
+  straight      | "\"vos\""
+  bracketed     | "(\"vos\")"
+  single        | "'vos'"
+  typed_angles  | "<<vos>>"
+  single_angles | "‹vos›"
+  low           | "„vos“"
+  backticks     | "`vos`"
+  next_line     | "vos\nvos"
+  statement     | "vos;\nx = vos \{\nvos"
+  reply         | "vos\n> vos\nvos"
 }
 
 table Neighbors | before: Str  | after: Str {
@@ -238,8 +249,38 @@ test "quotations and code are found in any number and order" (parts: List<Part>)
 }
 
 const scraps: List<Text> = [
-  "vos", "con", "Ud.", "é", "2", "🙂", " ", "\n", "\n\n", "\n> ", "\n\n    ", "\n~~~", " = ", ");",
-  "«", "»", "“", "”", "\"", "'", "‘", "’", "`", "```", "/", "\r", "\u{a0}",
+  "vos",
+  "con",
+  "Ud.",
+  "é",
+  "2",
+  "🙂",
+  " ",
+  "\n",
+  "\n\n",
+  "\n> ",
+  "\n\n    ",
+  "\n~~~",
+  " = ",
+  ");",
+  "«",
+  "»",
+  "“",
+  "”",
+  "\"",
+  "'",
+  "‘",
+  "’",
+  "`",
+  "```",
+  "<<",
+  ">>",
+  "‹",
+  "›",
+  "„",
+  "/",
+  "\r",
+  "\u{a0}",
 ]
 
 test "any jumble of marks is cut up, with no word left on a quoted line" (picks: List<u8>) {
