@@ -12,7 +12,13 @@ pub fn quotation(before: Str, rest: Str) -> Int? {
   claim if result is some(size) { size > 0 }
 
   closed = match rest.first_chars(1) {
-    "«" => enclosed(rest, angle_mark)
+    "«" | "‹" => enclosed(rest, angle_mark)
+    "„" => enclosed(rest, undirected_mark)
+    // These two have other uses, so they count only if they're closed.
+    "<" if rest.starts_with("<<") => return in_typed_angles(first_paragraph(rest))
+    "”" if not (ends_with_letter(before) or could_end(rest.trim_prefix("”"))) => {
+      return enclosed(first_paragraph(rest), undirected_mark)
+    }
     // People do close these with a straight mark, so that's tried next.
     "“" => if enclosed(rest, curly_mark) is some(size) { size } else { enclosed(rest, double_mark) }
     // After a digit, it stands for inches.
@@ -39,6 +45,27 @@ pub fn single_quoted(before: Str, rest: Str) -> Int? {
   })
 }
 
+// Each of these marks is two characters.
+fn in_typed_angles(text: Str) -> Int? {
+  var end = 2, depth = 1
+  while depth > 0 {
+    if end + 2 > text.size { return none }
+    match (text[end], text[end + 1]) {
+      ('<', '<') => {
+        depth += 1
+        end += 2
+      }
+      ('>', '>') => {
+        depth -= 1
+        end += 2
+      }
+      else => end += 1
+    }
+  }
+
+  end
+}
+
 type Mark = opens | closes
 
 // The size up to the mark that matches the first one.
@@ -58,15 +85,17 @@ fn enclosed(text: Str, mark_at: fn(Str, Char, Str) -> Mark?) -> Int? {
 // In Spanish, a » at the start of a line carries a quotation on to a new paragraph.
 fn angle_mark(before: Str, letter: Char, _after: Str) -> Mark? {
   match letter {
-    '«' => :opens
-    '»' if not before.ends_with("\n") => :closes
+    '«' | '‹' => :opens
+    '»' | '›' if not before.ends_with("\n") => :closes
     else => none
   }
 }
 
-fn curly_mark(_before: Str, letter: Char, _after: Str) -> Mark? {
+fn curly_mark(before: Str, letter: Char, after: Str) -> Mark? {
   match letter {
-    '“' => :opens
+    // That's how „this“ ends.
+    '“' if ends_with_letter(before) and not starts_with_letter(after) => :closes
+    '“' | '„' => :opens
     '”' => :closes
     else => none
   }
@@ -75,6 +104,10 @@ fn curly_mark(_before: Str, letter: Char, _after: Str) -> Mark? {
 fn double_mark(before: Str, letter: Char, after: Str) -> Mark? {
   if letter != '"' { return curly_mark(before, letter, after) }
   if is_opening(before, after) { :opens } else { :closes }
+}
+
+fn undirected_mark(before: Str, letter: Char, after: Str) -> Mark? {
+  double_mark(before, if letter is '“' | '”' { '"' } else { letter }, after)
 }
 
 fn single_mark(before: Str, letter: Char, after: Str) -> Mark? {
@@ -92,6 +125,10 @@ fn is_opening(before: Str, after: Str) -> Bool {
   if starts_with_letter(after) or after.first_chars(1) is "¿" | "¡" { return true }
 
   follows_space = before.ends_with(" ") or before.ends_with("\n")
-  could_end = after.first_chars(1) is "" | " " | "\n" | "." | "," | ";" | ":" | "!" | "?" | ")"
-  follows_space and (not could_end or after.starts_with("..."))
+  follows_space and not could_end(after)
+}
+
+fn could_end(after: Str) -> Bool {
+  after.first_chars(1) is "" | " " | "\n" | "." | "," | ";" | ":" | "!" | "?" | ")"
+    and not after.starts_with("...")
 }
