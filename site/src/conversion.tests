@@ -230,3 +230,20 @@ test "a quotation in typed angles or other marks stays as typed" {
   message = each("<<avisame si podés venir>>", "‹si podés›", "„si podés“", "”si podés”")
   expect unasked("Leí {message}, avisame", :usted) == "Leí {message}, avíseme"
 }
+
+test "con and its pronoun become contigo across emphasis or a no-break space" {
+  expect unasked("Cuento con *vos* y con\u{a0}usted", :tu) == "Cuento *contigo* y contigo"
+  expect unasked("Con **vos**, sí", :tu) == "**Contigo**, sí"
+  expect unasked("Cuento con *vos*", :usted) == "Cuento con *usted*"
+}
+
+test "vos waits if it may be either tú or ti" {
+  expect shown(known_words, "Llegamos hasta vos", :tu) == "Llegamos hasta [vos]"
+  expect shown(known_words, "Llegamos hasta vos", :usted) == "Llegamos hasta usted"
+  expect shown(known_words, "El sobre vos lo tenés", :tu) == "El sobre [vos] lo tienes"
+}
+
+test "the name of a way of addressing people isn't converted unasked" {
+  expect shown(known_words, "Podés tratarme de vos", :tu) == "Puedes tratarme de [vos]"
+  expect shown(known_words, "No me hables de usted", :vos) == "No me hables de [usted]"
+}
