@@ -1,3 +1,4 @@
+import unicode
 import ./grammar/address { conjugate, shared }
 import ./grammar/conjugation { Person, Tense }
 import ./grammar/helpers { known_words, lookalike_sentences, reference_lookalikes, reference_verbs }
@@ -246,4 +247,48 @@ test "vos waits if it may be either tú or ti" {
 test "the name of a way of addressing people isn't converted unasked" {
   expect shown(known_words, "Podés tratarme de vos", :tu) == "Puedes tratarme de [vos]"
   expect shown(known_words, "No me hables de usted", :vos) == "No me hables de [usted]"
+}
+
+test "after any preposition, however it's spaced, a pronoun is right for tú or else waits" {
+  preposition = each(
+    "a",
+    "ante",
+    "bajo",
+    "con",
+    "contra",
+    "de",
+    "desde",
+    "en",
+    "entre",
+    "hacia",
+    "hasta",
+    "para",
+    "por",
+    "según",
+    "sin",
+    "sobre",
+    "tras",
+  )
+  expected = match preposition {
+    "con" => "contigo"
+    "entre" | "según" => "{preposition} tú"
+    // "Hasta vos" may also mean "even you", and "bajo" is an adjective too.
+    "bajo" | "hasta" => "{preposition} [vos]"
+    else => "{preposition} ti"
+  }
+
+  for space in [" ", "  ", "\t", "\u{a0}", "\n"] {
+    for mark in ["", "*", "**", "_"] {
+      for message in [
+        "y {preposition}{space}{mark}vos{mark}",
+        "y {mark}{preposition}{mark}{space}vos",
+        "y {mark}{preposition}{space}vos{mark}",
+      ] {
+        converted = shown(known_words, message, :tu).replace("[{preposition}]", preposition)
+        expect converted.count("*") + converted.count("_") == 2 * mark.size
+        words = unicode.words(converted.replace("*", "").replace("_", ""))
+        expect (message, words.join(" ")) == (message, "y {expected}")
+      }
+    }
+  }
 }
