@@ -3,6 +3,7 @@
 import ../grammar/lexicon { Form, Lexicon }
 import ../grammar/lookalikes { lookalikes, rarely_reader }
 import ./context { Context }
+import ./pronouns { might_name_an_address }
 import ./word_classes { is_determiner, is_quantity, is_usted }
 
 pub type Doubt = third_person | speaker | noun | name | missing_accent | code
@@ -21,6 +22,7 @@ pub fn doubt_about(lexicon: Lexicon, word: Str, context: Context) -> Doubt? {
 
   // People write "Usted" with a capital out of respect.
   if context.is_name() and not is_usted(word.trim_prefix("con ")) { return :name }
+  if might_name_an_address(word, context) { return :noun }
   if is_determiner(context.previous().word()) or might_be_counted(word, context) {
     :noun
   } else {

@@ -1,6 +1,9 @@
 // Small questions about characters, and the capitals that a converted word has to keep.
 import unicode
 
+// Markdown's marks for emphasis.
+pub const emphasis = ascii_set("*_")
+
 // An accent may be typed as a character of its own, after its vowel.
 pub fn is_word_letter(letter: Char) -> Bool { letter != '_' and unicode.is_word_char(letter) }
 

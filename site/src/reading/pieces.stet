@@ -4,6 +4,7 @@ import ../grammar/lexicon { Lexicon }
 import ./context { Context, Token, lookup_key, tokens }
 import ./doubts { Doubt, doubt_about, might_be_something_else }
 import ./hunches
+import ./letters { is_word_letter }
 import ./meaning { Meaning, distinct }
 import ./pronouns
 import ./spans { Span, scan }
@@ -92,5 +93,6 @@ fn styled(form: Str, typed: Str, context: Context) -> Text {
 
   is_only_polite = is_usted(context.word()) and not context.starts_sentence()
   if typed.first_chars(1) == unicode.lower(typed.first_chars(1)) or is_only_polite { return form }
-  unicode.upper(form.first_chars(1)) + form[form.first_chars(1).size..]
+  (marks, letters) = unicode.split_prefix_where(form, letter => not is_word_letter(letter))
+  marks + unicode.upper(letters.first_chars(1)) + letters[letters.first_chars(1).size..]
 }

@@ -2,15 +2,16 @@
 import ../grammar/address { Forms, shared }
 import ../grammar/lexicon { Infinitive, Lexicon, direct_pronouns }
 import ./context { Context }
+import ./letters { emphasis }
 import ./meaning { Meaning }
 import ./te
-import ./word_classes { is_preposition, is_usted }
+import ./word_classes { is_determiner, is_preposition, is_usted }
 
 type Pronoun = personal | with_you | possessive(Forms) | te | object | se
 
 fn pronoun(word: Str) -> Pronoun? {
   if is_usted(word) or word is "vos" | "tú" | "ti" { return :personal }
-  if word == "contigo" or word.starts_with("con ") { return :with_you }
+  if word == "contigo" or (word.starts_with("con") and word.has(' ')) { return :with_you }
 
   match word {
     "tu" | "su" => :possessive(shared("tu", "su"))
@@ -30,7 +31,7 @@ pub fn is_pronoun(word: Str) -> Bool { pronoun(word) is not none }
 
 pub fn pronoun_meanings(lexicon: Lexicon, word: Str, context: Context) -> List<Meaning> {
   match pronoun(word) else return [] {
-    :personal => [personal(word, context)]
+    :personal => cases(word, context).map(case => personal(word, case, context))
     :with_you => [with_you(word, context)]
     :possessive(_) if word == "tu" and is_familiar_verb(lexicon, context.next().word()) => {
       [
@@ -70,21 +71,57 @@ pub fn infinitive_meanings(
   pronouns.map(it => Meaning { ..it, forms: bare.attach(it.forms.map(form => form + second)) })
 }
 
-fn personal(word: Str, context: Context) -> Meaning {
-  is_object = word == "ti" or (word != "tú" and is_preposition(context.previous().word()))
-  forms = Forms {
-    vos: "vos",
-    tu: if is_object { "ti" } else { "tú" },
-    usted: if is_usted(word) { word } else { "usted" },
-  }
-
-  gloss = if is_object { "pronoun, after a preposition" } else { "pronoun" }
-  Meaning { gloss, forms: with_full_stop(forms, word, context) }
+table Case | tu: Str | gloss: Str {
+  subject  | "tú"    | "pronoun"
+  governed | "ti"    | "pronoun, after a preposition"
 }
 
+fn cases(word: Str, context: Context) -> List<Case> {
+  if word == "ti" { return [:governed] }
+  if word == "tú" { return [:subject] }
+
+  // "Hasta vos" may mean "even you", and "el sobre" is an envelope.
+  previous = context.previous()
+  may_be_either = previous.word() is "hasta" | "bajo"
+    or (is_preposition(previous.word()) and is_determiner(previous.previous().word()))
+    or might_name_an_address(word, context)
+  if may_be_either { return [:governed, :subject] }
+  if is_preposition(previous.word()) { [:governed] } else { [:subject] }
+}
+
+// In "tratame de vos" the pronoun is a noun, the name of a way of speaking.
+pub fn might_name_an_address(word: Str, context: Context) -> Bool {
+  var at = context.previous()
+  if at.word() != "de" or pronoun(word) is not some(:personal) { return false }
+
+  // A few words may come between, as in "tratar a la gente de usted".
+  for _ in 0..4 {
+    at = at.previous()
+    if at.word().is_empty() { break }
+    if ["trat", "trát", "habl", "hábl"].any(stem => at.word().starts_with(stem)) { return true }
+  }
+
+  false
+}
+
+fn personal(word: Str, case: Case, context: Context) -> Meaning {
+  forms = Forms { vos: "vos", tu: case.tu, usted: if is_usted(word) { word } else { "usted" } }
+  Meaning { gloss: case.gloss, forms: with_full_stop(forms, word, context) }
+}
+
+// Marks for emphasis may come between the two words, so that "con *vos*" becomes "*contigo*".
 fn with_you(word: Str, context: Context) -> Meaning {
-  usted = if word is "contigo" | "con vos" { "con usted" } else { word }
-  forms = Forms { vos: "con vos", tu: "contigo", usted }
+  (con, second) = word.cut(' ')
+  marked = second else "vos"
+  typed = marked.trim_start_chars(emphasis)
+  opening = marked.trim_suffix(typed)
+  closing = if second is none { "" } else { con.trim_prefix("con") }
+  forms = Forms {
+    vos: "con{closing} {opening}vos",
+    tu: "{opening}contigo{closing}",
+    usted: "con{closing} {opening}{if is_usted(typed) { typed } else { "usted" }}",
+  }
+
   Meaning { gloss: "pronoun, after “con”", forms: with_full_stop(forms, word, context) }
 }
 

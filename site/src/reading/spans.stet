@@ -1,6 +1,7 @@
 // Cuts a message into words, the gaps between them, quotations and code.
+import unicode
 import ./code
-import ./letters { first_line, word_size }
+import ./letters { emphasis, first_line, word_size }
 import ./quotations
 
 pub type Kind = word | gap | quotation | code
@@ -150,10 +151,13 @@ fn phrase_end(message: Str, start: Int) -> Int {
   if word is "ud" | "vd" and message[end..].starts_with(".") { return end + 1 }
   if word != "con" { return end }
 
-  following = message[end..].trim_start()
+  after = message[end..].trim_start_chars(emphasis)
+  (spaces, marked) = unicode.split_prefix_where(after, letter => letter.is_space())
+  following = marked.trim_start_chars(emphasis)
   next = message.size - following.size
-  line_breaks = message[end..next].count("\n")
+  line_breaks = spaces.count("\n")
   is_one_phrase = following[..word_size(following)].lower_ascii() is "vos" | "usted" | "ud" | "vd"
+    and not spaces.is_empty()
     and code.identifier(following) is none
     and (line_breaks == 0 or (line_breaks == 1 and rest_of_line(message, next) is none))
   if is_one_phrase { phrase_end(message, next) } else { end }
