@@ -292,3 +292,9 @@ test "after any preposition, however it's spaced, a pronoun is right for tú or 
     }
   }
 }
+
+test "a tú that's missing its accent isn't converted as a possessive" {
+  expect shown(known_words, "Tu no puedes. ¿Y tu?", :usted) == "[Tu] no puede. ¿Y [tu]?"
+  expect shown(known_words, "Tu me dijiste", :vos) == "[Tu] me dijiste"
+  expect shown(known_words, "Tu dijiste", :tu) == "Tu dijiste"
+}
