@@ -298,3 +298,18 @@ test "a tú that's missing its accent isn't converted as a possessive" {
   expect shown(known_words, "Tu me dijiste", :vos) == "[Tu] me dijiste"
   expect shown(known_words, "Tu dijiste", :tu) == "Tu dijiste"
 }
+
+test "tu never becomes su unasked when it's the subject of a verb" {
+  between = each("", "no ", "me ", "te ", "se lo ", "ya ", "también ", "mismo ", "qué ", "y yo, ")
+  for verb in reference_verbs {
+    for form in [verb.present[1], verb.preterite[1]] {
+      converted = unasked("tu {between}{form}", :usted)
+      expect (converted, converted.starts_with("su ")) == (converted, false)
+    }
+  }
+}
+
+test "tu becomes su unasked before a noun" {
+  noun = each("cuenta", "equipo", "país", "*pedido*", "`token`", "nueva clave")
+  expect unasked("tu {noun}", :usted) == "su {noun}"
+}
