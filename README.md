@@ -56,7 +56,8 @@ slip in a list, but a rare noun that's missing from both would still convert una
   Other code needs backticks. A word that a symbol touches, as in `-ti` or `{vos}`, is asked about.
 - **Where they overlap, both are kept.** A quotation or a fence that opens on a quoted line or a line
   of code is kept to its own end. So a stray `"` there leaves the rest of its paragraph as typed.
-- **It doesn't correct spelling.** "Tenes" and "digame" are asked about, since they lack an accent.
+- **It doesn't correct spelling.** "Tenes", "digame" and the "tu" of "tu no puedes" are asked about,
+  since they lack an accent.
 - **It converts grammar and not tone.** "Che" and "un abrazo" are yours to change, and ustedes is left
   alone. A verb that isn't listed is pointed out if its ending gives it away, as with "deployá", but
   "deployalo" isn't.

@@ -113,7 +113,7 @@ fn starts_phrase(context: Context) -> Bool {
 // Steps back over what may stand between a subject and its verb.
 fn before_pronouns(context: Context) -> Context {
   var at = context.previous()
-  while object_pronouns.has(at.word()) or at.word() is "no" | "ya" | "también" | "mismo" | "misma" {
+  while object_pronouns.has(at.word()) or word_classes.may_follow_subject(at.word()) {
     at = at.previous()
   }
 

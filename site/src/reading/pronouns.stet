@@ -1,11 +1,13 @@
 // What a pronoun or a possessive may mean.
 import ../grammar/address { Forms, shared }
-import ../grammar/lexicon { Infinitive, Lexicon, direct_pronouns }
+import ../grammar/lexicon { Infinitive, Lexicon, object_pronouns }
 import ./context { Context }
 import ./letters { emphasis }
 import ./meaning { Meaning }
 import ./te
-import ./word_classes { is_determiner, is_preposition, is_usted }
+import ./word_classes {
+  is_conjunction, is_determiner, is_preposition, is_usted, may_follow_subject,
+}
 
 type Pronoun = personal | with_you | possessive(Forms) | te | object | se
 
@@ -33,15 +35,14 @@ pub fn pronoun_meanings(lexicon: Lexicon, word: Str, context: Context) -> List<M
   match pronoun(word) else return [] {
     :personal => cases(word, context).map(case => personal(word, case, context))
     :with_you => [with_you(word, context)]
-    :possessive(_) if word == "tu" and is_familiar_verb(lexicon, context.next().word()) => {
-      [
-        Meaning {
-          gloss: "subject, missing its accent",
-          forms: Forms { vos: "vos", tu: "tu", usted: "usted" },
-        },
-      ]
+    :possessive(forms) => {
+      possessive = Meaning { gloss: "possessive", forms }
+      if word == "tu" {
+        with_subject(lexicon, possessive, context.next().word())
+      } else {
+        [possessive]
+      }
     }
-    :possessive(forms) => [Meaning { gloss: "possessive", forms }]
     :te => te.before_verb(lexicon, context)
     :object if word == "le" or could_be_person(lexicon, context) => {
       [Meaning { gloss: "object", forms: shared("te", word) }]
@@ -139,7 +140,21 @@ fn could_be_person(lexicon: Lexicon, context: Context) -> Bool {
     and te.subject(lexicon, verb.word()) != :reader
 }
 
-// Only a form that ends in s is ruled out as a noun here, since "tu" can't own a plural.
-fn is_familiar_verb(lexicon: Lexicon, word: Str) -> Bool {
-  word.ends_with("s") and te.subject(lexicon, word) == :reader
+// "Tu" may be a "tú" that's missing its accent, unless a noun could come next.
+fn with_subject(lexicon: Lexicon, possessive: Meaning, next: Str) -> List<Meaning> {
+  subject = Meaning {
+    gloss: "subject, missing its accent",
+    forms: Forms { vos: "vos", tu: "tu", usted: "usted" },
+  }
+
+  // Only a form that ends in s is ruled out as a noun, since "tu" can't own a plural.
+  is_verb = te.subject(lexicon, next) == :reader
+  if is_verb and next.ends_with("s") { return [subject] }
+
+  is_small_word = object_pronouns.has(next)
+    or may_follow_subject(next)
+    or is_conjunction(next)
+    or is_preposition(next)
+    or next is "" | "qué" | "cómo" | "cuándo" | "dónde"
+  if is_verb or is_small_word { [subject, possessive] } else { [possessive] }
 }

@@ -30,6 +30,9 @@ pub fn is_other_subject(word: Str) -> Bool {
     | "nadie" | "alguien" | "quien" | "quién"
 }
 
+// These may stand between a subject and its verb, as pronouns do.
+pub fn may_follow_subject(word: Str) -> Bool { word is "no" | "ya" | "también" | "mismo" | "misma" }
+
 pub fn is_conjunction(word: Str) -> Bool {
   word is "que" | "y" | "o" | "pero" | "porque" | "si" | "cuando" | "como" | "donde" | "aunque"
 }
