@@ -81,3 +81,13 @@ test "the page copies nouns, quotations and code just as they were typed" {
   tab.click("Copy")
   expect tab.copied() == "{kept}\nAvíseme."
 }
+
+test "an indented paragraph, an item of a list and a price aren't passed over as code" {
+  tab = open_pasted(
+    "Hola:\n\n\tAyer pediste esto.\n\n- Revisá el contrato (anexo A);\n$ 500 si podés",
+    usted_client,
+  )
+  expect tab.texts(css(".question")) == ["pediste", "Revisá", "podés"]
+  tab.click("pidió: pedir, preterite")
+  expect letter(tab).contains("Ayer pidió esto.")
+}
