@@ -2,6 +2,31 @@ import ./conversion { convert, whole_text }
 import ./grammar/address { Address }
 import ./grammar/helpers { known_words }
 
+test "however a sentence is laid out, its words are converted or asked about" {
+  lead = each("", "\t", "    ", "        ")
+  for marker in ["", "- ", "* ", "• ", "1. ", "12) ", "b) ", "$ 500. "] {
+    for ending in ["", ".", ";", " (anexo A);", "?"] {
+      for sentence in ["Avisame", "¿Podés venir", "Ayer pediste más"] {
+        line = "{lead}{marker}{sentence}{ending}"
+        message = "Hola:\n\n{line}\n{line}"
+        words = convert(known_words, message, :usted, Map())
+        expect (message, words.count(word => word.is_changed() or is_pressing(word)))
+          == (message, 2)
+      }
+    }
+  }
+}
+
+test "a line that's laid out as code isn't converted unasked, even if it reads like a sentence" {
+  message = each(
+    "Ejecutar:\n\n    Make vos\n    Echo tu",
+    "Ejecutar:\n    make vos",
+    "$ 7z x vos",
+    "Print (a, vos);",
+  )
+  expect whole_text(convert(known_words, message, :usted, Map())) == message
+}
+
 const vocabulary: List<Text> = [
   "se", "te", "lo", "la", "le", "su", "no", "a", "que", "con", "el", "usted", "Ud.", "vos", "puede",
   "va", "está", "preocupe", "avisa", "llamo", "podés", "pruebas", "creas", "escribí", "reunirse",
