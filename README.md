@@ -53,7 +53,9 @@ slip in a list, but a rare noun that's missing from both would still convert una
   `<<` or ”. A `"` straight after a digit stands for inches, and opens nothing.
 - **Code** is anything in backticks or fences, an indented block after a blank line, a line that's
   plainly a statement, and any address, path, `--flag` or identifier, which includes hyphenated words.
-  Other code needs backticks. A word that a symbol touches, as in `-ti` or `{vos}`, is asked about.
+  Other code needs backticks.
+- **What might be code is asked about.** That's a word that a symbol touches, as in `-ti` or `{vos}`,
+  and any word on a line that's laid out as code but may be prose, such as an indented paragraph.
 - **Where they overlap, both are kept.** A quotation or a fence that opens on a quoted line or a line
   of code is kept to its own end. So a stray `"` there leaves the rest of its paragraph as typed.
 - **It doesn't correct spelling.** "Tenes", "digame" and the "tu" of "tu no puedes" are asked about,

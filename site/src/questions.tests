@@ -21,6 +21,7 @@ test "a line that's laid out as code isn't converted unasked, even if it reads l
   message = each(
     "Ejecutar:\n\n    Make vos\n    Echo tu",
     "Ejecutar:\n    make vos",
+    "Ejecutar:\n\n    Usuarios:\n    - vos\n    - tu",
     "$ 7z x vos",
     "Print (a, vos);",
   )

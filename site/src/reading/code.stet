@@ -12,12 +12,15 @@ pub fn tilde_fence(rest: Str) -> Int? {
 pub fn indented_block(before: Str, rest: Str) -> Int? {
   line = first_line(rest)
   if line.is_blank() or not is_indented(line) or is_list_item(line) { return none }
-  if follows_blank_line(before) { indented_size(rest) } else { none }
+  if not follows_blank_line(before) { return none }
+
+  size = indented_size(rest)
+  if rest[..size].lines().all(reads_as_sentence) { none } else { size }
 }
 
 pub fn statement(rest: Str) -> Int? {
   line = first_line(rest)
-  if is_statement(line.trim()) { line.size } else { none }
+  if is_statement(line.trim()) and not reads_as_sentence(line) { line.size } else { none }
 }
 
 pub fn in_backticks(rest: Str) -> Int? {
@@ -34,6 +37,12 @@ pub fn identifier(rest: Str) -> Int? {
   if is_identifier(chunk) { chunk.size } else { none }
 }
 
+// Such a line may still be prose, as when a letter indents its paragraphs. If it's read as words,
+// they have to be asked about.
+pub fn is_laid_out_as_code(line: Str, follows_code: Bool) -> Bool {
+  is_statement(line.trim()) or (is_indented(line) and (follows_code or not is_list_item(line)))
+}
+
 // Whether a word is touched by a symbol, as in "-ti" or "{vos}". That isn't enough to call it code,
 // since people write "-si podés-" too. A line may also have been broken inside a longer word.
 pub fn touches_symbol(before: Str, word: Str, after: Str) -> Bool {
@@ -46,6 +55,8 @@ pub fn touches_symbol(before: Str, word: Str, after: Str) -> Bool {
 
 // The last is a soft hyphen, which can't be seen.
 const symbols = "#$%&'+-/<=>@[\\]^\{|}~\u{ad}".char_list().map(symbol => "{symbol}")
+const code_signs = ascii_set("=\{}[]<>\\|")
+const label_ends = ascii_set(".)")
 const backtick = ascii_set("`")
 const tilde = ascii_set("~")
 const closing_punctuation = ascii_set(".,;:!?*_")
@@ -85,6 +96,22 @@ fn is_statement(line: Str) -> Bool {
   ["$ ", "// "].any(start => line.starts_with(start))
     or ["\{", "}", ");"].any(end => line.ends_with(end))
     or (line.words().list() is [_, "=", ..] | [_, _, "=", ..])
+}
+
+// It starts as a sentence, an item of a list or a price does, and has none of the signs of code.
+fn reads_as_sentence(line: Str) -> Bool {
+  if line.is_blank() { return true }
+  if line.bytes.find_in(code_signs) is not none { return false }
+
+  (first, rest) = line.trim().cut(' ')
+  if first == "$" { return rest?.bytes.first()?.is_digit() else false }
+
+  label = first.trim_end_chars(label_ends)
+  is_label = label != first and (label.size == 1 or label.to_int() is not none)
+  if is_label or first is "-" | "*" | "•" { return true }
+
+  opening = first.trim_prefix("¿").trim_prefix("¡")
+  opening.first_chars(1).char_list().any(unicode.is_upper) and identifier(opening) is none
 }
 
 fn is_indented(line: Str) -> Bool { line.starts_with("    ") or line.starts_with("\t") }

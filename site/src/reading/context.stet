@@ -1,6 +1,7 @@
 // What stands around a word: its neighbors, and its place in the sentence.
 import unicode
 import ./code
+import ./letters { first_line }
 import ./spans { Span }
 
 // A word, a quotation, some code, or a mark that ends a clause. Spaces are left out.
@@ -21,13 +22,20 @@ pub fn lookup_key(text: Str) -> Text { unicode.nfc(unicode.lower(unicode.words(t
 
 pub fn tokens(message: Str, spans: [Span]) -> List<Token> {
   var found = List<Token>(), starts_sentence = true, line_breaks = 0
+  var is_laid_out_as_code = code.is_laid_out_as_code(first_line(message), false)
   for span in spans {
+    if span.text.bytes.find_last('\n') is some(at) {
+      line = first_line(message[span.start + at + 1..])
+      is_laid_out_as_code = code.is_laid_out_as_code(line, is_laid_out_as_code)
+    }
+
     if span.kind == :gap and is_spacing(span.text) {
       if span.text == "\n" { line_breaks += 1 }
       continue
     }
 
-    token = token_for(message, span, starts_sentence or line_breaks > 0)
+    var token = token_for(message, span, starts_sentence or line_breaks > 0)
+    if is_laid_out_as_code { token.might_be_code = true }
 
     // A line that was only wrapped goes on in lower case.
     if line_breaks > 1 or (line_breaks == 1 and (token.is_capitalized or span.kind == :gap)) {
