@@ -50,7 +50,7 @@ slip in a list, but a rare noun that's missing from both would still convert una
 - **For usted, "te" is le, lo, la or se.** The page asks unless the verbs around it settle which.
 - **A quotation** is anything in «», `<<>>`, ‹›, or double or single quotes, or a line that starts with
   `>`. One that's never closed runs to the end of its paragraph, unless it starts with a single quote,
-  `<<` or ”. A `"` straight after a digit stands for inches, and opens nothing.
+  `<<`, ‹ or ”. A `"` straight after a digit stands for inches, and opens nothing.
 - **Code** is anything in backticks or fences, an indented block after a blank line, a line that's
   plainly a statement, and any address, path, `--flag` or identifier, which includes hyphenated words.
   Other code needs backticks.

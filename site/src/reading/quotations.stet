@@ -12,9 +12,10 @@ pub fn quotation(before: Str, rest: Str) -> Int? {
   claim if result is some(size) { size > 0 }
 
   closed = match rest.first_chars(1) {
-    "«" | "‹" => enclosed(rest, angle_mark)
+    "«" => enclosed(rest, angle_mark)
     "„" => enclosed(rest, undirected_mark)
-    // These two have other uses, so they count only if they're closed.
+    // These have other uses, so they count only if they're closed.
+    "‹" => return enclosed(first_paragraph(rest), single_angle_mark)
     "<" if rest.starts_with("<<") => return in_typed_angles(first_paragraph(rest))
     "”" if not (ends_with_letter(before) or could_end(rest.trim_prefix("”"))) => {
       return enclosed(first_paragraph(rest), undirected_mark)
@@ -85,8 +86,16 @@ fn enclosed(text: Str, mark_at: fn(Str, Char, Str) -> Mark?) -> Int? {
 // In Spanish, a » at the start of a line carries a quotation on to a new paragraph.
 fn angle_mark(before: Str, letter: Char, _after: Str) -> Mark? {
   match letter {
-    '«' | '‹' => :opens
-    '»' | '›' if not before.ends_with("\n") => :closes
+    '«' => :opens
+    '»' if not before.ends_with("\n") => :closes
+    else => none
+  }
+}
+
+fn single_angle_mark(_before: Str, letter: Char, _after: Str) -> Mark? {
+  match letter {
+    '‹' => :opens
+    '›' => :closes
     else => none
   }
 }

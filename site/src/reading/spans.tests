@@ -28,8 +28,8 @@ test "inches and apostrophes aren't quotations" {
   expect found(`un monitor de 27" pa' vos, de los '90`, :quotation).is_empty()
 }
 
-test "a shift that's never closed isn't a quotation" {
-  expect found("a << 2 y vos\n\nb >> 1", :quotation).is_empty()
+test "a shift or an arrow that's never closed isn't a quotation" {
+  expect found(each("a << 2 y vos\n\nb >> 1", "‹ Volver y vos"), :quotation).is_empty()
 }
 
 test "code between backticks or fences" {
@@ -110,6 +110,7 @@ test "a quotation isn't cut short by a mark inside it" {
     "'dijo '¿vos?' y vos'",
     "'los '90 y vos'",
     `“cerrada con recta"`,
+    "«Ajustes › tu cuenta»",
   )
   expect found("a {quotation} b", :quotation) == [quotation]
 }
