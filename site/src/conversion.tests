@@ -313,3 +313,8 @@ test "tu becomes su unasked before a noun" {
   noun = each("cuenta", "equipo", "país", "*pedido*", "`token`", "nueva clave")
   expect unasked("tu {noun}", :usted) == "su {noun}"
 }
+
+test "Ud. doesn't take a period away from a numbered list's lead-in, or from an ellipsis" {
+  expect unasked("Depende de Ud.\n1. Uno", :tu) == "Depende de ti.\n1. Uno"
+  expect unasked("Y Ud...", :tu) == "Y tú..."
+}
