@@ -318,3 +318,11 @@ test "Ud. doesn't take a period away from a numbered list's lead-in, or from an 
   expect unasked("Depende de Ud.\n1. Uno", :tu) == "Depende de ti.\n1. Uno"
   expect unasked("Y Ud...", :tu) == "Y tú..."
 }
+
+test "a line that ends in Ud. keeps its period, unless the next goes on in lower case" {
+  for next in ["Gracias", "¿Sí?", "- uno", "2 cosas", "«Hola»", "> hola", "`npm`", "🙂", ""] {
+    expect unasked("De Ud.\n{next}", :tu) == "De ti.\n{next}"
+  }
+
+  expect unasked("De Ud.\ndependemos", :tu) == "De ti\ndependemos"
+}
