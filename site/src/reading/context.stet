@@ -38,7 +38,8 @@ pub fn tokens(message: Str, spans: [Span]) -> List<Token> {
     if is_laid_out_as_code { token.might_be_code = true }
 
     // A line that was only wrapped goes on in lower case.
-    if line_breaks > 1 or (line_breaks == 1 and (token.is_capitalized or span.kind == :gap)) {
+    goes_on = span.kind == :word and not token.is_capitalized and not token.is_number
+    if line_breaks > 1 or (line_breaks == 1 and not goes_on) {
       found.push(Token { start: span.start - 1, word: "", starts_sentence: true })
     }
 

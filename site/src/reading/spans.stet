@@ -148,7 +148,8 @@ fn phrase_end(message: Str, start: Int) -> Int {
 
   end = start + word_size(message[start..])
   word = message[start..end].lower_ascii()
-  if word is "ud" | "vd" and message[end..].starts_with(".") { return end + 1 }
+  has_period = message[end..].starts_with(".") and not message[end..].starts_with("...")
+  if word is "ud" | "vd" and has_period { return end + 1 }
   if word != "con" { return end }
 
   after = message[end..].trim_start_chars(emphasis)
