@@ -91,3 +91,17 @@ test "an indented paragraph, an item of a list and a price aren't passed over as
   tab.click("pidió: pedir, preterite")
   expect letter(tab).contains("Ayer pidió esto.")
 }
+
+test "the page asks about flags, units and unclear pronouns, and converts what's around them" {
+  tab = open_pasted(
+    "Corré docker -ti. Van 10 ud. y <<si podés>>. Tu no sabés. Tratame de vos. Cuento con *vos*.",
+    usted_client,
+  )
+  expect tab.texts(css(".question")) == ["ti", "Tu", "vos"]
+  expect tab.texts(css(".why"))
+    == ["It might be code, or part of a longer word. Convert it only if it's about your reader."]
+  tab.click(tu_client)
+  expect tab.texts(css(".question")) == ["ud.", "vos"]
+  expect letter(tab)
+    == "Corre docker -ti. Van 10 ud. y <<si podés>>. Tu no sabes. Tratame de vos. Cuento *contigo*."
+}
