@@ -20,18 +20,38 @@ kept in the browser, and nothing is sent anywhere.
 
 It's written in Stet, whose pages are experimental. It has been tried only in Chromium.
 
+## Questions for the owner
+
+Each of these can put a wrong word in front of a client with no question asked.
+
+1. **Should it point out more verbs that it doesn't know?** "Quiero felicitarte" and "deployalo" stay
+   as typed, as the brief says, but with no mark, so a letter can pass as all in usted. Marking them
+   by their endings would also mark words such as "convierte".
+2. **Should it look for more missing accents?** "Podrias", "tenias" and "mandartelo" aren't noticed.
+   Asking about them would mean asking about "serias" and "de veras" too.
+3. **Should it warn when it only guesses that text is code or a quotation?** The rest of a paragraph
+   after a stray `"`, "avisame/escribime" and "Total = 500, avisame" are shaded and left in vos.
+4. **How much unmarked code and quotation should it look for?** It converts the arguments in
+   `f(x, tu)`, a pasted message with no `>`, dialogue after a dash, single quotes that span paragraphs,
+   and the rest of a fenced block after three backticks in the middle of a line. Looking for these
+   would leave more prose unconverted.
+5. **Should an edit to another sentence cancel an answer?** It doesn't, even if "Hablé con Ana" is put
+   before "Puede venir". Canceling would mean answering the whole message again after each edit.
+6. **Can a native speaker read the two references?** A noun that's missing from both converts unasked,
+   unless it follows a number or a word such as "el". So does an English word such as "uses".
+
 ## The rules that it keeps
 
 The proofs are about the source code, and about calls that return. No rule is checked at run time.
 
 | Rule | Proved | Only tested |
 |-|-|-|
-| What might be a third person or a noun is never converted without asking. | These change only after an answer that they're about the reader, and only to the form that was chosen: any word that the lexicon has as another person's form; le, lo, la, se, su and suyo; an infinitive with any pronoun but te; a command for usted with se, such as "véase"; and the words in `lookalikes.stet`. | That the lexicon and `lookalikes.stet` hold the right words, since the proof reads the same lists as the code. Each is tested against a reference. Also that names are asked about. |
+| What might be a third person or a noun is never converted without asking. | These change only after an answer that they're about the reader, and only to the form that was chosen: any word that the lexicon has as another person's form; le, lo, la, se, su and suyo; an infinitive with any pronoun but te; a command for usted with se, such as "véase"; and the words in `lookalikes.stet`. | That the lexicon and `lookalikes.stet` hold the right words, since the proof reads the same lists as the code. Each is tested against a reference. Also that names, counted words and what might be code are asked about. |
 | Quotations, code and verbs outside the list stay exactly as typed. | The message is cut into pieces with nothing lost or added, and the cutting comes to an end. A piece changes only if it was found to be a word, and is a pronoun or is in the lexicon. No word that starts on a line whose first character is `>` changes. | Finding all other quotations and code, and looking words up. Each kind of quotation, and of code in backticks, blocks or lines, is tried in generated messages, nested and beside the others. Addresses and identifiers have only examples. |
 | Accents are worked out again whenever a pronoun attaches. | Attaching changes no letter but for accents, and writes just the accent that the rules in `orthography.stet` call for, to keep the verb's stress. Those rules count syllables as a school grammar does, and share nothing with the code. | That those rules are Spanish's, and that each conversion attaches the right parts. They treat h as any other consonant, which matters to no listed verb. |
 | What's known gets converted, and the rest waits. | A word with one meaning and no doubt takes the client's form, and an answer that's one of its meanings is obeyed. An unanswered word with any doubt stays as typed. One that has a meaning which would be spelled otherwise waits. | Finding a word's meanings, that no word is doubted without cause, all conjugation, and the hunches about which waiting words to bring up. |
 | Strays are marked just when a message is mixed. | The main address leaves the fewest strays, and a tie goes to the client. There are strays just when no one address suits every certain word. A word with a doubt isn't certain until it's answered. | Which addresses each word suits, beyond what its meanings say, and that a converted message has no strays. |
-| An answer is about one word. | No two words share the place that an answer is filed under. A click answers only for its own word and those that follow its lead. An answer outlasts an edit only on a word that had it before, with its whole sentence unchanged. | That answers do outlast other edits, and don't pass to another sentence that begins with the same words. Also which words follow another's lead, and finding where a word ends. |
+| An answer is about one word. | No two words share the place that an answer is filed under. A click answers only for its own word and those that follow its lead. An answer outlasts an edit only on a word that had it before, with its whole sentence unchanged. Any `.`, `!`, `?` or line break counts as the end of a sentence. | That answers do outlast edits to other sentences, and which words follow another's lead. Nothing keeps an answer from passing to an identical sentence. |
 
 What the page draws, saves and copies is only tested.
 
@@ -39,7 +59,7 @@ There are two references, in site/src/grammar, and only the tests read them. `re
 the principal parts of every verb. From those the tests derive each form for vos, tú and usted, with
 and without pronouns, and check what it converts to. `reference_lookalikes.txt` uses every lookalike
 in a sentence. Both were written by hand, with no dictionary or native speaker to ask. So they catch a
-slip in a list, but a rare noun that's missing from both would still convert unasked.
+slip in a list, but not a word that's missing from both.
 
 ## Where the brief was silent
 
@@ -48,6 +68,8 @@ slip in a list, but a rare noun that's missing from both would still convert una
   and converts only if you click it. After a number, "ud." and anything shaped like a plural ask too.
 - **Vos takes Argentina's standard subjunctive,** "puedas". "Podás" is understood, and kept for vos.
 - **For usted, "te" is le, lo, la or se.** The page asks unless the verbs around it settle which.
+- **Vos is tú or ti,** by the word before it. The page asks after "hasta" and "bajo", and in "tratar de
+  vos", where it names a way of speaking.
 - **A quotation** is anything in «», `<<>>`, ‹›, or double or single quotes, or a line that starts with
   `>`. One that's never closed runs to the end of its paragraph, unless it starts with a single quote,
   `<<`, ‹ or ”. A `"` straight after a digit stands for inches, and opens nothing.
@@ -65,7 +87,8 @@ slip in a list, but a rare noun that's missing from both would still convert una
   "deployalo" isn't.
 
 The whole draft is read again at each key. That took about 30 ms for 3,000 characters, and up to
-200 ms for 17,000.
+200 ms for 17,000. A run of 14,000 characters with no space in it takes about a second, and the time
+grows with the square of its length. So it does with hundreds of unclosed quotations: 400 take 250 ms.
 
 ## The code
 
