@@ -34,8 +34,11 @@ const vocabulary: List<Text> = [
   "llamarte", "dígaselo", "AVISAME", "podes", "Ana", ",", ".", "\n", "¿", "\"", "«", "»", "`", "🙂",
 ]
 
+// The whole message is converted again after each answer.
+type Picks = List<u8> where it.size <= 200
+
 test "any message can be answered to its end, one question at a time" (
-  picks: List<u8>,
+  picks: Picks,
   target: Address,
   accepts: Bool,
 ) {
