@@ -30,7 +30,8 @@ Each of these can put a wrong word in front of a client with no question asked.
 2. **Should it look for more missing accents?** "Podrias", "tenias" and "mandartelo" aren't noticed.
    Asking about them would mean asking about "serias" and "de veras" too.
 3. **Should it warn when it only guesses that text is code or a quotation?** The rest of a paragraph
-   after a stray `"`, "avisame/escribime" and "Total = 500, avisame" are shaded and left in vos.
+   after a stray `"`, "avisame/escribime" and a line such as "Total = 500, avisame" are shaded and
+   left in vos.
 4. **How much unmarked code and quotation should it look for?** It converts the arguments in
    `f(x, tu)`, a pasted message with no `>`, dialogue after a dash, single quotes that span paragraphs,
    and the rest of a fenced block after three backticks in the middle of a line. Looking for these
@@ -51,7 +52,7 @@ The proofs are about the source code, and about calls that return. No rule is ch
 | Accents are worked out again whenever a pronoun attaches. | Attaching changes no letter but for accents, and writes just the accent that the rules in `orthography.stet` call for, to keep the verb's stress. Those rules count syllables as a school grammar does, and share nothing with the code. | That those rules are Spanish's, and that each conversion attaches the right parts. They treat h as any other consonant, which matters to no listed verb. |
 | What's known gets converted, and the rest waits. | A word with one meaning and no doubt takes the client's form, and an answer that's one of its meanings is obeyed. An unanswered word with any doubt stays as typed. One that has a meaning which would be spelled otherwise waits. | Finding a word's meanings, that no word is doubted without cause, all conjugation, and the hunches about which waiting words to bring up. |
 | Strays are marked just when a message is mixed. | The main address leaves the fewest strays, and a tie goes to the client. There are strays just when no one address suits every certain word. A word with a doubt isn't certain until it's answered. | Which addresses each word suits, beyond what its meanings say, and that a converted message has no strays. |
-| An answer is about one word. | No two words share the place that an answer is filed under. A click answers only for its own word and those that follow its lead. An answer outlasts an edit only on a word that had it before, with its whole sentence unchanged. Any `.`, `!`, `?` or line break counts as the end of a sentence. | That answers do outlast edits to other sentences, and which words follow another's lead. Nothing keeps an answer from passing to an identical sentence. |
+| An answer is about one word. | No two words share the place that an answer is filed under. A click answers only for its own word and those that follow its lead. An answer outlasts an edit only on a word that had it before, with its whole sentence unchanged. Any `.`, `!`, `?` or line break counts as the end of a sentence. | That answers do outlast edits to other sentences, and which words follow another's lead. The proof can't tell two identical sentences apart. |
 
 What the page draws, saves and copies is only tested.
 
