@@ -326,3 +326,14 @@ test "a line that ends in Ud. keeps its period, unless the next goes on in lower
 
   expect unasked("De Ud.\ndependemos", :tu) == "De ti\ndependemos"
 }
+
+test "backticks in the middle of a line don't close a block" {
+  block = "```\ngrep -c ``` notas.md\ngit commit -m avisame\n```"
+  expect unasked("Corré esto:\n{block}\nY avisame si podés.", :usted)
+    == "Corra esto:\n{block}\nY avíseme si puede."
+}
+
+test "a fence at the end of a line closes its block" {
+  block = "```\ngit commit -m avisame```"
+  expect unasked("{block}\nY avisame.", :usted) == "{block}\nY avíseme."
+}
