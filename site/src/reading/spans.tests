@@ -93,6 +93,32 @@ test "a block isn't cut short by what its lines look like" {
   expect found("a\n\n{block}\nb", :code) == [block]
 }
 
+test "backticks close a block just if they start or end their line" {
+  fence = each("```", "````")
+  language = each("", " ", "\r", "js", " sh ", "c++", "objective-c", "\{r}")
+  for lead_in in ["", "a\n", "a: "] {
+    for left in ["", "  ", "grep -c ", "x", "\"", "# ", "` ", "é"] {
+      for right in ["", " \r", " notas", "x", "\"", ".", " `"] {
+        opened = "{lead_in}{fence}{language}\nvos\n{left}{fence}"
+        if left.is_blank() or right.is_blank() {
+          expect found("{opened}{right}\nb", :code)[0] == opened.trim_prefix(lead_in)
+          continue
+        }
+
+        for more in ["", "`", fence, " x {fence}"] {
+          message = "{opened}{more}{right}\nvos\n{fence}"
+          expect found("{message}\nb", :code) == [message.trim_prefix(lead_in)]
+        }
+      }
+    }
+  }
+}
+
+test "backticks that have code on their first line close in the middle of any line" {
+  inline = each("```vos```", "```git add\nvos```", "```f(x);\nvos```", "``\nvos``")
+  expect found("a {inline} b", :word).last() == some("b")
+}
+
 test "the blank line before an indented block may have spaces" {
   expect found("a\n \n    vos", :code) == ["    vos"]
   expect found("a\n    vos", :code).is_empty()
