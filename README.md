@@ -33,9 +33,8 @@ Each of these can put a wrong word in front of a client with no question asked.
    after a stray `"`, "avisame/escribime" and a line such as "Total = 500, avisame" are shaded and
    left in vos.
 4. **How much unmarked code and quotation should it look for?** It converts the arguments in
-   `f(x, tu)`, a pasted message with no `>`, dialogue after a dash, single quotes that span paragraphs,
-   and the rest of a fenced block after three backticks in the middle of a line. Looking for these
-   would leave more prose unconverted.
+   `f(x, tu)`, a pasted message with no `>`, dialogue after a dash, and single quotes that span
+   paragraphs. Looking for these would leave more prose unconverted.
 5. **Should an edit to another sentence cancel an answer?** It doesn't, even if "Hablé con Ana" is put
    before "Puede venir". Canceling would mean answering the whole message again after each edit.
 6. **Can a native speaker read the two references?** A noun that's missing from both converts unasked,
@@ -76,7 +75,8 @@ slip in a list, but not a word that's missing from both.
   `<<`, ‹ or ”. A `"` straight after a digit stands for inches, and opens nothing.
 - **Code** is anything in backticks or fences, an indented block after a blank line, a line that's
   plainly a statement, and any address, path, `--flag` or identifier, which includes hyphenated words.
-  Other code needs backticks.
+  Other code needs backticks. In a block whose opening fence ends its line, a language's name aside,
+  backticks close nothing if they have other text on both sides of them on their line.
 - **What might be code is asked about.** That's a word that a symbol touches, as in `-ti` or `{vos}`,
   and any word on a line that's laid out as code but may be prose, such as an indented paragraph.
 - **Where they overlap, both are kept.** A quotation or a fence that opens on a quoted line or a line

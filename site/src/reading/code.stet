@@ -62,22 +62,35 @@ const tilde = ascii_set("~")
 const closing_punctuation = ascii_set(".,;:!?*_")
 const sigils = ascii_set("@#$/\\<")
 
+// As in "js", "c++" or "{r}".
+const in_language_name = ascii_set_where(letter => {
+  letter is 'a'..='z' | 'A'..='Z' | '0'..='9' | '+' | '#' | '-' | '.' | '_' | '{' | '}'
+})
+
 fn run_of(text: Str, mark: AsciiSet) -> Str { text[..text.size - text.trim_start_chars(mark).size] }
 
 // Code that's never closed takes all of the text.
 fn fenced(text: Str, fence: Str) -> Int {
   var rest = text[fence.size..]
+  is_block = first_line(rest).trim().bytes.all(byte => in_language_name.has(byte))
   while rest.cut_text(fence).1 is some(after) {
-    // A fence that's in quotes is a string in the code.
-    is_string = ["\"", "'"].any(quote => {
-      after.starts_with(quote) and text[..text.size - after.size].ends_with(quote + fence)
-    })
+    before = text[..text.size - after.size].trim_suffix(fence)
 
-    if fence.size < 3 or not is_string { return text.size - after.size }
+    // A fence that's in quotes is a string in the code.
+    is_string = ["\"", "'"].any(quote => before.ends_with(quote) and after.starts_with(quote))
+    is_code = is_string or (is_block and is_mid_line(before, after))
+    if fence.size < 3 or not is_code { return text.size - after.size }
     rest = after
   }
 
   text.size
+}
+
+// Whether a run of backticks has other text on both sides of it on its line.
+fn is_mid_line(before: Str, after: Str) -> Bool {
+  left = before.cut_last('\n').1 else before
+  not left.trim_end_chars(backtick).is_blank()
+    and not first_line(after).trim_start_chars(backtick).is_blank()
 }
 
 // Compilers underline with tildes, so they only close a fence at the start of a line.

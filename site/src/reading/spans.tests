@@ -97,17 +97,19 @@ test "backticks close a block just if they start or end their line" {
   fence = each("```", "````")
   language = each("", " ", "\r", "js", " sh ", "c++", "objective-c", "\{r}")
   for lead_in in ["", "a\n", "a: "] {
+    // A line that ends in a brace is a statement from its start.
+    prose = if lead_in == "a: " and language.ends_with("}") { "" } else { lead_in }
     for left in ["", "  ", "grep -c ", "x", "\"", "# ", "` ", "é"] {
       for right in ["", " \r", " notas", "x", "\"", ".", " `"] {
         opened = "{lead_in}{fence}{language}\nvos\n{left}{fence}"
         if left.is_blank() or right.is_blank() {
-          expect found("{opened}{right}\nb", :code)[0] == opened.trim_prefix(lead_in)
+          expect found("{opened}{right}\nb", :code)[0] == opened.trim_prefix(prose)
           continue
         }
 
         for more in ["", "`", fence, " x {fence}"] {
           message = "{opened}{more}{right}\nvos\n{fence}"
-          expect found("{message}\nb", :code) == [message.trim_prefix(lead_in)]
+          expect found("{message}\nb", :code) == [message.trim_prefix(prose)]
         }
       }
     }
@@ -242,7 +244,11 @@ fn Part.inside(self) -> Text {
     not breaks_out
   })
 
-  if texts.is_empty() { "vos" } else { texts.join(" ") }
+  if texts.is_empty() { return "vos" }
+
+  // One word after a fence is a language's name, and opens a block that can't close in mid-line.
+  opens_block = @wrapping == :backtick_fence and texts[0].starts_with("vos\n")
+  "{if opens_block { "vos " } else { "" }}{texts.join(" ")}"
 }
 
 fn Part.text(self) -> Text {
