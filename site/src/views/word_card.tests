@@ -153,3 +153,24 @@ test "an answer is forgotten when the words after it come to be about someone el
   tab.paste("Draft", " a Juan.")
   expect letter(tab) == "Le envío el informe a Juan."
 }
+
+test "a verb that's missing its accent waits, and gets the right one when it's answered" {
+  tab = open_with("¿Podrias venir? Necesito que me envies el contrato.", usted_client)
+  expect letter(tab) == "¿Podrias venir? Necesito que me envies el contrato."
+  expect tab.texts(css(".count")) == ["2 to answer"]
+  tab.click("Podría: poder, conditional")
+  tab.click("envíe: enviar, subjunctive")
+  expect letter(tab) == "¿Podría venir? Necesito que me envíe el contrato."
+  tab.click(vos_client)
+  expect letter(tab) == "¿Podrías venir? Necesito que me envíes el contrato."
+  expect tab.texts(css(".verdict")) == ["All in vos or tú."]
+}
+
+test "an infinitive with te that's missing its accent waits, and ordinary words stay" {
+  tab = open_with("Voy a mandartelo hoy.", usted_client)
+  expect tab.texts(css(".count")) == ["1 to answer"]
+  tab.click("mandárselo: before another pronoun")
+  expect letter(tab) == "Voy a mandárselo hoy."
+  tab.type("Draft", "Son ofertas serias, de veras.")
+  expect letter(tab) == "Son ofertas serias, de veras."
+}
