@@ -3,6 +3,7 @@ import ./grammar/address { conjugate, shared }
 import ./grammar/conjugation { Person, Tense }
 import ./grammar/helpers { known_words, lookalike_sentences, reference_lookalikes, reference_verbs }
 import ./grammar/verb_list { verbs }
+import ./questions { is_pressing }
 
 // A word that waits for an answer is put in brackets.
 fn shown(lexicon: Lexicon, message: Str, target: Address, answers: Answers = Map()) -> Text {
@@ -164,6 +165,51 @@ test "every form in the reference offers each of its meanings" {
   for word, readings in reference_words() {
     offered = (read(known_words, word)[0].mention?.meanings else []).map(meaning => meaning.forms)
     expect readings.for_reader.filter(forms => not offered.has(forms)) == []
+  }
+}
+
+fn hastily(word: Str) -> Text {
+  word.replace("á", "a").replace("é", "e").replace("í", "i").replace("ó", "o").replace("ú", "u")
+}
+
+// Each form for vos or tú that has an accent, as it's typed without that, and what it stands for.
+fn hasty_words() -> List<(Text, Forms)> {
+  gerunds = reference_verbs.map(verb => verb.stressed_hosts()[1])
+  all_forms = reference_words().values().flat_map(readings => readings.for_reader)
+    + gerunds.map(gerund => shared("{gerund}te", "{gerund}le"))
+
+  var found = Set<(Text, Forms)>()
+  for forms in all_forms {
+    for word in [forms.vos, forms.tu] {
+      if hastily(word) != word and word is not "sé" | "está" { found.add((hastily(word), forms)) }
+    }
+  }
+
+  found.keys()
+}
+
+test "no form for vos or tú passes unmarked or converts unasked with its accent left off" {
+  target = each(Address.all)
+  spelled_right = reference_words()
+  for (typed, forms) in hasty_words() {
+    word = convert(known_words, typed, target, Map())[0]
+    suits_client = hastily(word.text()) == hastily(forms.said_to(target))
+    if spelled_right.has(typed) {
+      expect (typed, suits_client or word.verdict == :waiting) == (typed, true)
+    } else {
+      is_asked = is_pressing(word) or (reference_lookalikes.has(typed) and word.verdict == :waiting)
+      expect (word.text(), suits_client or is_asked) == (typed, true)
+    }
+  }
+}
+
+test "every form for vos or tú that's missing its accent is spelled right once it's answered" {
+  target = each(Address.all)
+  for (typed, forms) in hasty_words() {
+    var answers: Answers = Map()
+    answers[0] = :reader(forms)
+    expect (typed, whole_text(convert(known_words, typed, target, answers)))
+      == (typed, forms.said_to(target))
   }
 }
 
