@@ -27,8 +27,6 @@ Each of these can put a wrong word in front of a client with no question asked.
 1. **Should it point out more verbs that it doesn't know?** "Quiero felicitarte" and "deployalo" stay
    as typed, as the brief says, but with no mark, so a letter can pass as all in usted. Marking them
    by their endings would also mark words such as "convierte".
-2. **Should it look for more missing accents?** "Podrias", "tenias" and "mandartelo" aren't noticed.
-   Asking about them would mean asking about "serias" and "de veras" too.
 3. **Should it warn when it only guesses that text is code or a quotation?** The rest of a paragraph
    after a stray `"`, "avisame/escribime" and a line such as "Total = 500, avisame" are shaded and
    left in vos.
@@ -81,8 +79,10 @@ slip in a list, but not a word that's missing from both.
   and any word on a line that's laid out as code but may be prose, such as an indented paragraph.
 - **Where they overlap, both are kept.** A quotation or a fence that opens on a quoted line or a line
   of code is kept to its own end. So a stray `"` there leaves the rest of its paragraph as typed.
-- **It doesn't correct spelling.** "Tenes", "digame" and the "tu" of "tu no puedes" are asked about,
-  since they lack an accent.
+- **A missing accent is asked about,** in any form for vos or tú ("tenes", "podrias"), an infinitive or
+  gerund with te ("mandartelo"), "digame" and the "tu" of "tu no puedes". A verb that's answered gets
+  its accents. If the accent is all that would change, it has a faint line and no question. "Se" and
+  "esta" aren't taken for verbs. "Avisaras" may be "avisarás", so for usted it asks which.
 - **It converts grammar and not tone.** "Che" and "un abrazo" are yours to change, and ustedes is left
   alone. A verb that isn't listed is pointed out if its ending gives it away, as with "deployá", but
   "deployalo" isn't.

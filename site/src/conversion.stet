@@ -1,9 +1,10 @@
 // Converts a message to one way of addressing its reader.
 import ./draft { Answer, Answers }
+import ./grammar/accents { unaccented }
 import ./grammar/address { Address, Forms }
 import ./grammar/lexicon { Lexicon }
 import ./reading/context { lookup_key }
-import ./reading/doubts { might_be_something_else }
+import ./reading/doubts { needs_an_answer }
 import ./reading/pieces { Mention, Piece, is_listed, read }
 import ./reading/spans { Span, is_on_quoted_line }
 
@@ -14,7 +15,7 @@ pub type Verdict =
   | settled(Text)
   // It's uncertain, and needs an answer.
   | waiting
-  // It's uncertain, but would be spelled the same whatever the answer.
+  // It's uncertain, but would be spelled the same whatever the answer, a missing accent aside.
   | moot
   // The writer said to leave it.
   | left
@@ -50,8 +51,8 @@ pub fn convert(
 }
 
 // The brief's rules. Quotations, code and unlisted verbs never change, and a word that might be a
-// noun or about someone else changes only once the writer has said that it's about the reader,
-// and then only to the form that they chose.
+// noun or about someone else, or is a verb only if an accent was left off, changes only once the
+// writer has said that it's about the reader, and then only to the form that they chose.
 spec fn may_become(
   lexicon: Lexicon,
   message: Str,
@@ -65,7 +66,7 @@ spec fn may_become(
   span.kind == :word
     and not is_on_quoted_line(message.bytes, span.start)
     and is_listed(lexicon, word)
-    and (is_as_answered or not might_be_something_else(lexicon, word))
+    and (is_as_answered or not needs_an_answer(lexicon, word))
 }
 
 pub fn whole_text(converted: [Converted]) -> Text {
@@ -87,13 +88,14 @@ fn verdict(piece: Piece, target: Address, answer: Answer?) -> Verdict {
     if is_always(mention, target, spelling) { return :settled(spelling) }
   }
 
-  if is_always(mention, target, piece.span.text) { :moot } else { :waiting }
+  is_moot = mention.meanings.all(meaning => meaning.is_spelled(target, piece.span.text))
+  if is_moot { :moot } else { :waiting }
 }
 
 // An answer lapses if the words around it change so that it's no longer possible.
 pub fn chosen_forms(mention: Mention, answer: Answer?) -> Forms? {
   :reader(forms) = try answer else return none
-  if mention.meanings.any(meaning => meaning.forms == forms) { forms } else { none }
+  if mention.meanings.any(meaning => meaning.is_chosen_by(forms)) { forms } else { none }
 }
 
 fn is_always(mention: Mention, target: Address, spelling: Str) -> Bool {
@@ -125,8 +127,11 @@ pub proof fn converts_what_is_known(
 
   claim if answer is some(:leave) { word.text() == piece.span.text }
 
-  // No word that may be wrong for the client passes unmarked.
+  // No word that may be wrong for the client passes unmarked, unless all it lacks is its accent.
   claim every meaning in mention.meanings {
-    if answer is none and word.text() != meaning.forms.said_to(target) { word.verdict == :waiting }
+    wanted = meaning.forms.said_to(target)
+    lacks_only_accent =
+      meaning.lacks_accent and lookup_key(word.text()) == unaccented(lookup_key(wanted))
+    if answer is none and word.text() != wanted { word.verdict == :waiting or lacks_only_accent }
   }
 }

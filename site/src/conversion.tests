@@ -87,11 +87,27 @@ test "every command is recognized again after a pronoun is attached" {
   }
 }
 
-test "a verb that's missing its accent is asked about, and never corrected" {
+test "a verb that's missing its accent is asked about, unless that's all that would change" {
   lexicon = Lexicon()
   expect shown(lexicon, "si podes, digame y avisame", :tu) == "si [podes], [digame] y avísame"
   expect shown(lexicon, "si podes, digame", :vos) == "si podes, [digame]"
   expect shown(lexicon, "si podes, digame", :usted) == "si [podes], digame"
+}
+
+test "a word that's another tense without its accent waits if the tense matters" {
+  expect shown(known_words, "me avisaras, si avisas", :usted) == "me [avisaras], si avisa"
+  expect shown(known_words, "me avisaras, si avisas", :vos) == "me avisaras, si avisás"
+  expect shown(known_words, "Pone la clave", :usted) == "[Pone] la clave"
+}
+
+test "se and esta aren't taken for verbs" {
+  expect known_words.forms_of(each("se", "esta")).is_empty()
+}
+
+test "an answer that was saved with the word as typed is still obeyed" {
+  var answers: Answers = Map()
+  answers[0] = :reader(Forms { vos: "Tenes", tu: "Tienes", usted: "Tiene" })
+  expect shown(known_words, "Tenes", :usted, answers) == "Tiene"
 }
 
 fn unasked(message: Str, target: Address) -> Text {
@@ -152,11 +168,21 @@ fn reference_words() -> Map<Text, Readings> {
 
 test "every form in the reference is converted if it's certain, and otherwise left as typed" {
   target = each(Address.all)
-  for word, readings in reference_words() {
+  words = reference_words()
+
+  // Such as "aceptaras", which may stand for "aceptarás".
+  var may_be_hasty = Set<Text>()
+  for (typed, forms) in hasty_words() {
+    is_other_meaning = words.get(typed) is some(readings) and not readings.for_reader.has(forms)
+    if is_other_meaning and hastily(forms.said_to(target)) != typed { may_be_hasty.add(typed) }
+  }
+
+  for word, readings in words {
     spellings = Set.of(readings.for_reader.map(forms => Text(forms.said_to(target)))).keys()
     is_certain = spellings.size == 1
       and not readings.may_be_someone_else
       and not reference_lookalikes.has(word)
+      and not may_be_hasty.has(word)
     expect (word, unasked(word, target)) == (word, if is_certain { spellings[0] } else { word })
   }
 }

@@ -22,7 +22,7 @@ pub fn usage(piece: Piece, answers: Answers) -> Usage? {
       and not answers.has(piece.span.start) {
     result is some(used) and used.is_certain and every address: Address {
       used.addresses.has(address)
-        == any meaning in found.meanings { meaning.forms.said_to(address) == piece.span.text }
+        == any meaning in found.meanings { meaning.is_spelled(address, piece.span.text) }
     }
   }
 
@@ -31,10 +31,11 @@ pub fn usage(piece: Piece, answers: Answers) -> Usage? {
   chosen = chosen_forms(mention, answer)
   if answer is some(:leave) or (mention.is_unlikely and chosen is none) { return none }
 
-  possible = mention.meanings.filter(meaning => chosen is none or chosen == meaning.forms)
+  possible =
+    mention.meanings.filter(meaning => chosen.map(forms => meaning.is_chosen_by(forms)) else true)
   Usage {
     addresses: Address.all.filter(address => {
-      possible.any(meaning => meaning.forms.said_to(address) == piece.span.text)
+      possible.any(meaning => meaning.is_spelled(address, piece.span.text))
     }),
     is_certain: mention.doubt is none or chosen is not none,
   }

@@ -15,7 +15,12 @@ pub data Form {
 pub fn Form.is_familiar(self) -> Bool { @person is :vos | :tu }
 
 // An infinitive or a gerund, with whatever is attached to it.
-pub data Infinitive { verb: Frozen<Verb>, bare: Text, pronouns: Pronouns }
+pub data Infinitive {
+  verb: Frozen<Verb>,
+  bare: Text,
+  pronouns: Pronouns,
+  lacks_accent: Bool = false,
+}
 
 pub data Command { form: Form, pronouns: Pronouns }
 
@@ -43,8 +48,8 @@ pub type Lexicon {
 pub fn Lexicon.new() -> Lexicon {
   var lexicon = Lexicon {}
   for verb in verbs { lexicon.add(Frozen.of(verb)) }
-  for verb in verbs { lexicon.add_hasty_spelling(verb) }
 
+  lexicon.add_hasty_spellings()
   lexicon
 }
 
@@ -68,10 +73,26 @@ fn Lexicon.add(edit self, verb: Frozen<Verb>) {
   }
 }
 
-fn Lexicon.add_hasty_spelling(edit self, verb: Verb) {
-  word = accents.unaccented(verb.form(:present, :vos) else return)
-  if @forms.has(word) { return }
-  @forms[word] = [Form { verb: Frozen.of(verb), tense: :present, person: :vos, lacks_accent: true }]
+// Files each form for vos or tú again without its accent, along with anyone else's form that's then
+// spelled the same, since "envia" may be "envía" as well as "enviá".
+fn Lexicon.add_hasty_spellings(edit self) {
+  var hasty = Map<Text, List<Form>>()
+  for spelling, forms in @forms {
+    word = accents.unaccented(spelling)
+    if word == spelling or word is "se" | "esta" { continue }
+    for form in forms {
+      // "Avisas" already says what "avisás" does, but "avisaras" isn't the tense of "avisarás".
+      if @forms_of(word).any(other => other.verb == form.verb and other.tense == form.tense) {
+        continue
+      }
+
+      hasty.get_or_insert(word, []).push(Form { ..form, lacks_accent: true })
+    }
+  }
+
+  for word, forms in hasty {
+    if forms.any(form => form.is_familiar()) { @forms.get_or_insert(word, []).extend(forms) }
+  }
 }
 
 // Every conjugated form that's spelled this way.
@@ -101,6 +122,9 @@ pub fn Lexicon.infinitive(self, word: Str) -> Infinitive? {
   for (host, pronouns) in splits(word) {
     found = @infinitives.get(host) else continue
     if is_spelling_of(word, found.bare, pronouns) { return Infinitive { ..found, pronouns } }
+    if pronouns.first == "te" and word == accents.unaccented(word) {
+      return Infinitive { ..found, pronouns, lacks_accent: true }
+    }
   }
 
   none

@@ -9,7 +9,7 @@ import ./word_classes { is_determiner, is_quantity, is_usted }
 pub type Doubt = third_person | speaker | noun | name | missing_accent | code
 
 pub fn doubt_about(lexicon: Lexicon, word: Str, context: Context) -> Doubt? {
-  claim if might_be_something_else(lexicon, word) { result is not none }
+  claim if needs_an_answer(lexicon, word) { result is not none }
 
   forms = lexicon.forms_of(word)
   if lookalikes.has(word) { return :noun }
@@ -30,8 +30,23 @@ pub fn doubt_about(lexicon: Lexicon, word: Str, context: Context) -> Doubt? {
   }
 }
 
-// What the brief says must never be converted without asking.
-pub spec fn might_be_something_else(lexicon: Lexicon, word: Str) -> Bool {
+// What must never be converted without asking.
+pub spec fn needs_an_answer(lexicon: Lexicon, word: Str) -> Bool {
+  might_be_something_else(lexicon, word) or is_verb_only_with_accent(lexicon, word)
+}
+
+spec fn is_verb_only_with_accent(lexicon: Lexicon, word: Str) -> Bool {
+  is_verb(lexicon, word, true) and not is_verb(lexicon, word, false)
+}
+
+spec fn is_verb(lexicon: Lexicon, word: Str, is_hasty: Bool) -> Bool {
+  lexicon.forms_of(word).any(form => form.lacks_accent == is_hasty)
+    or lexicon.commands_in(word).any(command => command.form.lacks_accent == is_hasty)
+    or lexicon.infinitive(word) is some(infinitive) and infinitive.lacks_accent == is_hasty
+}
+
+// A third person or a noun, as the brief has it.
+spec fn might_be_something_else(lexicon: Lexicon, word: Str) -> Bool {
   lexicon.forms_of(word).any(form => form.person != :vos and form.person != :tu)
     or word is "le" | "lo" | "la" | "se" | "su" | "sus" | "suyo" | "suya" | "suyos" | "suyas"
     or lexicon.infinitive(word) is some(infinitive) and infinitive.pronouns.first != "te"
@@ -61,6 +76,8 @@ fn might_be_counted(word: Str, context: Context) -> Bool {
 }
 
 fn lacks_accent(lexicon: Lexicon, word: Str) -> Bool {
-  lexicon.forms_of(word).any(form => form.lacks_accent)
+  forms = lexicon.forms_of(word)
+  (not forms.is_empty() and forms.all(form => form.lacks_accent))
     or lexicon.commands_in(word).any(command => command.form.lacks_accent)
+    or (lexicon.infinitive(word) is some(infinitive) and infinitive.lacks_accent)
 }

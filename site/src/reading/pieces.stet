@@ -2,7 +2,7 @@
 import unicode
 import ../grammar/lexicon { Lexicon }
 import ./context { Context, Token, lookup_key, tokens }
-import ./doubts { Doubt, doubt_about, might_be_something_else }
+import ./doubts { Doubt, doubt_about, needs_an_answer }
 import ./hunches
 import ./letters { is_word_letter }
 import ./meaning { Meaning, distinct }
@@ -44,7 +44,7 @@ pub spec fn is_cautious(lexicon: Lexicon, piece: Piece) -> Bool {
   if piece.mention is some(mention) {
     piece.span.kind == :word
       and is_listed(lexicon, word)
-      and (mention.doubt is not none or not might_be_something_else(lexicon, word))
+      and (mention.doubt is not none or not needs_an_answer(lexicon, word))
   }
 }
 

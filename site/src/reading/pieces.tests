@@ -65,6 +65,8 @@ test "nouns and other people's verbs are set aside" {
     "creo que Ana puede",
     "`npm` tiene un error",
     "ya te escribí",
+    "ya te escribi",
+    "el sistema envia",
     "quería avisarte que te llega hoy",
     "es importante",
     "se rompió",
@@ -86,6 +88,7 @@ test "words that may well be the reader are asked about" {
   expect questions(lexicon, "el informe que envió") == "envió"
   expect questions(lexicon, "el informe lo puede revisar") == "puede"
   expect questions(lexicon, "la puede revisar") == "puede"
+  expect questions(lexicon, "el 5 veni") == "veni"
   expect questions(lexicon, "si lo pruebas") == "pruebas"
   expect questions(lexicon, "no se preocupe por su clave") == "se preocupe su"
 }

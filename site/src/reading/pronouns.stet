@@ -69,7 +69,10 @@ pub fn infinitive_meanings(
   }
 
   bare = shared(infinitive.bare, infinitive.bare)
-  pronouns.map(it => Meaning { ..it, forms: bare.attach(it.forms.map(form => form + second)) })
+  pronouns.map(it => {
+    forms = bare.attach(it.forms.map(form => form + second))
+    Meaning { ..it, forms, lacks_accent: infinitive.lacks_accent }
+  })
 }
 
 table Case | tu: Str | gloss: Str {

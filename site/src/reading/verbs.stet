@@ -36,9 +36,12 @@ fn conjugated_meaning(form: Form, word: Str) -> Meaning {
   var forms = conjugate(form.verb, form.tense) else panic("a tense has all three forms or none")
 
   // Someone who writes "podás" keeps it.
-  if form.person == :vos { forms.vos = word }
+  if form.person == :vos and word != forms.vos and word != accents.unaccented(forms.vos) {
+    forms.vos = form.verb.colloquial_subjunctive()
+  }
 
-  Meaning { gloss: "{form.verb.infinitive}, {form.tense.label}", forms }
+  gloss = "{form.verb.infinitive}, {form.tense.label}"
+  Meaning { gloss, forms, lacks_accent: form.lacks_accent }
 }
 
 pub fn command_meanings(lexicon: Lexicon, word: Str) -> List<Meaning> {
@@ -47,14 +50,13 @@ pub fn command_meanings(lexicon: Lexicon, word: Str) -> List<Meaning> {
     verb = command.form.verb
     bare = conjugate(verb, :command) else panic("a tense has all three forms or none")
     for (detail, pronouns) in pronoun_forms(command) {
-      // The page converts words and doesn't correct them, so the typed spelling keeps its place.
+      // A needless accent, as in "avisáme", isn't corrected.
       forms = bare.attach(pronouns).map(form => {
-        is_typed = accents.sound_alike(form, word)
-          or (command.form.lacks_accent and accents.unaccented(form) == word)
-        if is_typed { word } else { form }
+        if accents.sound_alike(form, word) { word } else { form }
       })
 
-      meanings.push(Meaning { gloss: "{verb.infinitive}, command {detail}", forms })
+      gloss = "{verb.infinitive}, command {detail}"
+      meanings.push(Meaning { gloss, forms, lacks_accent: command.form.lacks_accent })
     }
   }
 

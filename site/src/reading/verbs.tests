@@ -11,6 +11,8 @@ test "a verb is said in all three ways" {
   expect meanings(lexicon, "podés") == ["podés/puedes/puede"]
   expect meanings(lexicon, "tuviste") == ["tuviste/tuviste/tuvo"]
   expect meanings(lexicon, "podás") == ["podás/puedas/pueda"]
+  expect meanings(lexicon, "podas") == ["podás/puedas/pueda"]
+  expect meanings(lexicon, "envies") == ["envíes/envíes/envíe"]
   expect meanings(lexicon, "andá") == ["andá/ve/vaya"]
   expect meanings(lexicon, "podemos").is_empty()
 }
