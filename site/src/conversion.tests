@@ -409,3 +409,7 @@ test "a fence at the end of a line closes its block" {
   block = "```\ngit commit -m avisame```"
   expect unasked("{block}\nY avisame.", :usted) == "{block}\nY avíseme."
 }
+
+test "a colloquial subjunctive keeps an irregular stem" {
+  expect shown(known_words, "No me digás que no tengás", :usted) == "No me diga que no tenga"
+}
