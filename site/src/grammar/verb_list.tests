@@ -1,3 +1,4 @@
+import ./accents { unaccented }
 import ./address { conjugate, shared }
 import ./conjugation { Object, Tense }
 import ./helpers { reference_verbs }
@@ -35,5 +36,12 @@ test "every verb takes the object that the reference gives it" {
   for index, verb in verbs {
     expect (verb.infinitive, Text(object_column(verb.object)))
       == (verb.infinitive, reference_verbs[index].object)
+  }
+}
+
+test "a colloquial subjunctive's stem ends as the reference's subjunctive does" {
+  for index, verb in verbs {
+    (word, standard) = (verb.colloquial_subjunctive(), reference_verbs[index].subjunctive[0])
+    expect (word, unaccented(word).last_bytes(3)) == (word, unaccented(standard).last_bytes(3))
   }
 }
