@@ -109,7 +109,9 @@ pub fn Verb.form(self, tense: Tense, person: Person) -> Text? {
 
 // Many people say "podás" where the standard in Argentina is "puedas".
 pub fn Verb.colloquial_subjunctive(self) -> Text {
-  @joined(@unstressed_subjunctive_stem(), if @family() == :ar { "és" } else { "ás" })
+  ending = if @family() == :ar { "és" } else { "ás" }
+  if @subjunctive is some(stem) { return stem + ending }
+  @joined(@unstressed_subjunctive_stem(), ending)
 }
 
 pub fn Verb.gerund(self) -> Text {
@@ -136,7 +138,7 @@ fn Verb.present_form(self, tense: Tense, person: Person) -> Text? {
 }
 
 fn Verb.unstressed_subjunctive_stem(self) -> Text {
-  @subjunctive else if @family() == :ir { @weak else @root() } else { @root() }
+  if @family() == :ir { @weak else @root() } else { @root() }
 }
 
 fn Verb.past_form(self, tense: Tense, person: Person) -> Text? {
