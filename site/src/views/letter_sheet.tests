@@ -105,3 +105,11 @@ test "the page asks about flags, units and unclear pronouns, and converts what's
   expect letter(tab)
     == "Corre docker -ti. Van 10 ud. y <<si podés>>. Tu no sabes. Tratame de vos. Cuento *contigo*."
 }
+
+test "an unlisted verb with te is marked, and ordinary words that end like one aren't" {
+  tab = open_with("Gracias a usted. Quiero felicitarte.", usted_client)
+  expect letter(tab) == "Gracias a usted. Quiero felicitarte."
+  expect tab.texts(css(".unlisted")) == ["felicitarte"]
+  tab.type("Draft", "Suerte con la parte fuerte.")
+  expect tab.count(css(".letter span")) == 0
+}
