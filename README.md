@@ -24,9 +24,8 @@ It's written in Stet, whose pages are experimental. It has been tried only in Ch
 
 Each of these can put a wrong word in front of a client with no question asked.
 
-1. **Should it point out more verbs that it doesn't know?** "Quiero felicitarte" and "deployalo" stay
-   as typed, as the brief says, but with no mark, so a letter can pass as all in usted. Marking them
-   by their endings would also mark words such as "convierte".
+1. **Should it point out more verbs that it doesn't know?** "Deployalo" stays as typed, as the brief
+   says, but with no mark, so a letter can pass as all in usted.
 3. **Should it warn when it only guesses that text is code or a quotation?** The rest of a paragraph
    after a stray `"`, "avisame/escribime" and a line such as "Total = 500, avisame" are shaded and
    left in vos.
@@ -84,8 +83,9 @@ slip in a list, but not a word that's missing from both.
   its accents. If the accent is all that would change, it has a faint line and no question. "Se" and
   "esta" aren't taken for verbs. "Avisaras" may be "avisarás", so for usted it asks which.
 - **It converts grammar and not tone.** "Che" and "un abrazo" are yours to change, and ustedes is left
-  alone. A verb that isn't listed is pointed out if its ending gives it away, as with "deployá", but
-  "deployalo" isn't.
+  alone.
+- **A verb that isn't listed is pointed out if its ending gives it away,** as with "deployá",
+  "felicitarte" and "deployándotelo". Names aren't, nor are the ordinary words in `unlisted.stet`.
 
 The whole draft is read again at each key. That took about 30 ms for 3,000 characters, and up to
 200 ms for 17,000. A run of 14,000 characters with no space in it takes about a second, and the time

@@ -1,5 +1,6 @@
 // Spots verbs that aren't on the list by their endings, so that the writer can check them by hand.
-import ../grammar/lexicon { Lexicon }
+import ../grammar/accents
+import ../grammar/lexicon { Lexicon, direct_pronouns }
 import ./context { Context }
 
 pub fn looks_familiar(lexicon: Lexicon, context: Context) -> Bool {
@@ -14,6 +15,31 @@ pub fn looks_familiar(lexicon: Lexicon, context: Context) -> Bool {
   follows_subject
     or ["ás", "és", "ís", "aste", "iste"].any(ending => word.ends_with(ending))
     or (word.ends_with("á") and not is_future)
+    or (ends_in_te(word) and not only_seems_to_have_te(word) and not follows_title(context))
+}
+
+// As an infinitive or a gerund does, in "felicitarte" or "deployándotelo". The accent may be missing.
+fn ends_in_te(word: Str) -> Bool {
+  (host, some(second)) = word.cut_last_text("te") else return false
+  if not (second.is_empty() or direct_pronouns.has(second)) { return false }
+
+  bare = accents.unaccented(host)
+  ["ar", "er", "ir", "ando", "endo"].any(ending => bare.ends_with(ending))
+}
+
+// The names are here because a capital says nothing at the start of a sentence.
+fn only_seems_to_have_te(word: Str) -> Bool {
+  word is "arte" | "parte" | "aparte" | "contraparte" | "autoparte" | "baluarte" | "estandarte"
+    | "descarte" | "encarte" | "imparte" | "reparte" | "fuerte" | "suerte" | "muerte" | "inerte"
+    | "acierte" | "advierte" | "convierte" | "despierte" | "divierte" | "invierte" | "revierte"
+    | "vierte" | "alerte" | "inserte" | "oferte" | "grandote" | "cartela" | "cartelas" | "duarte"
+    | "iriarte" | "marte" | "ugarte" | "uriarte"
+}
+
+// The period of "Sra." hides that the capital after it is a name's.
+fn follows_title(context: Context) -> Bool {
+  context.starts_sentence()
+    and context.previous().previous().word() is "sr" | "sra" | "srta" | "dr" | "dra" | "ing" | "lic"
 }
 
 fn is_never_a_verb(word: Str) -> Bool {
