@@ -1,5 +1,5 @@
 import test_tabs { BrowserTab, css, open_tab }
-import ./helpers { letter, tu_client, usted_client, vos_client }
+import ./helpers { letter, open_with, ticks, tu_client, usted_client, vos_client }
 
 with test_tabs
 
@@ -158,4 +158,14 @@ test "in an even mix, the strays are the words that the client doesn't expect" {
   tab.click(vos_client)
   expect tab.texts(css("mark.stray")) == ["puedes"]
   expect tab.texts(css(".client span")) == ["vos · avisame", "tú · avísame", "usted · avíseme"]
+}
+
+test "an unlisted verb keeps both sheets from their ticks, and Copy warns of it" {
+  tab = open_with("Gracias a usted.", usted_client)
+  expect ticks(tab) == (true, true)
+  tab.paste("Draft", " Quiero felicitarte.")
+  expect ticks(tab) == (false, false)
+  expect tab.texts(css(".verdict")) == ["All in usted, apart from 1 word to check by hand."]
+  expect copied_letter(tab) == "Gracias a usted. Quiero felicitarte."
+  expect tab.is_visible("Copied, with 1 word to check by hand.")
 }

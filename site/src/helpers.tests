@@ -12,3 +12,11 @@ pub fn open_with(draft: Str, client: Str) -> BrowserTab {
 }
 
 pub fn letter(tab: BrowserTab) -> Text { tab.texts(css(".letter")).join("") }
+
+// Whether the draft's sheet shows a tick, and whether the letter's does. It's found by its shape.
+pub fn ticks(tab: BrowserTab) -> (Bool, Bool) {
+  (
+    tab.count(css("[aria-labelledby=draft-title] path[d='M20 6 9 17l-5-5']")) > 0,
+    tab.count(css("[aria-labelledby=letter-title] path[d='M20 6 9 17l-5-5']")) > 0,
+  )
+}
