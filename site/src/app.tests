@@ -169,3 +169,21 @@ test "an unlisted verb keeps both sheets from their ticks, and Copy warns of it"
   expect copied_letter(tab) == "Gracias a usted. Quiero felicitarte."
   expect tab.is_visible("Copied, with 1 word to check by hand.")
 }
+
+test "whatever else a draft holds, the letter has a tick just when nothing is left to do" {
+  set_time_limit(120s)
+  tab = open_with("", usted_client)
+  for opening in ["Hola.", "Avíseme.", "Fijate, dime."] {
+    for question in ["", " Te llamo."] {
+      for unlisted in ["", " Deployá."] {
+        tab.type("Draft", "{opening}{question}{unlisted}")
+        is_finished = question.is_empty() and unlisted.is_empty()
+        expect ticks(tab) == (opening == "Avíseme." and unlisted.is_empty(), is_finished)
+        expect tab.texts(css(".note i")).has("Deployá") == not unlisted.is_empty()
+        tab.click("Copy")
+        expect tab.is_visible("Copied.") == is_finished
+        tab.reload()
+      }
+    }
+  }
+}
