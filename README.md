@@ -8,7 +8,9 @@ the one that a client expects. "Avisame" becomes "avísame" for Mexico and "aví
 2. **Choose a client.** The converted message appears beside the draft, which stays as you typed it.
 3. **Answer the questions.** A word with a **?** waits for a click. Click any other marked word to see
    its three forms, or to overrule the page.
-4. **Copy** the result.
+4. **Check by hand** any words that are named for that under the message. While there are some,
+   neither sheet has a tick, and "All in …" says how many, counting each time a word appears.
+5. **Copy** the result. It warns of any questions that wait, and of any words to check by hand.
 
 The 157 verbs that it knows are listed below the editor. The draft, your answers and your clients are
 kept in the browser, and nothing is sent anywhere.

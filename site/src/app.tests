@@ -174,7 +174,7 @@ test "whatever else a draft holds, the letter has a tick just when nothing is le
   set_time_limit(120s)
   tab = open_with("", usted_client)
   for opening in ["Hola.", "Avíseme.", "Fijate, dime."] {
-    for question in ["", " Te llamo."] {
+    for question in ["", " Si pagas."] {
       for unlisted in ["", " Deployá."] {
         tab.type("Draft", "{opening}{question}{unlisted}")
         is_finished = question.is_empty() and unlisted.is_empty()

@@ -1,5 +1,6 @@
 // The state of the editor, and all that follows from it.
 import storage
+import ./checks
 import ./client_book
 import ./conversion { Converted, convert }
 import ./draft { Answer, Draft }
@@ -27,6 +28,8 @@ pub live strays =
   @words.filter(word => usage(word.piece, @answers)?.strays_from(@prevailing) else false)
 
 pub live waiting = open_questions(@words)
+pub live to_check = checks.words_to_check(@words)
+pub live is_finished = checks.is_finished(@words, @to_check)
 
 // The word that was clicked, or else the first that waits.
 pub live question = if (@picked else @waiting.first()) is some(start) {

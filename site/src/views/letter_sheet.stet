@@ -1,6 +1,7 @@
 // The message as the client will get it.
 import icons { Icon }
 import widgets/toasts
+import ../checks
 import ../client_book
 import ../conversion { Converted, whole_text }
 import ../editor
@@ -10,20 +11,28 @@ import ./word_card { WordCard }
 action copy_letter() {
   skip if running
 
-  waiting = editor.waiting.size
+  warnings = loose_ends()
   if not await Clipboard.write(whole_text(editor.words)) {
     toasts.show(
       "This browser wouldn't copy it. Select the message and copy it by hand.",
       kind: :error,
     )
-  } else if waiting > 0 {
-    toasts.show(
-      "Copied, with {waiting.with_noun("uncertain word", "uncertain words")} still as typed.",
-      kind: :warning,
-    )
+  } else if not warnings.is_empty() {
+    toasts.show("Copied, with {warnings.join(" and ")}.", kind: :warning)
   } else {
     toasts.show("Copied.", kind: :success)
   }
+}
+
+fn loose_ends() -> List<Text> {
+  var found = List<Text>()
+  waiting = editor.waiting.size
+  if waiting > 0 {
+    found.push("{waiting.with_noun("uncertain word", "uncertain words")} still as typed")
+  }
+
+  if not editor.to_check.is_empty() { found.push(checks.counted(editor.to_check)) }
+  found
 }
 
 pub view LetterSheet() {

@@ -1,5 +1,6 @@
 // Says whether the draft mixes ways of addressing its reader, and counts the words in each.
 import icons { Icon }
+import ../checks
 import ../editor
 import ../grammar/address { Address }
 import ../mix { usage }
@@ -23,10 +24,14 @@ pub view MixReport() {
         <Icon name={icons.message_circle}/>
         "No word addresses the reader for certain."
       } else if editor.strays.is_empty() {
-        <Icon name={icons.check}/>
+        <Icon name={if editor.to_check.is_empty() { icons.check } else { icons.triangle_alert }}/>
         "All in {label(@suited)}"
         if @suspects > 0 {
           ", apart from {@suspects.with_noun("uncertain word", "uncertain words")}"
+        }
+        if not editor.to_check.is_empty() {
+          if @suspects > 0 { " and " } else { ", apart from " }
+          {checks.counted(editor.to_check)}
         }
         "."
       } else {

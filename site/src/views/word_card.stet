@@ -1,5 +1,6 @@
 // The card under the message. It asks about an uncertain word, or explains one that was clicked.
 import icons { Icon }
+import ../checks { Reason }
 import ../conversion { chosen_forms }
 import ../draft { Answer }
 import ../editor
@@ -17,6 +18,8 @@ table explain(doubt: Doubt?) -> Str {
   none                  => "It's about your reader, but may mean more than one thing."
 }
 
+table heading(reason: Reason) -> Str { :unlisted_verb => "Not on the verb list" }
+
 fn advise(question: Question, target: Address) -> Str {
   is_moot = question.mention.meanings.all(meaning => {
     question.phrase_forms(meaning.forms).said_to(target) == question.as_typed()
@@ -32,7 +35,12 @@ fn advise(question: Question, target: Address) -> Str {
 
 pub view WordCard() {
   <aside id="card" tabindex="-1" aria-label="About this word" on.keydown.escape={editor.put_back()}>
-    if editor.question is some(question) { <Asking question={question}/> } else { <Summary/> }
+    if editor.question is some(question) {
+      <Asking question={question}/>
+      <WordsToCheck/>
+    } else {
+      <Summary/>
+    }
   </aside>
 }
 
@@ -118,21 +126,31 @@ view ThreeForms(forms: Forms) {
 view Summary() {
   live changed = editor.words.count(word => word.is_changed())
   live set_aside = editor.words.filter(word => word.verdict == :waiting and not is_pressing(word))
-  live unlisted = editor.words.filter(word => word.piece.is_unlisted_verb)
+  live left_to_do = if editor.to_check.is_empty() {
+    "no questions left"
+  } else {
+    checks.counted(editor.to_check)
+  }
 
   <p class="done" role="status">
-    <Icon name={icons.check}/>
-    "{@changed.with_noun("word", "words")} converted, and no questions left."
+    <Icon name={if editor.is_finished { icons.check } else { icons.triangle_alert }}/>
+    "{@changed.with_noun("word", "words")} converted, and {@left_to_do}."
   </p>
-  <Note
-    title="Not on the verb list, so check by hand"
-    words={@unlisted.map(word => Text(word.text()))}
-  />
+  <WordsToCheck/>
   <Note
     title="Probably not about your reader, so left as typed"
     words={@set_aside.map(word => Text(word.text()))}
   />
   <p class="why">"Click a marked word to see its three forms, or to overrule the page."</p>
+}
+
+view WordsToCheck() {
+  for index, reason in Set.of(editor.to_check.map(check => check.reason)).keys() key index {
+    <Note
+      title="{heading(reason)}, so check by hand"
+      words={editor.to_check.filter(check => check.reason == reason).map(check => check.word)}
+    />
+  }
 }
 
 view Note(title: Str, words: [Text]) {
