@@ -187,3 +187,35 @@ test "whatever else a draft holds, the letter has a tick just when nothing is le
     }
   }
 }
+
+test "a word after a quotation mark that's never closed is named, until the mark is closed" {
+  tab = open_with(`Elegimos el plan "Pro. Avisame mañana.`, usted_client)
+  expect tab.texts(css(".note"))
+    == ["After a quotation mark that's never closed, so check by hand: Avisame"]
+  expect ticks(tab) == (false, false)
+  expect copied_letter(tab) == `Elegimos el plan "Pro. Avisame mañana.`
+  expect tab.is_visible("Copied, with 1 word to check by hand.")
+
+  tab.type("Draft", `Elegimos el plan "Pro". Avisame mañana.`)
+  expect ticks(tab) == (true, true) and tab.count(css(".note")) == 0
+  expect copied_letter(tab) == `Elegimos el plan "Pro". Avíseme mañana.`
+  expect tab.is_visible("Copied.")
+}
+
+test "words that are run together are named, for a client that they don't suit" {
+  tab = open_with("Avisame/escribime mañana.", usted_client)
+  expect letter(tab) == "Avisame/escribime mañana."
+  expect tab.texts(css(".note"))
+    == ["Run together with another word, so check by hand: Avisame, escribime"]
+  expect tab.texts(css(".done")) == ["0 words converted, and 2 words to check by hand."]
+  tab.click(vos_client)
+  expect ticks(tab).1 and tab.count(css(".note")) == 0
+}
+
+test "an address, a quotation and a closed block raise no warning" {
+  tab = open_with("Mirá https://coop.ar/tu/cuenta y «avisame».", usted_client)
+  expect letter(tab) == "Mire https://coop.ar/tu/cuenta y «avisame»."
+  expect ticks(tab) == (true, true) and tab.count(css(".note")) == 0
+  tab.type("Draft", "```\ngit commit -m avisame```\nY avisame.")
+  expect ticks(tab) == (true, true) and tab.count(css(".note")) == 0
+}
