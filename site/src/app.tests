@@ -219,3 +219,21 @@ test "an address, a quotation and a closed block raise no warning" {
   tab.type("Draft", "```\ngit commit -m avisame```\nY avisame.")
   expect ticks(tab) == (true, true) and tab.count(css(".note")) == 0
 }
+
+test "every reason is given at once, beside a question, and each word is counted" {
+  tab = open_with("Avíseme si pagas. Deployá, vos/vos.", usted_client)
+  tab.paste("Draft", "\nTotal = 500, avisame\n«Mirá\n\n`Fijate")
+  expect tab.texts(css(".note")) == [
+    "Not on the verb list, so check by hand: Deployá",
+    "Run together with another word, so check by hand: vos",
+    "On a line that was taken for code, so check by hand: avisame",
+    "After a quotation mark that's never closed, so check by hand: Mirá",
+    "After a backtick or a fence that's never closed, so check by hand: Fijate",
+  ]
+  expect tab.texts(css(".verdict"))
+    == ["All in usted, apart from 1 uncertain word and 6 words to check by hand."]
+  tab.click("Copy")
+  expect tab.is_visible(
+    "Copied, with 1 uncertain word still as typed and 6 words to check by hand."
+  )
+}

@@ -1,12 +1,16 @@
 // The words that the page can't convert or ask about, so that the writer has to check them by hand.
-import ./conversion { Converted }
+import ./conversion { Converted, converts_unasked }
+import ./grammar/address { Address }
+import ./grammar/lexicon { Lexicon }
 import ./questions { is_pressing }
+import ./reading/guess { Grounds }
+import ./reading/pieces { read_guesses }
 
-pub type Reason = unlisted_verb
+pub type Reason = unlisted_verb | in_guess(Grounds)
 
 pub data Check { word: Text, reason: Reason }
 
-pub fn words_to_check(words: [Converted]) -> List<Check> {
+pub fn words_to_check(lexicon: Lexicon, words: [Converted], target: Address) -> List<Check> {
   claim every word in words {
     if word.piece.is_unlisted_verb {
       result.has(Check { word: word.piece.span.text, reason: :unlisted_verb })
@@ -17,6 +21,12 @@ pub fn words_to_check(words: [Converted]) -> List<Check> {
   for word in words {
     if word.piece.is_unlisted_verb {
       checks.push(Check { word: word.piece.span.text, reason: :unlisted_verb })
+    }
+  }
+
+  for piece in read_guesses(lexicon, words.map(word => word.piece.span)) {
+    if piece.span.guess is some(guess) and converts_unasked(piece, target) {
+      checks.push(Check { word: piece.span.text, reason: :in_guess(guess.grounds) })
     }
   }
 

@@ -3,7 +3,7 @@ import ./grammar/address { Address }
 import ./grammar/helpers { known_words }
 
 fn checks_in(message: Str, target: Address = :usted) -> List<Check> {
-  words_to_check(convert(known_words, message, target, Map()))
+  words_to_check(known_words, convert(known_words, message, target, Map()), target)
 }
 
 fn named(message: Str, target: Address = :usted) -> List<Text> {
@@ -90,6 +90,7 @@ test "addresses, and other code and quotations, name nothing" {
     "(www.tu-tienda.example/avisame)",
     "coop.ar/tu/cuenta",
     "tu-tienda.com.mx",
+    "tu-tienda.com/vos?de=https://coop.ar",
     "localhost:8080/avisame",
     "10.0.0.1/avisame",
     "avisame.ya@tu-tienda.example",
@@ -103,4 +104,30 @@ test "addresses, and other code and quotations, name nothing" {
     "~~~\navisame\n~~~",
   )
   expect named(message) == []
+}
+
+test "a joined word is named beside a capital, an identifier or an address, and on any line" {
+  message = each(
+    "Hola/Avisame",
+    "Gracias.Avisame",
+    "Hola--Avisame",
+    "Avisame/ ya",
+    "Avisame/WhatsApp",
+    "Avisame:vos@coop.ar",
+    "Avisame.https://coop.ar/vos",
+    "Hola\n\tSí. Avisame/chau",
+  )
+  expect checks_in(message) == [Check { word: "Avisame", reason: :in_guess(:joined_words) }]
+}
+
+test "each word has the reason that it wasn't converted" {
+  expect checks_in("x = vos/vos «vos\nx = vos\n\n`vos/vos").map(check => check.reason)
+    == [
+      Grounds.statement,
+      :statement,
+      :unclosed_quotation,
+      :unclosed_quotation,
+      :unclosed_code,
+      :unclosed_code,
+    ].map(grounds => Reason.in_guess(grounds))
 }

@@ -78,6 +78,10 @@ pub fn whole_text(converted: [Converted]) -> Text {
   text
 }
 
+pub fn converts_unasked(piece: Piece, target: Address) -> Bool {
+  verdict(piece, target, none) is :settled(text) and text != piece.span.text
+}
+
 fn verdict(piece: Piece, target: Address, answer: Answer?) -> Verdict {
   mention = piece.mention else return :plain
   if answer is some(:leave) { return :left }

@@ -28,7 +28,7 @@ pub live strays =
   @words.filter(word => usage(word.piece, @answers)?.strays_from(@prevailing) else false)
 
 pub live waiting = open_questions(@words)
-pub live to_check = checks.words_to_check(@words)
+pub live to_check = checks.words_to_check(@known_words, @words, @target)
 pub live is_finished = checks.is_finished(@words, @to_check)
 
 // The word that was clicked, or else the first that waits.

@@ -1,10 +1,11 @@
 // Finds code, addresses and identifiers. Each public function that takes a `rest` gives the size of
 // the code that it starts with.
 import unicode
-import ./letters { ends_with_letter, first_line, first_paragraph, is_word_letter }
+import ./guess { Extent, Guess }
+import ./letters { ends_with_letter, first_line, first_paragraph, is_word_letter, word_size }
 
 // This and the next two are for a `rest` that starts a line.
-pub fn tilde_fence(rest: Str) -> Int? {
+pub fn tilde_fence(rest: Str) -> Extent? {
   fence = run_of(first_line(rest).trim_start(), tilde)
   if fence.size >= 3 { between_tildes(rest, fence) } else { none }
 }
@@ -18,23 +19,45 @@ pub fn indented_block(before: Str, rest: Str) -> Int? {
   if rest[..size].lines().all(reads_as_sentence) { none } else { size }
 }
 
-pub fn statement(rest: Str) -> Int? {
+pub fn statement(rest: Str) -> Extent? {
   line = first_line(rest)
-  if is_statement(line.trim()) and not reads_as_sentence(line) { line.size } else { none }
+  if not is_statement(line.trim()) or reads_as_sentence(line) { return none }
+  Extent { size: line.size, guess: Guess { grounds: :statement } }
 }
 
-pub fn in_backticks(rest: Str) -> Int? {
-  claim if result is some(size) { size > 0 }
+pub fn in_backticks(rest: Str) -> Extent? {
+  claim if result is some(found) { found.size > 0 }
 
   fence = run_of(rest, backtick)
   if fence.is_empty() { return none }
   fenced(if fence.size >= 3 { rest } else { first_paragraph(rest) }, fence)
 }
 
-pub fn identifier(rest: Str) -> Int? {
+pub fn identifier(rest: Str) -> Extent? {
   if not could_start_identifier(rest) { return none }
   chunk = unicode.split_prefix_where(rest, is_in_chunk).0.trim_end_chars(closing_punctuation)
-  if is_identifier(chunk) { chunk.size } else { none }
+  if not is_identifier(chunk) { return none }
+
+  is_joined = chunk.bytes[..size_before_address(chunk)].find_in(joiners) is not none
+  Extent {
+    size: chunk.size,
+    guess: if is_joined { Guess { grounds: :joined_words } } else { none },
+  }
+}
+
+// Where a web or mail address starts in an identifier, as in "escribime:ana@coop.ar", or else its
+// whole size.
+pub fn size_before_address(chunk: Str) -> Int {
+  (start, after_scheme) = chunk.cut_text("://")
+  before_scheme = if after_scheme is none { start } else { start.trim_end_chars(in_scheme) }
+
+  var size = 0
+  for part in before_scheme.split_in(around_host) {
+    if part.has('@') or is_host(part) { return size }
+    size += part.size + 1
+  }
+
+  before_scheme.size
 }
 
 // Such a line may still be prose, as when a letter indents its paragraphs. If it's read as words,
@@ -61,6 +84,9 @@ const backtick = ascii_set("`")
 const tilde = ascii_set("~")
 const closing_punctuation = ascii_set(".,;:!?*_")
 const sigils = ascii_set("@#$/\\<")
+const in_scheme = ascii_set_where(letter => letter is 'a'..='z' | 'A'..='Z')
+const around_host = ascii_set("/:")
+pub const joiners = ascii_set("/-.:")
 
 // As in "js", "c++" or "{r}".
 const in_language_name = ascii_set_where(letter => {
@@ -69,8 +95,7 @@ const in_language_name = ascii_set_where(letter => {
 
 fn run_of(text: Str, mark: AsciiSet) -> Str { text[..text.size - text.trim_start_chars(mark).size] }
 
-// Code that's never closed takes all of the text.
-fn fenced(text: Str, fence: Str) -> Int {
+fn fenced(text: Str, fence: Str) -> Extent {
   var rest = text[fence.size..]
   is_block = first_line(rest).trim().bytes.all(byte => in_language_name.has(byte))
   while rest.cut_text(fence).1 is some(after) {
@@ -79,11 +104,17 @@ fn fenced(text: Str, fence: Str) -> Int {
     // A fence that's in quotes is a string in the code.
     is_string = ["\"", "'"].any(quote => before.ends_with(quote) and after.starts_with(quote))
     is_code = is_string or (is_block and is_mid_line(before, after))
-    if fence.size < 3 or not is_code { return text.size - after.size }
+    if fence.size < 3 or not is_code { return Extent { size: text.size - after.size } }
     rest = after
   }
 
-  text.size
+  never_closed(text, fence)
+}
+
+// Code that's never closed takes all of the text.
+fn never_closed(text: Str, fence: Str) -> Extent {
+  sure_size = text.size - text.trim_start().size + fence.size
+  Extent { size: text.size, guess: Guess { grounds: :unclosed_code, sure_size } }
 }
 
 // Whether a run of backticks has other text on both sides of it on its line.
@@ -94,15 +125,15 @@ fn is_mid_line(before: Str, after: Str) -> Bool {
 }
 
 // Compilers underline with tildes, so they only close a fence at the start of a line.
-fn between_tildes(text: Str, fence: Str) -> Int {
+fn between_tildes(text: Str, fence: Str) -> Extent {
   var size = first_line(text).size
   while size < text.size {
     line = first_line(text[size + 1..])
     size += 1 + line.size
-    if line.trim_start().starts_with(fence) { break }
+    if line.trim_start().starts_with(fence) { return Extent { size } }
   }
 
-  size
+  never_closed(text, fence)
 }
 
 fn is_statement(line: Str) -> Bool {
@@ -177,4 +208,18 @@ fn is_identifier(chunk: Str) -> Bool {
   }
 
   false
+}
+
+// Only its ending tells "coop.ar" from "avisame.ya".
+fn is_host(name: Str) -> Bool {
+  labels = name.split_text(".")
+  name == "localhost"
+    or name.lower_ascii().starts_with("www.")
+    or (labels.size == 4 and labels.all(label => label.to_int() is not none))
+    or labels[1..].any(label => is_top_level_domain(label[..word_size(label)]))
+}
+
+fn is_top_level_domain(label: Str) -> Bool {
+  label is "com" | "org" | "net" | "edu" | "gob" | "gov" | "coop" | "info" | "io" | "app" | "dev"
+    | "ar" | "bo" | "br" | "cl" | "co" | "ec" | "es" | "mx" | "pe" | "py" | "uy" | "example"
 }

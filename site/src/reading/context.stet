@@ -35,7 +35,9 @@ pub fn tokens(message: Str, spans: [Span]) -> List<Token> {
     }
 
     var token = token_for(message, span, starts_sentence or line_breaks > 0)
-    if is_laid_out_as_code { token.might_be_code = true }
+
+    // A word from inside a guess is read as prose, whatever its line looks like.
+    if is_laid_out_as_code and span.guess is none { token.might_be_code = true }
 
     // A line that was only wrapped goes on in lower case.
     goes_on = span.kind == :word and not token.is_capitalized and not token.is_number

@@ -7,6 +7,7 @@ import ./hunches
 import ./letters { is_word_letter }
 import ./meaning { Meaning, distinct }
 import ./pronouns
+import ./prose
 import ./spans { Span, scan }
 import ./unlisted
 import ./verbs
@@ -37,6 +38,17 @@ pub fn read(lexicon: Lexicon, message: Str) -> List<Piece> {
       and unlisted.looks_familiar(lexicon, Context(words, span.start))
     Piece { span, mention, is_unlisted_verb }
   })
+}
+
+// The words in what's only guessed to be code or a quotation, as they'd have been read in prose.
+pub fn read_guesses(lexicon: Lexicon, spans: [Span]) -> List<Piece> {
+  if spans.all(span => span.guess is none) { return [] }
+
+  opened = prose.as_prose(spans)
+  words = tokens(prose.text_of(opened), opened)
+  opened
+    .filter(span => span.kind == :word and span.guess is not none)
+    .map(span => Piece { span, mention: mention_in(lexicon, span, words) })
 }
 
 pub spec fn is_cautious(lexicon: Lexicon, piece: Piece) -> Bool {

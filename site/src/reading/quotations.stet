@@ -1,5 +1,6 @@
 // Finds other people's words. Each function gives the size of the quotation that `rest` starts
 // with.
+import ./guess { Extent, Guess }
 import ./letters { ends_with_letter, first_line, first_paragraph, starts_with_letter }
 
 // A line of the e-mail that's being answered.
@@ -8,17 +9,17 @@ pub fn quoted_line(rest: Str) -> Int? {
   if line.trim_start().starts_with(">") { line.size } else { none }
 }
 
-pub fn quotation(before: Str, rest: Str) -> Int? {
-  claim if result is some(size) { size > 0 }
+pub fn quotation(before: Str, rest: Str) -> Extent? {
+  claim if result is some(found) { found.size > 0 }
 
   closed = match rest.first_chars(1) {
     "«" => enclosed(rest, angle_mark)
     "„" => enclosed(rest, undirected_mark)
     // These have other uses, so they count only if they're closed.
-    "‹" => return enclosed(first_paragraph(rest), single_angle_mark)
-    "<" if rest.starts_with("<<") => return in_typed_angles(first_paragraph(rest))
+    "‹" => try enclosed(first_paragraph(rest), single_angle_mark)
+    "<" if rest.starts_with("<<") => try in_typed_angles(first_paragraph(rest))
     "”" if not (ends_with_letter(before) or could_end(rest.trim_prefix("”"))) => {
-      return enclosed(first_paragraph(rest), undirected_mark)
+      try enclosed(first_paragraph(rest), undirected_mark)
     }
     // People do close these with a straight mark, so that's tried next.
     "“" => if enclosed(rest, curly_mark) is some(size) { size } else { enclosed(rest, double_mark) }
@@ -28,9 +29,12 @@ pub fn quotation(before: Str, rest: Str) -> Int? {
     else => return none
   }
 
+  if closed is some(size) { return Extent { size } }
+
   // A quotation that's never closed runs to the end of its paragraph, since it's safer to leave too
   // much alone than too little.
-  closed else first_paragraph(rest).size
+  guess = Guess { grounds: :unclosed_quotation, sure_size: rest.first_chars(1).size }
+  Extent { size: first_paragraph(rest).size, guess }
 }
 
 // A single mark that's never closed is an apostrophe, as in "los '90".

@@ -1,13 +1,16 @@
 // Cuts a message into words, the gaps between them, quotations and code.
 import unicode
 import ./code
+import ./guess { Extent, Guess }
 import ./letters { emphasis, first_line, word_size }
 import ./quotations
 
 pub type Kind = word | gap | quotation | code
 
 // `start` counts bytes from the start of the message.
-pub data Span { start: Int, text: Text, kind: Kind }
+pub data Span { start: Int, text: Text, kind: Kind, guess: Guess? = none }
+
+pub fn Span.end(self) -> Int { @start + @text.size }
 
 pub fn scan(message: Str) -> List<Span> {
   claim terminates
@@ -32,14 +35,18 @@ pub fn scan(message: Str) -> List<Span> {
     invariant every span in spans { span.start < start }
     invariant is_new_line or not is_on_quoted_line(message.bytes, start)
 
-    (kind, end) = next_span(message, start, is_new_line)
-    text = message[start..end]
-    spans.push(Span { start, text, kind })
-    is_new_line = text.has('\n')
-    start = end
+    span = span_at(message, start, is_new_line)
+    is_new_line = span.text.has('\n')
+    start = span.end()
+    spans.push(span)
   }
 
   spans
+}
+
+pub fn span_at(message: Str, start: Int, is_new_line: Bool) -> Span {
+  (kind, found) = next_span(message, start, is_new_line)
+  Span { start, text: message[start..start + found.size], kind, guess: found.guess }
 }
 
 // Whether the byte is on a line that starts with a ">".
@@ -55,31 +62,37 @@ spec fn reaches_end_of_line(message: [u8], start: Int, end: Int) -> Bool {
   any at in start..=end { at == message.size or message.get(at) == '\n' }
 }
 
-// This and the functions below give where something ends. A line is looked at as soon as it's
-// reached, even if that's partway along it, after a quotation that began above.
-fn next_span(message: Str, start: Int, is_new_line: Bool) -> (Kind, Int) {
+// A line is looked at as soon as it's reached, even if that's partway along it, after a quotation
+// that began above.
+fn next_span(message: Str, start: Int, is_new_line: Bool) -> (Kind, Extent) {
   require 0 <= start < message.size
-  claim result.1 > start
+  claim result.1.size > 0
   claim if is_new_line and is_on_quoted_line(message.bytes, start) {
-    result.0 != :word and reaches_end_of_line(message.bytes, start, result.1)
+    result.0 != :word and reaches_end_of_line(message.bytes, start, start + result.1.size)
   }
 
   if is_new_line and rest_of_line(message, start) is some(found) { return found }
 
   (before, rest) = (message[..start], message[start..])
-  if quotations.quotation(before, rest) is some(size) { return quoted(message, start, size) }
-  if quotations.single_quoted(before, rest) is some(size) { return quoted(message, start, size) }
-  if code.in_backticks(rest) is some(size) { return (:code, start + size) }
-  if code.identifier(rest) is some(size) { return (:code, start + size) }
-  if word_size(rest) > 0 { return (:word, phrase_end(message, start)) }
-  (:gap, start + rest.first_chars(1).size)
+  if quotations.quotation(before, rest) is some(found) { return quoted(message, start, found) }
+  if quotations.single_quoted(before, rest) is some(size) {
+    return quoted(message, start, Extent { size })
+  }
+
+  if code.in_backticks(rest) is some(found) { return (:code, found) }
+  if code.identifier(rest) is some(found) { return (:code, found) }
+  if word_size(rest) > 0 {
+    return (:word, Extent { size: phrase_end(message, start) - start })
+  }
+
+  (:gap, Extent { size: rest.first_chars(1).size })
 }
 
 // What's left of a line that's quoted or is code, with any others in its block.
-fn rest_of_line(message: Str, start: Int) -> (Kind, Int)? {
-  claim if result is some((kind, end)) { kind != :word and end > start }
+fn rest_of_line(message: Str, start: Int) -> (Kind, Extent)? {
+  claim if result is some((kind, found)) { kind != :word and found.size > 0 }
   claim if is_on_quoted_line(message.bytes, start) {
-    result is some((_, end)) and reaches_end_of_line(message.bytes, start, end)
+    result is some((_, found)) and reaches_end_of_line(message.bytes, start, start + found.size)
   }
 
   line_start = (message.bytes[..start].find_last('\n') else -1) + 1
@@ -93,52 +106,59 @@ fn rest_of_line(message: Str, start: Int) -> (Kind, Int)? {
   spec line_end = line_start + first_line(lines).size
   prove line_end == message.size or message.bytes.get(line_end) == '\n'
 
-  if start == line_start and code.tilde_fence(lines) is some(size) { return (:code, start + size) }
+  if start == line_start and code.tilde_fence(lines) is some(found) { return (:code, found) }
 
-  (kind, size) = try unfenced_lines(before, lines)
-  end = line_start + size
-  if end > start { (kind, close_marks(message, start, end)) } else { none }
+  (kind, whole) = try unfenced_lines(before, lines)
+  end = line_start + whole.size
+  if end <= start { return none }
+  (kind, close_marks(message, start, Extent { ..whole, size: end - start }, start, end))
 }
 
-fn unfenced_lines(before: Str, lines: Str) -> (Kind, Int)? {
-  claim if result is some((kind, size)) { kind != :word and size >= first_line(lines).size }
+fn unfenced_lines(before: Str, lines: Str) -> (Kind, Extent)? {
+  claim if result is some((kind, found)) { kind != :word and found.size >= first_line(lines).size }
   claim if lines.starts_with(">") { result is not none }
 
-  if code.indented_block(before, lines) is some(size) { return (:code, size) }
-  if quotations.quoted_line(lines) is some(size) { return (:quotation, size) }
+  if code.indented_block(before, lines) is some(size) { return (:code, Extent { size }) }
+  if quotations.quoted_line(lines) is some(size) { return (:quotation, Extent { size }) }
   (:code, try code.statement(lines))
 }
 
 // The quotation's own marks are left out when looking for others that it leaves open.
-fn quoted(message: Str, start: Int, size: Int) -> (Kind, Int) {
-  var inside = message[start..start + size]
+fn quoted(message: Str, start: Int, found: Extent) -> (Kind, Extent) {
+  var inside = message[start..start + found.size]
   _ = inside.next_char()
-  from = start + size - inside.size
+  from = start + found.size - inside.size
   _ = inside.next_back()
-  (:quotation, max(start + size, close_marks(message, from, from + inside.size)))
+  (:quotation, close_marks(message, start, found, from, from + inside.size))
 }
 
-// Goes past `end` if a quotation or backticks open before it and close later. Otherwise the rest of
-// them would be taken for the writer's own words.
-fn close_marks(message: Str, from: Int, end: Int) -> Int {
+// Lengthens what was found at `start`, if a quotation or backticks open between `from` and `end`
+// and go on past it. Otherwise the rest of them would be taken for the writer's own words.
+fn close_marks(message: Str, start: Int, found: Extent, from: Int, end: Int) -> Extent {
   require end <= message.size
-  claim result >= end
+  claim result.size >= found.size
 
-  var at = from
+  var at = from, guess = found.guess
   while at < end {
     decreases end - at
 
-    at += step_size(message[..at], message[at..])
+    step = next_step(message[..at], message[at..])
+    at += step.size
+    if guess is none and step.guess is some(unclosed) and at > start + found.size {
+      guess = Guess { ..unclosed, sure_size: found.size }
+    }
   }
 
-  at
+  Extent { size: max(found.size, at - start), guess }
 }
 
-// The size of a quotation or of backticks, or else of one letter.
-fn step_size(before: Str, rest: Str) -> Int {
-  claim rest.is_empty() or result > 0
+// A quotation or backticks, or else one letter.
+fn next_step(before: Str, rest: Str) -> Extent {
+  claim rest.is_empty() or result.size > 0
 
-  quotations.quotation(before, rest) else code.in_backticks(rest) else rest.first_chars(1).size
+  quotations.quotation(before, rest)
+    else code.in_backticks(rest)
+    else Extent { size: rest.first_chars(1).size }
 }
 
 // "Con vos" counts as one word, since it becomes "contigo". So does "Ud." with its period.

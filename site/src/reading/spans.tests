@@ -1,3 +1,5 @@
+import ./prose { as_prose }
+
 fn found(message: Str, kind: Kind) -> List<Text> {
   scan(message).filter(span => span.kind == kind).map(span => span.text)
 }
@@ -320,7 +322,17 @@ test "any jumble of marks is cut up, with no word left on a quoted line" (picks:
   message = picks.map(pick => scraps[Int(pick) % scraps.size]).join("")
   spans = scan(message)
   expect spans.map(span => span.text).join("") == message
-  for span in spans.filter(it => it.kind == :word) {
+  for span in (spans + as_prose(spans)).filter(it => it.kind == :word) {
     expect not message[..span.start].split_text("\n").reversed()[0].starts_with(">")
   }
+
+  // Cutting its guesses again moves nothing, and finds only words that were typed.
+  var start = 0
+  for span in as_prose(spans) {
+    expect span.start == start and not span.text.is_empty()
+    expect span.kind == :gap or span.text == message[start..span.end()]
+    start = span.end()
+  }
+
+  expect start == message.size
 }

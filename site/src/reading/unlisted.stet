@@ -18,7 +18,8 @@ pub fn looks_familiar(lexicon: Lexicon, context: Context) -> Bool {
     or (ends_in_te(word) and not only_seems_to_have_te(word) and not follows_title(context))
 }
 
-// As an infinitive or a gerund does, in "felicitarte" or "deployándotelo". The accent may be missing.
+// As an infinitive or a gerund does, in "felicitarte" or "deployándotelo". The accent may be
+// missing.
 fn ends_in_te(word: Str) -> Bool {
   (host, some(second)) = word.cut_last_text("te") else return false
   if not (second.is_empty() or direct_pronouns.has(second)) { return false }

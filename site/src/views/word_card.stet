@@ -18,7 +18,13 @@ table explain(doubt: Doubt?) -> Str {
   none                  => "It's about your reader, but may mean more than one thing."
 }
 
-table heading(reason: Reason) -> Str { :unlisted_verb => "Not on the verb list" }
+table heading(reason: Reason) -> Str {
+  :unlisted_verb                 => "Not on the verb list"
+  :in_guess(:unclosed_quotation) => "After a quotation mark that's never closed"
+  :in_guess(:unclosed_code)      => "After a backtick or a fence that's never closed"
+  :in_guess(:statement)          => "On a line that was taken for code"
+  :in_guess(:joined_words)       => "Run together with another word"
+}
 
 fn advise(question: Question, target: Address) -> Str {
   is_moot = question.mention.meanings.all(meaning => {
