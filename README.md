@@ -22,22 +22,23 @@ kept in the browser, and nothing is sent anywhere.
 
 It's written in Stet, whose pages are experimental. It has been tried only in Chromium.
 
-## Questions for the owner
+## Limits
 
-Each of these can put a wrong word in front of a client with no question asked.
+Each of these can put a wrong word in front of a client, under a tick.
 
-1. **Should it point out more verbs that it doesn't know?** "Deployalo" stays as typed, as the brief
-   says, but with no mark, so a letter can pass as all in usted.
-3. **Should it warn when it only guesses that text is code or a quotation?** The rest of a paragraph
-   after a stray `"`, "avisame/escribime" and a line such as "Total = 500, avisame" are shaded and
-   left in vos.
-4. **How much unmarked code and quotation should it look for?** It converts the arguments in
-   `f(x, tu)`, a pasted message with no `>`, dialogue after a dash, and single quotes that span
-   paragraphs. Looking for these would leave more prose unconverted.
-5. **Should an edit to another sentence cancel an answer?** It doesn't, even if "Hablé con Ana" is put
-   before "Puede venir". Canceling would mean answering the whole message again after each edit.
-6. **Can a native speaker read the two references?** A noun that's missing from both converts unasked,
-   unless it follows a number or a word such as "el". So does an English word such as "uses".
+- **An unlisted verb has no mark unless its ending gives it away.** So "deployalo" has none.
+- **Other code needs backticks, and other quotation needs its marks or `>`.** The page converts the
+  arguments in `f(x, tu)`, a pasted message with no `>`, dialogue after a dash, and single quotes that
+  span paragraphs.
+- **A stray `"` leaves the rest of its paragraph as typed.** There, as in any guess, a word that would
+  only have been asked about isn't named, and nor is an unlisted verb.
+- **An answer outlasts an edit to another sentence,** even if "Hablé con Ana" is put before "Puede
+  venir".
+- **English words aren't detected,** so "uses" converts.
+- **No native speaker has read the references.** A noun that's missing from both converts unasked,
+  unless it follows a number or a word such as "el".
+
+Removing a client needs no confirmation, and the interface is in English only.
 
 ## The rules that it keeps
 
@@ -45,12 +46,13 @@ The proofs are about the source code, and about calls that return. No rule is ch
 
 | Rule | Proved | Only tested |
 |-|-|-|
-| What might be a third person or a noun is never converted without asking. | These change only after an answer that they're about the reader, and only to the form that was chosen: any word that the lexicon has as another person's form; le, lo, la, se, su and suyo; an infinitive with any pronoun but te; a command for usted with se, such as "véase"; and the words in `lookalikes.stet`. | That the lexicon and `lookalikes.stet` hold the right words, since the proof reads the same lists as the code. Each is tested against a reference. Also that names, counted words and what might be code are asked about. |
+| What might be a third person or a noun, or is a verb only if an accent was left off, is never converted without asking. | These change only after an answer that they're about the reader, and only to the form that was chosen: any word that the lexicon has as another person's form; le, lo, la, se, su and suyo; an infinitive with any pronoun but te; a command for usted with se, such as "véase"; any word that the lexicon finds only with an accent put back; and the words in `lookalikes.stet`. | That the lexicon and `lookalikes.stet` hold the right words, since the proof reads the same lists as the code. Each is tested against a reference. Also that names, counted words and what might be code are asked about. |
 | Quotations, code and verbs outside the list stay exactly as typed. | The message is cut into pieces with nothing lost or added, and the cutting comes to an end. A piece changes only if it was found to be a word, and is a pronoun or is in the lexicon. No word that starts on a line whose first character is `>` changes. | Finding all other quotations and code, and looking words up. Each kind of quotation, and of code in backticks, blocks or lines, is tried in generated messages, nested and beside the others. Addresses and identifiers have only examples. |
 | Accents are worked out again whenever a pronoun attaches. | Attaching changes no letter but for accents, and writes just the accent that the rules in `orthography.stet` call for, to keep the verb's stress. Those rules count syllables as a school grammar does, and share nothing with the code. | That those rules are Spanish's, and that each conversion attaches the right parts. They treat h as any other consonant, which matters to no listed verb. |
-| What's known gets converted, and the rest waits. | A word with one meaning and no doubt takes the client's form, and an answer that's one of its meanings is obeyed. An unanswered word with any doubt stays as typed. One that has a meaning which would be spelled otherwise waits. | Finding a word's meanings, that no word is doubted without cause, all conjugation, and the hunches about which waiting words to bring up. |
+| What's known gets converted, and the rest waits. | A word with one meaning and no doubt takes the client's form, and an answer that's one of its meanings is obeyed. An unanswered word with any doubt stays as typed. One that has a meaning which would be spelled otherwise waits, unless its missing accent is all that would change. | Finding a word's meanings, that no word is doubted without cause, all conjugation, and the hunches about which waiting words to bring up. |
 | Strays are marked just when a message is mixed. | The main address leaves the fewest strays, and a tie goes to the client. There are strays just when no one address suits every certain word. A word with a doubt isn't certain until it's answered. | Which addresses each word suits, beyond what its meanings say, and that a converted message has no strays. |
 | An answer is about one word. | No two words share the place that an answer is filed under. A click answers only for its own word and those that follow its lead. An answer outlasts an edit only on a word that had it before, with its whole sentence unchanged. Any `.`, `!`, `?` or line break counts as the end of a sentence. | That answers do outlast edits to other sentences, and which words follow another's lead. The proof can't tell two identical sentences apart. |
+| The letter has a tick only when no question waits and there's no word to check by hand. | Each word that was marked as an unlisted verb is one to check. | The ticks and Copy's warning, spotting unlisted verbs, and which words a guess names. Each kind of guess is compared with the same words in prose. |
 
 What the page draws, saves and copies is only tested.
 
@@ -78,6 +80,11 @@ slip in a list, but not a word that's missing from both.
   backticks close nothing if they have other text on both sides of them on their line.
 - **What might be code is asked about.** That's a word that a symbol touches, as in `-ti` or `{vos}`,
   and any word on a line that's laid out as code but may be prose, such as an indented paragraph.
+- **Three kinds of code and quotation are only guesses:** what follows a mark or fence that's never
+  closed, a line taken for a statement, and words run together by `/`, `-`, `.` or `:`. They stay as
+  typed, but each word that prose would have converted unasked is named to check by hand. Closed
+  quotations, other code and addresses raise no warning, even inside a guess. An address has `://`,
+  `@`, `www.` or a common ending such as `.com` or `.ar`, so "avisame.es" counts as one.
 - **Where they overlap, both are kept.** A quotation or a fence that opens on a quoted line or a line
   of code is kept to its own end. So a stray `"` there leaves the rest of its paragraph as typed.
 - **A missing accent is asked about,** in any form for vos or tú ("tenes", "podrias"), an infinitive or
@@ -96,7 +103,7 @@ grows with the square of its length. So it does with hundreds of unclosed quotat
 ## The code
 
 In site/src, `grammar/` conjugates and spells, `reading/` finds what each word may mean, and
-`conversion`, `mix`, `questions`, `draft` and `clients` hold the rest of the rules. The state is in
+`conversion`, `mix`, `questions`, `checks`, `draft` and `clients` hold the rest of the rules. The state is in
 `editor` and `client_book`, and `views/` draws it. To add a verb, put it in `grammar/verb_list.stet`, and
 write its row in `reference_verbs.txt`. Put any of its vos or tú forms that's also a noun in
 `grammar/lookalikes.stet`, with a sentence in `reference_lookalikes.txt`.
