@@ -12,8 +12,9 @@ the one that a client expects. "Avisame" becomes "avísame" for Mexico and "aví
    neither sheet has a tick, and "All in …" says how many, counting each time a word appears.
 5. **Copy** the result. It warns of any questions that wait, and of any words to check by hand.
 
-The 157 verbs that it knows are listed below the editor. The draft, your answers and your clients are
-kept in the browser, and nothing is sent anywhere.
+The 157 verbs that are built in are listed below the editor, and you can [add your own](#your-own-verbs).
+The draft, your answers, your clients and your verbs are kept in the browser, and nothing is sent
+anywhere.
 
     stet run --watch    # serves it at http://127.0.0.1:8080
     stet test           # the page tests need Chromium
@@ -22,11 +23,36 @@ kept in the browser, and nothing is sent anywhere.
 
 It's written in Stet, whose pages are experimental. It has been tried only in Chromium.
 
+## Your own verbs
+
+- **Add one** with "Add a verb" beside the table, or from a word that's marked as an unlisted verb,
+  which fills in a guess. An infinitive is one word of 4 to 30 Spanish letters that ends in -ar, -er or
+  -ir, once capitals, outer spaces and a final -se are dropped. Anything else, a verb that's already
+  known, or a 301st is refused with the reason.
+- **Choose its model,** and check the forms that are shown before you save. It's regular, or goes like
+  one of 15 verbs. A model is offered if both end in the same two letters, and the verb has the vowel
+  or the ending that the model changes. Of several such vowels, the stem's last one changes.
+- **It's then a listed verb, for every client,** but nobody has checked it against a dictionary. So any
+  of its words that ends in unaccented -as or -es ("reservas"), or is a command with a pronoun and no
+  written accent ("tocalo"), waits for a click, with only a faint line in places like "las reservas".
+  The ordinary words in `unlisted.stet` ("cortés", "descarte") get the faint line at most, as do para,
+  sobre, una, unas, nada, tarde and tardes. If two verbs share a spelling and would convert it
+  differently, the page asks, and offers both.
+- **Adding a verb keeps your answers.** A word that converted unasked converts the same way
+  afterwards, or waits for a click, and removing the verb again leaves the letter as it was.
+- **Give it another model or remove it** from its row in the table. An answer that no longer fits then
+  lapses. Built-in verbs can't be changed.
+- **Share them** with "Copy my verbs", which copies them in alphabetical order, one to a line, as
+  "tocar" or "forzar like contar". "Paste verbs" adds the good lines, skips blank ones, and names each
+  other line with its reason. It never alters a verb that's already there.
+
 ## Limits
 
 Each of these can put a wrong word in front of a client, under a tick.
 
 - **An unlisted verb has no mark unless its ending gives it away.** So "deployalo" has none.
+- **Verbs such as "jugar" fit no model,** and a wrong model gives wrong forms.
+- **A noun that the rules for added verbs miss converts unasked.**
 - **Other code needs backticks, and other quotation needs its marks or `>`.** The page converts the
   arguments in `f(x, tu)`, a pasted message with no `>`, dialogue after a dash, and single quotes that
   span paragraphs.
