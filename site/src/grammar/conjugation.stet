@@ -1,4 +1,5 @@
 // Conjugates a verb from its infinitive and the few parts that can't be guessed.
+import unicode
 
 // Usted has no forms of its own. It borrows the third person's, which is the root of most doubts.
 pub type Person = yo | vos | tu | third | we | they
@@ -80,7 +81,6 @@ fn irregular_row(infinitive: Str, tense: Tense) -> Str? {
     ("estar", :subjunctive) => "esté estés estés esté estemos estén"
     ("haber", :present) => "he has has ha hemos han"
     ("saber", :present) => "sé sabés sabes sabe sabemos saben"
-    ("hacer", :preterite) => "hice hiciste hiciste hizo hicimos hicieron"
     ("dar", :present) => "doy das das da damos dan"
     ("dar", :command) => "- da da dé - -"
     ("dar", :preterite) => "di diste diste dio dimos dieron"
@@ -131,7 +131,7 @@ fn Verb.present_form(self, tense: Tense, person: Person) -> Text? {
   stem = match person {
     :we if is_subjunctive => @unstressed_subjunctive_stem()
     :we | :vos if not is_subjunctive => @root()
-    else => @stressed else @root()
+    else => with_hiatus(@stressed else @root())
   }
 
   @joined(stem, ending)
@@ -145,6 +145,7 @@ fn Verb.past_form(self, tense: Tense, person: Person) -> Text? {
   if @preterite is some(stem) {
     row = if tense == :preterite { strong_preterite_endings } else { endings(tense, :er) }
     ending = try column(row, person)
+    if ending is "e" | "o" { return @joined(with_hiatus(stem), ending) }
 
     // A j swallows the i of a diphthong, as in "dijera".
     return stem + if stem.ends_with("j") and has_glide(ending) { ending[1..] } else { ending }
@@ -158,16 +159,17 @@ fn Verb.past_form(self, tense: Tense, person: Person) -> Text? {
 fn Verb.joined(self, stem: Str, ending: Str) -> Text {
   if @family() == :ar {
     if not starts_with_any(ending, ["e", "é"]) { return stem + ending }
-    return respelled(stem, [("c", "qu"), ("g", "gu"), ("z", "c")]) + ending
+    return respelled(stem, [("c", "qu"), ("g", "gu"), ("gu", "gü"), ("z", "c")]) + ending
   }
 
   if starts_with_any(ending, ["a", "á", "o"]) {
-    return respelled(stem, [("gu", "g"), ("g", "j")]) + ending
+    return respelled(stem, [("c", "z"), ("g", "j"), ("gu", "g"), ("qu", "c")]) + ending
   }
 
   ends_in_strong_vowel = ["a", "e", "o"].any(vowel => stem.ends_with(vowel))
-  if has_glide(ending) and (ends_in_strong_vowel or stem.ends_with("lu")) {
-    return "{stem}y{ending[1..]}"
+  if has_glide(ending) {
+    if ends_in_strong_vowel or ends_in_sounded_u(stem) { return with_y(stem) + ending[1..] }
+    if stem.ends_with("ñ") or stem.ends_with("ll") { return stem + ending[1..] }
   }
 
   if ends_in_strong_vowel and ending.starts_with("i") {
@@ -175,6 +177,25 @@ fn Verb.joined(self, stem: Str, ending: Str) -> Text {
   } else {
     stem + ending
   }
+}
+
+// The u of "gu" and "qu" is silent, unless it has two dots.
+pub fn ends_in_sounded_u(stem: Str) -> Bool {
+  stem.ends_with("ü") or (stem.ends_with("u") and stem.last_bytes(2) is not "gu" | "qu")
+}
+
+// Before a y the u needs no dots, as in "arguye".
+pub fn with_y(stem: Str) -> Text { respelled(stem, [("ü", "u")]) + "y" }
+
+// An h doesn't part two vowels, so a stressed i or u after one takes an accent, as in "prohíbe".
+fn with_hiatus(stem: Str) -> Text {
+  (start, consonants) = unicode.split_suffix_where(stem, letter => not is_vowel(letter))
+  if start.last_bytes(3) is not "ahi" | "ehi" | "ohi" | "ahu" | "ehu" | "ohu" { return stem }
+  respelled(start, [("i", "í"), ("u", "ú")]) + consonants
+}
+
+pub fn is_vowel(letter: Char) -> Bool {
+  letter is 'a' | 'e' | 'i' | 'o' | 'u' | 'á' | 'é' | 'í' | 'ó' | 'ú' | 'ü'
 }
 
 fn Verb.root(self) -> Str { @infinitive[..@infinitive.size - 2] }

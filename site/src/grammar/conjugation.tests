@@ -43,6 +43,28 @@ test "spelling follows the sound" {
   expect row("seguir", :preterite) == "seguí seguiste seguiste siguió seguimos siguieron"
 }
 
+fn regular_row(infinitive: Str, tense: Tense) -> Text {
+  Person.all.filter_map(person => Verb { infinitive, english: "" }.form(tense, person)).join(" ")
+}
+
+test "spelling follows the sound in verbs that aren't built in" {
+  expect regular_row("tocar", :command) == "tocá toca toque"
+  expect regular_row("proteger", :command) == "protegé protege proteja"
+  expect regular_row("vencer", :present) == "venzo vencés vences vence vencemos vencen"
+  expect regular_row("esparcir", :command) == "esparcí esparce esparza"
+  expect regular_row("averiguar", :command) == "averiguá averigua averigüe"
+  expect regular_row("averiguar", :preterite).starts_with("averigüé averiguaste")
+  expect regular_row("distinguir", :command) == "distinguí distingue distinga"
+  expect regular_row("distinguir", :preterite).ends_with("distinguió distinguimos distinguieron")
+  expect regular_row("delinquir", :command) == "delinquí delinque delinca"
+  expect regular_row("proveer", :preterite).ends_with("proveíste proveyó proveímos proveyeron")
+  expect regular_row("gruñir", :preterite) == "gruñí gruñiste gruñiste gruñó gruñimos gruñeron"
+  expect regular_row("bullir", :past_subjunctive).starts_with("bullera bulleras")
+  expect regular_row("prohibir", :command) == "prohibí prohíbe prohíba"
+  expect regular_row("exhibir", :command) == "exhibí exhibe exhiba"
+  expect regular_row("rehusar", :present) == "rehúso rehusás rehúsas rehúsa rehusamos rehúsan"
+}
+
 test "irregular verbs" {
   expect row("tener", :present) == "tengo tenés tienes tiene tenemos tienen"
   expect row("tener", :future) == "tendré tendrás tendrás tendrá tendremos tendrán"
