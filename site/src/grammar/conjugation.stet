@@ -37,6 +37,8 @@ pub data Verb {
   // A tú command that isn't the same as the third person, as in "ten".
   command: Text? = none,
   takes_commands: Bool = true,
+  // A writer added it, so nobody has checked its forms against a dictionary.
+  is_added: Bool = false,
 }
 
 type Family = ar | er | ir
@@ -126,7 +128,9 @@ pub fn Verb.past_participle(self) -> Text {
 fn Verb.present_form(self, tense: Tense, person: Person) -> Text? {
   ending = try @ending(tense, person)
   is_subjunctive = tense == :subjunctive or (tense == :command and person == :third)
-  if (is_subjunctive or person == :yo) and @subjunctive is some(stem) { return stem + ending }
+  if (is_subjunctive or person == :yo) and @subjunctive is some(stem) {
+    return if person == :we { stem + ending } else { with_hiatus(stem) + ending }
+  }
 
   stem = match person {
     :we if is_subjunctive => @unstressed_subjunctive_stem()
