@@ -20,3 +20,11 @@ pub fn ticks(tab: BrowserTab) -> (Bool, Bool) {
     tab.count(css("[aria-labelledby=letter-title] path[d='M20 6 9 17l-5-5']")) > 0,
   )
 }
+
+// As many verbs as can be added, from "babalar" to "zuvulir".
+pub const made_up_verbs: List<Text> = ["ba", "fe", "gi", "lo", "mu", "na", "pe", "ri", "to", "zu"]
+  .flat_map(first => {
+    ["ba", "ce", "di", "fo", "gu", "ja", "me", "ni", "so", "vu"].flat_map(second => {
+      ["lar", "ler", "lir"].map(ending => "{first}{second}{ending}")
+    })
+  })
