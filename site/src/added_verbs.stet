@@ -7,7 +7,7 @@ import ./grammar/verb_list { verbs }
 
 const most_verbs = 300
 
-pub type Refusal = not_a_word | wrong_size | wrong_ending | built_in | already_added | full | misfit
+pub type Refusal = not_a_word | wrong_size | wrong_ending | built_in | already_added | full | misfit | unknown_model
 
 pub table Refusal.reason(self) -> Str {
   :not_a_word    => "An infinitive is one word, of Spanish letters only."
@@ -17,6 +17,7 @@ pub table Refusal.reason(self) -> Str {
   :already_added => "That verb has already been added."
   :full          => "No more than 300 verbs can be added."
   :misfit        => "That model doesn't fit this verb."
+  :unknown_model => "That isn't one of the models."
 }
 
 // Drops capitals, outer spaces and a final -se.
