@@ -7,7 +7,15 @@ import ./grammar/verb_list { verbs }
 
 const most_verbs = 300
 
-pub type Refusal = not_a_word | wrong_size | wrong_ending | built_in | already_added | full | misfit | unknown_model
+pub type Refusal =
+  | not_a_word
+  | wrong_size
+  | wrong_ending
+  | built_in
+  | already_added
+  | full
+  | misfit
+  | unknown_model
 
 pub table Refusal.reason(self) -> Str {
   :not_a_word    => "An infinitive is one word, of Spanish letters only."

@@ -1,4 +1,10 @@
 import test_tabs { BrowserTab, css, open_tab }
+import ./added_verbs { AddedVerbs }
+import ./conversion { convert }
+import ./grammar/address { Address }
+import ./grammar/lexicon { Lexicon }
+import ./questions { is_pressing }
+import ./verb_lines
 
 pub const vos_client = "La cooperativa, vos"
 pub const tu_client = "Tienda Nopal, tú"
@@ -22,9 +28,33 @@ pub fn ticks(tab: BrowserTab) -> (Bool, Bool) {
 }
 
 // As many verbs as can be added, from "babalar" to "zuvulir".
-pub const made_up_verbs: List<Text> = ["ba", "fe", "gi", "lo", "mu", "na", "pe", "ri", "to", "zu"]
-  .flat_map(first => {
-    ["ba", "ce", "di", "fo", "gu", "ja", "me", "ni", "so", "vu"].flat_map(second => {
-      ["lar", "ler", "lir"].map(ending => "{first}{second}{ending}")
-    })
+pub const made_up_verbs: List<Text> = [
+  "ba", "fe", "gi", "lo", "mu", "na", "pe", "ri", "to", "zu",
+].flat_map(first => {
+  ["ba", "ce", "di", "fo", "gu", "ja", "me", "ni", "so", "vu"].flat_map(second => {
+    ["lar", "ler", "lir"].map(ending => "{first}{second}{ending}")
   })
+})
+
+// The built-in verbs, and those on the lines.
+pub fn lexicon_with(lines: Str) -> Lexicon {
+  var added = AddedVerbs()
+  if verb_lines.paste(edit added, lines) is [line, ..] { panic("{line.text} was refused") }
+  Lexicon(added.conjugated())
+}
+
+// The letter, with brackets round each word that's asked about and parentheses round each that
+// waits with only a faint line.
+pub fn marked(lexicon: Lexicon, message: Str, target: Address = :usted) -> Text {
+  convert(lexicon, message, target, Map())
+    .map(word => {
+      if is_pressing(word) {
+        "[{word.text()}]"
+      } else if word.verdict == :waiting {
+        "({word.text()})"
+      } else {
+        Text(word.text())
+      }
+    })
+    .join("")
+}

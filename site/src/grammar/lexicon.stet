@@ -45,9 +45,10 @@ pub type Lexicon {
   infinitives: Map<Text, Infinitive> = Map(),
 }
 
-pub fn Lexicon.new() -> Lexicon {
+pub fn Lexicon.new(added: [Verb] = []) -> Lexicon {
   var lexicon = Lexicon {}
   for verb in verbs { lexicon.add(Frozen.of(verb)) }
+  for verb in added { lexicon.add(Frozen.of(verb)) }
 
   lexicon.add_hasty_spellings()
   lexicon
@@ -67,9 +68,11 @@ fn Lexicon.add(edit self, verb: Frozen<Verb>) {
 
   colloquial = Form { verb, tense: :subjunctive, person: :vos }
   @forms.get_or_insert(verb.colloquial_subjunctive(), []).push(colloquial)
-  @participles[verb.past_participle()] = verb
+
+  // An added verb doesn't take a participle or a gerund from one that was here first.
+  _ = @participles.get_or_insert(verb.past_participle(), verb)
   for bare in [verb.infinitive, verb.gerund()] {
-    @infinitives[bare] = Infinitive { verb, bare, pronouns: Pronouns {} }
+    _ = @infinitives.get_or_insert(bare, Infinitive { verb, bare, pronouns: Pronouns {} })
   }
 }
 
@@ -128,6 +131,12 @@ pub fn Lexicon.infinitive(self, word: Str) -> Infinitive? {
   }
 
   none
+}
+
+pub fn Lexicon.is_from_added_verb(self, word: Str) -> Bool {
+  @forms_of(word).any(form => form.verb.is_added)
+    or @commands_in(word).any(command => command.form.verb.is_added)
+    or (@infinitive(word) is some(infinitive) and infinitive.verb.is_added)
 }
 
 // The stress is all that tells "avisame" from "avísame", so it has to match. A needless accent, as

@@ -1,9 +1,12 @@
 // Whether a word has to be asked about. Its spelling alone is enough to raise a doubt, and nothing
 // around it can settle one.
+import ../grammar/accents { unaccented }
 import ../grammar/lexicon { Form, Lexicon }
 import ../grammar/lookalikes { lookalikes, rarely_reader }
+import ./added_nouns { is_ordinary, is_shaped_like_noun }
 import ./context { Context }
 import ./pronouns { might_name_an_address }
+import ./unlisted { is_never_a_verb, only_seems_to_have_te }
 import ./word_classes { is_determiner, is_quantity, is_usted }
 
 pub type Doubt = third_person | speaker | noun | name | missing_accent | code
@@ -12,10 +15,10 @@ pub fn doubt_about(lexicon: Lexicon, word: Str, context: Context) -> Doubt? {
   claim if needs_an_answer(lexicon, word) { result is not none }
 
   forms = lexicon.forms_of(word)
-  if lookalikes.has(word) { return :noun }
+  if lookalikes.has(word) or is_ordinary(word) { return :noun }
   if is_third_person_pronoun(word) or forms.any(is_third_person) { return :third_person }
   if forms.any(form => not form.is_familiar()) { return :speaker }
-  if rarely_reader.has(word) { return :noun }
+  if rarely_reader.has(word) or is_shaped_like_noun(lexicon, word) { return :noun }
   if has_third_person_ending(lexicon, word) { return :third_person }
   if lacks_accent(lexicon, word) { return :missing_accent }
   if context.might_be_code() { return :code }
@@ -32,7 +35,21 @@ pub fn doubt_about(lexicon: Lexicon, word: Str, context: Context) -> Doubt? {
 
 // What must never be converted without asking.
 pub spec fn needs_an_answer(lexicon: Lexicon, word: Str) -> Bool {
-  might_be_something_else(lexicon, word) or is_verb_only_with_accent(lexicon, word)
+  might_be_something_else(lexicon, word)
+    or is_verb_only_with_accent(lexicon, word)
+    or might_be_unchecked_noun(lexicon, word)
+}
+
+// The words that an added verb may share with a noun.
+spec fn might_be_unchecked_noun(lexicon: Lexicon, word: Str) -> Bool {
+  is_form = lexicon.forms_of(word).any(form => form.verb.is_added)
+  is_command = lexicon.commands_in(word).any(command => command.form.verb.is_added)
+  is_infinitive = lexicon.infinitive(word) is some(infinitive) and infinitive.verb.is_added
+  ((is_form or is_command or is_infinitive) and (word.ends_with("as") or word.ends_with("es")))
+    or (is_command and unaccented(word) == word)
+    or word is "para" | "sobre" | "una" | "unas" | "nada" | "tarde" | "tardes"
+    or is_never_a_verb(word)
+    or only_seems_to_have_te(word)
 }
 
 spec fn is_verb_only_with_accent(lexicon: Lexicon, word: Str) -> Bool {

@@ -2,6 +2,7 @@
 // hunch never converts anything. It only makes a word's mark fainter.
 import ../grammar/lexicon { Lexicon, Pronouns, direct_pronouns, object_pronouns }
 import ../grammar/lookalikes { lookalikes, rarely_reader }
+import ./added_nouns { is_ordinary, is_shaped_like_noun }
 import ./context { Context }
 import ./te
 import ./verbs { rules_out_command }
@@ -15,8 +16,10 @@ pub fn is_unlikely(lexicon: Lexicon, context: Context) -> Bool {
     "se" if direct_pronouns.has(next.word()) => te.subject(lexicon, next.next().word()) == :reader
     "se" => true
     "le" => te.subject(lexicon, next.word()) == :reader
-    "lo" | "la" => is_also_noun(next.word()) and word == "la"
-    _ if lexicon.forms_of(word).is_empty() => rarely_reader.has(word) or looks_like_noun(context)
+    "lo" | "la" => is_also_noun(lexicon, next.word()) and word == "la"
+    _ if lexicon.forms_of(word).is_empty() => {
+      is_ordinary(word) or rarely_reader.has(word) or looks_like_noun(lexicon, context)
+    }
     else => is_unlikely_verb(lexicon, context)
   }
 }
@@ -45,12 +48,16 @@ pub fn leading_verb(lexicon: Lexicon, context: Context) -> Context? {
 
 fn is_unlikely_verb(lexicon: Lexicon, context: Context) -> Bool {
   word = context.word()
+
+  // This comes first, for the sake of "para usted".
+  if is_ordinary(word) { return true }
+
   subject = before_pronouns(context)
   if word_classes.is_usted(subject.word()) or word_classes.is_usted(context.next().word()) {
     return false
   }
 
-  if rarely_reader.has(word) or looks_like_noun(context) { return true }
+  if rarely_reader.has(word) or looks_like_noun(lexicon, context) { return true }
   if te.subject(lexicon, word) == :reader { return is_object_of_verb(lexicon, context) }
 
   // Nobody but the reader can be the subject of "veni".
@@ -64,23 +71,33 @@ fn is_unlikely_verb(lexicon: Lexicon, context: Context) -> Bool {
   has_te(lexicon, context) or has_other_subject(context)
 }
 
-fn is_also_noun(word: Str) -> Bool { lookalikes.has(word) or lookalikes.has("{word}s") }
+// Adding vengar doesn't make a likely noun of "vengas", which was checked as a form of venir.
+fn is_lookalike(lexicon: Lexicon, word: Str) -> Bool {
+  if lookalikes.has(word) { return true }
+  is_shaped_like_noun(lexicon, word)
+    and lexicon.forms_of(word).all(form => form.verb.is_added or form.lacks_accent)
+}
 
-fn looks_like_noun(context: Context) -> Bool {
+fn is_also_noun(lexicon: Lexicon, word: Str) -> Bool {
+  is_lookalike(lexicon, word) or is_lookalike(lexicon, "{word}s")
+}
+
+fn looks_like_noun(lexicon: Lexicon, context: Context) -> Bool {
   previous = context.previous().word()
   may_be_determiner =
     direct_pronouns.has(previous) or word_classes.is_demonstrative(previous) or previous == "tu"
-  is_verb_or_noun = is_also_noun(context.word())
+  may_precede_noun =
+    (may_be_determiner and previous != "lo") or word_classes.is_preposition(previous)
   word_classes.is_determiner(previous)
-    or (is_verb_or_noun and may_be_determiner and previous != "lo")
-    or (is_verb_or_noun and word_classes.is_preposition(previous))
+    or (may_precede_noun and is_also_noun(lexicon, context.word()))
 }
 
 // Two conjugated verbs don't stand together, so "dudas" in "tienes dudas" is a noun.
 fn is_object_of_verb(lexicon: Lexicon, context: Context) -> Bool {
   previous = context.previous().word()
-  is_verb = previous == "hay" or not lexicon.forms_of(previous).is_empty()
-  lookalikes.has(context.word()) and is_verb and not word_classes.is_conjunction(previous)
+  is_verb =
+    previous == "hay" or not (lexicon.forms_of(previous).is_empty() or is_ordinary(previous))
+  is_verb and not word_classes.is_conjunction(previous) and is_lookalike(lexicon, context.word())
 }
 
 // If the reader is the object, as in "te llega" or "quería avisarte", the subject is someone else.

@@ -29,7 +29,7 @@ fn ends_in_te(word: Str) -> Bool {
 }
 
 // The names are here because a capital says nothing at the start of a sentence.
-fn only_seems_to_have_te(word: Str) -> Bool {
+pub fn only_seems_to_have_te(word: Str) -> Bool {
   word is "arte" | "parte" | "aparte" | "contraparte" | "autoparte" | "baluarte" | "estandarte"
     | "descarte" | "encarte" | "imparte" | "reparte" | "fuerte" | "suerte" | "muerte" | "inerte"
     | "acierte" | "advierte" | "convierte" | "despierte" | "divierte" | "invierte" | "revierte"
@@ -43,7 +43,7 @@ fn follows_title(context: Context) -> Bool {
     and context.previous().previous().word() is "sr" | "sra" | "srta" | "dr" | "dra" | "ing" | "lic"
 }
 
-fn is_never_a_verb(word: Str) -> Bool {
+pub fn is_never_a_verb(word: Str) -> Bool {
   word is "además" | "atrás" | "demás" | "detrás" | "jamás" | "quizás" | "quizá" | "compás" | "allá"
     | "ojalá" | "mamá" | "papá" | "sofá" | "después" | "través" | "interés" | "inglés" | "francés"
     | "portugués" | "japonés" | "revés" | "estrés" | "cortés" | "exprés" | "país" | "contraste"
