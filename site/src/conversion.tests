@@ -1,9 +1,13 @@
 import unicode
+import ./added_verbs { AddedVerbs }
 import ./grammar/address { conjugate, shared }
-import ./grammar/conjugation { Person, Tense }
+import ./grammar/conjugation { Person, Tense, Verb }
 import ./grammar/helpers { known_words, lookalike_sentences, reference_lookalikes, reference_verbs }
+import ./grammar/models { Model }
 import ./grammar/verb_list { verbs }
+import ./helpers as page { lexicon_with, marked }
 import ./questions { is_pressing }
+import ./verb_lines
 
 // A word that waits for an answer is put in brackets.
 fn shown(lexicon: Lexicon, message: Str, target: Address, answers: Answers = Map()) -> Text {
@@ -412,4 +416,105 @@ test "a fence at the end of a line closes its block" {
 
 test "a colloquial subjunctive keeps an irregular stem" {
   expect shown(known_words, "No me digás que no tengás", :usted) == "No me diga que no tenga"
+}
+
+// What each meaning of the message's last word would be for usted.
+fn offered(lexicon: Lexicon, message: Str) -> List<Text> {
+  meanings = read(lexicon, message).last()?.mention?.meanings else []
+  meanings.map(meaning => meaning.forms.usted)
+}
+
+test "if two verbs share a spelling and would convert it differently, both are offered" {
+  lexicon = lexicon_with("podar\nsumir\nverter like perder\nvendar\nvender\nprepar")
+  expect marked(known_words, "¿Podés venir?") == "¿Puede venir?"
+  expect marked(lexicon, "¿Podés venir?") == "¿[Podés] venir?"
+  expect marked(lexicon, "¿Podés venir?", :tu) == "¿[Podés] venir?"
+  expect offered(lexicon, "Podés") == ["Puede", "Pode"]
+  expect offered(lexicon, "vendés") == ["vende"]
+  expect offered(lexicon, "sumame") == ["súmeme", "súmame"]
+  expect offered(lexicon, "podés verte") == ["verse", "vierta"]
+  expect offered(lexicon, "así que no, ya prepará") == ["prepare", "prepará"]
+}
+
+test "an added verb settles te as a built-in one does" {
+  lexicon = lexicon_with("equivocar\ntocar")
+  expect marked(lexicon, "Si te equivocás, podés equivocarte. Te toca.")
+    == "Si se equivoca, puede equivocarse. [Te] toca."
+}
+
+test "an added verb doesn't change the word before it unasked" {
+  lexicon = lexicon_with("reservar\ncortar\ndistar\nvestir like pedir")
+  message = "tu reservas, tu cortés nota, te diste, tu puedes"
+  expect marked(known_words, message) == "su reservas, su cortés nota, se [diste], usted puede"
+  expect marked(lexicon, message) == "[tu] (reservas), su (cortés) nota, [te] [diste], usted puede"
+}
+
+const earlier_verbs = verb_lines.read("""
+  tocar
+  vender
+  generar
+  forzar like contar
+  obtener like tener
+  medir like pedir
+  """)
+  .conjugated()
+
+const with_earlier_verbs = Lexicon(earlier_verbs)
+
+// Made-up verbs that start as the word does, so that many of them have it among their forms.
+fn rivals(word: Str) -> List<Verb> {
+  letters = unaccented(word)
+  var found = List<Verb>()
+  for dropped in 1..=4 {
+    start = letters.first_chars(max(0, letters.char_count() - dropped))
+    for infinitive in [Text(start), "{start}ar", "{start}er", "{start}ir"] {
+      is_new = AddedVerbs().refusal(infinitive, :regular) is none
+        and not earlier_verbs.any(verb => verb.infinitive == infinitive)
+      if is_new and Model.regular.verb(infinitive) is some(verb) { found.push(verb) }
+    }
+  }
+
+  found.filter(
+    verb => Tense.all.any(tense => Person.all.any(person => {
+      verb.form(tense, person) is some(form) and letters.starts_with(unaccented(form))
+    })) or letters.starts_with(verb.infinitive)
+  )
+}
+
+fn expect_same_or_waiting(word: Str, rival: Verb) {
+  lexicon = Lexicon(earlier_verbs + [rival])
+  message = ["", "te ", "tu ", "que ", "las ", "podés "]
+    .map(lead => "{lead}{word}, {word} avisarte, te {word} avisar")
+    .join(". ")
+  for target in Address.all {
+    after = convert(lexicon, message, target, Map())
+    for index, before in convert(with_earlier_verbs, message, target, Map()) {
+      if not before.is_changed() or after[index].verdict == :waiting { continue }
+      expect (rival.infinitive, index, after[index].text())
+        == (rival.infinitive, index, before.text())
+    }
+  }
+}
+
+test "a word that converted unasked converts the same once a verb is added, or waits" (
+  verb_pick: u16,
+  tense: Tense,
+  address: Address,
+  rival_pick: u8,
+) {
+  set_time_limit(120s)
+  known = earlier_verbs + verbs
+  verb = known[Int(verb_pick) % known.size]
+  forms = conjugate(verb, tense) else shared("{verb.infinitive}te", "{verb.infinitive}se")
+  pronoun = if tense == :command { ["", "me", "te"][Int(verb_pick) % 3] } else { "" }
+  word = forms.attach(shared(pronoun, pronoun)).said_to(address)
+  candidates = rivals(word)
+  if candidates.is_empty() { return }
+  expect_same_or_waiting(word, candidates[Int(rival_pick) % candidates.size])
+}
+
+test "so do the words that are likeliest to be misread, with every rival" {
+  set_time_limit(120s)
+  word = each("diste", "podés", "esperá", "generá", "darte", "tocaste", "debe", "envia", "dame")
+  for rival in rivals(word) { expect_same_or_waiting(word, rival) }
 }

@@ -109,6 +109,12 @@ pub fn Verb.form(self, tense: Tense, person: Person) -> Text? {
   }
 }
 
+// Whether a likelier reading from this verb may rule out one from the other. If either was added,
+// nobody has checked that it's safe to, so both are offered.
+pub fn Verb.may_rule_out(self, other: Verb) -> Bool {
+  @infinitive == other.infinitive or not (@is_added or other.is_added)
+}
+
 // Many people say "podás" where the standard in Argentina is "puedas".
 pub fn Verb.colloquial_subjunctive(self) -> Text {
   ending = if @family() == :ar { "és" } else { "ás" }

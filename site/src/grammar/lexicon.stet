@@ -117,7 +117,9 @@ pub fn Lexicon.commands_in(self, word: Str) -> List<Command> {
     }
   }
 
-  if found.is_empty() and not @forms.has(word) { hasty } else { found }
+  if hasty.is_empty() { return found }
+  likelier = found.map(command => command.form) + @forms_of(word)
+  found + hasty.filter(it => not likelier.any(form => form.verb.may_rule_out(it.form.verb)))
 }
 
 pub fn Lexicon.infinitive(self, word: Str) -> Infinitive? {

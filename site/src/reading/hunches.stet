@@ -58,7 +58,9 @@ fn is_unlikely_verb(lexicon: Lexicon, context: Context) -> Bool {
   }
 
   if rarely_reader.has(word) or looks_like_noun(lexicon, context) { return true }
-  if te.subject(lexicon, word) == :reader { return is_object_of_verb(lexicon, context) }
+  if te.statements(lexicon, word).any(form => form.is_familiar()) {
+    return is_object_of_verb(lexicon, context)
+  }
 
   // Nobody but the reader can be the subject of "veni".
   if lexicon.forms_of(word).all(form => form.lacks_accent and form.is_familiar()) { return false }

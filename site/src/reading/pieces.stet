@@ -91,11 +91,12 @@ fn meanings_of(lexicon: Lexicon, word: Str, context: Context) -> List<Meaning> {
   claim result.is_empty() or is_listed(lexicon, word)
 
   if pronouns.is_pronoun(word) { return pronouns.pronoun_meanings(lexicon, word, context) }
-  if lexicon.infinitive(word) is some(infinitive) {
-    return pronouns.infinitive_meanings(lexicon, infinitive, context)
-  }
+  conjugated =
+    verbs.conjugated_meanings(lexicon, word, context) + verbs.command_meanings(lexicon, word)
 
-  verbs.conjugated_meanings(lexicon, word, context) + verbs.command_meanings(lexicon, word)
+  // "Verte" is both, once verter is added.
+  infinitive = lexicon.infinitive(word) else return conjugated
+  pronouns.infinitive_meanings(lexicon, infinitive, context) + conjugated
 }
 
 // Writes a form the way that the word it replaces was typed.

@@ -1,6 +1,7 @@
 // What a pronoun or a possessive may mean.
 import ../grammar/address { Forms, shared }
 import ../grammar/lexicon { Infinitive, Lexicon, object_pronouns }
+import ./added_nouns { is_ordinary }
 import ./context { Context }
 import ./letters { emphasis }
 import ./meaning { Meaning }
@@ -150,10 +151,12 @@ fn with_subject(lexicon: Lexicon, possessive: Meaning, next: Str) -> List<Meanin
     forms: Forms { vos: "vos", tu: "tu", usted: "usted" },
   }
 
-  // Only a form that ends in s is ruled out as a noun, since "tu" can't own a plural.
-  is_verb = te.subject(lexicon, next) == :reader
-  if is_verb and next.ends_with("s") { return [subject] }
+  // Only a form that ends in s is ruled out as a noun, since "tu" can't own a plural. An added
+  // verb's form may be a singular, for all that's known.
+  forms = te.statements(lexicon, next).filter(form => form.is_familiar())
+  if next.ends_with("s") and forms.any(form => not form.verb.is_added) { return [subject] }
 
+  is_verb = not forms.is_empty() and not is_ordinary(next)
   is_small_word = object_pronouns.has(next)
     or may_follow_subject(next)
     or is_conjunction(next)

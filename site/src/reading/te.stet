@@ -50,19 +50,23 @@ fn meanings(possible: [Role]) -> List<Meaning> {
 }
 
 // A verb that follows its pronoun is never a command.
-fn statements(lexicon: Lexicon, word: Str) -> List<Form> {
+pub fn statements(lexicon: Lexicon, word: Str) -> List<Form> {
   lexicon.forms_of(word).filter(form => form.tense != :command)
 }
 
 pub fn subject(lexicon: Lexicon, word: Str) -> Subject {
   forms = statements(lexicon, word)
   if forms.is_empty() { return :unknown }
-  if forms.all(form => form.is_familiar()) { :reader } else { :someone_else }
+  if forms.all(form => form.is_familiar()) { return :reader }
+
+  // "Viste" may be either, once vestir is added.
+  if forms.any(form => form.is_familiar()) { :unknown } else { :someone_else }
 }
 
 // The verb that the pronoun belongs to. In "te voy a llamar", that's the last one.
 pub fn main_verb(lexicon: Lexicon, context: Context) -> Frozen<Verb>? {
-  var verb = (try statements(lexicon, context.word()).first()).verb, at = context
+  built_in_first = statements(lexicon, context.word()).sorted_by(form => form.verb.is_added)
+  var verb = (try built_in_first.first()).verb, at = context
   while is_auxiliary(verb.infinitive) {
     at = if is_link(at.next().word()) { at.next().next() } else { at.next() }
     verb = lexicon.infinitive(at.word())?.verb else try lexicon.participle(at.word())

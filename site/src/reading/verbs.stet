@@ -8,8 +8,11 @@ import ./meaning { Meaning }
 // The likeliest meaning comes first.
 pub fn conjugated_meanings(lexicon: Lexicon, word: Str, context: Context) -> List<Meaning> {
   var forms = lexicon.forms_of(word).filter(could_address_reader)
-  if rules_out_command(context) and forms.any(form => form.tense != :command) {
-    forms.retain(form => form.tense != :command)
+  if rules_out_command(context) {
+    statements = forms.filter(form => form.tense != :command)
+    forms.retain(form => {
+      form.tense != :command or not statements.any(other => other.verb.may_rule_out(form.verb))
+    })
   }
 
   forms.sort_by(form => form.tense != :command)
