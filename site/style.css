@@ -41,6 +41,13 @@ html, body { background: var(--desk) }
   font-weight: 600;
 }
 
+.conjugations {
+  td.spanish { font-family: var(--serif); font-size: 1.1rem }
+  .said-to-vos { color: var(--vos-ink) }
+  .said-to-tu { color: var(--tu-ink) }
+  .said-to-usted { color: var(--usted-ink) }
+}
+
 .page {
   display: grid;
   grid-template-columns: minmax(0, 1fr);

@@ -3,6 +3,7 @@ import widgets/toasts
 import ./views/client_bar { ClientBar }
 import ./views/draft_sheet { DraftSheet }
 import ./views/letter_sheet { LetterSheet }
+import ./views/verb_dialog { VerbDialog }
 import ./views/verb_table { VerbTable }
 
 view Page() {
@@ -23,6 +24,7 @@ view Page() {
       <LetterSheet/>
     </div>
     <VerbTable/>
+    <VerbDialog/>
     <dialog.ConfirmDialog/>
     <toasts.ToastList/>
   </main>

@@ -4,12 +4,10 @@ import ./checks
 import ./client_book
 import ./conversion { Converted, convert }
 import ./draft { Answer, Draft }
-import ./grammar/lexicon { Lexicon }
 import ./mix { main_address, usage }
 import ./questions { Question, asked_at, open_questions, question_at }
 import ./samples { Sample }
-
-var known_words = Lexicon()
+import ./verb_book
 
 // The start of the word that was last clicked.
 var picked: Int? = none
@@ -20,7 +18,7 @@ live saved =
 pub live target = client_book.chosen.address
 pub live text = @saved.value.text
 pub live answers = @saved.value.answers
-pub live words = convert(@known_words, @text, @target, @answers)
+pub live words = convert(verb_book.known_words, @text, @target, @answers)
 pub live usages = @words.filter_map(word => usage(word.piece, @answers))
 pub live prevailing = main_address(@usages, @target)
 
@@ -28,15 +26,13 @@ pub live strays =
   @words.filter(word => usage(word.piece, @answers)?.strays_from(@prevailing) else false)
 
 pub live waiting = open_questions(@words)
-pub live to_check = checks.words_to_check(@known_words, @words, @target)
+pub live to_check = checks.words_to_check(verb_book.known_words, @words, @target)
 pub live is_finished = checks.is_finished(@words, @to_check)
 
-// The word that was clicked, or else the first that waits.
-pub live question = if (@picked else @waiting.first()) is some(start) {
-  question_at(@words, start)
-} else {
-  none
-}
+// The word that was clicked, or else the first that waits. A change to the verbs can leave the one
+// that was clicked with nothing to ask.
+pub live question =
+  [@picked, @waiting.first()].filter_map(start => question_at(@words, try start)).first()
 
 pub fn write(typed: Str) {
   @picked = none

@@ -19,6 +19,13 @@ pub fn open_with(draft: Str, client: Str) -> BrowserTab {
 
 pub fn letter(tab: BrowserTab) -> Text { tab.texts(css(".letter")).join("") }
 
+pub fn add_verb(tab: BrowserTab, infinitive: Str, model: Str = "regular") {
+  tab.click("Add a verb")
+  tab.type("Infinitive", infinitive)
+  tab.type("Model", model)
+  tab.click("Save")
+}
+
 // Whether the draft's sheet shows a tick, and whether the letter's does. It's found by its shape.
 pub fn ticks(tab: BrowserTab) -> (Bool, Bool) {
   (

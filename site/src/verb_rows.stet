@@ -1,7 +1,8 @@
 // The rows of the table of verbs.
 import fields
+import ./added_verbs { AddedVerbs }
 import ./grammar/address { conjugate, shared }
-import ./grammar/conjugation { Tense }
+import ./grammar/conjugation { Tense, Verb }
 import ./grammar/verb_list { verbs }
 
 // The pronouns that a command can be shown with.
@@ -17,22 +18,37 @@ pub table Attached | label: Str | familiar: Str | formal: Str {
 pub data VerbRow { infinitive: Text, english: Text, vos: Text, tu: Text, usted: Text }
 pub VerbRow is fields.Fields
 
-// Pronouns attach only to commands. A verb that has no command gets dashes.
-pub fn verb_rows(tense: Tense, attached: Attached) -> List<VerbRow> {
+// Added verbs come first. Pronouns attach only to commands, and a verb that has none gets dashes.
+pub fn verb_rows(added: AddedVerbs, tense: Tense, attached: Attached) -> List<VerbRow> {
   pronouns = if tense == :command {
     shared(attached.familiar, attached.formal)
   } else {
     shared("", "")
   }
 
-  verbs.map(verb => {
+  (added.conjugated() + verbs).map(verb => {
     forms = conjugate(verb, tense)?.attach(pronouns) else shared("—", "—")
     VerbRow {
       infinitive: verb.infinitive,
-      english: verb.english,
+      english: if added.models.get(verb.infinitive) is some(model) {
+        "added, {model.label()}"
+      } else {
+        verb.english
+      },
       vos: forms.vos,
       tu: forms.tu,
       usted: forms.usted,
     }
+  })
+}
+
+pub data PreviewRow { tense: Text, vos: Text, tu: Text, usted: Text }
+pub PreviewRow is fields.Fields
+
+// What a writer checks before saving a verb.
+pub fn preview_rows(verb: Verb) -> List<PreviewRow> {
+  [Tense.present, :command, :subjunctive].filter_map(tense => {
+    forms = try conjugate(verb, tense)
+    PreviewRow { tense: tense.label, vos: forms.vos, tu: forms.tu, usted: forms.usted }
   })
 }

@@ -1,14 +1,16 @@
 // Every verb that the page knows, conjugated in all three ways.
+import icons { Icon }
 import extra/data_table { column }
 import ../grammar/conjugation { Tense }
-import ../grammar/verb_list { verbs }
+import ../verb_book
 import ../verb_rows { Attached, verb_rows }
+import ./verb_dialog { offer_to_add }
 
 pub view VerbTable() {
   var tense = Tense.command
   var attached = Attached.me
 
-  live rows = verb_rows(@tense, @attached)
+  live rows = verb_rows(verb_book.added, @tense, @attached)
   live columns = [
     column("infinitive", "Verb", sortable: false, cell_class: "spanish"),
     column("english", "Meaning", sortable: false, cell_class: "muted"),
@@ -20,7 +22,8 @@ pub view VerbTable() {
 
   <section class="sheet" aria-labelledby="verbs-title">
     <header>
-      <h2 id="verbs-title">"The {verbs.size} verbs it knows"</h2>
+      <h2 id="verbs-title">"The {@rows.size} verbs it knows"</h2>
+      <button on.click={offer_to_add("")}><Icon name={icons.plus}/>"Add a verb"</button>
     </header>
     <div class="controls">
       <data_table.Search table={@table} label="Find a verb"/>
@@ -39,7 +42,7 @@ pub view VerbTable() {
         </label>
       }
     </div>
-    <div class="rows">
+    <div class="rows conjugations">
       <data_table.Table table={@table} label="Verbs" style.max-height="26rem"/>
     </div>
   </section>
