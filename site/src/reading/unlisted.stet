@@ -1,7 +1,7 @@
 // Spots verbs that aren't on the list by their endings, so that the writer can check them by hand.
 import ../grammar/accents
 import ../grammar/lexicon { Lexicon, direct_pronouns }
-import ./context { Context }
+import ./context { Context, lookup_key }
 
 pub fn looks_familiar(lexicon: Lexicon, context: Context) -> Bool {
   word = context.word()
@@ -16,6 +16,25 @@ pub fn looks_familiar(lexicon: Lexicon, context: Context) -> Bool {
     or ["ás", "és", "ís", "aste", "iste"].any(ending => word.ends_with(ending))
     or (word.ends_with("á") and not is_future)
     or (ends_in_te(word) and not only_seems_to_have_te(word) and not follows_title(context))
+}
+
+// Each ending has what replaces it in the infinitive, and the first that fits is used.
+const infinitive_endings: List<(Text, Text)> = [
+  ("parás", "parar"), ("arás", "ar"), ("ndrás", "ner"), ("ás", "ar"), ("á", "ar"), ("és", "er"),
+  ("ís", "ir"), ("aste", "ar"), ("ujiste", "ucir"), ("uviste", "ener"), ("usiste", "oner"),
+  ("iste", "ir"), ("abas", "ar"), ("arías", "ar"), ("erías", "er"), ("irías", "ir"), ("ías", "er"),
+  ("as", "ar"), ("es", "er"), ("uyendo", "uir"), ("yendo", "er"), ("iendo", "er"), ("ando", "ar"),
+]
+
+// Only a guess, for the writer to correct, since "-iste" doesn't tell -er from -ir.
+pub fn guess_infinitive(typed: Str) -> Text {
+  word = lookup_key(typed)
+  bare = if ends_in_te(word) { accents.unaccented(word.cut_last_text("te").0) } else { word }
+  for (ending, replacement) in infinitive_endings {
+    if bare.strip_suffix(ending) is some(stem) { return stem + replacement }
+  }
+
+  bare
 }
 
 // As an infinitive or a gerund does, in "felicitarte" or "deployándotelo". The accent may be

@@ -9,7 +9,7 @@
   border-radius: 0.25em;
 }
 
-.word { cursor: pointer }
+.word, .unlisted { cursor: pointer }
 .word:hover, .word[aria-current="true"] { box-shadow: 0 0 0 2px var(--ink) }
 .word.question[aria-current="true"] { border-color: transparent }
 

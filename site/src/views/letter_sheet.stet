@@ -6,6 +6,8 @@ import ../client_book
 import ../conversion { Converted, whole_text }
 import ../editor
 import ../questions { asked_at, is_pressing }
+import ../reading/unlisted { guess_infinitive }
+import ./verb_dialog { offer_to_add }
 import ./word_card { WordCard }
 
 action copy_letter() {
@@ -79,7 +81,15 @@ view Word(word: Converted) {
   } else if word.piece.span.kind is :quotation | :code {
     <span class="verbatim" title="Quotations and code stay as typed">{word.text()}</span>
   } else if word.piece.is_unlisted_verb {
-    <span class="unlisted" title="This verb isn't on the list, so it stays as typed">
+    <span
+      class="unlisted"
+      role="button"
+      tabindex="0"
+      title="This verb isn't on the list, so it stays as typed. Click to add it."
+      on.click={offer_verb(word)}
+      on.keydown.enter.prevent={offer_verb(word)}
+      on.keydown.space.prevent={offer_verb(word)}
+    >
       {word.text()}
     </span>
   } else {
@@ -91,6 +101,8 @@ fn show_card(word: Converted) {
   editor.pick(word)
   Window.focus("card")
 }
+
+fn offer_verb(word: Converted) { offer_to_add(guess_infinitive(word.text())) }
 
 fn mark(word: Converted) -> Literal {
   match word.verdict {

@@ -106,3 +106,19 @@ test "a damaged line in what's saved loses no other verb, and two tabs keep each
   expect letter(first) == "Toque, fuerce y pare." and letter(second) == letter(first)
   expect first.texts(css("#verbs-title")) == ["The 160 verbs it knows"]
 }
+
+test "each unlisted verb offers to be added, with a guess filled in" {
+  tab = open_with("Seleccioná el archivo y tocá el botón. Si te equivocás, avisame.", usted_client)
+  expect tab.texts(css(".verdict")) == ["All in vos, apart from 3 words to check by hand."]
+  expect tab.texts(css(".offers button")) == ["Add “seleccionar”", "Add “tocar”", "Add “equivocar”"]
+  tab.click("Seleccioná")
+  expect tab.value("Infinitive") == "seleccionar"
+  tab.click("Save")
+  tab.click("Add “equivocar”")
+  tab.press_in("Infinitive", "enter")
+  tab.press_in("tocá", "enter")
+  expect tab.value("Infinitive") == "tocar"
+  tab.press("escape")
+  expect letter(tab) == "Seleccione el archivo y tocá el botón. Si se equivoca, avíseme."
+  expect tab.texts(css(".offers button")) == ["Add “tocar”"]
+}

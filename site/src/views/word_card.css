@@ -34,6 +34,9 @@ header { display: flex; align-items: center; justify-content: space-between; gap
 .note i { color: var(--foreground); font: italic 1.05rem var(--serif) }
 .done { display: flex; align-items: center; gap: 0.5rem; font-size: 1rem; font-weight: 600 }
 
+.offers { display: flex; flex-wrap: wrap; gap: 0.4rem }
+.offers button { max-width: 100%; height: auto; white-space: normal; overflow-wrap: anywhere }
+
 .choices { display: flex; flex-wrap: wrap; gap: 0.5rem }
 
 .choice {

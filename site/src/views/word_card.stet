@@ -7,6 +7,8 @@ import ../editor
 import ../grammar/address { Address, Forms }
 import ../questions { Question, is_pressing }
 import ../reading/doubts { Doubt }
+import ../reading/unlisted { guess_infinitive }
+import ./verb_dialog { offer_to_add }
 
 table explain(doubt: Doubt?) -> Str {
   some(:third_person)   => "It might be about someone else."
@@ -152,11 +154,20 @@ view Summary() {
 
 view WordsToCheck() {
   for index, reason in Set.of(editor.to_check.map(check => check.reason)).keys() key index {
-    <Note
-      title="{heading(reason)}, so check by hand"
-      words={editor.to_check.filter(check => check.reason == reason).map(check => check.word)}
-    />
+    words = editor.to_check.filter(check => check.reason == reason).map(check => check.word)
+    <Note title="{heading(reason)}, so check by hand" words={words}/>
+    if reason is :unlisted_verb { <Offers words={words}/> }
   }
+}
+
+view Offers(words: [Text]) {
+  <div class="offers">
+    for guess in Set.of(words.map(word => guess_infinitive(word))).keys() {
+      <button class="small" on.click={offer_to_add(guess)}>
+        <Icon name={icons.plus}/>"Add “{guess}”"
+      </button>
+    }
+  </div>
 }
 
 view Note(title: Str, words: [Text]) {
