@@ -4,8 +4,9 @@ import ./checks
 import ./client_book
 import ./conversion { Converted, convert }
 import ./draft { Answer, Draft }
+import ./grammar/models { Model }
 import ./mix { main_address, usage }
-import ./questions { Question, asked_at, open_questions, question_at }
+import ./questions { Question, asked_at, lapsed, open_questions, question_at }
 import ./samples { Sample }
 import ./verb_book
 
@@ -50,6 +51,27 @@ pub fn answer(asked: Question, given: Answer) {
     // Another tab may have changed the draft since this one drew the question.
     if it.text != shown_text { return }
     for start, each_answer in asked.spread(given) { it.answers[start] = each_answer }
+  })
+}
+
+pub fn remodel_verb(infinitive: Str, model: Model) {
+  before = @words
+  verb_book.remodel(infinitive, model)
+  forget_lapsed_answers(before)
+}
+
+pub fn remove_verb(infinitive: Str) {
+  before = @words
+  verb_book.remove(infinitive)
+  forget_lapsed_answers(before)
+}
+
+// If they were only ignored, they'd convert their words unasked once the verb was added again.
+fn forget_lapsed_answers(before: [Converted]) {
+  (shown_text, starts) = (Text(@text), lapsed(before, @words, @answers))
+  if starts.is_empty() { return }
+  @saved.change(it => {
+    if it.text == shown_text { it.answers.retain((start, _) => not starts.has(start)) }
   })
 }
 

@@ -1,5 +1,5 @@
 // Turns the words that wait into questions. One question may cover several, as in "se preocupe".
-import ./conversion { Converted }
+import ./conversion { Converted, chosen_forms }
 import ./draft { Answer, Answers }
 import ./grammar/address { Forms }
 import ./reading/pieces { Mention }
@@ -23,6 +23,27 @@ pub fn open_questions(words: [Converted]) -> List<Int> {
   }
 
   starts
+}
+
+// The starts of the words whose answers fitted before the verbs changed, and no longer do. One that
+// followed such a word's lead goes with it, or "se equivoca" would be left as "te equivoca".
+pub fn lapsed(before: [Converted], after: [Converted], answers: Answers) -> Set<Int> {
+  kept = Set.of(answered(after, answers))
+  lost = Set.of(answered(before, answers).filter(start => not kept.has(start)))
+  Set.of(
+    before
+      .filter(word => lost.has(word.piece.span.start) or lost.has(asked_at(word)))
+      .map(word => word.piece.span.start)
+  )
+}
+
+// The starts of the words whose answers fit them.
+fn answered(words: [Converted], answers: Answers) -> List<Int> {
+  words.filter_map(word => {
+    start = word.piece.span.start
+    (mention, answer) = (try word.piece.mention, answers.get(start))
+    if answer is some(:leave) or chosen_forms(mention, answer) is not none { start } else { none }
+  })
 }
 
 pub data Question {

@@ -22,3 +22,5 @@ fn change<R: Owned>(make_change: pure fn(edit AddedVerbs) -> R) -> R {
 }
 
 pub fn add(infinitive: Str, model: Model) -> Refusal? { change(it => it.add(infinitive, model)) }
+pub fn remodel(infinitive: Str, model: Model) { change(it => it.remodel(infinitive, model)) }
+pub fn remove(infinitive: Str) { change(it => it.remove(infinitive)) }

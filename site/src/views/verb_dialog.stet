@@ -1,31 +1,38 @@
-// Adds a verb, and shows its forms before it's saved.
+// Adds a verb or gives it another model, and shows its forms before it's saved.
 import extra/data_table { column }
 import widgets/dialog
 import widgets/toasts
 import ../added_verbs { tidied }
+import ../editor
 import ../grammar/conjugation { Verb }
 import ../grammar/models { Model }
 import ../verb_book
 import ../verb_rows { preview_rows }
 
-// What the field starts with, while the dialog is open.
-var opened_with: Text? = none
+// What the form starts with.
+data Opening { infinitive: Text, model: Model = :regular, is_new: Bool }
 
-pub fn offer_to_add(guess: Str) { @opened_with = guess }
+var opening: Opening? = none
 
-fn close() { @opened_with = none }
+pub fn offer_to_add(guess: Str) { @opening = Opening { infinitive: guess, is_new: true } }
+
+pub fn offer_to_remodel(infinitive: Str, model: Model) {
+  @opening = Opening { infinitive, model, is_new: false }
+}
+
+fn close() { @opening = none }
 
 pub view VerbDialog() {
-  if @opened_with is some(guess) {
+  if @opening is some(start) {
     <dialog.Dialog aria-labelledby="verb-title" on.close={close()}>
-      <VerbForm guess={guess}/>
+      <VerbForm start={start}/>
     </dialog.Dialog>
   }
 }
 
-view VerbForm(guess: Str) {
-  var typed = Text(guess)
-  var picked = Model.regular
+view VerbForm(start: Opening) {
+  var typed = start.infinitive
+  var picked = start.model
   var was_refused = false
 
   live infinitive = tidied(@typed)
@@ -33,17 +40,27 @@ view VerbForm(guess: Str) {
 
   // The model that was picked may not fit what has been typed since.
   live model = if @models.has(@picked) { @picked } else { Model.regular }
-  live refusal = verb_book.added.refusal(@infinitive, @model)
+
+  // Another tab may have removed the verb, and then saving adds it again.
+  live is_new = start.is_new or not verb_book.added.models.has(@infinitive)
+  live refusal = if @is_new { verb_book.added.refusal(@infinitive, @model) } else { none }
 
   fn save() {
-    @was_refused = verb_book.add(@infinitive, @model) is not none
-    if @was_refused { return }
-    toasts.show("Added {@infinitive}.", kind: :success)
+    if @is_new {
+      @was_refused = verb_book.add(@infinitive, @model) is not none
+      if @was_refused { return }
+      toasts.show("Added {@infinitive}.", kind: :success)
+    } else {
+      editor.remodel_verb(@infinitive, @model)
+    }
+
     close()
   }
 
   <form on.submit={save()}>
-    <h2 id="verb-title">"Add a verb"</h2>
+    <h2 id="verb-title">
+      if start.is_new { "Add a verb" } else { "Choose another model" }
+    </h2>
     <div class="fields">
       <label>
         "Infinitive"
@@ -53,6 +70,7 @@ view VerbForm(guess: Str) {
           autocomplete="off"
           autocapitalize="none"
           spellcheck="false"
+          disabled={not start.is_new}
           aria-describedby="verb-advice"
           aria-invalid={@was_refused}
           value={@typed}
