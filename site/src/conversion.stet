@@ -99,7 +99,7 @@ fn verdict(piece: Piece, target: Address, answer: Answer?) -> Verdict {
 // An answer lapses if the words around it change so that it's no longer possible.
 pub fn chosen_forms(mention: Mention, answer: Answer?) -> Forms? {
   :reader(forms) = try answer else return none
-  if mention.meanings.any(meaning => meaning.is_chosen_by(forms)) { forms } else { none }
+  if mention.meanings_chosen_by(forms).is_empty() { none } else { forms }
 }
 
 fn is_always(mention: Mention, target: Address, spelling: Str) -> Bool {

@@ -481,14 +481,23 @@ fn rivals(word: Str) -> List<Verb> {
   )
 }
 
+// Whatever could be answered about a word can still be, so that no answer is lost.
+fn expect_answers_fit(before: Piece, after: Piece) {
+  for meaning in before.mention?.meanings else [] {
+    fits = after.mention is some(it) and chosen_forms(it, :reader(meaning.forms)) is not none
+    expect (before.span.text, meaning.gloss, fits) == (before.span.text, meaning.gloss, true)
+  }
+}
+
 fn expect_same_or_waiting(word: Str, rival: Verb) {
   lexicon = Lexicon(earlier_verbs + [rival])
-  message = ["", "te ", "tu ", "que ", "las ", "podés "]
+  message = ["", "te ", "tu ", "que ", "lo ", "las ", "podés "]
     .map(lead => "{lead}{word}, {word} avisarte, te {word} avisar")
     .join(". ")
   for target in Address.all {
     after = convert(lexicon, message, target, Map())
     for index, before in convert(with_earlier_verbs, message, target, Map()) {
+      expect_answers_fit(before.piece, after[index].piece)
       if not before.is_changed() or after[index].verdict == :waiting { continue }
       expect (rival.infinitive, index, after[index].text())
         == (rival.infinitive, index, before.text())

@@ -31,8 +31,12 @@ pub fn usage(piece: Piece, answers: Answers) -> Usage? {
   chosen = chosen_forms(mention, answer)
   if answer is some(:leave) or (mention.is_unlikely and chosen is none) { return none }
 
-  possible =
-    mention.meanings.filter(meaning => chosen.map(forms => meaning.is_chosen_by(forms)) else true)
+  possible = if chosen is some(forms) {
+    mention.meanings_chosen_by(forms)
+  } else {
+    mention.meanings
+  }
+
   Usage {
     addresses: Address.all.filter(address => {
       possible.any(meaning => meaning.is_spelled(address, piece.span.text))

@@ -1,5 +1,6 @@
 // Reads a message, and finds every word that may address its reader.
 import unicode
+import ../grammar/address { Forms }
 import ../grammar/lexicon { Lexicon }
 import ./context { Context, Token, lookup_key, tokens }
 import ./doubts { Doubt, doubt_about, needs_an_answer }
@@ -9,6 +10,7 @@ import ./meaning { Meaning, distinct }
 import ./pronouns
 import ./prose
 import ./spans { Span, scan }
+import ./te
 import ./unlisted
 import ./verbs
 import ./word_classes { is_usted }
@@ -16,11 +18,17 @@ import ./word_classes { is_usted }
 // A word that addresses the reader, or may. The forms of its meanings have the word's own capitals.
 pub data Mention {
   meanings: List<Meaning>,
+  // These aren't offered now that a verb has been added, but an answer from before still stands.
+  earlier_meanings: List<Meaning>,
   doubt: Doubt?,
   // The words around it suggest that it isn't about the reader.
   is_unlikely: Bool,
   // The start of the verb whose answer goes for this word too.
   leader: Int?,
+}
+
+pub fn Mention.meanings_chosen_by(self, answer: Forms) -> List<Meaning> {
+  (@meanings + @earlier_meanings).filter(meaning => meaning.is_chosen_by(answer))
 }
 
 pub data Piece { span: Span, mention: Mention?, is_unlisted_verb: Bool = false }
@@ -78,9 +86,8 @@ fn mention_in(lexicon: Lexicon, span: Span, words: [Token]) -> Mention? {
 
   doubt = doubt_about(lexicon, word, context)
   Mention {
-    meanings: distinct(meanings).map(it => {
-      Meaning { ..it, forms: it.forms.map(form => styled(form, span.text, context)) }
-    }),
+    meanings: all_styled(distinct(meanings), span.text, context),
+    earlier_meanings: all_styled(te.before_it_was_added(lexicon, context), span.text, context),
     doubt,
     is_unlikely: doubt is not none and hunches.is_unlikely(lexicon, context),
     leader: hunches.leading_verb(lexicon, context)?.start(),
@@ -97,6 +104,10 @@ fn meanings_of(lexicon: Lexicon, word: Str, context: Context) -> List<Meaning> {
   // "Verte" is both, once verter is added.
   infinitive = lexicon.infinitive(word) else return conjugated
   pronouns.infinitive_meanings(lexicon, infinitive, context) + conjugated
+}
+
+fn all_styled(meanings: [Meaning], typed: Str, context: Context) -> List<Meaning> {
+  meanings.map(it => Meaning { ..it, forms: it.forms.map(form => styled(form, typed, context)) })
 }
 
 // Writes a form the way that the word it replaces was typed.

@@ -27,6 +27,13 @@ pub fn before_verb(lexicon: Lexicon, context: Context) -> List<Meaning> {
   meanings(roles(subject(lexicon, next.word()), main_verb(lexicon, next)))
 }
 
+// All that a "te" before an added verb could be, while that verb was still unlisted.
+pub fn before_it_was_added(lexicon: Lexicon, context: Context) -> List<Meaning> {
+  is_before_added_verb = context.word() == "te"
+    and statements(lexicon, context.next().word()).any(form => form.verb.is_added)
+  if is_before_added_verb { meanings(roles(:unknown, none)) } else { [] }
+}
+
 pub fn on_infinitive(lexicon: Lexicon, infinitive: Infinitive, context: Context) -> List<Meaning> {
   if not infinitive.pronouns.second.is_empty() { return meanings([:doubled]) }
   meanings(roles(infinitive_subject(lexicon, context), infinitive.verb))
@@ -86,8 +93,8 @@ fn infinitive_subject(lexicon: Lexicon, context: Context) -> Subject {
   }
 
   governor = if is_link(previous.word()) { previous.previous() } else { previous }
-  forms = statements(lexicon, governor.word())
-  if not forms.any(form => is_auxiliary(form.verb.infinitive)) { return :unknown }
+  forms = statements(lexicon, governor.word()).filter(form => is_auxiliary(form.verb.infinitive))
+  if forms.is_empty() { return :unknown }
 
   match subject(lexicon, governor.word()) {
     :reader => :reader

@@ -122,3 +122,15 @@ test "each unlisted verb offers to be added, with a guess filled in" {
   expect letter(tab) == "Seleccione el archivo y tocá el botón. Si se equivoca, avíseme."
   expect tab.texts(css(".offers button")) == ["Add “tocar”"]
 }
+
+test "an answer about te is kept, even if the added verb would have settled it otherwise" {
+  tab = open_with("Te reservás una sala.", usted_client)
+  tab.click("Le: to or for the reader")
+  add_verb(tab, "reservar")
+  expect letter(tab) == "Le reserva una sala."
+  expect tab.texts(css(".verdict")) == ["All in vos."]
+  tab.click("Le")
+  expect tab.texts(css(".forms dd")) == ["Te", "Te", "Le"]
+  tab.click("Se: done to oneself")
+  expect letter(tab) == "Se reserva una sala."
+}

@@ -57,10 +57,12 @@ view Asking(question: Question) {
   live is_plain = question.mention.doubt is none and question.mention.meanings.size == 1
 
   // The forms that the word is being converted by, if that's settled.
-  live in_use = if @is_plain and @given is not some(:leave) {
-    question.mention.meanings[0].forms
+  live in_use = if chosen_forms(question.mention, @given) is some(forms) {
+    some(forms)
+  } else if @is_plain and @given is not some(:leave) {
+    some(question.mention.meanings[0].forms)
   } else {
-    chosen_forms(question.mention, @given)
+    none
   }
 
   <header>
