@@ -3,7 +3,7 @@ import storage
 import ./added_verbs { AddedVerbs, Refusal }
 import ./grammar/lexicon { Lexicon }
 import ./grammar/models { Model }
-import ./verb_lines
+import ./verb_lines { RefusedLine }
 
 // They're saved as the lines that people share. So if one is damaged, or its verb comes to be
 // built in, the others still load.
@@ -24,3 +24,12 @@ fn change<R: Owned>(make_change: pure fn(edit AddedVerbs) -> R) -> R {
 pub fn add(infinitive: Str, model: Model) -> Refusal? { change(it => it.add(infinitive, model)) }
 pub fn remodel(infinitive: Str, model: Model) { change(it => it.remodel(infinitive, model)) }
 pub fn remove(infinitive: Str) { change(it => it.remove(infinitive)) }
+
+// Returns how many verbs were added, and the lines that weren't.
+pub fn paste(text: Str) -> (Int, List<RefusedLine>) {
+  change(it => {
+    size_before = it.models.size
+    refused = verb_lines.paste(edit it, text)
+    (it.models.size - size_before, refused)
+  })
+}

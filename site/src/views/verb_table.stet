@@ -6,6 +6,7 @@ import ../grammar/conjugation { Tense }
 import ../verb_book
 import ../verb_rows { Attached, verb_rows }
 import ./verb_dialog { offer_to_add, offer_to_remodel }
+import ./verb_sharing { VerbSharing }
 
 pub view VerbTable() {
   var tense = Tense.command
@@ -43,6 +44,7 @@ pub view VerbTable() {
           </select>
         </label>
       }
+      <VerbSharing/>
     </div>
     <div class="rows conjugations">
       <data_table.Table table={@table} label="Verbs" style.max-height="26rem">
