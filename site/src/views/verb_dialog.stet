@@ -24,7 +24,7 @@ fn close() { @opening = none }
 
 pub view VerbDialog() {
   if @opening is some(start) {
-    <dialog.Dialog aria-labelledby="verb-title" on.close={close()}>
+    <dialog.Dialog aria-labelledby="verb-title" style.width="34rem" on.close={close()}>
       <VerbForm start={start}/>
     </dialog.Dialog>
   }

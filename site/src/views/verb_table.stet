@@ -46,7 +46,7 @@ pub view VerbTable() {
       }
       <VerbSharing/>
     </div>
-    <div class="rows conjugations">
+    <div class="rows conjugations" tabindex="-1">
       <data_table.Table table={@table} label="Verbs" style.max-height="26rem">
         view cell(row, field) {
           if field == "actions" {
@@ -64,21 +64,23 @@ pub view VerbTable() {
 view Actions(infinitive: Str) {
   model = verb_book.added.models.get(infinitive) else return
 
-  <button
-    class="ghost icon small"
-    aria-label="Change the model of {infinitive}"
-    title="Change its model"
-    on.click={offer_to_remodel(infinitive, model)}
-  >
-    <Icon name={icons.pencil}/>
-  </button>
-  <button
-    class="ghost icon small"
-    aria-label="Remove {infinitive}"
-    title="Remove"
-    // The next row moves up under the pointer, and a double click mustn't remove that too.
-    on.click={if event.click_count <= 1 { editor.remove_verb(infinitive) }}
-  >
-    <Icon name={icons.trash_2}/>
-  </button>
+  <div class="actions">
+    <button
+      class="ghost icon small"
+      aria-label="Change the model of {infinitive}"
+      title="Change its model"
+      on.click={offer_to_remodel(infinitive, model)}
+    >
+      <Icon name={icons.pencil}/>
+    </button>
+    <button
+      class="ghost icon small"
+      aria-label="Remove {infinitive}"
+      title="Remove"
+      // The next row moves up under the pointer, and a double click mustn't remove that too.
+      on.click={if event.click_count <= 1 { editor.remove_verb(infinitive) }}
+    >
+      <Icon name={icons.trash_2}/>
+    </button>
+  </div>
 }

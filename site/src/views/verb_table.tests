@@ -93,3 +93,19 @@ test "the card goes back to the open questions when its word's verb is removed" 
   tab.click("Remove tocar")
   expect tab.texts(css(".snippet b")) == ["pagas"]
 }
+
+test "the longest verb fits a phone, and its buttons don't overlap" {
+  longest = "{"des".repeat(8)}forzar"
+  tab = open_with("{"des".repeat(8)}forzá", usted_client)
+  tab.resize(360, 740)
+  expect not tab.overflows_horizontally(css("html"))
+  tab.click("Add “{longest}”")
+  dialog = tab.bounding_box(css("dialog"))
+  expect dialog.x >= 0.0 and dialog.x + dialog.width <= 360.0
+  expect not tab.overflows_horizontally(css("dialog"))
+  tab.click("Save")
+  expect not tab.overflows_horizontally(css("html"))
+  change = tab.bounding_box("Change the model of {longest}")
+  remove = tab.bounding_box("Remove {longest}")
+  expect change.x + change.width <= remove.x and remove.x + remove.width <= 360.0
+}
