@@ -81,10 +81,22 @@ pub fn AddedVerbs.add(edit self, infinitive: Str, model: Model) -> Refusal? {
 }
 
 pub fn AddedVerbs.remodel(edit self, infinitive: Str, model: Model) {
+  claim every other: Text { @models.has(other) == (old @models).has(other) }
+  claim every other: Text {
+    other == infinitive or @models.get(other) == (old @models).get(other)
+  }
+
   if @models.has(infinitive) and model.fits(infinitive) { @models[infinitive] = model }
 }
 
-pub fn AddedVerbs.remove(edit self, infinitive: Str) { @models.swap_remove(infinitive) }
+pub fn AddedVerbs.remove(edit self, infinitive: Str) {
+  claim not @models.has(infinitive)
+  claim every other: Text {
+    other == infinitive or @models.get(other) == (old @models).get(other)
+  }
+
+  @models.swap_remove(infinitive)
+}
 
 pub fn AddedVerbs.alphabetical(self) -> List<(Text, Model)> {
   @models

@@ -29,6 +29,7 @@ pub fn Model.fits(self, infinitive: Str) -> Bool { @verb(infinitive) is not none
 // Returns none if the verb ends otherwise than the model, or lacks what the model changes.
 pub fn Model.verb(self, infinitive: Str) -> Verb? {
   claim if result is some(verb) { verb.infinitive == infinitive and verb.is_added }
+  claim result is none or self == :regular or infinitive.ends_with(@name.last_bytes(2))
 
   plain = Verb { infinitive, english: "", is_added: true }
   root = if self == :regular {
