@@ -109,3 +109,37 @@ test "the longest verb fits a phone, and its buttons don't overlap" {
   remove = tab.bounding_box("Remove {longest}")
   expect change.x + change.width <= remove.x and remove.x + remove.width <= 360.0
 }
+
+test "a draft and clients from before verbs could be added still load" {
+  tab = open_tab("/")
+  tab.store(
+    :local,
+    "draft",
+    `{"text":"Si pagas, tocá.","answers":[[3,{"reader":{"vos":"pagás","tu":"pagas","usted":"paga"}}]]}`,
+  )
+  tab.store(:local, "clients", `{"all":[{"name":"Radio Sur","address":"usted"}],"chosen_index":0}`)
+  tab.reload()
+  expect letter(tab) == "Si paga, tocá."
+  add_verb(tab, "tocar")
+  expect letter(tab) == "Si paga, toque."
+  expect tab.texts(css("#letter-title")) == ["For Radio Sur, in usted"]
+}
+
+test "adding a verb and removing it leaves the letter, its marks and its answers as they were" {
+  tab = open_with(
+    "Si podes, te toco. Podés ver tu podas, y tocá para que te podás ir.",
+    usted_client,
+  )
+  tab.click("puede: poder, present")
+  tab.click("se: done to oneself")
+  (text, marks) = (letter(tab), tab.texts(css(".letter span")))
+  (questions, draft) = (tab.texts(css(".question")), tab.stored(:local, "draft"))
+  for infinitive in ["podar", "tocar", "parar"] {
+    add_verb(tab, infinitive)
+    expect letter(tab).starts_with("Si puede, se toco.")
+    expect tab.texts(css(".letter span")) != marks
+    tab.click("Remove {infinitive}")
+    expect letter(tab) == text and tab.texts(css(".letter span")) == marks
+    expect tab.texts(css(".question")) == questions and tab.stored(:local, "draft") == draft
+  }
+}
