@@ -31,17 +31,22 @@ It's written in Stet, whose pages are experimental. It has been tried only in Ch
   known, or a 301st is refused with the reason.
 - **Choose its model,** and check the forms that are shown before you save. It's regular, or goes like
   one of 15 verbs. A model is offered if both end in the same two letters, and the verb has the vowel
-  or the ending that the model changes. Of several such vowels, the stem's last one changes.
+  or the ending that the model changes. Of several such vowels, the stem's last one changes. For enviar
+  and continuar, that's an i or a u beside another vowel, as in "vaciar" and "aislar", and last in the
+  stem. Spelling follows sound, as in "toque", "venza", "averigüe" and "prohíbe".
 - **It's then a listed verb, for every client,** but nobody has checked it against a dictionary. So any
   of its words that ends in unaccented -as or -es ("reservas"), or is a command with a pronoun and no
   written accent ("tocalo"), waits for a click, with only a faint line in places like "las reservas".
   The ordinary words in `unlisted.stet` ("cortés", "descarte") get the faint line at most, as do para,
   sobre, una, unas, nada, tarde and tardes. If two verbs share a spelling and would convert it
-  differently, the page asks, and offers both.
+  differently, the page asks, and offers both. A built-in verb's word isn't set aside as a likely noun,
+  so once vengar is added, "cuando las vengas a ver" gets a question.
 - **Adding a verb keeps your answers.** A word that converted unasked converts the same way
-  afterwards, or waits for a click, and removing the verb again leaves the letter as it was.
+  afterwards, or waits for a click, and removing the verb again leaves the letter as it was. So the
+  "tu" of "tu seleccionás", which used to become "su", is asked about.
 - **Give it another model or remove it** from its row in the table. An answer that no longer fits then
-  lapses. Built-in verbs can't be changed.
+  lapses for good, along with that for a "se" which went with it. "Leave as typed" fits for as long as
+  the page knows the word. Built-in verbs can't be changed.
 - **Share them** with "Copy my verbs", which copies them in alphabetical order, one to a line, as
   "tocar" or "forzar like contar". "Paste verbs" adds the good lines, skips blank ones, and names each
   other line with its reason. It never alters a verb that's already there.
@@ -51,8 +56,11 @@ It's written in Stet, whose pages are experimental. It has been tried only in Ch
 Each of these can put a wrong word in front of a client, under a tick.
 
 - **An unlisted verb has no mark unless its ending gives it away.** So "deployalo" has none.
-- **Verbs such as "jugar" fit no model,** and a wrong model gives wrong forms.
-- **A noun that the rules for added verbs miss converts unasked.**
+- **Verbs such as "jugar" fit no model,** and a wrong model gives wrong forms. Those in -ír, such as
+  "reír", can't be added.
+- **A noun that the rules for added verbs miss converts unasked,** as "bebé" does once beber is added,
+  unless it follows a word such as "el". And a verb that they take for a noun, as in "si las
+  seleccionas" or "Convierte el archivo", has only the faint line.
 - **Other code needs backticks, and other quotation needs its marks or `>`.** The page converts the
   arguments in `f(x, tu)`, a pasted message with no `>`, dialogue after a dash, and single quotes that
   span paragraphs.
@@ -64,7 +72,7 @@ Each of these can put a wrong word in front of a client, under a tick.
 - **No native speaker has read the references.** A noun that's missing from both converts unasked,
   unless it follows a number or a word such as "el".
 
-Removing a client needs no confirmation, and the interface is in English only.
+Removing a client or a verb needs no confirmation, and the interface is in English only.
 
 ## The rules that it keeps
 
@@ -72,13 +80,15 @@ The proofs are about the source code, and about calls that return. No rule is ch
 
 | Rule | Proved | Only tested |
 |-|-|-|
-| What might be a third person or a noun, or is a verb only if an accent was left off, is never converted without asking. | These change only after an answer that they're about the reader, and only to the form that was chosen: any word that the lexicon has as another person's form; le, lo, la, se, su and suyo; an infinitive with any pronoun but te; a command for usted with se, such as "véase"; any word that the lexicon finds only with an accent put back; and the words in `lookalikes.stet`. | That the lexicon and `lookalikes.stet` hold the right words, since the proof reads the same lists as the code. Each is tested against a reference. Also that names, counted words and what might be code are asked about. |
+| What might be a third person or a noun, or is a verb only if an accent was left off, is never converted without asking. | These change only after an answer that they're about the reader, and only to the form that was chosen: any word that the lexicon has as another person's form; le, lo, la, se, su and suyo; an infinitive with any pronoun but te; a command for usted with se, such as "véase"; any word that the lexicon finds only with an accent put back; the words in `lookalikes.stet`; any word that the lexicon has from an added verb, if it ends in -as or -es or is a command with a pronoun and no accent; and the ordinary words, such as "para" and "cortés". | That the lexicon and the lists hold the right words, since the proof reads the same ones as the code. The built-in verbs and `lookalikes.stet` are each tested against a reference. Also which words get only the faint line, and that names, counted words and what might be code are asked about. |
 | Quotations, code and verbs outside the list stay exactly as typed. | The message is cut into pieces with nothing lost or added, and the cutting comes to an end. A piece changes only if it was found to be a word, and is a pronoun or is in the lexicon. No word that starts on a line whose first character is `>` changes. | Finding all other quotations and code, and looking words up. Each kind of quotation, and of code in backticks, blocks or lines, is tried in generated messages, nested and beside the others. Addresses and identifiers have only examples. |
-| Accents are worked out again whenever a pronoun attaches. | Attaching changes no letter but for accents, and writes just the accent that the rules in `orthography.stet` call for, to keep the verb's stress. Those rules count syllables as a school grammar does, and share nothing with the code. | That those rules are Spanish's, and that each conversion attaches the right parts. They treat h as any other consonant, which matters to no listed verb. |
+| Accents are worked out again whenever a pronoun attaches. | Attaching changes no letter but for accents, and writes just the accent that the rules in `orthography.stet` call for, to keep the verb's stress. Those rules count syllables as a school grammar does, and share nothing with the code. | That those rules are Spanish's, and that each conversion attaches the right parts. They treat h as any other consonant, which matters to no built-in verb. |
 | What's known gets converted, and the rest waits. | A word with one meaning and no doubt takes the client's form, and an answer that's one of its meanings is obeyed. An unanswered word with any doubt stays as typed. One that has a meaning which would be spelled otherwise waits, unless its missing accent is all that would change. | Finding a word's meanings, that no word is doubted without cause, all conjugation, and the hunches about which waiting words to bring up. |
 | Strays are marked just when a message is mixed. | The main address leaves the fewest strays, and a tie goes to the client. There are strays just when no one address suits every certain word. A word with a doubt isn't certain until it's answered. | Which addresses each word suits, beyond what its meanings say, and that a converted message has no strays. |
 | An answer is about one word. | No two words share the place that an answer is filed under. A click answers only for its own word and those that follow its lead. An answer outlasts an edit only on a word that had it before, with its whole sentence unchanged. Any `.`, `!`, `?` or line break counts as the end of a sentence. | That answers do outlast edits to other sentences, and which words follow another's lead. The proof can't tell two identical sentences apart. |
 | The letter has a tick only when no question waits and there's no word to check by hand. | Each word that was marked as an unlisted verb is one to check. | The ticks and Copy's warning, spotting unlisted verbs, and which words a guess names. Each kind of guess is compared with the same words in prose. |
+| Only a proper verb is added, and no other is altered. | A verb is added just if it has 4 to 30 Spanish letters, ends in -ar, -er or -ir, isn't known, has a model that fits, and isn't a 301st. A model that fits ends as the verb does. Adding, changing or removing one verb leaves the others as they were, and pasting alters none that's there. | Which letters are Spanish and which verbs are built in, since the proof asks the code. Also dropping capitals, spaces and -se, the rest of what makes a model fit, and reading and writing the lines. The models' forms are compared with some written by hand, and with the reference. |
+| Adding a verb spoils nothing. | Adding a verb and removing it gives back the same list of verbs. | That the letter is then as it was, and which answers lapse. Also that a word converts as before or waits, and that answers are kept, which are tried with made-up verbs that share a known word's spelling. |
 
 What the page draws, saves and copies is only tested.
 
@@ -125,14 +135,16 @@ slip in a list, but not a word that's missing from both.
 The whole draft is read again at each key. That took about 30 ms for 3,000 characters, and up to
 200 ms for 17,000. A run of 14,000 characters with no space in it takes about a second, and the time
 grows with the square of its length. So it does with hundreds of unclosed quotations: 400 take 250 ms.
+With 300 added verbs a key takes no longer, and adding or removing one takes about a tenth of a second.
 
 ## The code
 
 In site/src, `grammar/` conjugates and spells, `reading/` finds what each word may mean, and
-`conversion`, `mix`, `questions`, `checks`, `draft` and `clients` hold the rest of the rules. The state is in
-`editor` and `client_book`, and `views/` draws it. To add a verb, put it in `grammar/verb_list.stet`, and
-write its row in `reference_verbs.txt`. Put any of its vos or tú forms that's also a noun in
-`grammar/lookalikes.stet`, with a sentence in `reference_lookalikes.txt`.
+`conversion`, `mix`, `questions`, `checks`, `draft`, `clients`, `added_verbs` and `verb_lines` hold
+the rest of the rules. The state is in `editor`, `client_book` and `verb_book`, and `views/` draws it.
+To build a verb in, put it in `grammar/verb_list.stet`, and write its row in `reference_verbs.txt`.
+Put any of its vos or tú forms that's also a noun in `grammar/lookalikes.stet`, with a sentence in
+`reference_lookalikes.txt`.
 
 The page uses Stet's look, icons, dialogs, menus, toasts and data table. It leaves these parts:
 
