@@ -23,6 +23,27 @@ anywhere.
 
 It's written in Stet, whose pages are experimental. It has been tried only in Chromium.
 
+## A man or a woman
+
+In "Edit clients", an usted client can be a man, a woman or not said, which its button shows. New
+clients and those saved earlier are "not said". The rest of this is only for a man or a woman in usted,
+and *the ten verbs* are acompañar, atender, ayudar, contactar, escuchar, esperar, invitar, llamar,
+mantener and saludar.
+
+- **With the ten verbs, "te" becomes "lo" for him or "la" for her,** attached or not, if it could only
+  have been lo, la or le. A click still overrules that.
+- **It still asks** if the verb's next word is el, la, los, las, un, una, unos or unas, since "te llamo
+  un taxi" needs "le". It also asks if the word might be code, a noun or a name, or is missing its
+  accent. A word that's all in capitals, as in "TE ESPERO", isn't taken for a name here.
+- **No question about "te" offers the other gender,** and an answer of lo or la follows the chosen
+  client. For "not said", it's as it was clicked.
+- **In a draft that's already in usted, the other gender's lo or la is asked about** with the ten verbs,
+  since "lo llamo" may be about Juan. Once you've said that it's the reader, it's "la" for any woman and
+  "lo" for any man, and as typed for "not said". In what's only guessed to be code or a quotation, it's
+  named to check by hand. A "le" suits both, and stays.
+- **Choosing a client or a gender changes no answer,** so going back gives the same letter. A client
+  who's changed to vos or tú gets its gender back with usted.
+
 ## Your own verbs
 
 - **Add one** with "Add a verb" beside the table, or from a word that's marked as an unlisted verb,
@@ -55,6 +76,10 @@ It's written in Stet, whose pages are experimental. It has been tried only in Ch
 
 Each of these can put a wrong word in front of a client, under a tick.
 
+- **Only an article straight after the verb shows that "te" needs "le".** So for a woman, "te llama mucho
+  la atención" becomes "la llama mucho la atención", and "te mantengo tu precio" goes wrong too.
+- **Only the pronoun follows a client's gender.** "Estimado" and the "informado" of "lo mantengo
+  informado" stay as typed, and so does a lo or la with any verb but the ten, as in "lo veo".
 - **An unlisted verb has no mark unless its ending gives it away.** So "deployalo" has none.
 - **Verbs such as "jugar" fit no model,** and a wrong model gives wrong forms. Those in -ír, such as
   "reír", can't be added.
@@ -104,7 +129,8 @@ slip in a list, but not a word that's missing from both.
   like a noun or someone else's verb, as in "las pruebas", gets a faint line instead of a question,
   and converts only if you click it. After a number, "ud." and anything shaped like a plural ask too.
 - **Vos takes Argentina's standard subjunctive,** "puedas". "Podás" is understood, and kept for vos.
-- **For usted, "te" is le, lo, la or se.** The page asks unless the verbs around it settle which.
+- **For usted, "te" is le, lo, la or se.** The page asks unless the verbs around it, or
+  [the client's gender](#a-man-or-a-woman), settle which.
 - **Vos is tú or ti,** by the word before it. The page asks after "hasta" and "bajo", and in "tratar de
   vos", where it names a way of speaking.
 - **A quotation** is anything in «», `<<>>`, ‹›, or double or single quotes, or a line that starts with
