@@ -1,12 +1,18 @@
 // The people that messages go to, and how each expects to be addressed.
 import json { Json }
 import ./grammar/address { Address }
+import ./grammar/gender { Gender }
 
-pub data Client { name: Text, address: Address }
+pub data Client { name: Text, address: Address, gender: Gender = :not_said }
 pub Client is Json
 
 pub fn Client.title(self) -> Str {
   if @name.is_blank() { "Unnamed client" } else { @name.trim() }
+}
+
+// A gender is kept while its client is in vos or tú, but counts only for usted.
+pub fn Client.gender_in_use(self) -> Gender {
+  if @address == :usted { @gender } else { :not_said }
 }
 
 // One client is always chosen, so there's always something to convert to.

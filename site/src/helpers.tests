@@ -26,6 +26,13 @@ pub fn add_verb(tab: BrowserTab, infinitive: Str, model: Str = "regular") {
   tab.click("Save")
 }
 
+// Says whether Banco del Litoral is "a man", "a woman" or "not said".
+pub fn set_gender(tab: BrowserTab, gender: Str) {
+  tab.click("Edit clients")
+  tab.type("Gender of client 3", gender)
+  tab.click("Done")
+}
+
 // Whether the draft's sheet shows a tick, and whether the letter's does. It's found by its shape.
 pub fn ticks(tab: BrowserTab) -> (Bool, Bool) {
   (

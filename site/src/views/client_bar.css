@@ -3,6 +3,8 @@
 
 .client {
   display: grid;
+  align-self: stretch;
+  align-content: start;
   justify-content: start;
   gap: 0;
   width: auto;
@@ -18,6 +20,7 @@
   b { overflow: hidden; font-weight: 600; text-overflow: ellipsis; white-space: nowrap }
   span { color: var(--ink); font-family: var(--serif); font-size: 1rem }
   i { font-weight: 700 }
+  small { color: var(--muted-foreground); font-size: 0.8rem }
 }
 
 .client:hover { border-color: var(--ink) }
@@ -26,7 +29,6 @@
 @media (max-width: 46rem) {
   .prompt { flex-basis: 100% }
   .client { flex: 1 1 6rem; min-width: 0; padding-inline: 0.6rem; font-size: 0.8rem }
-  .client { align-self: stretch }
   .client b { white-space: normal }
   .client span { font-size: 0.85rem }
 }

@@ -12,15 +12,18 @@ pub view ClientBar() {
   <div class="clients" role="group" aria-label="Who is it for?">
     <span class="prompt">"Who is it for?"</span>
     for index, client in client_book.all key index {
+      gender = client.gender_in_use()
+      detail = if gender == :not_said { Text("") } else { ", {gender.label}" }
       <button
         class="plain client"
         data-address={client.address.name}
-        aria-label="{client.title()}, {client.address.label}"
+        aria-label="{client.title()}, {client.address.label}{detail}"
         aria-pressed={index == client_book.chosen_index}
         on.click={client_book.choose(index)}
       >
         <b>{client.title()}</b>
         <span lang="es"><i>{client.address.label}</i> " · {example.said_to(client.address)}"</span>
+        if gender != :not_said { <small>{gender.label}</small> }
       </button>
     }
     <button class="ghost" on.click={@is_editing = true}>

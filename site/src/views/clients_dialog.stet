@@ -4,11 +4,15 @@ import widgets/dialog
 import ../client_book
 import ../clients { Client }
 import ../grammar/address { Address }
+import ../grammar/gender { Gender }
 
 pub view ClientsDialog(on.close) {
-  <dialog.Dialog aria-labelledby="clients-title" on.close={on.close()}>
+  <dialog.Dialog class="wide" aria-labelledby="clients-title" on.close={on.close()}>
     <h2 id="clients-title">"Your clients"</h2>
-    <p class="muted">"Say how each expects to be addressed. They're kept in this browser."</p>
+    <p class="muted">
+      "Say how each expects to be addressed. For usted, a man is “lo” and a woman “la”. "
+      "They're kept in this browser."
+    </p>
     <ul tabindex="-1">
       for index, client in client_book.all key index { <ClientRow index={index} client={client}/> }
     </ul>
@@ -41,6 +45,15 @@ view ClientRow(index: Int, client: Client) {
     >
       for address in Address.all { <option value={address.name}>{address.label}</option> }
     </select>
+    if client.address == :usted {
+      <select
+        aria-label="Gender of client {index + 1}"
+        value={client.gender}
+        on.change={client_book.replace(index, Client { ..client, gender: value })}
+      >
+        for gender in Gender.all { <option value={gender.name}>{gender.label}</option> }
+      </select>
+    }
     <button
       class="ghost icon"
       aria-label="Remove {client.title()}"
