@@ -1,6 +1,7 @@
 // The words that the page can't convert or ask about, so that the writer has to check them by hand.
 import ./conversion { Converted, converts_unasked }
 import ./grammar/address { Address }
+import ./grammar/gender { Gender }
 import ./grammar/lexicon { Lexicon }
 import ./questions { is_pressing }
 import ./reading/guess { Grounds }
@@ -10,7 +11,12 @@ pub type Reason = unlisted_verb | in_guess(Grounds)
 
 pub data Check { word: Text, reason: Reason }
 
-pub fn words_to_check(lexicon: Lexicon, words: [Converted], target: Address) -> List<Check> {
+pub fn words_to_check(
+  lexicon: Lexicon,
+  words: [Converted],
+  target: Address,
+  gender: Gender = :not_said,
+) -> List<Check> {
   claim every word in words {
     if word.piece.is_unlisted_verb {
       result.has(Check { word: word.piece.span.text, reason: :unlisted_verb })
@@ -24,7 +30,7 @@ pub fn words_to_check(lexicon: Lexicon, words: [Converted], target: Address) -> 
     }
   }
 
-  for piece in read_guesses(lexicon, words.map(word => word.piece.span)) {
+  for piece in read_guesses(lexicon, words.map(word => word.piece.span), gender) {
     if piece.span.guess is some(guess) and converts_unasked(piece, target) {
       checks.push(Check { word: piece.span.text, reason: :in_guess(guess.grounds) })
     }

@@ -2,6 +2,7 @@
 import ./draft { Answer, Answers }
 import ./grammar/accents { unaccented }
 import ./grammar/address { Address, Forms }
+import ./grammar/gender { Gender }
 import ./grammar/lexicon { Lexicon }
 import ./reading/context { lookup_key }
 import ./reading/doubts { needs_an_answer }
@@ -33,6 +34,7 @@ pub fn convert(
   message: Str,
   target: Address,
   answers: Answers,
+  gender: Gender = :not_said,
 ) -> List<Converted> {
   // The pieces are the whole message, in order.
   claim result.map(word => word.piece.span).flat_map(span => span.text.bytes) == message.bytes
@@ -45,7 +47,7 @@ pub fn convert(
     word.verdict == verdict(word.piece, target, answers.get(word.piece.span.start))
   }
 
-  read(lexicon, message).map(piece => {
+  read(lexicon, message, gender).map(piece => {
     Converted { piece, verdict: verdict(piece, target, answers.get(piece.span.start)) }
   })
 }
@@ -85,7 +87,9 @@ pub fn converts_unasked(piece: Piece, target: Address) -> Bool {
 fn verdict(piece: Piece, target: Address, answer: Answer?) -> Verdict {
   mention = piece.mention else return :plain
   if answer is some(:leave) { return :left }
-  if chosen_forms(mention, answer) is some(forms) { return :settled(forms.said_to(target)) }
+  if chosen_forms(mention, answer) is some(forms) {
+    return :settled(mention.for_client(forms).said_to(target))
+  }
 
   if mention.doubt is none and mention.meanings.first() is some(first) {
     spelling = first.forms.said_to(target)

@@ -527,3 +527,17 @@ test "so do the words that are likeliest to be misread, with every rival" {
   word = each("diste", "podés", "esperá", "generá", "darte", "tocaste", "debe", "envia", "dame")
   for rival in rivals(word) { expect_same_or_waiting(word, rival) }
 }
+
+test "only a lo or la that stands for the reader follows the client" {
+  message = "ESTOY VIÉNDOTE. Voy a mandartelo, y viendote"
+  var answers: Answers = Map()
+  answers[6] = :reader(shared("VIÉNDOTE", "VIÉNDOLO"))
+  answers[23] = :reader(shared("mandártelo", "mandárselo"))
+  answers[37] = :reader(shared("viéndote", "viéndola"))
+  (gender, expected) = each(
+    (Gender.not_said, "ESTOY VIÉNDOLO. Voy a mandárselo, y viéndola"),
+    (Gender.man, "ESTOY VIÉNDOLO. Voy a mandárselo, y viéndolo"),
+    (Gender.woman, "ESTOY VIÉNDOLA. Voy a mandárselo, y viéndola"),
+  )
+  expect whole_text(convert(known_words, message, :usted, answers, gender: gender)) == expected
+}

@@ -17,9 +17,10 @@ live saved =
   storage.slot("draft", Draft { text: Sample.mixed.text }, on.outside_change: @picked = none)
 
 pub live target = client_book.chosen.address
+live gender = client_book.chosen.gender_in_use()
 pub live text = @saved.value.text
 pub live answers = @saved.value.answers
-pub live words = convert(verb_book.known_words, @text, @target, @answers)
+pub live words = convert(verb_book.known_words, @text, @target, @answers, gender: @gender)
 pub live usages = @words.filter_map(word => usage(word.piece, @answers))
 pub live prevailing = main_address(@usages, @target)
 
@@ -27,7 +28,7 @@ pub live strays =
   @words.filter(word => usage(word.piece, @answers)?.strays_from(@prevailing) else false)
 
 pub live waiting = open_questions(@words)
-pub live to_check = checks.words_to_check(verb_book.known_words, @words, @target)
+pub live to_check = checks.words_to_check(verb_book.known_words, @words, @target, gender: @gender)
 pub live is_finished = checks.is_finished(@words, @to_check)
 
 // The word that was clicked, or else the first that waits. A change to the verbs can leave the one

@@ -2,6 +2,7 @@ import test_tabs { BrowserTab, css, open_tab }
 import ./added_verbs { AddedVerbs }
 import ./conversion { convert }
 import ./grammar/address { Address }
+import ./grammar/gender { Gender }
 import ./grammar/lexicon { Lexicon }
 import ./questions { is_pressing }
 import ./verb_lines
@@ -59,8 +60,13 @@ pub fn lexicon_with(lines: Str) -> Lexicon {
 
 // The letter, with brackets round each word that's asked about and parentheses round each that
 // waits with only a faint line.
-pub fn marked(lexicon: Lexicon, message: Str, target: Address = :usted) -> Text {
-  convert(lexicon, message, target, Map())
+pub fn marked(
+  lexicon: Lexicon,
+  message: Str,
+  target: Address = :usted,
+  gender: Gender = :not_said,
+) -> Text {
+  convert(lexicon, message, target, Map(), gender: gender)
     .map(word => {
       if is_pressing(word) {
         "[{word.text()}]"

@@ -1,5 +1,6 @@
 import ../grammar/accents
 import ../grammar/address { Address, Forms }
+import ../grammar/gender { Gender }
 import ./context { lookup_key }
 
 // One thing that a word may mean, if it's said to the reader.
@@ -8,6 +9,8 @@ pub data Meaning {
   forms: Forms,
   // The word means this only if an accent was left off. The forms have theirs.
   lacks_accent: Bool = false,
+  // Usted's form ends in a lo or a la that gives the reader this gender.
+  gender: Gender = :not_said,
 }
 
 // Whether the text is this meaning's form for the address, apart from any accent that was left off.

@@ -1,6 +1,7 @@
 // Reads a message, and finds every word that may address its reader.
 import unicode
 import ../grammar/address { Forms }
+import ../grammar/gender { Gender }
 import ../grammar/lexicon { Lexicon }
 import ./context { Context, Token, lookup_key, tokens }
 import ./doubts { Doubt, doubt_about, needs_an_answer }
@@ -18,8 +19,11 @@ import ./word_classes { is_usted }
 // A word that addresses the reader, or may. The forms of its meanings have the word's own capitals.
 pub data Mention {
   meanings: List<Meaning>,
-  // These aren't offered now that a verb has been added, but an answer from before still stands.
+  // These aren't offered to a client of this gender, or now that a verb has been added, but an
+  // answer from before still stands.
   earlier_meanings: List<Meaning>,
+  // The client's.
+  gender: Gender,
   doubt: Doubt?,
   // The words around it suggest that it isn't about the reader.
   is_unlikely: Bool,
@@ -31,16 +35,22 @@ pub fn Mention.meanings_chosen_by(self, answer: Forms) -> List<Meaning> {
   (@meanings + @earlier_meanings).filter(meaning => meaning.is_chosen_by(answer))
 }
 
+// An answer is kept as it was clicked, and its lo or la follows whichever client is chosen.
+pub fn Mention.for_client(self, forms: Forms) -> Forms {
+  is_opposite = @meanings_chosen_by(forms).any(meaning => meaning.gender.is_opposite_of(@gender))
+  if is_opposite { Forms { ..forms, usted: @gender.put_on(forms.usted) } } else { forms }
+}
+
 pub data Piece { span: Span, mention: Mention?, is_unlisted_verb: Bool = false }
 
-pub fn read(lexicon: Lexicon, message: Str) -> List<Piece> {
+pub fn read(lexicon: Lexicon, message: Str, gender: Gender = :not_said) -> List<Piece> {
   claim result.map(piece => piece.span) == scan(message)
   claim every piece in result { is_cautious(lexicon, piece) }
 
   spans = scan(message)
   words = tokens(message, spans)
   spans.map(span => {
-    mention = mention_in(lexicon, span, words)
+    mention = mention_in(lexicon, span, words, gender)
     is_unlisted_verb = span.kind == :word
       and mention is none
       and unlisted.looks_familiar(lexicon, Context(words, span.start))
@@ -49,14 +59,14 @@ pub fn read(lexicon: Lexicon, message: Str) -> List<Piece> {
 }
 
 // The words in what's only guessed to be code or a quotation, as they'd have been read in prose.
-pub fn read_guesses(lexicon: Lexicon, spans: [Span]) -> List<Piece> {
+pub fn read_guesses(lexicon: Lexicon, spans: [Span], gender: Gender) -> List<Piece> {
   if spans.all(span => span.guess is none) { return [] }
 
   opened = prose.as_prose(spans)
   words = tokens(prose.text_of(opened), opened)
   opened
     .filter(span => span.kind == :word and span.guess is not none)
-    .map(span => Piece { span, mention: mention_in(lexicon, span, words) })
+    .map(span => Piece { span, mention: mention_in(lexicon, span, words, gender) })
 }
 
 pub spec fn is_cautious(lexicon: Lexicon, piece: Piece) -> Bool {
@@ -76,7 +86,7 @@ pub spec fn is_listed(lexicon: Lexicon, word: Str) -> Bool {
     or lexicon.infinitive(word) is not none
 }
 
-fn mention_in(lexicon: Lexicon, span: Span, words: [Token]) -> Mention? {
+fn mention_in(lexicon: Lexicon, span: Span, words: [Token], gender: Gender) -> Mention? {
   claim is_cautious(lexicon, Piece { span, mention: result })
 
   if span.kind != :word { return none }
@@ -85,9 +95,12 @@ fn mention_in(lexicon: Lexicon, span: Span, words: [Token]) -> Mention? {
   if meanings.is_empty() { return none }
 
   doubt = doubt_about(lexicon, word, context)
+  possible = all_styled(distinct(meanings), span.text, context)
   Mention {
-    meanings: all_styled(distinct(meanings), span.text, context),
-    earlier_meanings: all_styled(te.before_it_was_added(lexicon, context), span.text, context),
+    meanings: possible.filter(meaning => not meaning.gender.is_opposite_of(gender)),
+    earlier_meanings: possible.filter(meaning => meaning.gender.is_opposite_of(gender))
+      + all_styled(te.before_it_was_added(lexicon, context), span.text, context),
+    gender,
     doubt,
     is_unlikely: doubt is not none and hunches.is_unlikely(lexicon, context),
     leader: hunches.leading_verb(lexicon, context)?.start(),

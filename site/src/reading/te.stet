@@ -2,6 +2,7 @@
 // which it is from the verbs around it, and gives all that are possible if they don't say.
 import ../grammar/address { shared }
 import ../grammar/conjugation { Verb }
+import ../grammar/gender { Gender }
 import ../grammar/lexicon { Form, Infinitive, Lexicon, direct_pronouns }
 import ./context { Context }
 import ./meaning { Meaning }
@@ -9,12 +10,12 @@ import ./word_classes { is_auxiliary, is_link }
 
 pub type Subject = reader | someone_else | unknown
 
-table Role  | formal: Str | gloss: Str {
-  indirect  | "le"        | "to or for the reader"
-  man       | "lo"        | "direct object, to a man"
-  woman     | "la"        | "direct object, to a woman"
-  reflexive | "se"        | "done to oneself"
-  doubled   | "se"        | "before another pronoun"
+table Role  | formal: Str | gender: Gender | gloss: Str {
+  indirect  | "le"        | :not_said      | "to or for the reader"
+  man       | "lo"        | :man           | "direct object, to a man"
+  woman     | "la"        | :woman         | "direct object, to a woman"
+  reflexive | "se"        | :not_said      | "done to oneself"
+  doubled   | "se"        | :not_said      | "before another pronoun"
 }
 
 pub fn before_verb(lexicon: Lexicon, context: Context) -> List<Meaning> {
@@ -53,7 +54,11 @@ fn roles(doer: Subject, verb: Frozen<Verb>?) -> List<Role> {
 }
 
 fn meanings(possible: [Role]) -> List<Meaning> {
-  possible.map(role => Meaning { gloss: role.gloss, forms: shared("te", role.formal) })
+  possible.map(role => Meaning {
+    gloss: role.gloss,
+    forms: shared("te", role.formal),
+    gender: role.gender,
+  })
 }
 
 // A verb that follows its pronoun is never a command.

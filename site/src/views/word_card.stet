@@ -58,7 +58,7 @@ view Asking(question: Question) {
 
   // The forms that the word is being converted by, if that's settled.
   live in_use = if chosen_forms(question.mention, @given) is some(forms) {
-    some(forms)
+    some(question.mention.for_client(forms))
   } else if @is_plain and @given is not some(:leave) {
     some(question.mention.meanings[0].forms)
   } else {

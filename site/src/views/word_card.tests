@@ -1,5 +1,7 @@
 import test_tabs { css, open_tab }
-import ../helpers { letter, open_with, tu_client, usted_client, vos_client }
+import ../helpers {
+  add_verb, letter, open_with, set_gender, ticks, tu_client, usted_client, vos_client,
+}
 
 with test_tabs
 
@@ -173,4 +175,54 @@ test "an infinitive with te that's missing its accent waits, and ordinary words 
   expect letter(tab) == "Voy a mandárselo hoy."
   tab.type("Draft", "Son ofertas serias, de veras.")
   expect letter(tab) == "Son ofertas serias, de veras."
+}
+
+test "a question about te doesn't offer the other gender" {
+  tab = open_with("Te llamo un taxi. Te llamo el lunes.", usted_client)
+  set_gender(tab, "a woman")
+  expect tab.texts(css(".count")) == ["2 to answer"]
+  for choice in ["Le: to or for the reader", "La: direct object, to a woman"] {
+    expect tab.texts(css(".choice b")) == ["La", "Le", "Te"]
+    tab.click(choice)
+  }
+
+  expect letter(tab) == "Le llamo un taxi. La llamo el lunes." and ticks(tab).1
+}
+
+test "an answer of lo or la follows the client, and is as it was clicked if that's not said" {
+  tab = open_with("Un gusto saludarte. Te agrego al grupo.", usted_client)
+  set_gender(tab, "a man")
+  expect tab.texts(css(".question")) == ["saludarte", "Te"]
+  expect tab.texts(css(".choice b")) == ["saludarlo", "saludarle", "saludarse", "saludarte"]
+  tab.click("saludarlo: direct object, to a man")
+  tab.click("Lo: direct object, to a man")
+  expect letter(tab) == "Un gusto saludarlo. Lo agrego al grupo."
+
+  set_gender(tab, "a woman")
+  expect letter(tab) == "Un gusto saludarla. La agrego al grupo." and ticks(tab).1
+  tab.click("La")
+  expect tab.texts(css(".forms dd")) == ["Te", "Te", "La"]
+  expect tab.texts(css(".choice[aria-pressed=true] b")) == ["La"]
+
+  set_gender(tab, "not said")
+  expect letter(tab) == "Un gusto saludarlo. Lo agrego al grupo."
+}
+
+test "an answer from before a verb was added follows the client too" {
+  tab = open_with("Te equivocás.", usted_client)
+  tab.click("Lo: direct object, to a man")
+  add_verb(tab, "equivocar")
+  set_gender(tab, "a woman")
+  expect letter(tab) == "La equivoca."
+}
+
+test "an answer for the other gender lapses with its verb" {
+  tab = open_with("Quiero felicitarte.", usted_client)
+  add_verb(tab, "felicitar")
+  tab.click("felicitarlo: direct object, to a man")
+  set_gender(tab, "a woman")
+  expect letter(tab) == "Quiero felicitarla."
+  tab.click("Remove felicitar")
+  add_verb(tab, "felicitar")
+  expect tab.texts(css(".question")) == ["felicitarte"]
 }
