@@ -92,6 +92,7 @@ fn verdict(piece: Piece, target: Address, answer: Answer?) -> Verdict {
   }
 
   if mention.doubt is none and mention.meanings.first() is some(first) {
+    if mention.presumed is some(forms) { return :settled(forms.said_to(target)) }
     spelling = first.forms.said_to(target)
     if is_always(mention, target, spelling) { return :settled(spelling) }
   }

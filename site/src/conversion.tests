@@ -5,7 +5,7 @@ import ./grammar/conjugation { Person, Tense, Verb }
 import ./grammar/helpers { known_words, lookalike_sentences, reference_lookalikes, reference_verbs }
 import ./grammar/models { Model }
 import ./grammar/verb_list { verbs }
-import ./helpers as page { lexicon_with, marked }
+import ./helpers as page { lexicon_with, marked, ten_verbs }
 import ./questions { is_pressing }
 import ./verb_lines
 
@@ -540,4 +540,63 @@ test "only a lo or la that stands for the reader follows the client" {
     (Gender.woman, "ESTOY VIÉNDOLA. Voy a mandárselo, y viéndola"),
   )
   expect whole_text(convert(known_words, message, :usted, answers, gender: gender)) == expected
+}
+
+fn to_her(message: Str) -> Text { marked(known_words, message, gender: :woman) }
+fn to_him(message: Str) -> Text { marked(known_words, message, gender: :man) }
+
+test "te becomes lo or la wherever it stands, and le or se as before" {
+  expect to_her("Quiero invitarte. Te voy a llamar. Estamos esperándote. Te saluda Ana.")
+    == "Quiero invitarla. La voy a llamar. Estamos esperándola. La saluda Ana."
+  expect to_her("Te mando el archivo y te lo explico. No te preocupes.")
+    == "Le mando el archivo y se lo explico. No se preocupe."
+  expect to_him("Te he llamado, y se te espera si te mantenés así. QUIERO INVITARTE")
+    == "Lo he llamado, y se le espera si se mantiene así. QUIERO INVITARLO"
+}
+
+test "a gender settles te with the ten verbs, and with no others" {
+  for verb in reference_verbs {
+    for message in [
+      "te {verb.preterite[0]}",
+      "te quiero {verb.infinitive}",
+      "quiero {verb.infinitive}te",
+    ] {
+      before = marked(known_words, message)
+      if ten_verbs.has(verb.infinitive) {
+        expect before.contains("te]")
+        for (gender, pronoun) in [(Gender.man, "lo"), (Gender.woman, "la")] {
+          expect marked(known_words, message, gender: gender)
+            == before
+              .replace("[te]", pronoun)
+              .replace("[{verb.infinitive}te]", "{verb.infinitive}{pronoun}")
+        }
+      } else {
+        expect to_him(message) == before and to_her(message) == before
+      }
+    }
+  }
+}
+
+test "te is still asked about if its verb's next word is an article" {
+  article = each("el", "la", "los", "las", "un", "una", "unos", "unas", "*un*", "UN")
+  expect to_her(
+    "Te llamo {article} taxi, te voy a llamar {article} taxi, quiero llamarte {article} taxi"
+  )
+    == "[Te] llamo {article} taxi, [te] voy a llamar {article} taxi, quiero [llamarte] {article} taxi"
+  expect to_her("Te llamo. {article} taxi, te llamo a {article} casa")
+    == "La llamo. {article} taxi, la llamo a {article} casa"
+}
+
+test "a gender doesn't settle a te that may be code, a noun or a name, or that lacks its accent" {
+  message = each(
+    "Ejecutar:\n    te llamo",
+    "y -te llamo",
+    "el te espera",
+    "EL TE ESPERA",
+    "Vamos a Ayudarte",
+    "Estamos esperandote",
+    "ESTAMOS ESPERANDOTE",
+    "«te llamo» `te llamo`\n> te llamo",
+  )
+  expect to_her(message) == marked(known_words, message)
 }

@@ -42,6 +42,11 @@ pub fn ticks(tab: BrowserTab) -> (Bool, Bool) {
   )
 }
 
+pub const ten_verbs: List<Text> = [
+  "acompañar", "atender", "ayudar", "contactar", "escuchar", "esperar", "invitar", "llamar",
+  "mantener", "saludar",
+]
+
 // As many verbs as can be added, from "babalar" to "zuvulir".
 pub const made_up_verbs: List<Text> = [
   "ba", "fe", "gi", "lo", "mu", "na", "pe", "ri", "to", "zu",

@@ -11,7 +11,12 @@ import ./word_classes { is_determiner, is_quantity, is_usted }
 
 pub type Doubt = third_person | speaker | noun | name | missing_accent | code
 
-pub fn doubt_about(lexicon: Lexicon, word: Str, context: Context) -> Doubt? {
+pub fn doubt_about(
+  lexicon: Lexicon,
+  word: Str,
+  context: Context,
+  ignores_capitals: Bool,
+) -> Doubt? {
   claim if needs_an_answer(lexicon, word) { result is not none }
 
   forms = lexicon.forms_of(word)
@@ -24,7 +29,10 @@ pub fn doubt_about(lexicon: Lexicon, word: Str, context: Context) -> Doubt? {
   if context.might_be_code() { return :code }
 
   // People write "Usted" with a capital out of respect.
-  if context.is_name() and not is_usted(word.trim_prefix("con ")) { return :name }
+  if context.is_name() and not ignores_capitals and not is_usted(word.trim_prefix("con ")) {
+    return :name
+  }
+
   if might_name_an_address(word, context) { return :noun }
   if is_determiner(context.previous().word()) or might_be_counted(word, context) {
     :noun

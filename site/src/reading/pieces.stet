@@ -24,6 +24,8 @@ pub data Mention {
   earlier_meanings: List<Meaning>,
   // The client's.
   gender: Gender,
+  // What the client's gender makes of a "te", unless there's a doubt or an answer.
+  presumed: Forms?,
   doubt: Doubt?,
   // The words around it suggest that it isn't about the reader.
   is_unlikely: Bool,
@@ -94,13 +96,18 @@ fn mention_in(lexicon: Lexicon, span: Span, words: [Token], gender: Gender) -> M
   meanings = meanings_of(lexicon, word, context)
   if meanings.is_empty() { return none }
 
-  doubt = doubt_about(lexicon, word, context)
   possible = all_styled(distinct(meanings), span.text, context)
+  presumed = te.presumed(lexicon, context, possible, gender)
+
+  // "TE ESPERO" is shouted, and isn't a name.
+  is_shouted = presumed is not none and span.text == unicode.upper(span.text)
+  doubt = doubt_about(lexicon, word, context, is_shouted)
   Mention {
     meanings: possible.filter(meaning => not meaning.gender.is_opposite_of(gender)),
     earlier_meanings: possible.filter(meaning => meaning.gender.is_opposite_of(gender))
       + all_styled(te.before_it_was_added(lexicon, context), span.text, context),
     gender,
+    presumed,
     doubt,
     is_unlikely: doubt is not none and hunches.is_unlikely(lexicon, context),
     leader: hunches.leading_verb(lexicon, context)?.start(),

@@ -1,12 +1,12 @@
 // Vos and tú have one object pronoun, "te", where usted has four: le, lo, la and se. This works out
 // which it is from the verbs around it, and gives all that are possible if they don't say.
-import ../grammar/address { shared }
+import ../grammar/address { Forms, shared }
 import ../grammar/conjugation { Verb }
 import ../grammar/gender { Gender }
 import ../grammar/lexicon { Form, Infinitive, Lexicon, direct_pronouns }
 import ./context { Context }
 import ./meaning { Meaning }
-import ./word_classes { is_auxiliary, is_link }
+import ./word_classes { is_article, is_auxiliary, is_link, takes_lo_or_la }
 
 pub type Subject = reader | someone_else | unknown
 
@@ -38,6 +38,24 @@ pub fn before_it_was_added(lexicon: Lexicon, context: Context) -> List<Meaning> 
 pub fn on_infinitive(lexicon: Lexicon, infinitive: Infinitive, context: Context) -> List<Meaning> {
   if not infinitive.pronouns.second.is_empty() { return meanings([:doubled]) }
   meanings(roles(infinitive_subject(lexicon, context), infinitive.verb))
+}
+
+// Of the meanings that a "te" has, the one that a client's gender settles it as, if any.
+pub fn presumed(lexicon: Lexicon, context: Context, possible: [Meaning], gender: Gender) -> Forms? {
+  // It has to offer just lo, la and le.
+  if gender == :not_said or possible.map(it => it.gender) != [Gender.man, :woman, :not_said] {
+    return none
+  }
+
+  (verb, at) = if context.word() == "te" {
+    try find_main_verb(lexicon, context.next())
+  } else {
+    ((try lexicon.infinitive(context.word())).verb, context)
+  }
+
+  // In "te llamo un taxi", the direct object is the taxi.
+  if not takes_lo_or_la(verb.infinitive) or is_article(at.next().word()) { return none }
+  possible.first_where(meaning => meaning.gender == gender)?.forms
 }
 
 fn roles(doer: Subject, verb: Frozen<Verb>?) -> List<Role> {
@@ -77,6 +95,10 @@ pub fn subject(lexicon: Lexicon, word: Str) -> Subject {
 
 // The verb that the pronoun belongs to. In "te voy a llamar", that's the last one.
 pub fn main_verb(lexicon: Lexicon, context: Context) -> Frozen<Verb>? {
+  (try find_main_verb(lexicon, context)).0
+}
+
+fn find_main_verb(lexicon: Lexicon, context: Context) -> (Frozen<Verb>, Context)? {
   built_in_first = statements(lexicon, context.word()).sorted_by(form => form.verb.is_added)
   var verb = (try built_in_first.first()).verb, at = context
   while is_auxiliary(verb.infinitive) {
@@ -84,7 +106,7 @@ pub fn main_verb(lexicon: Lexicon, context: Context) -> Frozen<Verb>? {
     verb = lexicon.infinitive(at.word())?.verb else try lexicon.participle(at.word())
   }
 
-  verb
+  (verb, at)
 }
 
 fn infinitive_subject(lexicon: Lexicon, context: Context) -> Subject {

@@ -12,6 +12,10 @@ pub fn is_determiner(word: Str) -> Bool {
     | "nuestro" | "nuestra" | "nuestros" | "nuestras" | "cada"
 }
 
+pub fn is_article(word: Str) -> Bool {
+  word is "el" | "la" | "los" | "las" | "un" | "una" | "unos" | "unas"
+}
+
 pub fn is_demonstrative(word: Str) -> Bool {
   word is "este" | "esta" | "estos" | "estas" | "ese" | "esa" | "esos" | "esas"
 }
@@ -51,3 +55,9 @@ pub fn is_auxiliary(infinitive: Str) -> Bool {
 
 // What may stand between an auxiliary and its infinitive.
 pub fn is_link(word: Str) -> Bool { word is "a" | "que" }
+
+// With these verbs, the reader is a direct object: "lo" for a man and "la" for a woman.
+pub fn takes_lo_or_la(infinitive: Str) -> Bool {
+  infinitive is "acompañar" | "atender" | "ayudar" | "contactar" | "escuchar" | "esperar"
+    | "invitar" | "llamar" | "mantener" | "saludar"
+}

@@ -1,6 +1,6 @@
 import test_tabs { BrowserTab, css }
 import ../grammar/helpers as grammar { lookalike_sentences, reference_verbs }
-import ../helpers { letter, open_with, tu_client, usted_client, vos_client }
+import ../helpers { letter, open_with, set_gender, ticks, tu_client, usted_client, vos_client }
 
 with test_tabs
 
@@ -112,4 +112,49 @@ test "an unlisted verb with te is marked, and ordinary words that end like one a
   expect tab.texts(css(".unlisted")) == ["felicitarte"]
   tab.type("Draft", "Suerte con la parte fuerte.")
   expect tab.count(css(".letter span")) == 0
+}
+
+test "te becomes lo or la with no question once the client's gender is said" {
+  draft = "Te llamo mañana y te espero en la oficina. Te mantengo al tanto."
+  tab = open_pasted(draft, usted_client)
+  expect tab.texts(css(".count")) == ["3 to answer"]
+  set_gender(tab, "a woman")
+  for _ in 0..2 {
+    expect letter(tab) == "La llamo mañana y la espero en la oficina. La mantengo al tanto."
+    expect ticks(tab).1
+    tab.reload()
+  }
+
+  set_gender(tab, "a man")
+  expect letter(tab) == "Lo llamo mañana y lo espero en la oficina. Lo mantengo al tanto."
+  set_gender(tab, "not said")
+  expect letter(tab) == draft and tab.texts(css(".count")) == ["3 to answer"]
+  tab.click(tu_client)
+  expect letter(tab) == draft and ticks(tab).1
+}
+
+test "a click overrules the lo or la that a gender gave" {
+  tab = open_with("TE ESPERO. Te ayudo.", usted_client)
+  set_gender(tab, "a man")
+  expect letter(tab) == "LO ESPERO. Lo ayudo." and ticks(tab).1
+  tab.click("Lo")
+  expect tab.texts(css(".choice[aria-pressed=true] b")) == ["Lo"]
+  tab.click("Le: to or for the reader")
+  expect letter(tab) == "LO ESPERO. Le ayudo."
+  set_gender(tab, "a woman")
+  expect letter(tab) == "LA ESPERO. Le ayudo."
+  tab.click("LA")
+  tab.click("TE: leave as typed")
+  expect letter(tab) == "TE ESPERO. Le ayudo."
+}
+
+test "a client in tú is written to as if no gender had been said" {
+  tab = open_with("Te llamo.", usted_client)
+  set_gender(tab, "a woman")
+  tab.click("Edit clients")
+  tab.type("Address of client 3", "tú")
+  tab.click("Done")
+  tab.click("Te")
+  expect letter(tab) == "Te llamo." and tab.count(css(".choice")) == 4
+  expect tab.count(css(".choice[aria-pressed=true]")) == 0
 }

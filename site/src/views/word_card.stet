@@ -59,10 +59,12 @@ view Asking(question: Question) {
   // The forms that the word is being converted by, if that's settled.
   live in_use = if chosen_forms(question.mention, @given) is some(forms) {
     some(question.mention.for_client(forms))
-  } else if @is_plain and @given is not some(:leave) {
+  } else if question.mention.doubt is not none or @given is some(:leave) {
+    none
+  } else if @is_plain {
     some(question.mention.meanings[0].forms)
   } else {
-    none
+    question.mention.presumed
   }
 
   <header>
