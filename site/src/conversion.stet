@@ -98,7 +98,7 @@ fn verdict(piece: Piece, target: Address, answer: Answer?) -> Verdict {
   }
 
   is_moot = mention.meanings.all(meaning => meaning.is_spelled(target, piece.span.text))
-  if is_moot { :moot } else { :waiting }
+  if is_moot and not mention.has_other_gender() { :moot } else { :waiting }
 }
 
 // An answer lapses if the words around it change so that it's no longer possible.

@@ -600,3 +600,23 @@ test "a gender doesn't settle a te that may be code, a noun or a name, or that l
   )
   expect to_her(message) == marked(known_words, message)
 }
+
+test "the other gender's pronoun is asked about, and the client's own isn't" {
+  message = "Lo llamo y la voy a invitar. Al saludarlo, ESPERÁNDOLA, se lo saluda. Le ayudo."
+  expect to_her(message)
+    == "[Lo] llamo y la voy a invitar. Al [saludarlo], ESPERÁNDOLA, se [lo] saluda. Le ayudo."
+  expect to_him(message)
+    == "Lo llamo y [la] voy a invitar. Al saludarlo, [ESPERÁNDOLA], se lo saluda. Le ayudo."
+  expect marked(known_words, message) == message
+}
+
+test "a lo or la that can't be the reader, or has another verb, raises no question" {
+  message = "Te lo mantengo si lo llamás. Llámelo, y lo veo al revisarlo o mantenérselo. «Lo llamo»"
+  expect to_her(message) == marked(known_words, message)
+  expect to_him(message.replace("lo", "la")) == marked(known_words, message.replace("lo", "la"))
+}
+
+test "for a man, la is taken for an article only if the words on both sides say so" {
+  expect to_him("Gracias por la ayuda, disculpe la espera. Ana la espera. Si llega la llamo")
+    == "Gracias por (la) ayuda, disculpe (la) espera. Ana [la] espera. Si llega [la] llamo"
+}

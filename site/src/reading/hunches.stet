@@ -96,10 +96,25 @@ fn looks_like_noun(lexicon: Lexicon, context: Context) -> Bool {
 
 // Two conjugated verbs don't stand together, so "dudas" in "tienes dudas" is a noun.
 fn is_object_of_verb(lexicon: Lexicon, context: Context) -> Bool {
+  follows_verb(lexicon, context) and is_lookalike(lexicon, context.word())
+}
+
+fn follows_verb(lexicon: Lexicon, context: Context) -> Bool {
   previous = context.previous().word()
   is_verb =
     previous == "hay" or not (lexicon.forms_of(previous).is_empty() or is_ordinary(previous))
-  is_verb and not word_classes.is_conjunction(previous) and is_lookalike(lexicon, context.word())
+  is_verb and not word_classes.is_conjunction(previous)
+}
+
+// As "la" is in "gracias por la ayuda". A man may be called "la" in "Ana la espera", so the noun
+// after it isn't enough.
+pub fn is_likely_article(lexicon: Lexicon, context: Context) -> Bool {
+  previous = context.previous().word()
+  is_object = word_classes.is_preposition(previous)
+    or previous == "toda"
+    or follows_verb(lexicon, context)
+    or lexicon.infinitive(previous) is not none
+  is_object and is_also_noun(lexicon, context.next().word())
 }
 
 // If the reader is the object, as in "te llega" or "quería avisarte", the subject is someone else.

@@ -8,6 +8,7 @@ import ./doubts { Doubt, doubt_about, needs_an_answer }
 import ./hunches
 import ./letters { is_word_letter }
 import ./meaning { Meaning, distinct }
+import ./other_gender
 import ./pronouns
 import ./prose
 import ./spans { Span, scan }
@@ -41,6 +42,11 @@ pub fn Mention.meanings_chosen_by(self, answer: Forms) -> List<Meaning> {
 pub fn Mention.for_client(self, forms: Forms) -> Forms {
   is_opposite = @meanings_chosen_by(forms).any(meaning => meaning.gender.is_opposite_of(@gender))
   if is_opposite { Forms { ..forms, usted: @gender.put_on(forms.usted) } } else { forms }
+}
+
+// Whether the word as it's typed may give the reader the wrong gender.
+pub fn Mention.has_other_gender(self) -> Bool {
+  @meanings.any(meaning => meaning.gender.is_opposite_of(@gender))
 }
 
 pub data Piece { span: Span, mention: Mention?, is_unlisted_verb: Bool = false }
@@ -93,6 +99,18 @@ fn mention_in(lexicon: Lexicon, span: Span, words: [Token], gender: Gender) -> M
 
   if span.kind != :word { return none }
   (word, context) = (lookup_key(span.text), Context(words, span.start))
+  if other_gender.meaning(lexicon, word, context, gender) is some(meaning) {
+    return Mention {
+      meanings: all_styled([meaning], span.text, context),
+      earlier_meanings: [],
+      gender,
+      presumed: none,
+      doubt: :third_person,
+      is_unlikely: word == "la" and hunches.is_likely_article(lexicon, context),
+      leader: none,
+    }
+  }
+
   meanings = meanings_of(lexicon, word, context)
   if meanings.is_empty() { return none }
 

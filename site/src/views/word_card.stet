@@ -30,7 +30,8 @@ table heading(reason: Reason) -> Str {
 
 fn advise(question: Question, target: Address) -> Str {
   is_moot = question.mention.meanings.all(meaning => {
-    question.phrase_forms(meaning.forms).said_to(target) == question.as_typed()
+    question.phrase_forms(question.mention.for_client(meaning.forms)).said_to(target)
+      == question.as_typed()
   })
 
   if is_moot { return "For this client it's spelled the same either way." }
@@ -88,12 +89,13 @@ view Asking(question: Question) {
   }
   <div class="choices" data-address={editor.target.name}>
     for index, meaning in question.mention.meanings key index {
+      forms = question.mention.for_client(meaning.forms)
       <Choice
         question={question}
         answer={:reader(meaning.forms)}
-        spelling={question.phrase_forms(meaning.forms).said_to(editor.target)}
+        spelling={question.phrase_forms(forms).said_to(editor.target)}
         gloss={meaning.gloss}
-        is_chosen={@in_use == meaning.forms}
+        is_chosen={@in_use == forms}
       />
     }
     <Choice

@@ -226,3 +226,35 @@ test "an answer for the other gender lapses with its verb" {
   add_verb(tab, "felicitar")
   expect tab.texts(css(".question")) == ["felicitarte"]
 }
+
+test "a formal letter is reused for the next client, once its lo is known to be the reader" {
+  draft = "Lo llamo mañana. Quiero invitarla. A Juan lo espero."
+  tab = open_with(draft, usted_client)
+  set_gender(tab, "a woman")
+  expect letter(tab) == draft and not ticks(tab).1
+  expect tab.texts(css(".question")) == ["Lo", "lo"] and tab.texts(css(".choice b")) == ["La", "Lo"]
+  expect tab.texts(css(".why"))
+    == ["It might be about someone else. Convert it only if it's about your reader."]
+  tab.click("La: direct object, to a woman")
+  tab.click("lo: leave as typed")
+  expect letter(tab) == "La llamo mañana. Quiero invitarla. A Juan lo espero." and ticks(tab).1
+  tab.click("La")
+  expect tab.texts(css(".choice[aria-pressed=true] b")) == ["La"]
+  tab.click("Close")
+
+  set_gender(tab, "a man")
+  tab.click("invitarlo: direct object, to a man")
+  expect letter(tab) == "Lo llamo mañana. Quiero invitarlo. A Juan lo espero." and ticks(tab).1
+  set_gender(tab, "not said")
+  expect letter(tab) == draft
+  tab.click(tu_client)
+  expect letter(tab) == "Te llamo mañana. Quiero invitarte. A Juan lo espero."
+}
+
+test "a lo that was answered for another client needs no second answer" {
+  tab = open_with("Lo saludo.", vos_client)
+  tab.click("Te: object")
+  tab.click(usted_client)
+  set_gender(tab, "a woman")
+  expect letter(tab) == "La saludo." and ticks(tab).1
+}
