@@ -1,5 +1,5 @@
 import test_tabs { BrowserTab, css, open_tab }
-import ./helpers { letter, open_with, ticks, tu_client, usted_client, vos_client }
+import ./helpers { letter, open_with, set_gender, ticks, tu_client, usted_client, vos_client }
 
 with test_tabs
 
@@ -236,4 +236,13 @@ test "every reason is given at once, beside a question, and each word is counted
   expect tab.is_visible(
     "Copied, with 1 uncertain word still as typed and 6 words to check by hand."
   )
+}
+
+test "a letter to a woman has no tick while a guess hides a lo" {
+  tab = open_with(`Elegimos el plan "Pro. Lo llamo mañana.`, usted_client)
+  expect ticks(tab).1
+  set_gender(tab, "a woman")
+  expect not ticks(tab).1
+  expect tab.texts(css(".note"))
+    == ["After a quotation mark that's never closed, so check by hand: Lo"]
 }

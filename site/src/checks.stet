@@ -31,7 +31,8 @@ pub fn words_to_check(
   }
 
   for piece in read_guesses(lexicon, words.map(word => word.piece.span), gender) {
-    if piece.span.guess is some(guess) and converts_unasked(piece, target) {
+    has_other_gender = piece.mention is some(it) and it.has_other_gender() and not it.is_unlikely
+    if piece.span.guess is some(guess) and (converts_unasked(piece, target) or has_other_gender) {
       checks.push(Check { word: piece.span.text, reason: :in_guess(guess.grounds) })
     }
   }

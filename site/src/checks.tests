@@ -131,3 +131,15 @@ test "each word has the reason that it wasn't converted" {
       :unclosed_code,
     ].map(grounds => Reason.in_guess(grounds))
 }
+
+test "in any guess, a pronoun that's wrong for the client's gender is named" {
+  prose = "te llamo, lo espero, la ayudo, saludarlo, gracias por la ayuda"
+  (gender, expected) =
+    each((Gender.woman, "te lo saludarlo"), (Gender.man, "te la"), (Gender.not_said, ""))
+  for hiding in Hiding.all {
+    message = "{hiding.before}{prose}{hiding.after}"
+    words = convert(known_words, message, :usted, Map(), gender: gender)
+    checks = words_to_check(known_words, words, :usted, gender: gender)
+    expect (whole_text(words), checks.map(check => check.word).join(" ")) == (message, expected)
+  }
+}

@@ -1,5 +1,6 @@
 import unicode
 import ./added_verbs { AddedVerbs }
+import ./grammar/accents { attach }
 import ./grammar/address { conjugate, shared }
 import ./grammar/conjugation { Person, Tense, Verb }
 import ./grammar/helpers { known_words, lookalike_sentences, reference_lookalikes, reference_verbs }
@@ -619,4 +620,53 @@ test "a lo or la that can't be the reader, or has another verb, raises no questi
 test "for a man, la is taken for an article only if the words on both sides say so" {
   expect to_him("Gracias por la ayuda, disculpe la espera. Ana la espera. Si llega la llamo")
     == "Gracias por (la) ayuda, disculpe (la) espera. Ana [la] espera. Si llega [la] llamo"
+}
+
+test "a woman's lo is asked about in every tense, with or without its accent, and after other verbs" {
+  infinitive = each(ten_verbs)
+  verb = verbs.first_where(it => it.infinitive == infinitive) else panic("it isn't listed")
+  (gerund, participle) = (verb.gerund(), verb.past_participle())
+  var phrases: List<Text> = [
+    "voy a {infinitive}",
+    "voy a {infinitive}/ver",
+    "he {participle}",
+    "habia {participle}",
+    "estare siempre {gerund}",
+    "acabo de {infinitive}",
+    "suelo {infinitive}",
+    "paso a {infinitive}",
+    "vengo {gerund}",
+    "hemos vuelto a {infinitive}",
+    "vamos a tratar de {infinitive}",
+    "quiero cordialmente {infinitive}",
+  ]
+  for tense in Tense.all.filter(it => it != :command) {
+    for form in [Person.yo, :third, :we, :they].filter_map(person => verb.form(tense, person)) {
+      phrases += [form, hastily(form), "{form}.Chau"]
+    }
+  }
+
+  for phrase in phrases {
+    expect (phrase, to_her("y lo {phrase}").starts_with("y [lo] ")) == (phrase, true)
+    expect (phrase, to_him("y la {phrase}").starts_with("y [la] ")) == (phrase, true)
+  }
+
+  for word in ["{infinitive}lo", "{gerund}lo", attach(gerund, "lo")] {
+    expect to_her("al {word}") == "al [{word}]"
+  }
+}
+
+test "a gerund that's missing its accent gets it along with the client's gender" {
+  var answers: Answers = Map()
+  answers[0] = :reader(shared("Esperándote", "Esperándolo"))
+  expect whole_text(convert(known_words, "Esperandolo", :usted, answers, gender: :woman))
+    == "Esperándola"
+  expect shown(known_words, "Esperandolo, lo suelo llamar", each(Address.all))
+    == "Esperandolo, lo suelo llamar"
+}
+
+test "an article that's only near one of the ten verbs raises no question" {
+  expect to_her("Por lo tanto, lo mejor es esperar. Es lo que esperamos, lo esperado")
+    == "Por lo tanto, lo mejor es esperar. Es lo que esperamos, lo esperado"
+  expect to_him("Tengo la posibilidad de ayudar") == "Tengo (la) posibilidad de ayudar"
 }

@@ -127,7 +127,7 @@ pub fn Lexicon.infinitive(self, word: Str) -> Infinitive? {
   for (host, pronouns) in splits(word) {
     found = @infinitives.get(host) else continue
     if is_spelling_of(word, found.bare, pronouns) { return Infinitive { ..found, pronouns } }
-    if pronouns.first == "te" and word == accents.unaccented(word) {
+    if pronouns.first is "te" | "lo" | "la" and word == accents.unaccented(word) {
       return Infinitive { ..found, pronouns, lacks_accent: true }
     }
   }

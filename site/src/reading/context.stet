@@ -1,7 +1,7 @@
 // What stands around a word: its neighbors, and its place in the sentence.
 import unicode
 import ./code
-import ./letters { first_line }
+import ./letters { first_line, word_size }
 import ./spans { Span }
 
 // A word, a quotation, some code, or a mark that ends a clause. Spaces are left out.
@@ -9,6 +9,8 @@ pub data Token {
   start: Int,
   // This is empty for punctuation.
   word: Text,
+  // What code starts with, since "llamo/escribo" is taken for code.
+  first_word: Text? = none,
   starts_sentence: Bool = false,
   is_capitalized: Bool = false,
   // It has a capital that the sentence doesn't call for, or it's a quotation or code.
@@ -68,7 +70,10 @@ fn token_for(message: Str, span: Span, starts_sentence: Bool) -> Token {
   is_number = span.text.bytes.all(byte => byte.is_digit() or byte == '.')
   match span.kind {
     :gap => Token { start, word: "", starts_sentence: span.text is "¿" | "¡" }
-    :quotation | :code => Token { start, word: "…", is_name: true, is_number }
+    :quotation | :code => {
+      first_word = lookup_key(span.text[..word_size(span.text)])
+      Token { start, word: "…", first_word, is_name: true, is_number }
+    }
     :word => {
       letters = span.text.char_list()
       is_capitalized = unicode.is_upper(letters[0])
@@ -101,6 +106,8 @@ pub fn Context.next(self) -> Context { Context { tokens: @tokens, at: @at + 1 } 
 pub fn Context.word(self) -> Str {
   if @tokens.get(@at) is some(token) { token.word } else { "" }
 }
+
+pub fn Context.first_word(self) -> Text { @tokens.get(@at)?.first_word else Text(@word()) }
 
 pub fn Context.start(self) -> Int { @tokens[@at].start }
 pub fn Context.is_name(self) -> Bool { @tokens.get(@at)?.is_name else false }

@@ -109,12 +109,12 @@ fn follows_verb(lexicon: Lexicon, context: Context) -> Bool {
 // As "la" is in "gracias por la ayuda". A man may be called "la" in "Ana la espera", so the noun
 // after it isn't enough.
 pub fn is_likely_article(lexicon: Lexicon, context: Context) -> Bool {
-  previous = context.previous().word()
+  (previous, next) = (context.previous().word(), context.next().word())
   is_object = word_classes.is_preposition(previous)
     or previous == "toda"
     or follows_verb(lexicon, context)
     or lexicon.infinitive(previous) is not none
-  is_object and is_also_noun(lexicon, context.next().word())
+  is_object and (is_also_noun(lexicon, next) or lexicon.forms_of(next).is_empty())
 }
 
 // If the reader is the object, as in "te llega" or "quería avisarte", the subject is someone else.

@@ -1,11 +1,14 @@
 // A draft that's already in usted may have been written to a client of the other gender.
+import ../grammar/accents { unaccented }
 import ../grammar/address { shared }
+import ../grammar/conjugation { Person, Tense }
 import ../grammar/gender { Gender }
 import ../grammar/lexicon { Lexicon, Pronouns }
+import ../grammar/verb_list { verbs }
 import ./context { Context }
 import ./meaning { Meaning }
 import ./te
-import ./word_classes { takes_lo_or_la }
+import ./word_classes { is_link, may_follow_subject, takes_lo_or_la }
 
 // What the word means if it's a "lo" that stands for a woman, or a "la" that stands for a man. Its
 // forms have the pronoun as it was typed, so an answer to it suits a client of any gender.
@@ -41,6 +44,39 @@ fn may_be_reader(lexicon: Lexicon, context: Context) -> Bool {
   next = context.next()
   context.previous().word() != "te"
     and te.subject(lexicon, next.word()) != :reader
-    and te.main_verb(lexicon, next) is some(verb)
-    and takes_lo_or_la(verb.infinitive)
+    and (conjugated_forms.has(unaccented(next.first_word())) or leads_to_verb(lexicon, next))
+}
+
+const ten_verbs = verbs.filter(verb => takes_lo_or_la(verb.infinitive))
+
+// These have no accents, since the lexicon doesn't know "llamaré" if it's typed as "llamare".
+const conjugated_forms = Set.of(ten_verbs.flat_map(verb => {
+  Tense.all.flat_map(
+    tense => Person.all.filter_map(person => unaccented(try verb.form(tense, person)))
+  )
+}))
+
+const other_forms =
+  Set.of(ten_verbs.flat_map(verb => [verb.infinitive, verb.gerund(), verb.past_participle()]))
+
+// As in "lo voy a llamar" and "lo acabo de llamar". The first verb may be any word, and needn't be
+// listed, since a needless question does less harm than a wrong pronoun.
+fn leads_to_verb(lexicon: Lexicon, first: Context) -> Bool {
+  if first.word().is_empty() { return false }
+
+  var at = first.next()
+  while not other_forms.has(at.first_word()) {
+    if not may_stand_between_verbs(lexicon, at.word()) { return false }
+    at = at.next()
+  }
+
+  true
+}
+
+fn may_stand_between_verbs(lexicon: Lexicon, word: Str) -> Bool {
+  is_link(word)
+    or may_follow_subject(word)
+    or word is "de" | "por" | "siempre" | "ahora" | "hoy" | "aquí" | "acá" | "todavía" | "aún"
+    or ["mente", "ar", "er", "ir", "ndo", "ado", "ido"].any(ending => word.ends_with(ending))
+    or lexicon.participle(word) is not none
 }

@@ -63,7 +63,8 @@ pub fn infinitive_meanings(
   pronouns: List<Meaning> = match first {
     "te" => te.on_infinitive(lexicon, infinitive, context)
     "le" | "se" => [Meaning { gloss: "with “{first}”", forms: shared("te", first) }]
-    "lo" | "la" if infinitive.verb.object == :direct => {
+    // With its accent left off, this matters only to a client of the other gender.
+    "lo" | "la" if infinitive.verb.object == :direct and not infinitive.lacks_accent => {
       [Meaning { gloss: "with “{first}”", forms: shared("te", first) }]
     }
     else => []
