@@ -1,11 +1,14 @@
 // The words that the page can't convert or ask about, so that the writer has to check them by hand.
-import ./conversion { Converted, converts_unasked }
+import ./conversion { Converted, convert, converts_unasked }
+import ./draft { Answers }
 import ./grammar/address { Address }
-import ./grammar/gender { Gender }
+import ./grammar/gender { Gender, ends_like_lo }
 import ./grammar/lexicon { Lexicon }
 import ./questions { is_pressing }
+import ./reading/context { tokens }
 import ./reading/guess { Grounds }
-import ./reading/pieces { read_guesses }
+import ./reading/pieces { may_call_her_lo, read_guesses }
+import ./reading/spans { scan }
 
 pub type Reason = unlisted_verb | in_guess(Grounds)
 
@@ -43,6 +46,23 @@ pub fn words_to_check(
 // Whether the letter gets its tick.
 pub fn is_finished(words: [Converted], checks: [Check]) -> Bool {
   checks.is_empty() and not words.any(is_pressing)
+}
+
+// A letter to a woman has no tick while it may call her "lo", unless the writer left that word.
+pub proof fn never_ticks_her_as_lo(
+  lexicon: Lexicon,
+  message: Str,
+  answers: Answers,
+  checks: [Check],
+) {
+  spec words = convert(lexicon, message, :usted, answers, gender: :woman)
+  claim every word in words {
+    span = word.piece.span
+    if is_finished(words, checks)
+        and may_call_her_lo(lexicon, span, tokens(message, scan(message))) {
+      answers.get(span.start) is some(:leave) or not ends_like_lo(word.text())
+    }
+  }
 }
 
 pub fn counted(checks: [Check]) -> Text {

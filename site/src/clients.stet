@@ -58,3 +58,17 @@ pub fn Clients.remove(edit self, index: Int) {
   _ = @all.remove(index)
   if index < @chosen_index or @chosen_index == @all.size { @chosen_index -= 1 }
 }
+
+// Choosing another client, or changing the chosen one, loses nothing that going back would need.
+pub proof fn going_back_restores(clients: Clients, index: Int, changed: Client) {
+  claim after_going_back(clients, index, changed) == clients
+}
+
+spec fn after_going_back(clients: Clients, index: Int, changed: Client) -> Clients {
+  var after = clients
+  after.replace(clients.chosen_index, changed)
+  after.choose(index)
+  after.choose(clients.chosen_index)
+  after.replace(clients.chosen_index, clients.chosen())
+  after
+}

@@ -6,7 +6,7 @@ import ./grammar/gender { Gender }
 import ./grammar/lexicon { Lexicon }
 import ./reading/context { lookup_key }
 import ./reading/doubts { needs_an_answer }
-import ./reading/pieces { Mention, Piece, is_listed, read }
+import ./reading/pieces { Mention, Piece, heeds_gender, is_listed, read }
 import ./reading/spans { Span, is_on_quoted_line }
 
 pub type Verdict =
@@ -40,9 +40,10 @@ pub fn convert(
   claim result.map(word => word.piece.span).flat_map(span => span.text.bytes) == message.bytes
   claim every word in result {
     word.text() == word.piece.span.text
-      or may_become(lexicon, message, word.piece.span, word.text(), target, answers)
+      or may_become(lexicon, message, word.piece.span, word.text(), target, answers, gender)
   }
 
+  claim every word in result { heeds_gender(lexicon, message, word.piece, gender) }
   claim every word in result {
     word.verdict == verdict(word.piece, target, answers.get(word.piece.span.start))
   }
@@ -54,7 +55,8 @@ pub fn convert(
 
 // The brief's rules. Quotations, code and unlisted verbs never change, and a word that might be a
 // noun or about someone else, or is a verb only if an accent was left off, changes only once the
-// writer has said that it's about the reader, and then only to the form that they chose.
+// writer has said that it's about the reader, and then only to the form that they chose, or
+// that form with the client's own lo or la.
 spec fn may_become(
   lexicon: Lexicon,
   message: Str,
@@ -62,9 +64,11 @@ spec fn may_become(
   text: Str,
   target: Address,
   answers: Answers,
+  gender: Gender,
 ) -> Bool {
   word = lookup_key(span.text)
-  is_as_answered = answers.get(span.start) is some(:reader(forms)) and text == forms.said_to(target)
+  is_as_answered = answers.get(span.start) is some(:reader(forms))
+    and (text == forms.said_to(target) or (target == :usted and text == gender.put_on(forms.usted)))
   span.kind == :word
     and not is_on_quoted_line(message.bytes, span.start)
     and is_listed(lexicon, word)
@@ -92,9 +96,9 @@ fn verdict(piece: Piece, target: Address, answer: Answer?) -> Verdict {
   }
 
   if mention.doubt is none and mention.meanings.first() is some(first) {
-    if mention.presumed is some(forms) { return :settled(forms.said_to(target)) }
     spelling = first.forms.said_to(target)
     if is_always(mention, target, spelling) { return :settled(spelling) }
+    if mention.presumed is some(forms) { return :settled(forms.said_to(target)) }
   }
 
   is_moot = mention.meanings.all(meaning => meaning.is_spelled(target, piece.span.text))
@@ -127,8 +131,19 @@ pub proof fn converts_what_is_known(
     word.text() == only.forms.said_to(target)
   }
 
-  claim every meaning in mention.meanings {
-    if answer == some(:reader(meaning.forms)) { word.text() == meaning.forms.said_to(target) }
+  claim if answer is none and mention.doubt is none and mention.presumed is some(forms) {
+    word.text() == forms.said_to(target) or not mention.meanings.any(it => it.forms == forms)
+  }
+
+  // An answer is obeyed, but for a lo or a la of the other gender, which becomes the client's.
+  claim every meaning in mention.meanings + mention.earlier_meanings {
+    is_opposite = target == :usted
+      and mention.meanings_chosen_by(meaning.forms)
+        .any(it => it.gender.is_opposite_of(mention.gender))
+    spelling = meaning.forms.said_to(target)
+    if answer == some(:reader(meaning.forms)) {
+      word.text() == if is_opposite { mention.gender.put_on(spelling) } else { Text(spelling) }
+    }
   }
 
   // Whatever the reason for a doubt, the word waits for its answer as it was typed.
@@ -136,11 +151,15 @@ pub proof fn converts_what_is_known(
 
   claim if answer is some(:leave) { word.text() == piece.span.text }
 
-  // No word that may be wrong for the client passes unmarked, unless all it lacks is its accent.
+  // No word that may be wrong for the client passes unmarked, unless all it lacks is its accent
+  // or the client's gender has settled it.
+  spec is_presumed = mention.presumed is some(forms) and word.text() == forms.said_to(target)
   claim every meaning in mention.meanings {
     wanted = meaning.forms.said_to(target)
     lacks_only_accent =
       meaning.lacks_accent and lookup_key(word.text()) == unaccented(lookup_key(wanted))
-    if answer is none and word.text() != wanted { word.verdict == :waiting or lacks_only_accent }
+    if answer is none and word.text() != wanted {
+      word.verdict == :waiting or lacks_only_accent or is_presumed
+    }
   }
 }

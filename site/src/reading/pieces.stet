@@ -54,6 +54,7 @@ pub data Piece { span: Span, mention: Mention?, is_unlisted_verb: Bool = false }
 pub fn read(lexicon: Lexicon, message: Str, gender: Gender = :not_said) -> List<Piece> {
   claim result.map(piece => piece.span) == scan(message)
   claim every piece in result { is_cautious(lexicon, piece) }
+  claim every piece in result { heeds_gender(lexicon, message, piece, gender) }
 
   spans = scan(message)
   words = tokens(message, spans)
@@ -86,6 +87,33 @@ pub spec fn is_cautious(lexicon: Lexicon, piece: Piece) -> Bool {
   }
 }
 
+pub spec fn heeds_gender(lexicon: Lexicon, message: Str, piece: Piece, gender: Gender) -> Bool {
+  suits_gender(lexicon, piece, tokens(message, scan(message)), gender)
+}
+
+// Only a man's or a woman's "te" is presumed, and only to have that gender. A "lo" that may be a
+// woman is a question, and any answer to it is that it's her.
+spec fn suits_gender(lexicon: Lexicon, piece: Piece, words: [Token], gender: Gender) -> Bool {
+  may_be_her = gender == :woman and may_call_her_lo(lexicon, piece.span, words)
+  mention = piece.mention else return not may_be_her
+  is_asked = mention.doubt is not none
+    and not mention.is_unlikely
+    and mention.earlier_meanings.is_empty()
+    and mention.meanings is [only]
+    and only.gender == :man
+  mention.gender == gender
+    and (is_asked or not may_be_her)
+    and if mention.presumed is some(forms) {
+      gender != :not_said and mention.meanings.any(it => it.gender == gender and it.forms == forms)
+    }
+}
+
+pub spec fn may_call_her_lo(lexicon: Lexicon, span: Span, words: [Token]) -> Bool {
+  span.kind == :word
+    and other_gender.meaning(lexicon, lookup_key(span.text), Context(words, span.start), :woman)
+      is not none
+}
+
 // Whether the word is a pronoun, or comes from a verb on the list.
 pub spec fn is_listed(lexicon: Lexicon, word: Str) -> Bool {
   pronouns.is_pronoun(word)
@@ -96,6 +124,7 @@ pub spec fn is_listed(lexicon: Lexicon, word: Str) -> Bool {
 
 fn mention_in(lexicon: Lexicon, span: Span, words: [Token], gender: Gender) -> Mention? {
   claim is_cautious(lexicon, Piece { span, mention: result })
+  claim suits_gender(lexicon, Piece { span, mention: result }, words, gender)
 
   if span.kind != :word { return none }
   (word, context) = (lookup_key(span.text), Context(words, span.start))

@@ -42,6 +42,10 @@ pub fn on_infinitive(lexicon: Lexicon, infinitive: Infinitive, context: Context)
 
 // Of the meanings that a "te" has, the one that a client's gender settles it as, if any.
 pub fn presumed(lexicon: Lexicon, context: Context, possible: [Meaning], gender: Gender) -> Forms? {
+  claim if result is some(forms) {
+    gender != :not_said and possible.any(it => it.gender == gender and it.forms == forms)
+  }
+
   // It has to offer just lo, la and le.
   if gender == :not_said or possible.map(it => it.gender) != [Gender.man, :woman, :not_said] {
     return none
