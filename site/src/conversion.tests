@@ -495,9 +495,10 @@ fn expect_same_or_waiting(word: Str, rival: Verb) {
   message = ["", "te ", "tu ", "que ", "lo ", "las ", "podés "]
     .map(lead => "{lead}{word}, {word} avisarte, te {word} avisar")
     .join(". ")
-  for target in Address.all {
-    after = convert(lexicon, message, target, Map())
-    for index, before in convert(with_earlier_verbs, message, target, Map()) {
+  for (target, gender) in Address.all.map(it => (it, Gender.not_said))
+      + [(Address.usted, Gender.woman)] {
+    after = convert(lexicon, message, target, Map(), gender: gender)
+    for index, before in convert(with_earlier_verbs, message, target, Map(), gender: gender) {
       expect_answers_fit(before.piece, after[index].piece)
       if not before.is_changed() or after[index].verdict == :waiting { continue }
       expect (rival.infinitive, index, after[index].text())
@@ -525,7 +526,20 @@ test "a word that converted unasked converts the same once a verb is added, or w
 
 test "so do the words that are likeliest to be misread, with every rival" {
   set_time_limit(120s)
-  word = each("diste", "podés", "esperá", "generá", "darte", "tocaste", "debe", "envia", "dame")
+  word = each(
+    "diste",
+    "podés",
+    "esperá",
+    "generá",
+    "darte",
+    "tocaste",
+    "debe",
+    "envia",
+    "dame",
+    "llamo",
+    "espera",
+    "invitarte",
+  )
   for rival in rivals(word) { expect_same_or_waiting(word, rival) }
 }
 

@@ -1,5 +1,6 @@
 import ./conversion { convert, whole_text }
 import ./grammar/address { Address }
+import ./grammar/gender { Gender }
 import ./grammar/helpers { known_words }
 
 test "however a sentence is laid out, its words are converted or asked about" {
@@ -53,5 +54,51 @@ test "any message can be answered to its end, one question at a time" (
     expected = open_questions(words).filter(other => other != start)
     words = convert(known_words, message, target, answers)
     expect open_questions(words) == expected
+  }
+}
+
+// What's typed, and how it has to end up for a woman. For a man, each "la" is a "lo".
+table Phrase | typed: Str            | for_her: Str {
+  familiar   | "te llamo"            | "la llamo"
+  article    | "te espero el jueves" | "la espero el jueves"
+  attached   | "un gusto saludarte"  | "un gusto saludarla"
+  other_verb | "te agrego"           | "la agrego"
+  indirect   | "te aviso"            | "le aviso"
+  to_him     | "lo invito"           | "la invito"
+  to_her     | "Ana la escucha"      | "Ana la escucha"
+  impersonal | "se lo espera"        | "se la espera"
+  after_al   | "al contactarlo"      | "al contactarla"
+  gerund     | "sigo esperándola"    | "sigo esperándola"
+  far_off    | "lo acabo de atender" | "la acabo de atender"
+}
+
+type Phrases = List<Phrase> where it.size <= 12
+
+// Says of each word that's asked about that it's the reader, as a direct object.
+fn answer_all(message: Str, edit answers: Answers, gender: Gender) -> Text {
+  loop {
+    words = convert(known_words, message, :usted, answers, gender: gender)
+    start = open_questions(words).first() else return whole_text(words)
+    question = question_at(words, start) else panic("an open question can't be shown")
+    meaning = question.mention.meanings.first_where(it => it.gloss.starts_with("direct"))
+      else panic("only lo and la are left to ask about")
+    for at, answer in question.spread(:reader(meaning.forms)) { answers[at] = answer }
+  }
+}
+
+test "a letter that's passed from client to client ends up with each one's gender" (
+  phrases: Phrases,
+  genders: List<Gender>,
+) {
+  set_time_limit(120s)
+  message = phrases.map(phrase => phrase.typed).join(", ")
+  for_her = phrases.map(phrase => phrase.for_her).join(", ")
+  var answers: Answers = Map()
+  for gender in genders {
+    text = answer_all(message, edit answers, gender)
+    if gender == :woman { expect text == for_her }
+    if gender == :man {
+      expect text == for_her.replace("la ", "lo ").replace("rla", "rlo").replace("dola", "dolo")
+    }
   }
 }

@@ -1,4 +1,4 @@
-import test_tabs { BrowserTab, css }
+import test_tabs { BrowserTab, css, open_tab }
 import ../grammar/helpers as grammar { lookalike_sentences, reference_verbs }
 import ../helpers { letter, open_with, set_gender, ticks, tu_client, usted_client, vos_client }
 
@@ -157,4 +157,42 @@ test "a client in tú is written to as if no gender had been said" {
   tab.click("Te")
   expect letter(tab) == "Te llamo." and tab.count(css(".choice")) == 4
   expect tab.count(css(".choice[aria-pressed=true]")) == 0
+}
+
+test "choosing another client or gender and going back leaves the letter as it was" {
+  set_time_limit(120s)
+  tab = open_pasted(
+    "Te agrego y te veo. Lo llamo y lo acabo de invitar. Te espero, la saludo, lo ayudo.",
+    usted_client,
+  )
+  tab.click("Lo: direct object, to a man")
+  set_gender(tab, "a woman")
+  for choice in [
+    "le: to or for the reader",
+    "La: direct object, to a woman",
+    "la: direct object, to a woman",
+  ] {
+    tab.click(choice)
+  }
+
+  expected = "La agrego y le veo. La llamo y la acabo de invitar. La espero, la saludo, lo ayudo."
+  saved = tab.stored(:local, "draft")
+  for gender in ["a man", "not said"] {
+    set_gender(tab, gender)
+    expect letter(tab) != expected
+    set_gender(tab, "a woman")
+    for client in [vos_client, tu_client] { tab.click(client) }
+    tab.click("{usted_client}, a woman")
+    expect letter(tab) == expected and tab.texts(css(".question")) == ["lo"]
+    expect tab.stored(:local, "draft") == saved
+  }
+}
+
+test "a gender that's set in another tab keeps this one's answers, and changes its letter" {
+  first = open_with("Te agrego y te llamo.", usted_client)
+  second = open_tab("/")
+  second.click("Edit clients")
+  first.click("Lo: direct object, to a man")
+  second.type("Gender of client 3", "a woman")
+  expect letter(first) == "La agrego y la llamo." and letter(second) == letter(first)
 }
