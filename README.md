@@ -41,6 +41,10 @@ mantener and saludar.
   since "lo llamo" may be about Juan. Once you've said that it's the reader, it's "la" for any woman and
   "lo" for any man, and as typed for "not said". In what's only guessed to be code or a quotation, it's
   named to check by hand. A "le" suits both, and stays.
+- **Such a pronoun is looked for widely:** after "al", behind other verbs ("lo acabo de llamar") and with
+  an accent missing ("lo llamare", "esperandolo"). A woman's "lo" never gets just the faint line. A
+  man's "la" does if it follows a preposition, a verb or "toda", and may come before a noun, as in
+  "gracias por la ayuda".
 - **Choosing a client or a gender changes no answer,** so going back gives the same letter. A client
   who's changed to vos or tú gets its gender back with usted.
 
@@ -80,6 +84,9 @@ Each of these can put a wrong word in front of a client, under a tick.
   la atención" becomes "la llama mucho la atención", and "te mantengo tu precio" goes wrong too.
 - **Only the pronoun follows a client's gender.** "Estimado" and the "informado" of "lo mantengo
   informado" stay as typed, and so does a lo or la with any verb but the ten, as in "lo veo".
+- **A lo or la is missed if other words part it from its verb,** as in "lo vamos sin duda a llamar", though
+  other verbs and a few adverbs don't hide it. And "cuando llegue la espera Ana" has only the faint
+  line for a man.
 - **An unlisted verb has no mark unless its ending gives it away.** So "deployalo" has none.
 - **Verbs such as "jugar" fit no model,** and a wrong model gives wrong forms. Those in -ír, such as
   "reír", can't be added.
@@ -90,7 +97,8 @@ Each of these can put a wrong word in front of a client, under a tick.
   arguments in `f(x, tu)`, a pasted message with no `>`, dialogue after a dash, and single quotes that
   span paragraphs.
 - **A stray `"` leaves the rest of its paragraph as typed.** There, as in any guess, a word that would
-  only have been asked about isn't named, and nor is an unlisted verb.
+  only have been asked about isn't named, unless it's the other gender's lo or la, and nor is an
+  unlisted verb.
 - **An answer outlasts an edit to another sentence,** even if "Hablé con Ana" is put before "Puede
   venir".
 - **English words aren't detected,** so "uses" converts.
@@ -105,13 +113,15 @@ The proofs are about the source code, and about calls that return. No rule is ch
 
 | Rule | Proved | Only tested |
 |-|-|-|
-| What might be a third person or a noun, or is a verb only if an accent was left off, is never converted without asking. | These change only after an answer that they're about the reader, and only to the form that was chosen: any word that the lexicon has as another person's form; le, lo, la, se, su and suyo; an infinitive with any pronoun but te; a command for usted with se, such as "véase"; any word that the lexicon finds only with an accent put back; the words in `lookalikes.stet`; any word that the lexicon has from an added verb, if it ends in -as or -es or is a command with a pronoun and no accent; and the ordinary words, such as "para" and "cortés". | That the lexicon and the lists hold the right words, since the proof reads the same ones as the code. The built-in verbs and `lookalikes.stet` are each tested against a reference. Also which words get only the faint line, and that names, counted words and what might be code are asked about. |
+| What might be a third person or a noun, or is a verb only if an accent was left off, is never converted without asking. | These change only after an answer that they're about the reader, and only to the form that was chosen, or to that with its last vowel put in the client's gender: any word that the lexicon has as another person's form; le, lo, la, se, su and suyo; an infinitive with any pronoun but te; a command for usted with se, such as "véase"; any word that the lexicon finds only with an accent put back; the words in `lookalikes.stet`; any word that the lexicon has from an added verb, if it ends in -as or -es or is a command with a pronoun and no accent; and the ordinary words, such as "para" and "cortés". | That the lexicon and the lists hold the right words, since the proof reads the same ones as the code. The built-in verbs and `lookalikes.stet` are each tested against a reference. Also which words get only the faint line, and that names, counted words and what might be code are asked about. |
 | Quotations, code and verbs outside the list stay exactly as typed. | The message is cut into pieces with nothing lost or added, and the cutting comes to an end. A piece changes only if it was found to be a word, and is a pronoun or is in the lexicon. No word that starts on a line whose first character is `>` changes. | Finding all other quotations and code, and looking words up. Each kind of quotation, and of code in backticks, blocks or lines, is tried in generated messages, nested and beside the others. Addresses and identifiers have only examples. |
 | Accents are worked out again whenever a pronoun attaches. | Attaching changes no letter but for accents, and writes just the accent that the rules in `orthography.stet` call for, to keep the verb's stress. Those rules count syllables as a school grammar does, and share nothing with the code. | That those rules are Spanish's, and that each conversion attaches the right parts. They treat h as any other consonant, which matters to no built-in verb. |
-| What's known gets converted, and the rest waits. | A word with one meaning and no doubt takes the client's form, and an answer that's one of its meanings is obeyed. An unanswered word with any doubt stays as typed. One that has a meaning which would be spelled otherwise waits, unless its missing accent is all that would change. | Finding a word's meanings, that no word is doubted without cause, all conjugation, and the hunches about which waiting words to bring up. |
+| What's known gets converted, and the rest waits. | A word with one meaning and no doubt takes the client's form, and an answer that's one of its meanings is obeyed, with the client's lo or la in place of the other gender's. An unanswered word with any doubt stays as typed. One that has a meaning which would be spelled otherwise waits, unless its missing accent is all that would change or the client's gender settles it. | Finding a word's meanings, that no word is doubted without cause, all conjugation, and the hunches about which waiting words to bring up. |
 | Strays are marked just when a message is mixed. | The main address leaves the fewest strays, and a tie goes to the client. There are strays just when no one address suits every certain word. A word with a doubt isn't certain until it's answered. | Which addresses each word suits, beyond what its meanings say, and that a converted message has no strays. |
 | An answer is about one word. | No two words share the place that an answer is filed under. A click answers only for its own word and those that follow its lead. An answer outlasts an edit only on a word that had it before, with its whole sentence unchanged. Any `.`, `!`, `?` or line break counts as the end of a sentence. | That answers do outlast edits to other sentences, and which words follow another's lead. The proof can't tell two identical sentences apart. |
 | The letter has a tick only when no question waits and there's no word to check by hand. | Each word that was marked as an unlisted verb is one to check. | The ticks and Copy's warning, spotting unlisted verbs, and which words a guess names. Each kind of guess is compared with the same words in prose. |
+| A letter to a woman has no tick while it calls her "lo" with the ten verbs. | Each "lo" that was found to be possibly her keeps the tick away, until it no longer ends in o or the writer leaves it. A gender settles a word only for a man or a woman, and only as a meaning that's marked with that gender. | Finding each such "lo", marking which meanings are lo and la, naming one inside a guess, and the same for a man's "la". Also which "te" a gender settles, and which choices are offered. |
+| Going back to a client or a gender gives the same letter. | Changing the chosen client, choosing another, and undoing both gives back the same clients. | That the letter and its answers are then as they were, and that a gender counts only for usted. |
 | Only a proper verb is added, and no other is altered. | A verb is added just if it has 4 to 30 Spanish letters, ends in -ar, -er or -ir, isn't known, has a model that fits, and isn't a 301st. A model that fits ends as the verb does. Adding, changing or removing one verb leaves the others as they were, and pasting alters none that's there. | Which letters are Spanish and which verbs are built in, since the proof asks the code. Also dropping capitals, spaces and -se, the rest of what makes a model fit, and reading and writing the lines. The models' forms are compared with some written by hand, and with the reference. |
 | Adding a verb spoils nothing. | Adding a verb and removing it gives back the same list of verbs. | That the letter is then as it was, and which answers lapse. Also that a word converts as before or waits, and that answers are kept, which are tried with made-up verbs that share a known word's spelling. |
 
@@ -161,7 +171,8 @@ slip in a list, but not a word that's missing from both.
 The whole draft is read again at each key. That took about 30 ms for 3,000 characters, and up to
 200 ms for 17,000. A run of 14,000 characters with no space in it takes about a second, and the time
 grows with the square of its length. So it does with hundreds of unclosed quotations: 400 take 250 ms.
-With 300 added verbs a key takes no longer, and adding or removing one takes about a tenth of a second.
+With a gender or 300 added verbs a key takes no longer, and adding or removing a verb takes about a
+tenth of a second.
 
 ## The code
 
@@ -170,7 +181,7 @@ In site/src, `grammar/` conjugates and spells, `reading/` finds what each word m
 the rest of the rules. The state is in `editor`, `client_book` and `verb_book`, and `views/` draws it.
 To build a verb in, put it in `grammar/verb_list.stet`, and write its row in `reference_verbs.txt`.
 Put any of its vos or tú forms that's also a noun in `grammar/lookalikes.stet`, with a sentence in
-`reference_lookalikes.txt`.
+`reference_lookalikes.txt`. The ten verbs are in `reading/word_classes.stet`.
 
 The page uses Stet's look, icons, dialogs, menus, toasts and data table. It leaves these parts:
 
