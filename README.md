@@ -84,9 +84,8 @@ Each of these can put a wrong word in front of a client, under a tick.
   la atención" becomes "la llama mucho la atención", and "te mantengo tu precio" goes wrong too.
 - **Only the pronoun follows a client's gender.** "Estimado" and the "informado" of "lo mantengo
   informado" stay as typed, and so does a lo or la with any verb but the ten, as in "lo veo".
-- **A lo or la is missed if other words part it from its verb,** as in "lo vamos sin duda a llamar", though
-  other verbs and a few adverbs don't hide it. And "cuando llegue la espera Ana" has only the faint
-  line for a man.
+- **A lo or la is missed if an aside parts it from its verb,** as in "lo vamos, sin falta, a llamar", or if
+  the verb is misspelled. And "cuando llegue la espera Ana" has only the faint line for a man.
 - **An unlisted verb has no mark unless its ending gives it away.** So "deployalo" has none.
 - **Verbs such as "jugar" fit no model,** and a wrong model gives wrong forms. Those in -ír, such as
   "reír", can't be added.

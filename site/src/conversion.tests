@@ -653,6 +653,7 @@ test "a woman's lo is asked about in every tense, with or without its accent, an
     "hemos vuelto a {infinitive}",
     "vamos a tratar de {infinitive}",
     "quiero cordialmente {infinitive}",
+    "vamos sin falta a {infinitive}",
   ]
   for tense in Tense.all.filter(it => it != :command) {
     for form in [Person.yo, :third, :we, :they].filter_map(person => verb.form(tense, person)) {
@@ -670,6 +671,10 @@ test "a woman's lo is asked about in every tense, with or without its accent, an
   }
 }
 
+test "a woman's lo is asked about at the end of a wrapped line" {
+  expect to_her("Y LO\nESPERO, y lo\nllamo") == "Y [LO]\nESPERO, y [lo]\nllamo"
+}
+
 test "a gerund that's missing its accent gets it along with the client's gender" {
   var answers: Answers = Map()
   answers[0] = :reader(shared("Esperándote", "Esperándolo"))
@@ -682,5 +687,6 @@ test "a gerund that's missing its accent gets it along with the client's gender"
 test "an article that's only near one of the ten verbs raises no question" {
   expect to_her("Por lo tanto, lo mejor es esperar. Es lo que esperamos, lo esperado")
     == "Por lo tanto, lo mejor es esperar. Es lo que esperamos, lo esperado"
+  expect to_her("Lo tengo listo y voy a llamar") == "Lo tengo listo y voy a llamar"
   expect to_him("Tengo la posibilidad de ayudar") == "Tengo (la) posibilidad de ayudar"
 }

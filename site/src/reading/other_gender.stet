@@ -8,7 +8,7 @@ import ../grammar/verb_list { verbs }
 import ./context { Context }
 import ./meaning { Meaning }
 import ./te
-import ./word_classes { is_link, may_follow_subject, takes_lo_or_la }
+import ./word_classes { is_auxiliary, is_conjunction, is_link, may_follow_subject, takes_lo_or_la }
 
 // What the word means if it's a "lo" that stands for a woman, or a "la" that stands for a man. Its
 // forms have the pronoun as it was typed, so an answer to it suits a client of any gender.
@@ -41,7 +41,9 @@ pub fn meaning(lexicon: Lexicon, word: Str, context: Context, client: Gender) ->
 
 // In "te lo mantengo" and "lo llamás", the reader has another part.
 fn may_be_reader(lexicon: Lexicon, context: Context) -> Bool {
-  next = context.next()
+  // The pronoun never ends a clause, so what seems to end one is a wrapped line, as in
+  // "LO\nESPERO".
+  next = if context.next().word().is_empty() { context.next().next() } else { context.next() }
   context.previous().word() != "te"
     and te.subject(lexicon, next.word()) != :reader
     and (conjugated_forms.has(unaccented(next.first_word())) or leads_to_verb(lexicon, next))
@@ -64,9 +66,14 @@ const other_forms =
 fn leads_to_verb(lexicon: Lexicon, first: Context) -> Bool {
   if first.word().is_empty() { return false }
 
+  // After an auxiliary, the verb may be anywhere in the clause, as in "lo vamos sin falta a
+  // llamar".
+  is_open = lexicon.forms_of(first.word()).any(form => is_auxiliary(form.verb.infinitive))
   var at = first.next()
   while not other_forms.has(at.first_word()) {
-    if not may_stand_between_verbs(lexicon, at.word()) { return false }
+    word = at.word()
+    ends_clause = word.is_empty() or is_conjunction(word) or word is "lo" | "la"
+    if not may_stand_between_verbs(lexicon, word) and (ends_clause or not is_open) { return false }
     at = at.next()
   }
 
