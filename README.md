@@ -108,23 +108,39 @@ Removing a client or a verb needs no confirmation, and the interface is in Engli
 
 ## The rules that it keeps
 
-The proofs are about the source code, and about calls that return. No rule is checked at run time.
+Each rule is partly proved and partly tested. The proofs are about the source code, and about calls
+that return. No rule is checked at run time. Three gaps apply to them all:
+
+- **The proofs start from what the page has found.** Finding quotations and code, looking words up and
+  working out what they may mean are only tested. So are the word lists, and all conjugation.
+- **Which uncertain words get a question is only tested.** The others get a faint line and stay as typed,
+  and they don't hold back the tick. So a letter with a tick can still have a word in the wrong form.
+- **What the page draws, saves and copies is only tested,** including the ticks and Copy's warning.
+
+[REVIEWS.md](REVIEWS.md) has drafts that go wrong in the first two ways.
 
 | Rule | Proved | Only tested |
 |-|-|-|
-| What might be a third person or a noun, or is a verb only if an accent was left off, is never converted without asking. | These change only after an answer that they're about the reader, and only to the form that was chosen, or to that with its last vowel put in the client's gender: any word that the lexicon has as another person's form; le, lo, la, se, su and suyo; an infinitive with any pronoun but te; a command for usted with se, such as "véase"; any word that the lexicon finds only with an accent put back; the words in `lookalikes.stet`; any word that the lexicon has from an added verb, if it ends in -as or -es or is a command with a pronoun and no accent; and the ordinary words, such as "para" and "cortés". | That the lexicon and the lists hold the right words, since the proof reads the same ones as the code. The built-in verbs and `lookalikes.stet` are each tested against a reference. Also which words get only the faint line, and that names, counted words and what might be code are asked about. |
-| Quotations, code and verbs outside the list stay exactly as typed. | The message is cut into pieces with nothing lost or added, and the cutting comes to an end. A piece changes only if it was found to be a word, and is a pronoun or is in the lexicon. No word that starts on a line whose first character is `>` changes. | Finding all other quotations and code, and looking words up. Each kind of quotation, and of code in backticks, blocks or lines, is tried in generated messages, nested and beside the others. Addresses and identifiers have only examples. |
-| Accents are worked out again whenever a pronoun attaches. | Attaching changes no letter but for accents, and writes just the accent that the rules in `orthography.stet` call for, to keep the verb's stress. Those rules count syllables as a school grammar does, and share nothing with the code. | That those rules are Spanish's, and that each conversion attaches the right parts. They treat h as any other consonant, which matters to no built-in verb. |
-| What's known gets converted, and the rest waits. | A word with one meaning and no doubt takes the client's form, and an answer that's one of its meanings is obeyed, with the client's lo or la in place of the other gender's. An unanswered word with any doubt stays as typed. One that has a meaning which would be spelled otherwise waits, unless its missing accent is all that would change or the client's gender settles it. | Finding a word's meanings, that no word is doubted without cause, all conjugation, and the hunches about which waiting words to bring up. |
-| Strays are marked just when a message is mixed. | The main address leaves the fewest strays, and a tie goes to the client. There are strays just when no one address suits every certain word. A word with a doubt isn't certain until it's answered. | Which addresses each word suits, beyond what its meanings say, and that a converted message has no strays. |
-| An answer is about one word. | No two words share the place that an answer is filed under. A click answers only for its own word and those that follow its lead. An answer outlasts an edit only on a word that had it before, with its whole sentence unchanged. Any `.`, `!`, `?` or line break counts as the end of a sentence. | That answers do outlast edits to other sentences, and which words follow another's lead. The proof can't tell two identical sentences apart. |
-| The letter has a tick only when no question waits and there's no word to check by hand. | Each word that was marked as an unlisted verb is one to check. | The ticks and Copy's warning, spotting unlisted verbs, and which words a guess names. Each kind of guess is compared with the same words in prose. |
-| A letter to a woman has no tick while it calls her "lo" with the ten verbs. | Each "lo" that was found to be possibly her keeps the tick away, until it no longer ends in o or the writer leaves it. A gender settles a word only for a man or a woman, and only as a meaning that's marked with that gender. | Finding each such "lo", marking which meanings are lo and la, naming one inside a guess, and the same for a man's "la". Also which "te" a gender settles, and which choices are offered. |
-| Going back to a client or a gender gives the same letter. | Changing the chosen client, choosing another, and undoing both gives back the same clients. | That the letter and its answers are then as they were, and that a gender counts only for usted. |
-| Only a proper verb is added, and no other is altered. | A verb is added just if it has 4 to 30 Spanish letters, ends in -ar, -er or -ir, isn't known, has a model that fits, and isn't a 301st. A model that fits ends as the verb does. Adding, changing or removing one verb leaves the others as they were, and pasting alters none that's there. | Which letters are Spanish and which verbs are built in, since the proof asks the code. Also dropping capitals, spaces and -se, the rest of what makes a model fit, and reading and writing the lines. The models' forms are compared with some written by hand, and with the reference. |
-| Adding a verb spoils nothing. | Adding a verb and removing it gives back the same list of verbs. | That the letter is then as it was, and which answers lapse. Also that a word converts as before or waits, and that answers are kept, which are tried with made-up verbs that share a known word's spelling. |
+| What might be a third person or a noun, or is a verb only if an accent was left off, is never converted without asking. | The words listed under this table change only once you've said that they're about the reader. They then take the form that you chose, with a lo or la put in the client's gender. | That names, counted words and what might be code are asked about too. |
+| Quotations, code and verbs outside the list stay exactly as typed. | Reading a message always ends, and loses or adds nothing. Only a pronoun or a form of a listed verb can change. Nothing that was taken for a quotation or code changes, nor any word on a line whose first character is `>`. | Finding all other quotations and code. Most kinds are tried in generated messages, but addresses and identifiers have only examples. |
+| Accents are worked out again whenever a pronoun attaches. | Attaching a pronoun changes no letter but for accents. The word gets just the accent that keeps the verb's stress, by school rules that are written apart from the code, in `orthography.stet`. | That those rules are Spanish's, and that the right verb and pronoun are joined. The rules treat h as any other consonant, which matters to no built-in verb. |
+| What's known gets converted, and the rest waits. | A certain word with one meaning takes the client's form. An answer that fits its word is obeyed, with a lo or la put in the client's gender. An uncertain word stays as typed until it's answered. A word that may be wrong for the client waits, unless it lacks only an accent or the client's gender settles it. | That no word is doubted without cause. A word that waits may have only the faint line. |
+| Strays are marked just when a message is mixed. | There are strays just when none of vos, tú and usted suits every certain word. The main one leaves the fewest strays, and a tie goes to the client's. An uncertain word is never a stray until it's answered. | That a converted message has no strays. |
+| An answer is about one word. | A click answers only for its own word and those that go with it, as "se" does in "se preocupe". An answer outlasts an edit only if its whole sentence is unchanged, up to the nearest `.`, `!`, `?` or line break on each side. It may pass to an identical sentence. | That answers do outlast edits to other sentences, and which words go together. |
+| The letter has a tick only when no question waits and there's no word to check by hand. | Each word that was marked as an unlisted verb is one to check by hand. | Spotting unlisted verbs, and naming the words inside what's only guessed to be code or a quotation. |
+| A letter to a woman has no tick while it calls her "lo" with the ten verbs. | Each "lo" that the page found holds back the tick, until it's changed or you choose to leave it. A gender settles a "te" only for a man or a woman, and only in that gender. | Finding each "lo". **Some are missed,** as in "por no haberlo llamado", so the rule doesn't always hold. Also all of this for a man's "la", which form has which gender, which "te" a gender settles, and which choices are offered. |
+| Going back to a client or a gender gives the same letter. | If you change the chosen client, choose another and undo both, the list of clients is as it was. | That the letter and its answers are as they were, and that a gender counts only for usted. |
+| Only a proper verb is added, and no other is altered. | A verb is added just if it has 4 to 30 Spanish letters, ends in -ar, -er or -ir, isn't known, has a model that fits, and isn't a 301st. A model that fits ends as the verb does. Adding, changing or removing one verb leaves the others as they were, and pasting alters none that's there. | Which letters are Spanish, which verbs are built in, and the rest of what makes a model fit. Also dropping capitals, spaces and -se, and reading and writing the shared lines. |
+| Adding a verb spoils nothing. | Adding a verb and removing it gives back the same list of verbs. | That the letter is then as it was. Also that a word converts as before or waits, that answers are kept, and which of them lapse. |
 
-What the page draws, saves and copies is only tested.
+The first rule is proved for these words:
+
+- any form of a listed verb that could be another person's, such as "puede" or "recibí"
+- le, lo, la, se, su and suyo, and the other forms of the last two
+- an infinitive with any pronoun but te, and a command for usted with se, such as "véase"
+- a word that's a listed verb only with an accent put back, such as "tenes"
+- the nouns and other words in `lookalikes.stet`, and ordinary words such as "para" and "cortés"
+- an added verb's word that ends in -as or -es, or is a command with a pronoun and no accent
 
 There are two references, in site/src/grammar, and only the tests read them. `reference_verbs.txt` has
 the principal parts of every verb. From those the tests derive each form for vos, tú and usted, with
