@@ -87,3 +87,92 @@ These follow README.md, and may be deliberate. Each but the last puts a wrong wo
   second takes its answer in place of its own.
 - **A long run with no space freezes the page.** Pasting 60,000 characters of "12,5;12,5;…" took about
   half a minute.
+
+## 2027-01-09, second review, of 937d63f
+
+The code is as it was for the review above, so I looked where that one didn't. I put about 480
+hand-written drafts through the built page in Chromium: formal letters going to tú and vos, emoji,
+pasted lists, capitals, misplaced accents and 23 added verbs. I also tried two tabs taking turns, undo,
+replacing a paragraph, accents typed with a dead key, and widths down to 320 pixels. Pasted threads, logs
+and code of up to 66,000 characters each took under a second. I saw no panic, no false claim, and no lost
+draft, client or verb. The Spanish judgments are mine, with no native speaker to ask.
+
+As above, the client is Banco del Litoral (usted) unless another is named, and "a tick" means that no
+question or word to check by hand is left.
+
+### Bugs, worst first
+
+1. **A word straight after an emoji such as ⚠️, ➡️, ✔️, ❤️ or 1️⃣ isn't seen at all.**
+   - Input: "⚠️Tenés que firmar hoy.", "➡️Registrate acá y avisame." or "1️⃣Ingresá a la web." For a woman,
+     "⚠️Lo esperamos el lunes." Each of these emoji ends in U+FE0F, which has to be kept to see the bug.
+   - Right: "⚠️Tiene que firmar hoy.", "➡️Regístrese acá y avíseme." and "1️⃣Ingrese a la web.", as
+     "👉Registrate" gives "👉Regístrese". The "Lo" needs a question, by the ticket's first must-hold rule.
+   - Seen: the word stays as typed, with no mark and a tick, and Copy says just "Copied." Even with a
+     space, "⚠️ Deshabilitá el plugin." has a tick, where "✅ Deshabilitá el plugin." has a word to check.
+
+2. **An indented list is passed over as code, with no warning.**
+   - Input, for a woman, with `\t` for a tab and `\n` for a line break:
+     `Hola:\n\n\t•\tLo esperamos el lunes.\n\t•\tAvisame si podés.` So too with `\t1.\t` before each item,
+     or with four spaces and then `– `, `· `, `1.- ` or `1.1 `. An indented paragraph goes the same way if
+     it holds a `>` or a `[`, as `Hola:\n\n\tEntrá en Ajustes > Cuenta y avisame.` does.
+   - Right: questions, as there are when a space follows the "•" in place of the tab. README.md has the
+     page ask about a line "that's laid out as code but may be prose".
+   - Seen: the whole list is drawn as code and stays as typed, with a tick. No word in it can be clicked.
+
+3. **Pasting over one paragraph drops the answers in the others.**
+   - Input, for a woman: `Te mantengo tu precio.\n\nEl presupuesto de enero es por el sitio y un año de
+     alojamiento.` Click "La" and choose "Le". Then select the second paragraph, and paste "La propuesta de
+     marzo es por la tienda y seis meses de soporte." over it.
+   - Right: the first line is still "Le mantengo su precio." README.md says that "an answer outlasts an
+     edit to another sentence", and this one's sentence wasn't touched. It does last if the paragraph is
+     deleted first and the new one pasted afterwards.
+   - Seen: "La mantengo su precio.", with a tick and no notice. Ctrl+Z brings back the paragraph but not
+     the answer. A "leave as typed" is lost in the same way, and its word converts.
+
+4. **"El tuyo" stays for usted, and so does the word after "a la una".**
+   - Input: "Ya tengo mi usuario. Te mando el tuyo.", "A la una te llamo." or "A la una podés venir."
+   - Right: "Le mando el suyo.", as "la tuya" gives "la suya", and "A la una puede venir.", or else a
+     question, which "A las dos te llamo." gets. None of these words can be about anyone but the reader.
+   - Seen: "Le mando el tuyo.", and the other two as typed. Each has a tick, and the word has only the
+     faint line. "Gracias a usted. Le mando el tuyo." is called "All in usted."
+
+5. **"Usted" becomes "tú" while its own verb is set aside as someone else's.**
+   - Input, for Tienda Nopal: "Usted siempre es bienvenido.", "Usted nunca fue cliente." or "Usted todavía
+     no había firmado."
+   - Right: a question about the verb, as "Usted es bienvenido." gets, which gives "Tú siempre eres
+     bienvenido." README.md says that "even 'usted puede' asks", and no other subject is in sight.
+   - Seen: "Tú siempre es bienvenido.", "Tú nunca fue cliente." and "Tú todavía no había firmado.", each
+     with a tick. The draft was good Spanish, and the letter isn't.
+
+6. **A "lo" that the writer has said is the reader stays "lo" for tú and vos.**
+   - Input, for a woman: "Lo acabo de llamar." Answer "La", and then choose Tienda Nopal.
+   - Right: "Te acabo de llamar." The word's own card gives "Te" for vos and tú, and "Lo llamo mañana."
+     does become "Te llamo mañana." after the same steps.
+   - Seen: "Lo acabo de llamar.", with a tick. The word has no mark, so it can't be answered again.
+
+7. **A vos command in capitals is set aside if a word comes before it.**
+   - Input: "POR FAVOR REVISÁ EL CONTRATO."
+   - Right: "POR FAVOR REVISE EL CONTRATO.", or a question, which "REVISÁ EL CONTRATO." gets. README.md
+     says that what might be a name is asked about.
+   - Seen: it stays as typed, with a tick and only the faint line. So it does for Tienda Nopal.
+
+8. **"Tí", the common misspelling of "ti", isn't seen.**
+   - Input: "Gracias a tí por tu tiempo."
+   - Right: "Gracias a usted por su tiempo.", or a question, or a word to check by hand.
+   - Seen: "Gracias a tí por su tiempo.", with a tick and no mark on "tí". The same goes for a needless
+     accent on a listed verb, as in "¿Me dás el link?" and "¿Fuíste?"
+
+### For the owner to decide
+
+These follow README.md, or aren't ruled out by it. Each puts a wrong word under a tick.
+
+- **Should a formal letter's "lo" be asked about with more verbs, for tú and vos?** Tienda Nopal gets "Lo
+  agrego al grupo" and "Lo tendremos al tanto" as typed, with no mark to click, though both verbs are listed.
+- **Should an unlisted verb after "usted" be named to check by hand?** Tienda Nopal gets "Tú figura como
+  titular" and "Si tú se equivoca".
+- **Some everyday phrases get only the faint line.** Tienda Nopal gets "Espero que haya recibido el archivo"
+  and "¿Sería tan amable…?" as typed. The bank gets "Dale clic al botón" and "Cuando llegue firmas el
+  contrato".
+- **An unlisted verb in capitals is taken for a name.** "IMPORTANTE: DESHABILITÁ EL PLUGIN" has no mark.
+- **Should undo bring answers back?** Delete the whole draft by mistake and press Ctrl+Z. The text returns,
+  but an overruled word is back as the page had it, with no notice.
