@@ -18,6 +18,13 @@ pub fn open_with(draft: Str, client: Str) -> BrowserTab {
   tab
 }
 
+// Typing a long draft would convert it again at each key.
+pub fn open_pasted(draft: Str, client: Str) -> BrowserTab {
+  tab = open_with("", client)
+  tab.paste("Draft", draft)
+  tab
+}
+
 pub fn letter(tab: BrowserTab) -> Text { tab.texts(css(".letter")).join("") }
 
 pub fn add_verb(tab: BrowserTab, infinitive: Str, model: Str = "regular") {

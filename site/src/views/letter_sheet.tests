@@ -1,6 +1,6 @@
-import test_tabs { BrowserTab, css, open_tab }
+import test_tabs { css, open_tab }
 import ../grammar/helpers as grammar { lookalike_sentences, reference_verbs }
-import ../helpers { letter, open_with, set_gender, ticks, tu_client, usted_client, vos_client }
+import ../helpers { letter, open_pasted, open_with, set_gender, ticks, tu_client, usted_client, vos_client }
 
 with test_tabs
 
@@ -42,13 +42,6 @@ test "an empty draft has nothing to copy" {
   tab = open_with(" ", vos_client)
   expect tab.is_disabled("Copy")
   expect tab.is_visible("Write or paste a draft, and it appears here in vos.")
-}
-
-// Typing a long draft would convert it again at each key.
-fn open_pasted(draft: Str, client: Str) -> BrowserTab {
-  tab = open_with("", client)
-  tab.paste("Draft", draft)
-  tab
 }
 
 // The tests of the rules run as native code, so these two try the JavaScript that people get.

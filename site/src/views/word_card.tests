@@ -1,6 +1,6 @@
 import test_tabs { css, open_tab }
 import ../helpers {
-  add_verb, letter, open_with, set_gender, ticks, tu_client, usted_client, vos_client,
+  add_verb, letter, open_pasted, open_with, set_gender, ticks, tu_client, usted_client, vos_client,
 }
 
 with test_tabs
@@ -257,4 +257,29 @@ test "a lo that was answered for another client needs no second answer" {
   tab.click(usted_client)
   set_gender(tab, "a woman")
   expect letter(tab) == "La saludo." and ticks(tab).1
+}
+
+test "a word for the reader is asked about after an article, or in capitals" {
+  tab = open_pasted(
+    "Al registrarte, aceptás los términos. Te mando el tuyo. A la una podés venir. POR FAVOR REVISÁ EL CONTRATO.",
+    usted_client,
+  )
+  expect tab.texts(css(".question")) == ["registrarte", "tuyo", "podés", "REVISÁ"]
+  for choice in [
+    "registrarse: done to oneself",
+    "suyo: possessive",
+    "puede: poder, present",
+    "REVISE: revisar, command",
+  ] {
+    expect not ticks(tab).1
+    tab.click(choice)
+  }
+
+  expect ticks(tab).1
+  expect letter(tab)
+    == "Al registrarse, acepta los términos. Le mando el suyo. A la una puede venir. POR FAVOR REVISE EL CONTRATO."
+  tab.click(tu_client)
+  expect ticks(tab).1
+  expect letter(tab)
+    == "Al registrarte, aceptas los términos. Te mando el tuyo. A la una puedes venir. POR FAVOR REVISA EL CONTRATO."
 }
