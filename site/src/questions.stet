@@ -1,7 +1,10 @@
 // Turns the words that wait into questions. One question may cover several, as in "se preocupe".
-import ./conversion { Converted, chosen_forms }
+import ./conversion { Converted, chosen_forms, convert }
 import ./draft { Answer, Answers }
-import ./grammar/address { Forms }
+import ./grammar/address { Address, Forms }
+import ./grammar/gender { Gender }
+import ./grammar/lexicon { Lexicon }
+import ./reading/context { lookup_key }
 import ./reading/pieces { Mention }
 
 const context_size = 8
@@ -12,6 +15,23 @@ pub fn asked_at(word: Converted) -> Int { word.piece.mention?.leader else word.p
 // A word that's unlikely to be about the reader waits too, but isn't brought up.
 pub fn is_pressing(word: Converted) -> Bool {
   word.verdict == :waiting and word.piece.mention is some(mention) and not mention.is_unlikely
+}
+
+// A word that converts unasked in one message never waits without a question in another.
+pub proof fn never_sets_aside_what_converts_elsewhere(
+  lexicon: Lexicon,
+  one: Str,
+  another: Str,
+  target: Address,
+  answers: Answers,
+  gender: Gender,
+) {
+  claim every here in convert(lexicon, one, target, Map(), gender: gender) {
+    every there in convert(lexicon, another, target, answers, gender: gender) {
+      is_same_word = lookup_key(here.piece.span.text) == lookup_key(there.piece.span.text)
+      if is_same_word and here.is_changed() and there.verdict == :waiting { is_pressing(there) }
+    }
+  }
 }
 
 pub fn open_questions(words: [Converted]) -> List<Int> {

@@ -1,6 +1,8 @@
 import test_tabs { css, open_tab }
 import ../grammar/helpers as grammar { lookalike_sentences, reference_verbs }
-import ../helpers { letter, open_pasted, open_with, set_gender, ticks, tu_client, usted_client, vos_client }
+import ../helpers {
+  letter, open_pasted, open_with, set_gender, ticks, tu_client, usted_client, vos_client,
+}
 
 with test_tabs
 
