@@ -125,6 +125,7 @@ that return. No rule is checked at run time. Three gaps apply to them all:
 | Quotations, code and verbs outside the list stay exactly as typed. | Reading a message always ends, and loses or adds nothing. Only a pronoun or a form of a listed verb can change. Nothing that was taken for a quotation or code changes, nor any word on a line whose first character is `>`. | Finding all other quotations and code. Most kinds are tried in generated messages, but addresses and identifiers have only examples. |
 | Accents are worked out again whenever a pronoun attaches. | Attaching a pronoun changes no letter but for accents. The word gets just the accent that keeps the verb's stress, by school rules that are written apart from the code, in `orthography.stet`. | That those rules are Spanish's, and that the right verb and pronoun are joined. The rules treat h as any other consonant, which matters to no built-in verb. |
 | What's known gets converted, and the rest waits. | A certain word with one meaning takes the client's form. An answer that fits its word is obeyed, with a lo or la put in the client's gender. An uncertain word stays as typed until it's answered. A word that may be wrong for the client waits, unless it lacks only an accent or the client's gender settles it. | That no word is doubted without cause. A word that waits may have only the faint line. |
+| A word that converts unasked in one sentence is never left wrong, with only a faint line, in another. | If a word changes unasked in any message, then wherever it waits for the same client, in any capitals, it has a question. By the row above, it waits if it may be wrong. | That the word is found, with the right meanings, in its other place. |
 | Strays are marked just when a message is mixed. | There are strays just when none of vos, tú and usted suits every certain word. The main one leaves the fewest strays, and a tie goes to the client's. An uncertain word is never a stray until it's answered. | That a converted message has no strays. |
 | An answer is about one word. | A click answers only for its own word and those that go with it, as "se" does in "se preocupe". An answer outlasts an edit only if its whole sentence is unchanged, up to the nearest `.`, `!`, `?` or line break on each side. It may pass to an identical sentence. | That answers do outlast edits to other sentences, and which words go together. |
 | The letter has a tick only when no question waits and there's no word to check by hand. | Each word that was marked as an unlisted verb is one to check by hand. | Spotting unlisted verbs, and naming the words inside what's only guessed to be code or a quotation. |
@@ -153,6 +154,8 @@ slip in a list, but not a word that's missing from both.
 - **Spelling alone decides what's asked.** Even "usted puede" asks about "puede". A word that looks
   like a noun or someone else's verb, as in "las pruebas", gets a faint line instead of a question,
   and converts only if you click it. After a number, "ud." and anything shaped like a plural ask too.
+- **A word that converts unasked elsewhere is never set aside** for its neighbors or its capitals. In "el
+  tuyo", "a la una podés" and "POR FAVOR REVISÁ", it asks if it's wrong for the client.
 - **Vos takes Argentina's standard subjunctive,** "puedas". "Podás" is understood, and kept for vos.
 - **For usted, "te" is le, lo, la or se.** The page asks unless the verbs around it, or
   [the client's gender](#a-man-or-a-woman), settle which.

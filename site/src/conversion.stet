@@ -6,7 +6,7 @@ import ./grammar/gender { Gender }
 import ./grammar/lexicon { Lexicon }
 import ./reading/context { lookup_key }
 import ./reading/doubts { needs_an_answer }
-import ./reading/pieces { Mention, Piece, heeds_gender, is_listed, read }
+import ./reading/pieces { Mention, Piece, heeds_gender, is_cautious, is_listed, read }
 import ./reading/spans { Span, is_on_quoted_line }
 
 pub type Verdict =
@@ -43,6 +43,7 @@ pub fn convert(
       or may_become(lexicon, message, word.piece.span, word.text(), target, answers, gender)
   }
 
+  claim every word in result { is_cautious(lexicon, word.piece) }
   claim every word in result { heeds_gender(lexicon, message, word.piece, gender) }
   claim every word in result {
     word.verdict == verdict(word.piece, target, answers.get(word.piece.span.start))

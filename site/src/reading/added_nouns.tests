@@ -64,7 +64,10 @@ test "an ordinary word is never converted or asked about, even beside usted" {
   for target in Address.all {
     for message in [word, "{word} usted", "usted {word}", "no se {word}", "y {word} ya"] {
       letter = marked(taught, message, target)
-      expect (letter, letter.contains(word) and not letter.contains("[")) == (letter, true)
+      asks_about_usted = message is "una usted" | "unas usted" and target != :usted
+      expect (letter, letter.contains(word)) == (letter, true)
+      expect (letter, letter.count("["), letter.contains("[usted]"))
+        == (letter, if asks_about_usted { 1 } else { 0 }, asks_about_usted)
     }
   }
 }

@@ -11,12 +11,8 @@ import ./word_classes { is_determiner, is_quantity, is_usted }
 
 pub type Doubt = third_person | speaker | noun | name | missing_accent | code
 
-pub fn doubt_about(
-  lexicon: Lexicon,
-  word: Str,
-  context: Context,
-  ignores_capitals: Bool,
-) -> Doubt? {
+// The doubt that a word has wherever it stands.
+pub fn doubt_in_spelling(lexicon: Lexicon, word: Str) -> Doubt? {
   claim if needs_an_answer(lexicon, word) { result is not none }
 
   forms = lexicon.forms_of(word)
@@ -25,7 +21,11 @@ pub fn doubt_about(
   if forms.any(form => not form.is_familiar()) { return :speaker }
   if rarely_reader.has(word) or is_shaped_like_noun(lexicon, word) { return :noun }
   if has_third_person_ending(lexicon, word) { return :third_person }
-  if lacks_accent(lexicon, word) { return :missing_accent }
+  if lacks_accent(lexicon, word) { :missing_accent } else { none }
+}
+
+// The doubt that a word's neighbors or its capitals raise.
+pub fn doubt_in_context(word: Str, context: Context, ignores_capitals: Bool) -> Doubt? {
   if context.might_be_code() { return :code }
 
   // People write "Usted" with a capital out of respect.

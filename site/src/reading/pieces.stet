@@ -4,7 +4,7 @@ import ../grammar/address { Forms }
 import ../grammar/gender { Gender }
 import ../grammar/lexicon { Lexicon }
 import ./context { Context, Token, lookup_key, tokens }
-import ./doubts { Doubt, doubt_about, needs_an_answer }
+import ./doubts { Doubt, doubt_in_context, doubt_in_spelling, needs_an_answer }
 import ./hunches
 import ./letters { is_word_letter }
 import ./meaning { Meaning, distinct }
@@ -28,7 +28,7 @@ pub data Mention {
   // What the client's gender makes of a "te", unless there's a doubt or an answer.
   presumed: Forms?,
   doubt: Doubt?,
-  // The words around it suggest that it isn't about the reader.
+  // It's in doubt wherever it stands, and the words around it suggest that it isn't the reader.
   is_unlikely: Bool,
   // The start of the verb whose answer goes for this word too.
   leader: Int?,
@@ -84,6 +84,11 @@ pub spec fn is_cautious(lexicon: Lexicon, piece: Piece) -> Bool {
     piece.span.kind == :word
       and is_listed(lexicon, word)
       and (mention.doubt is not none or not needs_an_answer(lexicon, word))
+      and if doubt_in_spelling(lexicon, word) is none {
+        not mention.is_unlikely
+      } else {
+        mention.doubt is not none
+      }
   }
 }
 
@@ -148,15 +153,19 @@ fn mention_in(lexicon: Lexicon, span: Span, words: [Token], gender: Gender) -> M
 
   // "TE ESPERO" is shouted, and isn't a name.
   is_shouted = presumed is not none and span.text == unicode.upper(span.text)
-  doubt = doubt_about(lexicon, word, context, is_shouted)
+  in_spelling = doubt_in_spelling(lexicon, word)
   Mention {
     meanings: possible.filter(meaning => not meaning.gender.is_opposite_of(gender)),
     earlier_meanings: possible.filter(meaning => meaning.gender.is_opposite_of(gender))
       + all_styled(te.before_it_was_added(lexicon, context), span.text, context),
     gender,
     presumed,
-    doubt,
-    is_unlikely: doubt is not none and hunches.is_unlikely(lexicon, context),
+    doubt: if in_spelling is none {
+      doubt_in_context(word, context, is_shouted)
+    } else {
+      in_spelling
+    },
+    is_unlikely: in_spelling is not none and hunches.is_unlikely(lexicon, context),
     leader: hunches.leading_verb(lexicon, context)?.start(),
   }
 }
