@@ -283,3 +283,21 @@ test "a word for the reader is asked about after an article, or in capitals" {
   expect letter(tab)
     == "Al registrarte, aceptas los términos. Te mando el tuyo. A la una puedes venir. POR FAVOR REVISA EL CONTRATO."
 }
+
+test "a verb after la, or after no las, is asked about, and a noun after las isn't" {
+  tab = open_pasted("¿Me la mandas hoy? Si la pruebas, avísame. No las edites.", usted_client)
+  add_verb(tab, "editar")
+  expect tab.texts(css(".question")) == ["mandas", "pruebas", "edites"]
+  for choice in [
+    "manda: mandar, present",
+    "prueba: probar, present",
+    "edite: editar, subjunctive",
+  ] {
+    expect not ticks(tab).1
+    tab.click(choice)
+  }
+
+  expect letter(tab) == "¿Me la manda hoy? Si la prueba, avíseme. No las edite." and ticks(tab).1
+  tab.type("Draft", "Las pruebas salieron bien y el informe llegó.")
+  expect letter(tab) == "Las pruebas salieron bien y el informe llegó." and ticks(tab).1
+}
