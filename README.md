@@ -63,7 +63,8 @@ mantener and saludar.
   of its words that ends in unaccented -as or -es ("reservas"), or is a command with a pronoun and no
   written accent ("tocalo"), waits for a click, with only a faint line in places like "las reservas".
   The ordinary words in `unlisted.stet` ("cortés", "descarte") get the faint line at most, as do para,
-  sobre, una, unas, nada, tarde and tardes. If two verbs share a spelling and would convert it
+  sobre, una, unas, nada, tarde and tardes, except where a form in -s
+  [always asks](#where-the-brief-was-silent). If two verbs share a spelling and would convert it
   differently, the page asks, and offers both. A built-in verb's word isn't set aside as a likely noun,
   so once vengar is added, "cuando las vengas a ver" gets a question.
 - **Adding a verb keeps your answers.** A word that converted unasked converts the same way
@@ -156,6 +157,8 @@ slip in a list, but not a word that's missing from both.
   and converts only if you click it. After a number, "ud." and anything shaped like a plural ask too.
 - **A word that converts unasked elsewhere is never set aside** for its neighbors or its capitals. In "el
   tuyo", "a la una podés" and "POR FAVOR REVISÁ", it asks if it's wrong for the client.
+- **Nor is a verb form that ends in -s,** after "la", or after a "los" or "las" that follows me, nos or no.
+  That goes for every word of an added verb too, so "no las unas" asks once unir is added.
 - **Vos takes Argentina's standard subjunctive,** "puedas". "Podás" is understood, and kept for vos.
 - **For usted, "te" is le, lo, la or se.** The page asks unless the verbs around it, or
   [the client's gender](#a-man-or-a-woman), settle which.

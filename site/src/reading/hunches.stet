@@ -12,6 +12,7 @@ pub fn is_unlikely(lexicon: Lexicon, context: Context) -> Bool {
   if leading_verb(lexicon, context) is some(verb) { return is_unlikely_verb(lexicon, verb) }
 
   (word, next) = (context.word(), context.next())
+  if word.ends_with("s") and rules_out_plural(context.previous()) { return false }
   match word {
     "se" if direct_pronouns.has(next.word()) => te.subject(lexicon, next.next().word()) == :reader
     "se" => true
@@ -22,6 +23,12 @@ pub fn is_unlikely(lexicon: Lexicon, context: Context) -> Bool {
     }
     else => is_unlikely_verb(lexicon, context)
   }
+}
+
+// "La" can't be a plural's article, and the "las" of "me las mandas" is a pronoun.
+fn rules_out_plural(context: Context) -> Bool {
+  context.word() == "la"
+    or (context.word() is "los" | "las" and context.previous().word() is "me" | "nos" | "no")
 }
 
 // In "no se preocupe" and "puede conectarse", the "se" is the reader just if the conjugated verb
