@@ -301,3 +301,13 @@ test "a verb after la, or after no las, is asked about, and a noun after las isn
   tab.type("Draft", "Las pruebas salieron bien y el informe llegó.")
   expect letter(tab) == "Las pruebas salieron bien y el informe llegó." and ticks(tab).1
 }
+
+test "a surname after a title is asked about" {
+  tab = open_pasted("Hablá con el Dr. Vives y la Sra. Ponte.", usted_client)
+  expect tab.texts(css(".question")) == ["Vives", "Ponte"]
+  expect tab.texts(css(".why"))
+    == ["With those capitals it might be a name. Convert it only if it's about your reader."]
+  tab.click("Vives: leave as typed")
+  tab.click("Ponte: leave as typed")
+  expect letter(tab) == "Hable con el Dr. Vives y la Sra. Ponte." and ticks(tab).1
+}
