@@ -159,6 +159,8 @@ slip in a list, but not a word that's missing from both.
   tuyo", "a la una podés" and "POR FAVOR REVISÁ", it asks if it's wrong for the client.
 - **Nor is a verb form that ends in -s,** after "la", or after a "los" or "las" that follows me, nos or no.
   That goes for every word of an added verb too, so "no las unas" asks once unir is added.
+- **A capital after Sr., Sra., Srta., Dr., Dra., Lic., Ing., Arq. or Prof. may be a surname's,** unless a blank
+  line comes between. So the "Vives" of "el Dr. Vives" asks, as that of "Ana Vives" does.
 - **Vos takes Argentina's standard subjunctive,** "puedas". "Podás" is understood, and kept for vos.
 - **For usted, "te" is le, lo, la or se.** The page asks unless the verbs around it, or
   [the client's gender](#a-man-or-a-woman), settle which.

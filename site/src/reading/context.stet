@@ -3,6 +3,7 @@ import unicode
 import ./code
 import ./letters { first_line, word_size }
 import ./spans { Span }
+import ./word_classes { is_title }
 
 // A word, a quotation, some code, or a mark that ends a clause. Spaces are left out.
 pub data Token {
@@ -15,6 +16,8 @@ pub data Token {
   is_capitalized: Bool = false,
   // It has a capital that the sentence doesn't call for, or it's a quotation or code.
   is_name: Bool = false,
+  // It has a capital after the period of "Sra." or another title, so it may not start a sentence.
+  may_be_surname: Bool = false,
   is_number: Bool = false,
   might_be_code: Bool = false,
 }
@@ -23,7 +26,7 @@ pub data Token {
 pub fn lookup_key(text: Str) -> Text { unicode.nfc(unicode.lower(unicode.words(text).join(" "))) }
 
 pub fn tokens(message: Str, spans: [Span]) -> List<Token> {
-  var found = List<Token>(), starts_sentence = true, line_breaks = 0
+  var found = List<Token>(), starts_sentence = true, line_breaks = 0, follows_title = false
   var is_laid_out_as_code = code.is_laid_out_as_code(first_line(message), false)
   for span in spans {
     if span.text.bytes.find_last('\n') is some(at) {
@@ -40,6 +43,10 @@ pub fn tokens(message: Str, spans: [Span]) -> List<Token> {
 
     // A word from inside a guess is read as prose, whatever its line looks like.
     if is_laid_out_as_code and span.guess is none { token.might_be_code = true }
+
+    token.may_be_surname = token.is_capitalized and follows_title and line_breaks < 2
+    follows_title =
+      span.text == "." and found.last() is some(last) and is_title(last.first_word else last.word)
 
     // A line that was only wrapped goes on in lower case.
     goes_on = span.kind == :word and not token.is_capitalized and not token.is_number
@@ -111,6 +118,7 @@ pub fn Context.first_word(self) -> Text { @tokens.get(@at)?.first_word else Text
 
 pub fn Context.start(self) -> Int { @tokens[@at].start }
 pub fn Context.is_name(self) -> Bool { @tokens.get(@at)?.is_name else false }
+pub fn Context.may_be_surname(self) -> Bool { @tokens[@at].may_be_surname }
 pub fn Context.is_number(self) -> Bool { @tokens.get(@at)?.is_number else false }
 pub fn Context.might_be_code(self) -> Bool { @tokens[@at].might_be_code }
 pub fn Context.starts_sentence(self) -> Bool { @tokens[@at].starts_sentence }

@@ -29,9 +29,8 @@ pub fn doubt_in_context(word: Str, context: Context, ignores_capitals: Bool) -> 
   if context.might_be_code() { return :code }
 
   // People write "Usted" with a capital out of respect.
-  if context.is_name() and not ignores_capitals and not is_usted(word.trim_prefix("con ")) {
-    return :name
-  }
+  is_name = context.is_name() or context.may_be_surname()
+  if is_name and not ignores_capitals and not is_usted(word.trim_prefix("con ")) { return :name }
 
   if might_name_an_address(word, context) { return :noun }
   if is_determiner(context.previous().word()) or might_be_counted(word, context) {

@@ -2,6 +2,7 @@
 import ../grammar/accents
 import ../grammar/lexicon { Lexicon, direct_pronouns }
 import ./context { Context, lookup_key }
+import ./word_classes { is_title }
 
 pub fn looks_familiar(lexicon: Lexicon, context: Context) -> Bool {
   word = context.word()
@@ -58,8 +59,7 @@ pub fn only_seems_to_have_te(word: Str) -> Bool {
 
 // The period of "Sra." hides that the capital after it is a name's.
 fn follows_title(context: Context) -> Bool {
-  context.starts_sentence()
-    and context.previous().previous().word() is "sr" | "sra" | "srta" | "dr" | "dra" | "ing" | "lic"
+  context.starts_sentence() and is_title(context.previous().previous().word())
 }
 
 pub fn is_never_a_verb(word: Str) -> Bool {

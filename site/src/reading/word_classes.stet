@@ -29,6 +29,10 @@ pub fn is_quantity(word: Str) -> Bool {
 
 pub fn is_usted(word: Str) -> Bool { word is "usted" | "ud." | "ud" | "vd." | "vd" }
 
+pub fn is_title(word: Str) -> Bool {
+  word is "sr" | "sra" | "srta" | "dr" | "dra" | "lic" | "ing" | "arq" | "prof"
+}
+
 pub fn is_other_subject(word: Str) -> Bool {
   word is "yo" | "él" | "ella" | "ellos" | "ellas" | "esto" | "eso" | "todo" | "algo" | "nada"
     | "nadie" | "alguien" | "quien" | "quién"
