@@ -311,3 +311,13 @@ test "a surname after a title is asked about" {
   tab.click("Ponte: leave as typed")
   expect letter(tab) == "Hable con el Dr. Vives y la Sra. Ponte." and ticks(tab).1
 }
+
+test "a tu before siempre or a command is asked about, and one before a noun isn't" {
+  tab = open_pasted("Tu siempre dices eso. Tu dime cuándo.", usted_client)
+  expect tab.texts(css(".question")) == ["Tu", "Tu"]
+  for _ in 0..2 { tab.click("Usted: subject, missing its accent") }
+
+  expect letter(tab) == "Usted siempre dice eso. Usted dígame cuándo." and ticks(tab).1
+  tab.type("Draft", "Tu cuenta está lista. Desde tu panel podés entrar.")
+  expect letter(tab) == "Su cuenta está lista. Desde su panel puede entrar." and ticks(tab).1
+}
