@@ -386,6 +386,49 @@ test "tu never becomes su unasked when it's the subject of a verb" {
   }
 }
 
+test "tu is asked about before an adverb such as siempre, with or without its accent" {
+  adverb = each("siempre", "nunca", "jamás", "tampoco", "todavía")
+  for typed in [adverb, hastily(adverb)] {
+    expect marked(known_words, "tu {typed} dices") == "[tu] {typed} dice"
+    expect marked(known_words, "tu {typed} dices", :vos) == "[tu] {typed} decís"
+  }
+}
+
+// The commands that can also follow a possessive, as a singular noun or an adjective.
+const commands_like_nouns = """
+  abra adjunta agenda anda arma ayuda borra busca cancela cancele carga cargue cierre cobra cobre
+  coma completa compra consulta contesta conteste continua copia copie cuenta deje descarga
+  descargue disculpa duda empiece entrega escriba escucha espera estela fija firma firme guarda
+  habla haz informe invite léame léeme llama manda mandala mándala mira molesta muestra paga pasa
+  pase perdone pregunta presente prueba publica queda saca sal salude saque sépalo suba suma toma
+  tomate vela velo viva
+  """.words()
+  .list()
+  .map(word => Text(word))
+
+test "tu is asked about before any command, unless that can be a noun" {
+  set_time_limit(120s)
+  for verb in reference_verbs {
+    attached = [
+      ("me", "me"), ("nos", "nos"), ("lo", "lo"), ("la", "la"), ("te", "se"), ("melo", "melo"),
+    ].map(((familiar, formal)) => verb.command_with(familiar, formal))
+    for forms in ([verb.command] + attached).filter_map(it => it) {
+      for word in [forms.vos, forms.tu, forms.usted, hastily(forms.vos), hastily(forms.tu)] {
+        // The page doesn't take these two for verbs.
+        if word is "se" | "esta" { continue }
+        is_asked = marked(known_words, "tu {word}").starts_with("[tu] ")
+        expect (word, is_asked) == (word, not commands_like_nouns.has(word))
+      }
+    }
+  }
+}
+
+test "tu is asked about before an added verb's command, unless that's shaped like a noun" {
+  lexicon = lexicon_with("reservar\nregar like cerrar\npartir")
+  expect marked(lexicon, "tu reservá, tu resérvalas, tu reserva, tu regalo, tu parte")
+    == "[tu] reserve, [tu] (resérvalas), su (reserva), su (regalo), su (parte)"
+}
+
 test "tu becomes su unasked before a noun" {
   noun = each("cuenta", "equipo", "país", "*pedido*", "`token`", "nueva clave")
   expect unasked("tu {noun}", :usted) == "su {noun}"
