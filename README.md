@@ -186,6 +186,8 @@ slip in a list, but not a word that's missing from both.
   gerund with te ("mandartelo"), "digame" and the "tu" of "tu no puedes". A verb that's answered gets
   its accents. If the accent is all that would change, it has a faint line and no question. "Se" and
   "esta" aren't taken for verbs. "Avisaras" may be "avisarás", so for usted it asks which.
+- **"Tu" also asks straight before siempre, nunca, jamás, tampoco or todavía,** or before a command that
+  can't be a noun, as in "tu dime". "Tu cuenta" and "desde tu panel podés entrar" convert unasked.
 - **It converts grammar and not tone.** "Che" and "un abrazo" are yours to change, and ustedes is left
   alone.
 - **A verb that isn't listed is pointed out if its ending gives it away,** as with "deployá",
