@@ -321,3 +321,43 @@ test "a tu before siempre or a command is asked about, and one before a noun isn
   tab.type("Draft", "Tu cuenta está lista. Desde tu panel podés entrar.")
   expect letter(tab) == "Su cuenta está lista. Desde su panel puede entrar." and ticks(tab).1
 }
+
+test "a woman's lo is asked about on an earlier verb, or across an aside" {
+  tab = open_pasted(
+    "Disculpe por no haberlo llamado. Esperamos poderlo ayudar. Lo vamos, sin falta, a llamar. Lo re esperamos.",
+    usted_client,
+  )
+  set_gender(tab, "a woman")
+  expect tab.texts(css(".count")) == ["4 to answer"]
+  for spelling in ["haberla", "poderla", "La", "La"] {
+    expect not ticks(tab).1
+    tab.click("{spelling}: direct object, to a woman")
+  }
+
+  expect ticks(tab).1
+  expect letter(tab)
+    == "Disculpe por no haberla llamado. Esperamos poderla ayudar. La vamos, sin falta, a llamar. La re esperamos."
+  tab.type("Draft", "Lo revisamos y la llamamos.")
+  expect ticks(tab).1
+}
+
+test "so is a man's la on an earlier verb, but not one that stands alone" {
+  tab = open_pasted("Disculpe por no haberla llamado.", usted_client)
+  set_gender(tab, "a man")
+  expect tab.texts(css(".count")) == ["1 to answer"]
+  tab.click("haberlo: direct object, to a man")
+  expect letter(tab) == "Disculpe por no haberlo llamado." and ticks(tab).1
+  tab.type("Draft", "Le mando la factura para ayudar.")
+  expect ticks(tab).1
+}
+
+test "a woman's lo on an unlisted verb is named, and asked about once the verb is added" {
+  tab = open_pasted("Esperamos lograrlo contactar.", usted_client)
+  set_gender(tab, "a woman")
+  expect tab.texts(css(".note")) == ["Not on the verb list, so check by hand: lograrlo"]
+  expect not ticks(tab).1
+  tab.click("Add “lograr”")
+  tab.click("Save")
+  tab.click("lograrla: direct object, to a woman")
+  expect letter(tab) == "Esperamos lograrla contactar." and ticks(tab).1
+}
