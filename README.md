@@ -45,6 +45,14 @@ mantener and saludar.
   an accent missing ("lo llamare", "esperandolo"). A woman's "lo" never gets just the faint line. A
   man's "la" does if it follows a preposition, a verb or "toda", and may come before a noun, as in
   "gracias por la ayuda".
+- **A woman's "lo" also asks if one of the ten verbs is among its next two words,** or comes later as an
+  infinitive, gerund or participle with no pronoun attached, all within its sentence. That's a "lo" that
+  stands alone, or is attached to an infinitive or gerund, and a man's attached "la" asks likewise. So
+  "por no haberlo llamado" asks, and so, needlessly, does "lo mejor es esperar".
+  - A sentence ends at a blank line. It also ends at `.`, `!`, `?` or a line break, unless it goes on in
+    lower case or with a surname after a title.
+  - On an unlisted verb, as in "lograrlo contactar", the word is named to check by hand, since it has
+    to stay as typed. "Mandártelo" converts as for anyone, since its "te" is the reader.
 - **Choosing a client or a gender changes no answer,** so going back gives the same letter. A client
   who's changed to vos or tú gets its gender back with usted.
 
@@ -85,8 +93,9 @@ Each of these can put a wrong word in front of a client, under a tick.
   la atención" becomes "la llama mucho la atención", and "te mantengo tu precio" goes wrong too.
 - **Only the pronoun follows a client's gender.** "Estimado" and the "informado" of "lo mantengo
   informado" stay as typed, and so does a lo or la with any verb but the ten, as in "lo veo".
-- **A lo or la is missed if an aside parts it from its verb,** as in "lo vamos, sin falta, a llamar", or if
-  the verb is misspelled. And "cuando llegue la espera Ana" has only the faint line for a man.
+- **A man's "la" that stands alone is missed if an aside parts it from its verb,** as in "la vamos, sin
+  falta, a llamar", and "cuando llegue la espera Ana" has only the faint line. Either pronoun is missed
+  if its verb is misspelled, or is on a later line that starts with a capital.
 - **An unlisted verb has no mark unless its ending gives it away.** So "deployalo" has none.
 - **Verbs such as "jugar" fit no model,** and a wrong model gives wrong forms. Those in -ír, such as
   "reír", can't be added.
@@ -130,7 +139,7 @@ that return. No rule is checked at run time. Three gaps apply to them all:
 | Strays are marked just when a message is mixed. | There are strays just when none of vos, tú and usted suits every certain word. The main one leaves the fewest strays, and a tie goes to the client's. An uncertain word is never a stray until it's answered. | That a converted message has no strays. |
 | An answer is about one word. | A click answers only for its own word and those that go with it, as "se" does in "se preocupe". An answer outlasts an edit only if its whole sentence is unchanged, up to the nearest `.`, `!`, `?` or line break on each side. It may pass to an identical sentence. | That answers do outlast edits to other sentences, and which words go together. |
 | The letter has a tick only when no question waits and there's no word to check by hand. | Each word that was marked as an unlisted verb is one to check by hand. | Spotting unlisted verbs, and naming the words inside what's only guessed to be code or a quotation. |
-| A letter to a woman has no tick while it calls her "lo" with the ten verbs. | Each "lo" that the page found holds back the tick, until it's changed or you choose to leave it. A gender settles a "te" only for a man or a woman, and only in that gender. | Finding each "lo". **Some are missed,** as in "por no haberlo llamado", so the rule doesn't always hold. Also all of this for a man's "la", which form has which gender, which "te" a gender settles, and which choices are offered. |
+| A letter to a woman has no tick while it calls her "lo" with the ten verbs. | Each "lo" that the page found holds back the tick, until it's changed or you choose to leave it. A gender settles a "te" only for a man or a woman, and only in that gender. | Finding each "lo", which is tried in generated sentences. **Some are missed,** as [Limits](#limits) says, so the rule doesn't always hold. Also all of this for a man's "la", which form has which gender, which "te" a gender settles, and which choices are offered. |
 | Going back to a client or a gender gives the same letter. | If you change the chosen client, choose another and undo both, the list of clients is as it was. | That the letter and its answers are as they were, and that a gender counts only for usted. |
 | Only a proper verb is added, and no other is altered. | A verb is added just if it has 4 to 30 Spanish letters, ends in -ar, -er or -ir, isn't known, has a model that fits, and isn't a 301st. A model that fits ends as the verb does. Adding, changing or removing one verb leaves the others as they were, and pasting alters none that's there. | Which letters are Spanish, which verbs are built in, and the rest of what makes a model fit. Also dropping capitals, spaces and -se, and reading and writing the shared lines. |
 | Adding a verb spoils nothing. | Adding a verb and removing it gives back the same list of verbs. | That the letter is then as it was. Also that a word converts as before or waits, that answers are kept, and which of them lapse. |

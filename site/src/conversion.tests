@@ -668,10 +668,12 @@ test "the other gender's pronoun is asked about, and the client's own isn't" {
   expect marked(known_words, message) == message
 }
 
-test "a lo or la that can't be the reader, or has another verb, raises no question" {
+test "a lo or la that can't be the reader is asked about only for being near one of the ten verbs" {
   message = "Te lo mantengo si lo llamás. Llámelo, y lo veo al revisarlo o mantenérselo. «Lo llamo»"
-  expect to_her(message) == marked(known_words, message)
-  expect to_him(message.replace("lo", "la")) == marked(known_words, message.replace("lo", "la"))
+  expect to_her(message)
+    == "Se [lo] mantengo si [lo] llama. Llámelo, y lo veo al [revisarlo] o mantenérselo. «Lo llamo»"
+  expect to_him(message.replace("lo", "la"))
+    == "Se la mantengo si la llama. Llámela, y la veo al [revisarla] o mantenérsela. «Lo llamo»"
 }
 
 test "for a man, la is taken for an article only if the words on both sides say so" {
@@ -727,9 +729,10 @@ test "a gerund that's missing its accent gets it along with the client's gender"
     == "Esperandolo, lo suelo llamar"
 }
 
-test "an article that's only near one of the ten verbs raises no question" {
+test "an article that's only near one of the ten verbs is asked about if it's lo, but not la" {
   expect to_her("Por lo tanto, lo mejor es esperar. Es lo que esperamos, lo esperado")
-    == "Por lo tanto, lo mejor es esperar. Es lo que esperamos, lo esperado"
-  expect to_her("Lo tengo listo y voy a llamar") == "Lo tengo listo y voy a llamar"
+    == "Por [lo] tanto, [lo] mejor es esperar. Es [lo] que esperamos, [lo] esperado"
+  expect to_her("Lo tengo listo y voy a llamar") == "[Lo] tengo listo y voy a llamar"
+  expect to_him("La tengo lista y voy a llamar") == "La tengo lista y voy a llamar"
   expect to_him("Tengo la posibilidad de ayudar") == "Tengo (la) posibilidad de ayudar"
 }

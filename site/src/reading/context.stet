@@ -13,6 +13,8 @@ pub data Token {
   // What code starts with, since "llamo/escribo" is taken for code.
   first_word: Text? = none,
   starts_sentence: Bool = false,
+  // The sentence before it is over, and not just broken by a colon, an aside or an abbreviation.
+  follows_full_stop: Bool = false,
   is_capitalized: Bool = false,
   // It has a capital that the sentence doesn't call for, or it's a quotation or code.
   is_name: Bool = false,
@@ -26,7 +28,8 @@ pub data Token {
 pub fn lookup_key(text: Str) -> Text { unicode.nfc(unicode.lower(unicode.words(text).join(" "))) }
 
 pub fn tokens(message: Str, spans: [Span]) -> List<Token> {
-  var found = List<Token>(), starts_sentence = true, line_breaks = 0, follows_title = false
+  var found = List<Token>(), starts_sentence = true, line_breaks = 0
+  var follows_title = false, may_have_stopped = false
   var is_laid_out_as_code = code.is_laid_out_as_code(first_line(message), false)
   for span in spans {
     if span.text.bytes.find_last('\n') is some(at) {
@@ -52,6 +55,16 @@ pub fn tokens(message: Str, spans: [Span]) -> List<Token> {
     goes_on = span.kind == :word and not token.is_capitalized and not token.is_number
     if line_breaks > 1 or (line_breaks == 1 and not goes_on) {
       found.push(Token { start: span.start - 1, word: "", starts_sentence: true })
+    }
+
+    // So does a sentence, after "etc." or an ellipsis.
+    if line_breaks > 0 { may_have_stopped = true }
+    starts_anew = span.kind != :gap and not goes_on and not token.may_be_surname
+    token.follows_full_stop = line_breaks > 1 or (may_have_stopped and starts_anew)
+    may_have_stopped = match span.kind {
+      :word => span.text.ends_with(".")
+      :gap => may_have_stopped or span.text is "." | "!" | "?"
+      :quotation | :code => false
     }
 
     starts_sentence = match span.kind {
@@ -108,6 +121,17 @@ pub fn Context.new(tokens: [Token], start: Int) -> Context {
 
 pub fn Context.previous(self) -> Context { Context { tokens: @tokens, at: @at - 1 } }
 pub fn Context.next(self) -> Context { Context { tokens: @tokens, at: @at + 1 } }
+
+// The sentence's next word, whatever marks come between.
+pub fn Context.next_in_sentence(self) -> Context? {
+  var at = @next()
+  while not (try @tokens.get(at.at)).follows_full_stop {
+    if not at.word().is_empty() { return at }
+    at = at.next()
+  }
+
+  none
+}
 
 // This is empty past either end of the clause.
 pub fn Context.word(self) -> Str {

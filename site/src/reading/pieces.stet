@@ -62,7 +62,7 @@ pub fn read(lexicon: Lexicon, message: Str, gender: Gender = :not_said) -> List<
     mention = mention_in(lexicon, span, words, gender)
     is_unlisted_verb = span.kind == :word
       and mention is none
-      and unlisted.looks_familiar(lexicon, Context(words, span.start))
+      and is_unlisted_to_check(lexicon, Context(words, span.start), gender)
     Piece { span, mention, is_unlisted_verb }
   })
 }
@@ -168,6 +168,11 @@ fn mention_in(lexicon: Lexicon, span: Span, words: [Token], gender: Gender) -> M
     is_unlikely: in_spelling is not none and hunches.is_unlikely(lexicon, context),
     leader: hunches.leading_verb(lexicon, context)?.start(),
   }
+}
+
+fn is_unlisted_to_check(lexicon: Lexicon, context: Context, gender: Gender) -> Bool {
+  unlisted.looks_familiar(lexicon, context)
+    or other_gender.is_on_unlisted_verb(lexicon, context, gender)
 }
 
 fn meanings_of(lexicon: Lexicon, word: Str, context: Context) -> List<Meaning> {

@@ -159,7 +159,8 @@ fn with_subject(lexicon: Lexicon, possessive: Meaning, next: Str) -> List<Meanin
   forms = te.statements(lexicon, next).filter(form => form.is_familiar())
   if next.ends_with("s") and forms.any(form => not form.verb.is_added) { return [subject] }
 
-  is_verb = (not forms.is_empty() or is_command_and_no_noun(lexicon, next)) and not is_ordinary(next)
+  is_verb =
+    (not forms.is_empty() or is_command_and_no_noun(lexicon, next)) and not is_ordinary(next)
   is_small_word = object_pronouns.has(next)
     or may_follow_subject(next)
     or is_conjunction(next)
@@ -175,10 +176,12 @@ fn is_command_and_no_noun(lexicon: Lexicon, word: Str) -> Bool {
   if may_be_owned(word) { return false }
 
   // "Haces" and "Tomás" aren't the plurals of these two.
-  is_listed_noun = (lookalikes.has(word) or lookalikes.has("{word}s")) and word is not "hace" | "tomá"
+  is_listed_noun =
+    (lookalikes.has(word) or lookalikes.has("{word}s")) and word is not "hace" | "tomá"
   ends_like_noun = word.ends_with("a") or word.ends_with("e")
   is_bare_command = lexicon.forms_of(word).any(form => {
-    form.tense == :command and not (if form.verb.is_added { ends_like_noun } else { is_listed_noun })
+    form.tense == :command
+      and not (if form.verb.is_added { ends_like_noun } else { is_listed_noun })
   })
 
   // An added verb's "regalo" may be a noun, but "tu" can't own a plural.
@@ -189,5 +192,6 @@ fn is_command_and_no_noun(lexicon: Lexicon, word: Str) -> Bool {
 
 // The nouns that are spelled as a built-in command with a pronoun, and one adjective.
 fn may_be_owned(word: Str) -> Bool {
-  word is "estela" | "léame" | "léeme" | "mandala" | "mándala" | "sépalo" | "tomate" | "vela" | "velo" | "continua"
+  word is "estela" | "léame" | "léeme" | "mandala" | "mándala" | "sépalo" | "tomate" | "vela"
+    | "velo" | "continua"
 }

@@ -30,7 +30,12 @@ const infinitive_endings: List<(Text, Text)> = [
 // Only a guess, for the writer to correct, since "-iste" doesn't tell -er from -ir.
 pub fn guess_infinitive(typed: Str) -> Text {
   word = lookup_key(typed)
-  bare = if ends_in_te(word) { accents.unaccented(word.cut_last_text("te").0) } else { word }
+  bare = if ends_in_te(word) {
+    accents.unaccented(word.cut_last_text("te").0)
+  } else {
+    before_lo_or_la(word) else word
+  }
+
   for (ending, replacement) in infinitive_endings {
     if bare.strip_suffix(ending) is some(stem) { return stem + replacement }
   }
@@ -42,10 +47,25 @@ pub fn guess_infinitive(typed: Str) -> Text {
 // missing.
 fn ends_in_te(word: Str) -> Bool {
   (host, some(second)) = word.cut_last_text("te") else return false
-  if not (second.is_empty() or direct_pronouns.has(second)) { return false }
+  (second.is_empty() or direct_pronouns.has(second))
+    and ends_like_infinitive(accents.unaccented(host))
+}
 
-  bare = accents.unaccented(host)
+// The infinitive or gerund that a word such as "lograrlo" seems to be, without its accents.
+pub fn before_lo_or_la(word: Str) -> Text? {
+  if only_seems_to_have_lo_or_la(word) { return none }
+  host = accents.unaccented(word.strip_suffix("lo") else try word.strip_suffix("la"))
+  if ends_like_infinitive(host) { host } else { none }
+}
+
+// Or like a gerund.
+fn ends_like_infinitive(bare: Str) -> Bool {
   ["ar", "er", "ir", "ando", "endo"].any(ending => bare.ends_with(ending))
+}
+
+fn only_seems_to_have_lo_or_la(word: Str) -> Bool {
+  word is "charla" | "perla" | "mirlo" | "carla" | "karla" | "carlo" | "giancarlo" | "merlo"
+    | "montecarlo"
 }
 
 // The names are here because a capital says nothing at the start of a sentence.

@@ -20,6 +20,8 @@ test "the infinitive is guessed from each ending that gives a verb away" {
     ("deployándotelo", "deployar"),
     ("vendiendote", "vender"),
     ("construyéndotela", "construir"),
+    ("lograrlo", "lograr"),
+    ("procurándola", "procurar"),
   ] {
     expect (word, guess_infinitive(word)) == (word, Text(infinitive))
   }
