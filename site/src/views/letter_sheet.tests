@@ -191,3 +191,20 @@ test "a gender that's set in another tab keeps this one's answers, and changes i
   second.type("Gender of client 3", "a woman")
   expect letter(first) == "La agrego y la llamo." and letter(second) == letter(first)
 }
+
+test "an informado that doesn't suit the client is named to check by hand" {
+  tab = open_pasted("Te mantendremos informado.", usted_client)
+  set_gender(tab, "a woman")
+  expect letter(tab) == "La mantendremos informado." and not ticks(tab).1
+  expect tab.texts(css(".note")) == ["Not in this client's gender, so check by hand: informado"]
+  tab.click("Copy")
+  expect tab.is_visible("Copied, with 1 word to check by hand.")
+  for draft in ["Te mantendremos informada.", "Mantengo informado al equipo."] {
+    tab.type("Draft", draft)
+    expect ticks(tab).1
+  }
+
+  set_gender(tab, "a man")
+  tab.type("Draft", "Te mantendremos informado.")
+  expect letter(tab) == "Lo mantendremos informado." and ticks(tab).1
+}
