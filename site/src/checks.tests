@@ -1,5 +1,5 @@
 import ./conversion { convert, whole_text }
-import ./grammar/address { Address }
+import ./grammar/address { Address, shared }
 import ./grammar/helpers { known_words }
 
 fn checks_in(message: Str, target: Address = :usted) -> List<Check> {
@@ -142,4 +142,91 @@ test "in any guess, a pronoun that's wrong for the client's gender is named" {
     checks = words_to_check(known_words, words, :usted, gender: gender)
     expect (whole_text(words), checks.map(check => check.word).join(" ")) == (message, expected)
   }
+}
+
+// What comes before "informado", and whether that's the reader.
+table Keeping   | text: Str                              | is_reader: Bool {
+  te            | "Te mantendremos"                      | true
+  shouted       | "TE MANTENGO"                          | true
+  hasty         | "Te mantendre"                         | true
+  le            | "Le mantendremos"                      | true
+  impersonal    | "Se te mantendrá"                      | true
+  auxiliary     | "Te vamos a mantener"                  | true
+  participle    | "Te hemos mantenido"                   | true
+  gerund        | "Te seguimos manteniendo"              | true
+  unlisted      | "Te procuramos mantener"               | true
+  aside         | "Te vamos, toda la semana, a mantener" | true
+  attached      | "Queremos mantenerte"                  | true
+  formal        | "Sigo manteniéndole"                   | true
+  earlier_verb  | "Perdón por no haberte mantenido"      | true
+  reflexive     | "Si te mantenés"                       | true
+  command       | "Mantenete"                            | true
+  usted_command | "Manténgase"                           | true
+  no_pronoun    | "Mantengo"                             | false
+  writer        | "Si me mantenés"                       | false
+  to_writer     | "Manteneme"                            | false
+  on_writer     | "Te pido mantenerme"                   | false
+  far_writer    | "Te pido que me puedas mantener"       | false
+  third_command | "Mantenelo"                            | false
+  someone_else  | "El equipo se mantiene"                | false
+  other_verb    | "Te aviso que mantengo"                | false
+  last_sentence | "Te aviso. Hay que mantener"           | false
+  not_straight  | "Te mantengo,"                         | false
+  not_mantener  | "Te tengo"                             | false
+}
+
+fn named_for(message: Str, gender: Gender, answers: Answers = Map()) -> List<Text> {
+  words = convert(known_words, message, :usted, answers, gender: gender)
+  words_to_check(known_words, words, :usted, gender: gender).map(check => check.word)
+}
+
+test "informado is named just if it's the other gender's, and mantener's pronoun is the reader" {
+  (word, suits) = each(
+    ("informado", Gender.man),
+    ("informada", Gender.woman),
+    ("INFORMADO", Gender.man),
+    ("Informada", Gender.woman),
+  )
+  for keeping in Keeping.all {
+    for gender in Gender.all {
+      for message in ["{keeping.text} {word}.", "{keeping.text} *{word}* de todo"] {
+        is_due = keeping.is_reader and gender != suits and gender != :not_said
+        expect (message, named_for(message, gender)) == (message, if is_due { [word] } else { [] })
+        expect whole_text(convert(known_words, message, :usted, Map(), gender: gender))
+          .contains(word)
+      }
+    }
+  }
+}
+
+test "an informado that has its own object isn't the reader's for following a te" {
+  expect named_for("Te pido mantener informado al equipo, y mantener informado a Juan", :woman)
+    == []
+  expect named_for("Te vamos a mantener informado a diario", :woman) == ["informado"]
+}
+
+test "after a pronoun that may be someone else, informado goes by the answer" {
+  (message, start, forms) = each(
+    ("Lo mantendremos informado", 0, shared("Te", "Lo")),
+    ("Lo vamos, sin falta, a mantener informado", 0, shared("Te", "Lo")),
+    ("Para mantenerlo informado", 5, shared("mantenerte", "mantenerlo")),
+    ("Para poderlo mantener informado", 5, shared("poderte", "poderlo")),
+  )
+  var answers: Answers = Map()
+  expect named_for(message, :woman, answers: answers) == []
+  answers[start] = :reader(forms)
+  expect named_for(message, :woman, answers: answers) == ["informado"]
+  expect named_for(message, :man, answers: answers) == []
+  answers[start] = :leave
+  expect named_for(message, :woman, answers: answers) == []
+}
+
+test "the client's own pronoun is the reader until it's left as typed, and te even then" {
+  var answers: Answers = Map()
+  expect named_for("La mantendremos informado", :woman) == ["informado"]
+  expect named_for("Lo mantendremos informada", :man) == ["informada"]
+  expect named_for("Por no haberla mantenido informado", :woman) == ["informado"]
+  answers[0] = :leave
+  expect named_for("Le mantendremos informado", :woman, answers: answers) == []
+  expect named_for("Te mantendremos informado", :woman, answers: answers) == ["informado"]
 }
