@@ -53,6 +53,9 @@ mantener and saludar.
     lower case or with a surname after a title.
   - On an unlisted verb, as in "lograrlo contactar", the word is named to check by hand, since it has
     to stay as typed. "Mandártelo" converts as for anyone, since its "te" is the reader.
+- **"Informado" for a woman, or "informada" for a man, is named to check by hand** straight after a form of
+  mantener whose pronoun is the reader. It stays as typed. A pronoun that's asked about counts once
+  you've said that it's the reader, and a "le" or the client's own lo or la unless you leave it as typed.
 - **Choosing a client or a gender changes no answer,** so going back gives the same letter. A client
   who's changed to vos or tú gets its gender back with usted.
 
@@ -91,8 +94,8 @@ Each of these can put a wrong word in front of a client, under a tick.
 
 - **Only an article straight after the verb shows that "te" needs "le".** So for a woman, "te llama mucho
   la atención" becomes "la llama mucho la atención", and "te mantengo tu precio" goes wrong too.
-- **Only the pronoun follows a client's gender.** "Estimado" and the "informado" of "lo mantengo
-  informado" stay as typed, and so does a lo or la with any verb but the ten, as in "lo veo".
+- **Only the pronoun follows a client's gender.** "Estimado" stays as typed with no warning, and so do
+  the "informado" of "la mantengo bien informado" and a lo or la with any verb but the ten, as in "lo veo".
 - **A man's "la" that stands alone is missed if an aside parts it from its verb,** as in "la vamos, sin
   falta, a llamar", and "cuando llegue la espera Ana" has only the faint line. Either pronoun is missed
   if its verb is misspelled, or is on a later line that starts with a capital.

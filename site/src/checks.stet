@@ -5,12 +5,12 @@ import ./grammar/address { Address }
 import ./grammar/gender { Gender, ends_like_lo }
 import ./grammar/lexicon { Lexicon }
 import ./questions { is_pressing }
-import ./reading/context { tokens }
+import ./reading/context { lookup_key, tokens }
 import ./reading/guess { Grounds }
 import ./reading/pieces { may_call_her_lo, read_guesses }
 import ./reading/spans { scan }
 
-pub type Reason = unlisted_verb | in_guess(Grounds)
+pub type Reason = unlisted_verb | other_gender | in_guess(Grounds)
 
 pub data Check { word: Text, reason: Reason }
 
@@ -31,6 +31,11 @@ pub fn words_to_check(
     if word.piece.is_unlisted_verb {
       checks.push(Check { word: word.piece.span.text, reason: :unlisted_verb })
     }
+
+    if word.piece.describes is some(start)
+        and is_reader(words[words.partition_point(it => it.piece.span.start < start)], gender) {
+      checks.push(Check { word: word.piece.span.text, reason: :other_gender })
+    }
   }
 
   for piece in read_guesses(lexicon, words.map(word => word.piece.span), gender) {
@@ -41,6 +46,18 @@ pub fn words_to_check(
   }
 
   checks
+}
+
+// One that's uncertain but suits the client, as "le" does, counts until it's left as typed.
+fn is_reader(pronoun: Converted, gender: Gender) -> Bool {
+  mention =
+    pronoun.piece.mention else return lookup_key(pronoun.text()).ends_with(gender.put_on("lo"))
+
+  match pronoun.verdict {
+    :settled(_) => true
+    :moot => not mention.is_unlikely
+    else => mention.doubt is none
+  }
 }
 
 // Whether the letter gets its tick.

@@ -202,6 +202,7 @@ test "informado is named just if it's the other gender's, and mantener's pronoun
 test "an informado that has its own object isn't the reader's for following a te" {
   expect named_for("Te pido mantener informado al equipo, y mantener informado a Juan", :woman)
     == []
+  expect named_for("Te escribo para mantener informada la lista", :man) == []
   expect named_for("Te vamos a mantener informado a diario", :woman) == ["informado"]
 }
 

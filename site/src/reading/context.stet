@@ -133,6 +133,16 @@ pub fn Context.next_in_sentence(self) -> Context? {
   none
 }
 
+pub fn Context.previous_in_sentence(self) -> Context? {
+  var at = self
+  while not (try @tokens.get(at.at)).follows_full_stop {
+    at = at.previous()
+    if not at.word().is_empty() { return at }
+  }
+
+  none
+}
+
 // This is empty past either end of the clause.
 pub fn Context.word(self) -> Str {
   if @tokens.get(@at) is some(token) { token.word } else { "" }

@@ -3,6 +3,7 @@ import unicode
 import ../grammar/address { Forms }
 import ../grammar/gender { Gender }
 import ../grammar/lexicon { Lexicon }
+import ./agreement
 import ./context { Context, Token, lookup_key, tokens }
 import ./doubts { Doubt, doubt_in_context, doubt_in_spelling, needs_an_answer }
 import ./hunches
@@ -49,7 +50,13 @@ pub fn Mention.has_other_gender(self) -> Bool {
   @meanings.any(meaning => meaning.gender.is_opposite_of(@gender))
 }
 
-pub data Piece { span: Span, mention: Mention?, is_unlisted_verb: Bool = false }
+pub data Piece {
+  span: Span,
+  mention: Mention?,
+  is_unlisted_verb: Bool = false,
+  // The word has the wrong gender for the client, if the pronoun that starts here is the reader.
+  describes: Int? = none,
+}
 
 pub fn read(lexicon: Lexicon, message: Str, gender: Gender = :not_said) -> List<Piece> {
   claim result.map(piece => piece.span) == scan(message)
@@ -60,10 +67,16 @@ pub fn read(lexicon: Lexicon, message: Str, gender: Gender = :not_said) -> List<
   words = tokens(message, spans)
   spans.map(span => {
     mention = mention_in(lexicon, span, words, gender)
-    is_unlisted_verb = span.kind == :word
-      and mention is none
-      and is_unlisted_to_check(lexicon, Context(words, span.start), gender)
-    Piece { span, mention, is_unlisted_verb }
+    if span.kind != :word or mention is not none { return Piece { span, mention } }
+
+    context = Context(words, span.start)
+    Piece {
+      span,
+      mention,
+      is_unlisted_verb: unlisted.looks_familiar(lexicon, context)
+        or other_gender.is_on_unlisted_verb(lexicon, context, gender),
+      describes: agreement.pronoun_described(lexicon, context, gender),
+    }
   })
 }
 
@@ -168,11 +181,6 @@ fn mention_in(lexicon: Lexicon, span: Span, words: [Token], gender: Gender) -> M
     is_unlikely: in_spelling is not none and hunches.is_unlikely(lexicon, context),
     leader: hunches.leading_verb(lexicon, context)?.start(),
   }
-}
-
-fn is_unlisted_to_check(lexicon: Lexicon, context: Context, gender: Gender) -> Bool {
-  unlisted.looks_familiar(lexicon, context)
-    or other_gender.is_on_unlisted_verb(lexicon, context, gender)
 }
 
 fn meanings_of(lexicon: Lexicon, word: Str, context: Context) -> List<Meaning> {
