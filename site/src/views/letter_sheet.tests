@@ -208,3 +208,18 @@ test "an informado that doesn't suit the client is named to check by hand" {
   tab.type("Draft", "Te mantendremos informado.")
   expect letter(tab) == "Lo mantendremos informado." and ticks(tab).1
 }
+
+test "a word is seen straight after an emoji that's made of several characters" {
+  (warning, arrow, one) = ("⚠\u{fe0f}", "➡\u{fe0f}", "1\u{fe0f}\u{20e3}")
+  tab = open_pasted(
+    "{warning}Tenés que firmar. {arrow}Registrate acá. {one}Ingresá a la web.",
+    usted_client,
+  )
+  expect letter(tab) == "{warning}Tiene que firmar. {arrow}Regístrese acá. {one}Ingrese a la web."
+  expect ticks(tab).1
+  tab.type("Draft", "{warning} Deshabilitá el plugin.")
+  expect tab.texts(css(".done")) == ["0 words converted, and 1 word to check by hand."]
+  set_gender(tab, "a woman")
+  tab.type("Draft", "❤\u{fe0f}Lo esperamos.")
+  expect tab.texts(css(".question")) == ["Lo"]
+}
