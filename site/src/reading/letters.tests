@@ -1,0 +1,52 @@
+import unicode
+import ../checks { words_to_check }
+import ../conversion { convert }
+import ../grammar/helpers as grammar { known_words }
+import ../helpers { marked }
+
+// The emoji goes in place of each 👉.
+const message = """
+  👉Tenés, 👉 Ingresá 👉podés 👉 puedes 👉 Deshabilitá 👉deshabilitá. Avisame👉Avisame👉(ya).
+  Pasos:👉Mirá, listo.👉Mirá /👉Mirá 👉'podés' 👉"vos" 👉Vos/vos. Y lo 👉 espero, con👉 vos, a 👉 Ud. 👉
+  👉Lo esperamos 👉 pruebas, 'sí'👉 y vos 'no'
+  """
+
+// The letter to a woman with its marks, and the words to check by hand.
+fn reading(text: Str) -> (Text, List<Text>) {
+  words = convert(known_words, text, :usted, Map(), gender: :woman)
+  checks = words_to_check(known_words, words, :usted, gender: :woman)
+  (marked(known_words, text, gender: :woman), checks.map(check => check.word))
+}
+
+fn expect_read_alike(all_emoji: [Text]) {
+  (letter, to_check) = reading(message)
+  for emoji in all_emoji {
+    expect reading(message.replace("👉", emoji)) == (letter.replace("👉", emoji), to_check)
+  }
+}
+
+test "words are read alike beside each of Unicode's emoji, in either style" {
+  set_time_limit(120s)
+  style = each("", "\u{fe0f}", "\u{fe0e}")
+  ranges = unicode.property_ranges("Emoji") else panic("Unicode has this property")
+
+  // The ASCII ones are emoji only in keycaps.
+  for range in ranges.chunks(2).filter(it => it[0] > 127) {
+    expect_read_alike(List.filled_by(range[1] - range[0] + 1, at => "{Char(range[0] + at)}{style}"))
+  }
+}
+
+test "and beside keycaps, flags, skin tones and joined emoji" {
+  for key in "0123456789#*".char_list() {
+    expect_read_alike(["{key}\u{fe0f}\u{20e3}", "{key}\u{20e3}"])
+  }
+
+  expect_read_alike([
+    "🇦🇷",
+    "🏴\u{e0067}\u{e0062}\u{e0073}\u{e0063}\u{e0074}\u{e007f}",
+    "👍🏽",
+    "👩\u{200d}💻",
+    "❤\u{fe0f}\u{200d}🔥",
+    "🤷🏽\u{200d}♀\u{fe0f}",
+  ])
+}
