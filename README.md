@@ -178,6 +178,8 @@ slip in a list, but not a word that's missing from both.
   [the client's gender](#a-man-or-a-woman), settle which.
 - **Vos is tú or ti,** by the word before it. The page asks after "hasta" and "bajo", and in "tratar de
   vos", where it names a way of speaking.
+- **An emoji is never part of a word,** however many characters it's made of. It stays as typed, and the
+  word after it is read as if it started a sentence.
 - **A quotation** is anything in «», `<<>>`, ‹›, or double or single quotes, or a line that starts with
   `>`. One that's never closed runs to the end of its paragraph, unless it starts with a single quote,
   `<<`, ‹ or ”. A `"` straight after a digit stands for inches, and opens nothing.

@@ -2,7 +2,7 @@
 // the code that it starts with.
 import unicode
 import ./guess { Extent, Guess }
-import ./letters { ends_with_letter, first_line, first_paragraph, is_word_letter, word_size }
+import ./letters { ends_with_letter, first_line, first_paragraph, is_capital, is_word_letter, starts_with_keycap, starts_with_letter, word_size }
 
 // This and the next two are for a `rest` that starts a line.
 pub fn tilde_fence(rest: Str) -> Extent? {
@@ -73,7 +73,7 @@ pub fn touches_symbol(before: Str, word: Str, after: Str) -> Bool {
   is_broken = before.ends_with("-\n") and ends_with_letter(before.trim_suffix("-\n"))
   is_broken
     or (symbols.any(symbol => before.ends_with(symbol)) and not is_bulleted)
-    or symbols.any(symbol => after.starts_with(symbol))
+    or (symbols.any(symbol => after.starts_with(symbol)) and not starts_with_keycap(after))
 }
 
 // The last is a soft hyphen, which can't be seen.
@@ -155,7 +155,7 @@ fn reads_as_sentence(line: Str) -> Bool {
   if is_label or first is "-" | "*" | "•" { return true }
 
   opening = first.trim_prefix("¿").trim_prefix("¡")
-  opening.first_chars(1).char_list().any(unicode.is_upper) and identifier(opening) is none
+  opening.first_chars(1).char_list().any(is_capital) and identifier(opening) is none
 }
 
 fn is_indented(line: Str) -> Bool { line.starts_with("    ") or line.starts_with("\t") }
@@ -180,12 +180,9 @@ fn indented_size(text: Str) -> Int {
 }
 
 fn could_start_identifier(text: Str) -> Bool {
-  match text.first_chars(2).char_list() {
-    [first, ..] if is_word_letter(first) => true
-    ['-', '-'] => true
-    [_, second] => sigils.has(text[0]) and is_word_letter(second)
-    else => false
-  }
+  starts_with_letter(text)
+    or text.starts_with("--")
+    or (text.size > 1 and sigils.has(text[0]) and starts_with_letter(text[1..]))
 }
 
 fn is_in_chunk(letter: Char) -> Bool {
@@ -197,14 +194,13 @@ fn is_identifier(chunk: Str) -> Bool {
   if chunk.size < 2 { return false }
   if chunk.starts_with("--") or sigils.has(chunk[0]) { return true }
 
-  letters = chunk.char_list()
-  for at in 1..letters.size {
-    (previous, letter) = (letters[at - 1], letters[at])
+  var rest = chunk, last = ' '
+  while rest.next_char() is some(letter) {
+    previous = replace(edit last, letter)
     if not is_word_letter(previous) { continue }
     if letter is '(' | '[' | '=' | '/' | '\\' | '@' | '_' { return true }
-    if unicode.is_lower(previous) and unicode.is_upper(letter) { return true }
-    joins_words = letters.get(at + 1) is some(next) and (is_word_letter(next) or next is '/' | ':')
-    if letter is '.' | '-' | ':' and joins_words { return true }
+    if unicode.is_lower(previous) and is_capital(letter) { return true }
+    if letter is '.' | '-' | ':' and (starts_with_letter(rest) or rest.first_chars(1) is "/" | ":") { return true }
   }
 
   false

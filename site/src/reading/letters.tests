@@ -9,6 +9,8 @@ const message = """
   👉Tenés, 👉 Ingresá 👉podés 👉 puedes 👉 Deshabilitá 👉deshabilitá. Avisame👉Avisame👉(ya).
   Pasos:👉Mirá, listo.👉Mirá /👉Mirá 👉'podés' 👉"vos" 👉Vos/vos. Y lo 👉 espero, con👉 vos, a 👉 Ud. 👉
   👉Lo esperamos 👉 pruebas, 'sí'👉 y vos 'no'
+
+      👉Tenés
   """
 
 // The letter to a woman with its marks, and the words to check by hand.

@@ -1,8 +1,7 @@
 // Cuts up what was only guessed to be code or a quotation again, as if it were prose.
-import unicode
 import ./code { joiners }
 import ./guess { Grounds, Guess }
-import ./letters { ends_with_letter }
+import ./letters { ends_with_letter, is_capital }
 import ./spans { Span, span_at }
 
 // Other spans are kept as they are. Each that comes out of a guess carries its grounds.
@@ -81,6 +80,6 @@ fn next_joint(text: Str, from: Int) -> Int {
 // A slash or a hyphen is read as a space, or as the end of a sentence if a capital follows.
 fn joint_at(text: Str, start: Int) -> Span {
   end = text.bytes.skip(start, joiners)
-  stand_in = if text[end..].first_chars(1).char_list().any(unicode.is_upper) { "." } else { " " }
+  stand_in = if text[end..].first_chars(1).char_list().any(is_capital) { "." } else { " " }
   Span { start, text: text[start..end].replace("/", stand_in).replace("-", stand_in), kind: :gap }
 }

@@ -2,7 +2,7 @@
 import unicode
 import ./code
 import ./guess { Extent, Guess }
-import ./letters { emphasis, first_line, word_size }
+import ./letters { emphasis, first_line, mark_size, word_size }
 import ./quotations
 
 pub type Kind = word | gap | quotation | code
@@ -85,7 +85,7 @@ fn next_span(message: Str, start: Int, is_new_line: Bool) -> (Kind, Extent) {
     return (:word, Extent { size: phrase_end(message, start) - start })
   }
 
-  (:gap, Extent { size: rest.first_chars(1).size })
+  (:gap, Extent { size: mark_size(rest) })
 }
 
 // What's left of a line that's quoted or is code, with any others in its block.
