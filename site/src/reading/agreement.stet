@@ -50,5 +50,6 @@ fn has_pronoun_attached(lexicon: Lexicon, word: Str) -> Bool {
 
 fn is_from_auxiliary(lexicon: Lexicon, word: Str) -> Bool {
   lexicon.forms_of(word).any(form => is_auxiliary(form.verb.infinitive))
-    or (lexicon.infinitive(word)?.verb else lexicon.participle(word)) is some(verb) and is_auxiliary(verb.infinitive)
+    or (lexicon.infinitive(word)?.verb else lexicon.participle(word)) is some(verb)
+      and is_auxiliary(verb.infinitive)
 }

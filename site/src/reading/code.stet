@@ -2,7 +2,10 @@
 // the code that it starts with.
 import unicode
 import ./guess { Extent, Guess }
-import ./letters { ends_with_letter, first_line, first_paragraph, is_capital, is_word_letter, starts_with_keycap, starts_with_letter, word_size }
+import ./letters {
+  ends_with_letter, first_line, first_paragraph, is_capital, is_word_letter, starts_with_keycap,
+  starts_with_letter, word_size,
+}
 
 // This and the next two are for a `rest` that starts a line.
 pub fn tilde_fence(rest: Str) -> Extent? {
@@ -200,7 +203,10 @@ fn is_identifier(chunk: Str) -> Bool {
     if not is_word_letter(previous) { continue }
     if letter is '(' | '[' | '=' | '/' | '\\' | '@' | '_' { return true }
     if unicode.is_lower(previous) and is_capital(letter) { return true }
-    if letter is '.' | '-' | ':' and (starts_with_letter(rest) or rest.first_chars(1) is "/" | ":") { return true }
+    if letter is '.' | '-' | ':'
+        and (starts_with_letter(rest) or rest.first_chars(1) is "/" | ":") {
+      return true
+    }
   }
 
   false
