@@ -361,3 +361,27 @@ test "a woman's lo on an unlisted verb is named, and asked about once the verb i
   tab.click("lograrla: direct object, to a woman")
   expect letter(tab) == "Esperamos lograrla contactar." and ticks(tab).1
 }
+
+test "an answer lasts when a longer paragraph is pasted over, and when that's undone" {
+  (earlier, later) = (
+    "El presupuesto de enero es por el sitio y un año de alojamiento.",
+    "La propuesta de marzo es por la tienda y seis meses de soporte.",
+  )
+  (layout, corner, select) = each(
+    ("Te mantengo tu precio.\n\n^", "ctrl+end", "shift+arrowleft"),
+    ("^\n\nTe mantengo tu precio.", "ctrl+home", "shift+arrowright"),
+  )
+  tab = open_pasted(layout.replace("^", earlier), usted_client)
+  set_gender(tab, "a woman")
+  tab.click("La")
+  tab.click("Le: to or for the reader")
+  answered = layout.replace("Te mantengo tu", "Le mantengo su").replace("\n\n", " ")
+
+  tab.press_in("Draft", corner)
+  for _ in earlier.chars { tab.press(select) }
+
+  tab.paste("Draft", later)
+  expect letter(tab) == answered.replace("^", later)
+  tab.press("ctrl+z")
+  expect letter(tab) == answered.replace("^", earlier)
+}
