@@ -116,3 +116,42 @@ test "an answer stays when a sentence that begins the same way is put before its
   expect after_edit("Hola. ^Puede ir.", "Hola. Puede ser. Puede ir.")
     == "Hola. Puede ser. ^Puede ir."
 }
+
+fn numbered(sentences: [Sentence], name: Str) -> List<Text> {
+  List.filled_by(sentences.size, index => sentences[index].text("{name}{index}"))
+}
+
+test "however much an edit replaces, the answers before and after it stay on their own words" (
+  head: List<Sentence>,
+  removed: List<Sentence>,
+  inserted: List<Sentence>,
+  tail: List<Sentence>,
+  filler_size: u8,
+) {
+  (before, after) = (numbered(head, "antes"), numbered(tail, "después"))
+  (old_filler, new_filler) = ("{"o".repeat(filler_size)}\n", "{"a".repeat(filler_size)}!")
+  draft = answered(before + [old_filler] + numbered(removed, "vieja") + after, sentence => {
+    if sentence == old_filler { none } else { answer_for(sentence) }
+  })
+
+  expected = answered(before + [new_filler] + numbered(inserted, "nueva") + after, sentence => {
+    if (before + after).has(sentence) { answer_for(sentence) } else { none }
+  })
+
+  expect draft.edited(expected.text) == expected
+}
+
+test "an answer stays when the edit starts or ends with its sentence's boundary" {
+  boundary = each(".", "!", "?", "\n", " \n\n")
+  for pasted in ["", "Hola", "Si puede ser. Hola, Ana. Puede ir. Chau"] {
+    for replaced in ["", "{boundary}Fin. Adiós"] {
+      expect after_edit("Si ^puede{replaced}", "Si puede{boundary}{pasted}")
+        == "Si ^puede{boundary}{pasted}"
+    }
+
+    for replaced in ["", "Sí. Bien{boundary}"] {
+      expect after_edit("{replaced}Si ^puede", "{pasted}{boundary}Si puede")
+        == "{pasted}{boundary}Si ^puede"
+    }
+  }
+}
