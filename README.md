@@ -140,7 +140,8 @@ that return. No rule is checked at run time. Three gaps apply to them all:
 | What's known gets converted, and the rest waits. | A certain word with one meaning takes the client's form. An answer that fits its word is obeyed, with a lo or la put in the client's gender. An uncertain word stays as typed until it's answered. A word that may be wrong for the client waits, unless it lacks only an accent or the client's gender settles it. | That no word is doubted without cause. A word that waits may have only the faint line. |
 | A word that converts unasked in one sentence is never left wrong, with only a faint line, in another. | If a word changes unasked in any message, then wherever it waits for the same client, in any capitals, it has a question. By the row above, it waits if it may be wrong. | That the word is found, with the right meanings, in its other place. |
 | Strays are marked just when a message is mixed. | There are strays just when none of vos, tú and usted suits every certain word. The main one leaves the fewest strays, and a tie goes to the client's. An uncertain word is never a stray until it's answered. | That a converted message has no strays. |
-| An answer is about one word. | A click answers only for its own word and those that go with it, as "se" does in "se preocupe". An answer outlasts an edit only if its whole sentence is unchanged, up to the nearest `.`, `!`, `?` or line break on each side. It may pass to an identical sentence. | That answers do outlast edits to other sentences, and which words go together. |
+| An answer is about one word. | A click answers only for its own word and those that go with it, as "se" does in "se preocupe". An answer outlasts an edit only if its whole sentence is unchanged, up to the nearest `.`, `!`, `?` or line break on each side. It may pass to an identical sentence. | Which words go together. |
+| An edit never loses an answer in a sentence that lies wholly before or after it. | However much an edit replaces, an answer stays on its word if a `.`, `!`, `?` or line break that the edit left alone comes between them, and the caret is where the edit ended. That includes "leave as typed". | That it also lasts if the edit supplies that mark, or leaves the caret elsewhere, as an undo may. Identical sentences can then be mixed up. Also that the page passes on the caret. |
 | The letter has a tick only when no question waits and there's no word to check by hand. | Each word that was marked as an unlisted verb is one to check by hand. | Spotting unlisted verbs, and naming the words inside what's only guessed to be code or a quotation. |
 | A letter to a woman has no tick while it calls her "lo" with the ten verbs. | Each "lo" that the page found holds back the tick, until it's changed or you choose to leave it. A gender settles a "te" only for a man or a woman, and only in that gender. | Finding each "lo", which is tried in generated sentences. **Some are missed,** as [Limits](#limits) says, so the rule doesn't always hold. Also all of this for a man's "la", which form has which gender, which "te" a gender settles, and which choices are offered. |
 | Going back to a client or a gender gives the same letter. | If you change the chosen client, choose another and undo both, the list of clients is as it was. | That the letter and its answers are as they were, and that a gender counts only for usted. |

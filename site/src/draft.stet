@@ -14,8 +14,10 @@ pub data Draft { text: Text = "", answers: Answers = Map() }
 pub Draft is Json
 
 // An answer follows its word through an edit. It's forgotten if its sentence changes, since neither
-// "Ana puede" nor "puede que llueva" is what was asked about "puede".
-pub fn Draft.edited(self, text: Str) -> Draft {
+// "Ana puede" nor "puede que llueva" is what was asked about "puede". The caret is where the edit
+// ended in the new text. It only tells identical sentences apart, since an undo may leave it
+// elsewhere.
+pub fn Draft.edited(self, text: Str, caret: Int) -> Draft {
   claim result.text == text
   claim every start, answer in result.answers {
     any old_start, old_answer in @answers {
@@ -23,36 +25,68 @@ pub fn Draft.edited(self, text: Str) -> Draft {
     }
   }
 
-  (same_start, same_end) = unchanged_ends(@text, text)
-  is_new_message = (same_start + same_end) * 2 < min(@text.size, text.size)
+  claim every start, answer in @answers {
+    if place_after_edit(@text, text, start, caret) is some((at, true)) {
+      result.answers.get(at) == answer
+    }
+  }
 
   var answers: Answers = Map()
-  if is_new_message { return Draft { text, answers } }
   for start, answer in @answers {
-    if same_start <= start < @text.size - same_end { continue }
-    moved = if start < same_start { start } else { start + text.size - @text.size }
-    if sentence_around(text, moved) == sentence_around(@text, start) { answers[moved] = answer }
+    (at, is_sure) = place_after_edit(@text, text, start, caret) else continue
+    if is_sure or not answers.has(at) { answers[at] = answer }
   }
 
   Draft { text, answers }
 }
 
-const sentence_ends = ascii_set(".!?\n")
-
-// The sizes of what an edit left alone at the start and at the end.
-fn unchanged_ends(before: Str, after: Str) -> (Int, Int) {
-  start = before.common_prefix(after).size
-  end = before[start..].common_suffix(after[start..]).size
-
-  // When a whole sentence comes or goes, its neighbor may only happen to begin the same way.
-  crosses_sentences = [before, after].any(text => {
-    text[start..text.size - end].cut_in(sentence_ends).1 is some(rest) and not rest.is_blank()
-  })
-
-  if not crosses_sentences { return (start, end) }
-  sentence = sentence_start(before, start)
-  (sentence, before[sentence..].common_suffix(after[sentence..]).size)
+// Where a word is now, if its sentence lies before or after what changed, and whether the caret
+// bears that out.
+fn place_after_edit(before: Str, after: Str, start: Int, caret: Int) -> (Int, Bool)? {
+  sentence = try sentence_around(before, start)
+  moved = start + after.size - before.size
+  may_stay = after.starts_with(before[..start]) and sentence_around(after, start) == sentence
+  may_move = after.ends_with(before[start..]) and sentence_around(after, moved) == sentence
+  if may_move and (moved >= caret or not may_stay) { return (moved, moved >= caret) }
+  if may_stay { (start, start < caret) } else { none }
 }
+
+// An edit puts `typed` in place of `selected`. It keeps each answer whose sentence ends before
+// that, or starts after it.
+pub proof fn keeps_answers_outside_an_edit(
+  draft: Draft,
+  head: Str,
+  selected: Str,
+  typed: Str,
+  tail: Str,
+  text: Str,
+) {
+  require draft.text.bytes == head.bytes + selected.bytes + tail.bytes
+  require text.bytes == head.bytes + typed.bytes + tail.bytes
+
+  spec kept = draft.edited(text, head.size + typed.size).answers
+  claim every start, answer in draft.answers {
+    ends_in_head = any at in start..head.size {
+      draft.text.bytes.get(at) is some('.' | '!' | '?' | '\n')
+    }
+
+    if draft.text.slice(start, draft.text.size) is not none and ends_in_head {
+      kept.get(start) == answer
+    }
+  }
+
+  claim every start, answer in draft.answers {
+    starts_in_tail = any at in head.size + selected.size..start {
+      draft.text.bytes.get(at) is some('.' | '!' | '?' | '\n')
+    }
+
+    if draft.text.slice(start, draft.text.size) is not none and starts_in_tail {
+      kept.get(start + typed.size - selected.size) == answer
+    }
+  }
+}
+
+const sentence_ends = ascii_set(".!?\n")
 
 // The sentence that `at` is in, as its parts before and after that.
 fn sentence_around(text: Str, at: Int) -> (Str, Str)? {

@@ -9,7 +9,7 @@ fn after_edit(before: Str, text: Str) -> Text {
   }
 
   var marked = Text(text)
-  for start in draft.edited(text).answers.keys().sorted().reversed() {
+  for start in draft.edited(text, text.size).answers.keys().sorted().reversed() {
     marked = "{marked[..start]}^{marked[start..]}"
   }
 
@@ -44,10 +44,15 @@ test "a message that's pasted over another starts with no answers" {
     == "Puede que llueva mañana"
 }
 
-test "a saved answer that points nowhere does no harm" (start: i32, before: Text, text: Text) {
+test "a saved answer that points nowhere does no harm" (
+  start: i32,
+  before: Text,
+  text: Text,
+  caret: i32,
+) {
   var draft = Draft { text: before }
   draft.answers[start] = :leave
-  expect draft.edited(text).text == text
+  expect draft.edited(text, caret).text == text
 }
 
 test "an answer doesn't pass to another sentence that begins the same way" {
@@ -92,6 +97,7 @@ test "an edit to one sentence leaves the answers of the others on their own word
   others: List<Sentence>,
   place: u8,
   change: Edit,
+  caret: u8,
 ) {
   all = [first] + others
   before = List.filled_by(all.size, index => all[index].text("{index}x{index}"))
@@ -109,7 +115,7 @@ test "an edit to one sentence leaves the answers of the others on their own word
     answered(after, sentence => if before.has(sentence) { answer_for(sentence) } else { none })
 
   draft = answered(before, sentence => answer_for(sentence))
-  expect draft.edited(expected.text) == expected
+  expect draft.edited(expected.text, caret) == expected
 }
 
 test "an answer stays when a sentence that begins the same way is put before its own" {
@@ -127,6 +133,7 @@ test "however much an edit replaces, the answers before and after it stay on the
   inserted: List<Sentence>,
   tail: List<Sentence>,
   filler_size: u8,
+  caret: u8,
 ) {
   (before, after) = (numbered(head, "antes"), numbered(tail, "después"))
   (old_filler, new_filler) = ("{"o".repeat(filler_size)}\n", "{"a".repeat(filler_size)}!")
@@ -138,7 +145,7 @@ test "however much an edit replaces, the answers before and after it stay on the
     if (before + after).has(sentence) { answer_for(sentence) } else { none }
   })
 
-  expect draft.edited(expected.text) == expected
+  expect draft.edited(expected.text, caret) == expected
 }
 
 test "an answer stays when the edit starts or ends with its sentence's boundary" {
@@ -152,6 +159,31 @@ test "an answer stays when the edit starts or ends with its sentence's boundary"
     for replaced in ["", "Sí. Bien{boundary}"] {
       expect after_edit("{replaced}Si ^puede", "{pasted}{boundary}Si puede")
         == "{pasted}{boundary}Si ^puede"
+    }
+  }
+}
+
+// All of these read alike, so only the caret says which came or went.
+test "identical sentences keep their own answers" (
+  head: List<Bool>,
+  removed: List<Bool>,
+  inserted: u8,
+  tail: List<Bool>,
+) {
+  sentence = "Puede ir. "
+  var draft = Draft {}
+  for index, has_answer in head + removed + tail {
+    if has_answer { draft.answers[draft.text.size] = answer_for("{index}") }
+    draft.text.add(sentence)
+  }
+
+  caret = (head.size + Int(inserted % 4)) * sentence.size
+  text = sentence.repeat(head.size + Int(inserted % 4) + tail.size)
+  kept = draft.edited(text, caret).answers
+  for start, answer in draft.answers {
+    if start < head.size * sentence.size { expect kept.get(start) == answer }
+    if start >= (head.size + removed.size) * sentence.size {
+      expect kept.get(start + text.size - draft.text.size) == answer
     }
   }
 }

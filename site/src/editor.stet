@@ -36,9 +36,9 @@ pub live is_finished = checks.is_finished(@words, @to_check)
 pub live question =
   [@picked, @waiting.first()].filter_map(start => question_at(@words, try start)).first()
 
-pub fn write(typed: Str) {
+pub fn write(typed: Str, caret: Int) {
   @picked = none
-  @saved.change(it => it = it.edited(typed))
+  @saved.change(it => it = it.edited(typed, caret))
 }
 
 pub fn pick(word: Converted) { @picked = asked_at(word) }

@@ -52,7 +52,7 @@ pub view DraftSheet() {
         aria-label="Draft"
         placeholder="Escribí, escribe o escriba acá…"
         value={editor.text}
-        on.input={editor.write(value)}
+        on.input={editor.write(value, event.selection?.1 else value.size)}
       ></textarea>
     </div>
     <MixReport/>

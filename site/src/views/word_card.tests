@@ -385,3 +385,17 @@ test "an answer lasts when a longer paragraph is pasted over, and when that's un
   tab.press("ctrl+z")
   expect letter(tab) == answered.replace("^", earlier)
 }
+
+test "an answer stays with its own sentence when an identical one comes or goes before it" {
+  tab = open_pasted("Sí. Puede venir.", tu_client)
+  tab.click("Puedes: poder, present")
+  tab.press_in("Draft", "ctrl+home")
+  tab.paste("Draft", "Sí. Puede venir. ")
+  expect letter(tab) == "Sí. Puede venir. Sí. Puedes venir."
+  tab.click("Puede: leave as typed")
+  tab.press_in("Draft", "ctrl+home")
+  for _ in "Sí. Puede venir. ".chars { tab.press("shift+arrowright") }
+
+  tab.press("backspace")
+  expect letter(tab) == "Sí. Puedes venir."
+}
