@@ -48,7 +48,8 @@ pub fn words_to_check(
   checks
 }
 
-// One that's uncertain but suits the client, as "le" does, counts until it's left as typed.
+// An uncertain pronoun that suits the client, as "le" does, counts unless it's left as typed. The
+// client's own lo or la counts even where it has no mark, as in "haberla mantenido".
 fn is_reader(pronoun: Converted, gender: Gender) -> Bool {
   mention =
     pronoun.piece.mention else return lookup_key(pronoun.text()).ends_with(gender.put_on("lo"))

@@ -35,11 +35,11 @@ fn earlier_pronoun(lexicon: Lexicon, verb: Context, may_have_object: Bool) -> In
   loop {
     at = try at.previous_in_sentence()
     word = at.word()
-    is_article = direct_pronouns.has(word) and lexicon.forms_of(at.next().word()).is_empty()
-    if (object_pronouns.has(word) and not is_article) or has_pronoun_attached(lexicon, word) {
-      return at.start()
-    }
 
+    // The "la" of "toda la semana" is an article.
+    is_pronoun = object_pronouns.has(word)
+      and not (direct_pronouns.has(word) and lexicon.forms_of(at.next().word()).is_empty())
+    if is_pronoun or has_pronoun_attached(lexicon, word) { return at.start() }
     if may_have_object and not (is_link(word) or is_from_auxiliary(lexicon, word)) { return none }
   }
 }

@@ -57,7 +57,7 @@ pub fn tokens(message: Str, spans: [Span]) -> List<Token> {
       found.push(Token { start: span.start - 1, word: "", starts_sentence: true })
     }
 
-    // So does a sentence, after "etc." or an ellipsis.
+    // A sentence too goes on in lower case, as after "etc." or an ellipsis.
     if line_breaks > 0 { may_have_stopped = true }
     starts_anew = span.kind != :gap and not goes_on and not token.may_be_surname
     token.follows_full_stop = line_breaks > 1 or (may_have_stopped and starts_anew)

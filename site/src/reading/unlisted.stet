@@ -48,18 +48,17 @@ pub fn guess_infinitive(typed: Str) -> Text {
 fn ends_in_te(word: Str) -> Bool {
   (host, some(second)) = word.cut_last_text("te") else return false
   (second.is_empty() or direct_pronouns.has(second))
-    and ends_like_infinitive(accents.unaccented(host))
+    and ends_like_infinitive_or_gerund(accents.unaccented(host))
 }
 
 // The infinitive or gerund that a word such as "lograrlo" seems to be, without its accents.
 pub fn before_lo_or_la(word: Str) -> Text? {
   if only_seems_to_have_lo_or_la(word) { return none }
   host = accents.unaccented(word.strip_suffix("lo") else try word.strip_suffix("la"))
-  if ends_like_infinitive(host) { host } else { none }
+  if ends_like_infinitive_or_gerund(host) { host } else { none }
 }
 
-// Or like a gerund.
-fn ends_like_infinitive(bare: Str) -> Bool {
+fn ends_like_infinitive_or_gerund(bare: Str) -> Bool {
   ["ar", "er", "ir", "ando", "endo"].any(ending => bare.ends_with(ending))
 }
 
