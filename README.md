@@ -94,12 +94,25 @@ Each of these can put a wrong word in front of a client, under a tick.
 
 - **Only an article straight after the verb shows that "te" needs "le".** So for a woman, "te llama mucho
   la atención" becomes "la llama mucho la atención", and "te mantengo tu precio" goes wrong too.
+- **"Te" can become "le" where an Argentine would write lo or la,** as in "te paso a buscar".
 - **Only the pronoun follows a client's gender.** "Estimado" stays as typed with no warning, and so do
   the "informado" of "la mantengo bien informado" and a lo or la with any verb but the ten, as in "lo veo".
-- **A man's "la" that stands alone is missed if an aside parts it from its verb,** as in "la vamos, sin
-  falta, a llamar", and "cuando llegue la espera Ana" has only the faint line. Either pronoun is missed
-  if its verb is misspelled, or is on a later line that starts with a capital.
-- **An unlisted verb has no mark unless its ending gives it away.** So "deployalo" has none.
+- **The other gender's pronoun is missed** if its verb is misspelled, ends a pair such as "escribir/llamar",
+  is on a later line that starts with a capital, or is far off with a pronoun of its own. A man's "la"
+  that stands alone is also missed in "la vamos, sin falta, a llamar", and has only the faint line in
+  "cuando llegue la espera Ana".
+- **A verb that's spelled like a noun or another word may have only the faint line,** as in "si las pruebas",
+  "se las mandas", "cuando llegue firmas", "tu dinos" and "dale clic".
+- **A formal letter may stay formal for tú or vos.** The verb has only the faint line in "usted siempre es" and
+  "espero que haya recibido", and so has "el suyo". "Lo agrego" and "usted figura" keep their "lo" and
+  their verb with no mark. So does "lo acabo de llamar", even if it was answered for a woman.
+- **A "tú" with no accent still becomes "su"** before any other adverb ("tu solo dime"), or a command that
+  can be a noun ("tu espera").
+- **A surname converts unasked** at the start of a sentence, or after an initial or another title ("Sres. Vives").
+- **"Vos" is "tú" if its preposition isn't straight before it,** so "con Ana y vos" becomes "con Ana y tú".
+- **A needless accent hides a word,** as in "a tí" and "me dás".
+- **An unlisted verb has no mark unless its ending gives it away.** So "deployalo" and "generá" have none,
+  and nor has one in capitals.
 - **Verbs such as "jugar" fit no model,** and a wrong model gives wrong forms. Those in -ír, such as
   "reír", can't be added.
 - **A noun that the rules for added verbs miss converts unasked,** as "bebé" does once beber is added,
@@ -108,11 +121,17 @@ Each of these can put a wrong word in front of a client, under a tick.
 - **Other code needs backticks, and other quotation needs its marks or `>`.** The page converts the
   arguments in `f(x, tu)`, a pasted message with no `>`, dialogue after a dash, and single quotes that
   span paragraphs.
-- **A stray `"` leaves the rest of its paragraph as typed.** There, as in any guess, a word that would
-  only have been asked about isn't named, unless it's the other gender's lo or la, and nor is an
-  unlisted verb.
+- **Some prose is taken for code, with no warning.** That's a link's one-word label ("[Registrate](…)"),
+  "avisame(si podés)", an indented list whose bullets are "–" or the like, or are followed by a tab, and an
+  indented paragraph that holds `>` or `[`, or has a line that starts in lower case or with an emoji.
+- **A stray `"` leaves the rest of its paragraph as typed,** or everything up to a later `24"`. In any guess,
+  as in "Hola.Te veo", a word that would only have been asked about isn't named, unless it's the other
+  gender's lo or la. Nor is an unlisted verb, or "informado".
 - **An answer outlasts an edit to another sentence,** even if "Hablé con Ana" is put before "Puede
-  venir".
+  venir". A deleted sentence's answer may pass to an identical one.
+- **An answer goes, with no notice, at any change to its own sentence,** and an undo doesn't bring it
+  back. So a word that you overruled converts again. Typing straight before the sentence's first word
+  is such a change, unless you press Enter first.
 - **English words aren't detected,** so "uses" converts.
 - **No native speaker has read the references.** A noun that's missing from both converts unasked,
   unless it follows a number or a word such as "el".
@@ -126,11 +145,12 @@ that return. No rule is checked at run time. Three gaps apply to them all:
 
 - **The proofs start from what the page has found.** Finding quotations and code, looking words up and
   working out what they may mean are only tested. So are the word lists, and all conjugation.
-- **Which uncertain words get a question is only tested.** The others get a faint line and stay as typed,
-  and they don't hold back the tick. So a letter with a tick can still have a word in the wrong form.
+- **Which uncertain words get a question is mostly only tested.** The others get a faint line and stay as
+  typed, and they don't hold back the tick. So a letter with a tick can still have a word in the wrong form.
 - **What the page draws, saves and copies is only tested,** including the ticks and Copy's warning.
 
-[REVIEWS.md](REVIEWS.md) has drafts that go wrong in the first two ways.
+[Limits](#limits) has drafts that go wrong in the first two ways. [REVIEWS.md](REVIEWS.md) has the reviews as
+they were written, with some bugs that have since been fixed.
 
 | Rule | Proved | Only tested |
 |-|-|-|
@@ -138,11 +158,11 @@ that return. No rule is checked at run time. Three gaps apply to them all:
 | Quotations, code and verbs outside the list stay exactly as typed. | Reading a message always ends, and loses or adds nothing. Only a pronoun or a form of a listed verb can change. Nothing that was taken for a quotation or code changes, nor any word on a line whose first character is `>`. | Finding all other quotations and code. Most kinds are tried in generated messages, but addresses and identifiers have only examples. |
 | Accents are worked out again whenever a pronoun attaches. | Attaching a pronoun changes no letter but for accents. The word gets just the accent that keeps the verb's stress, by school rules that are written apart from the code, in `orthography.stet`. | That those rules are Spanish's, and that the right verb and pronoun are joined. The rules treat h as any other consonant, which matters to no built-in verb. |
 | What's known gets converted, and the rest waits. | A certain word with one meaning takes the client's form. An answer that fits its word is obeyed, with a lo or la put in the client's gender. An uncertain word stays as typed until it's answered. A word that may be wrong for the client waits, unless it lacks only an accent or the client's gender settles it. | That no word is doubted without cause. A word that waits may have only the faint line. |
-| A word that converts unasked in one sentence is never left wrong, with only a faint line, in another. | If a word changes unasked in any message, then wherever it waits for the same client, in any capitals, it has a question. By the row above, it waits if it may be wrong. | That the word is found, with the right meanings, in its other place. |
+| A word that converts unasked in one sentence is never left wrong, with only a faint line, in another. | If a word changes unasked in any message, then wherever it waits for the same client, in any capitals, it has a question. The row above says when a word waits. | That the word is found, with the right meanings, in its other place. |
 | Strays are marked just when a message is mixed. | There are strays just when none of vos, tú and usted suits every certain word. The main one leaves the fewest strays, and a tie goes to the client's. An uncertain word is never a stray until it's answered. | That a converted message has no strays. |
 | An answer is about one word. | A click answers only for its own word and those that go with it, as "se" does in "se preocupe". An answer outlasts an edit only if its whole sentence is unchanged, up to the nearest `.`, `!`, `?` or line break on each side. It may pass to an identical sentence. | Which words go together. |
 | An edit never loses an answer in a sentence that lies wholly before or after it. | However much an edit replaces, an answer stays on its word if a `.`, `!`, `?` or line break that the edit left alone comes between them, and the caret is where the edit ended. That includes "leave as typed". | That it also lasts if the edit supplies that mark, or leaves the caret elsewhere, as an undo may. Identical sentences can then be mixed up. Also that the page passes on the caret. |
-| The letter has a tick only when no question waits and there's no word to check by hand. | Each word that was marked as an unlisted verb is one to check by hand. | Spotting unlisted verbs, and naming the words inside what's only guessed to be code or a quotation. |
+| The letter has a tick only when no question waits and there's no word to check by hand. | Each word that was marked as an unlisted verb is one to check by hand. | Spotting unlisted verbs, and naming "informado" and the words inside what's only guessed to be code or a quotation. |
 | A letter to a woman has no tick while it calls her "lo" with the ten verbs. | Each "lo" that the page found holds back the tick, until it's changed or you choose to leave it. A gender settles a "te" only for a man or a woman, and only in that gender. | Finding each "lo", which is tried in generated sentences. **Some are missed,** as [Limits](#limits) says, so the rule doesn't always hold. Also all of this for a man's "la", which form has which gender, which "te" a gender settles, and which choices are offered. |
 | Going back to a client or a gender gives the same letter. | If you change the chosen client, choose another and undo both, the list of clients is as it was. | That the letter and its answers are as they were, and that a gender counts only for usted. |
 | Only a proper verb is added, and no other is altered. | A verb is added just if it has 4 to 30 Spanish letters, ends in -ar, -er or -ir, isn't known, has a model that fits, and isn't a 301st. A model that fits ends as the verb does. Adding, changing or removing one verb leaves the others as they were, and pasting alters none that's there. | Which letters are Spanish, which verbs are built in, and the rest of what makes a model fit. Also dropping capitals, spaces and -se, and reading and writing the shared lines. |
@@ -211,8 +231,9 @@ slip in a list, but not a word that's missing from both.
 The whole draft is read again at each key. That took about 30 ms for 3,000 characters, and up to
 200 ms for 17,000. A run of 14,000 characters with no space in it takes about a second, and the time
 grows with the square of its length. So it does with hundreds of unclosed quotations: 400 take 250 ms.
-With a gender or 300 added verbs a key takes no longer, and adding or removing a verb takes about a
-tenth of a second.
+With a gender or 300 added verbs a key takes no longer, but for one very long sentence with many a "lo":
+for a woman, 64,000 characters with 1,000 of them take 350 ms, and that too grows with the square.
+Adding or removing a verb takes about a tenth of a second.
 
 ## The code
 
