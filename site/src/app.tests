@@ -1,5 +1,7 @@
 import test_tabs { BrowserTab, css, open_tab }
-import ./helpers { letter, open_with, set_gender, ticks, tu_client, usted_client, vos_client }
+import ./helpers {
+  letter, open_pasted, open_with, set_gender, ticks, tu_client, usted_client, vos_client,
+}
 
 with test_tabs
 
@@ -236,6 +238,24 @@ test "every reason is given at once, beside a question, and each word is counted
   expect tab.is_visible(
     "Copied, with 1 uncertain word still as typed and 6 words to check by hand."
   )
+}
+
+test "the words to check by hand are named by reason, in order, and go by the client's gender" {
+  tab = open_pasted(
+    "Te mantendremos informado. Esperamos lograrlo contactar. Avisame/escribime.",
+    usted_client,
+  )
+  run_together = "Run together with another word, so check by hand: Avisame, escribime"
+  set_gender(tab, "a woman")
+  expect tab.texts(css(".done")) == ["1 word converted, and 4 words to check by hand."]
+  expect tab.texts(css(".note")) == [
+    "Not in this client's gender, so check by hand: informado",
+    "Not on the verb list, so check by hand: lograrlo",
+    run_together,
+  ]
+  expect tab.texts(css(".offers button")) == ["Add “lograr”"]
+  set_gender(tab, "a man")
+  expect tab.texts(css(".note")) == [run_together]
 }
 
 test "a letter to a woman has no tick while a guess hides a lo" {

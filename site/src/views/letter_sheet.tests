@@ -29,6 +29,16 @@ test "what's left alone is marked by why" {
   expect tab.texts(css(".question")) == ["pagas"]
 }
 
+test "a moot, set aside or left word has the faint line, unless it's both moot and set aside" {
+  tab = open_pasted("Si puede, mirá las pruebas. Es tu turno.", usted_client)
+  tab.click("su")
+  tab.click("tu: leave as typed")
+  expect letter(tab) == "Si puede, mire las pruebas. Es tu turno." and ticks(tab).1
+  expect tab.texts(css(".faint")) == ["puede", "pruebas", "tu"]
+  expect tab.texts(css(".unmarked")) == ["Es"]
+  expect tab.texts(css(".note")) == ["Probably not about your reader, so left as typed: pruebas"]
+}
+
 test "Copy takes the converted message with its spacing, and warns of open questions" {
   tab = open_with("Hola:\n\n  Avisame  ya.\n", usted_client)
   tab.click("Copy")

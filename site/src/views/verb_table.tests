@@ -16,6 +16,17 @@ test "a verb can be found, and shown in any tense or with pronouns attached" {
   expect tab.texts(css("td.spanish")) == ["poder", "—", "—", "—"]
 }
 
+test "a command is shown bare, or with one pronoun or two" {
+  tab = open_tab("/")
+  tab.type("Find a verb", "say")
+  tab.type("Attach", "nothing")
+  expect tab.texts(css("td.spanish")) == ["decir", "decí", "di", "diga"]
+  tab.type("Attach", "nos")
+  expect tab.texts(css("td.spanish")) == ["decir", "decinos", "dinos", "díganos"]
+  tab.type("Attach", "me + lo")
+  expect tab.texts(css("td.spanish")) == ["decir", "decímelo", "dímelo", "dígamelo"]
+}
+
 test "added verbs come first with their models, and only they can be changed" {
   tab = open_with("Forzá y tocá.", usted_client)
   add_verb(tab, "tocar")

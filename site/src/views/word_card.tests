@@ -102,6 +102,21 @@ test "the card says why it asks, and when the answer makes no difference" {
     == ["It might be about someone else. For this client it's spelled the same either way."]
 }
 
+test "the card has its own words for the writer, a noun, a missing accent and an unclear te" {
+  tab = open_pasted("Escribí hoy. Si pagas, venis y te llamo.", usted_client)
+  expect tab.texts(css(".count")) == ["4 to answer"]
+  advice = "Convert it only if it's about your reader."
+  for (word, why) in [
+    ("Escribí", "It might be about you, the writer. {advice}"),
+    ("pagas", "It might be a noun, or some other word. {advice}"),
+    ("venis", "It might be a verb that's missing its accent. {advice}"),
+    ("te", "It's about your reader, but may mean more than one thing. Which is it?"),
+  ] {
+    tab.click(word)
+    expect tab.texts(css(".why")) == [why]
+  }
+}
+
 test "an answer moves with its word, and is forgotten when the subject changes" {
   tab = open_with("Puede venir.", tu_client)
   tab.click("Puedes: poder, present")
@@ -312,6 +327,13 @@ test "a surname after a title is asked about" {
   expect letter(tab) == "Hable con el Dr. Vives y la Sra. Ponte." and ticks(tab).1
 }
 
+test "a surname after a title isn't taken for an unlisted verb" {
+  tab = open_pasted("Saludá a la Sra. Olarte y al Dr. Vives. Felicitarte es poco.", usted_client)
+  expect letter(tab) == "Salude a la Sra. Olarte y al Dr. Vives. Felicitarte es poco."
+  expect tab.texts(css(".question")) == ["Vives"]
+  expect tab.texts(css(".note")) == ["Not on the verb list, so check by hand: Felicitarte"]
+}
+
 test "a tu before siempre or a command is asked about, and one before a noun isn't" {
   tab = open_pasted("Tu siempre dices eso. Tu dime cuándo.", usted_client)
   expect tab.texts(css(".question")) == ["Tu", "Tu"]
@@ -320,6 +342,13 @@ test "a tu before siempre or a command is asked about, and one before a noun isn
   expect letter(tab) == "Usted siempre dice eso. Usted dígame cuándo." and ticks(tab).1
   tab.type("Draft", "Tu cuenta está lista. Desde tu panel podés entrar.")
   expect letter(tab) == "Su cuenta está lista. Desde su panel puede entrar." and ticks(tab).1
+}
+
+test "a tu before a command is asked about, unless that's also a noun" {
+  tab = open_pasted("Tu tomate y tu vela llegaron. Tu hace lo mismo. Tu mandame eso.", usted_client)
+  expect letter(tab) == "Su tomate y su vela llegaron. Tu hace lo mismo. Tu mándeme eso."
+  expect tab.texts(css(".question")) == ["Tu", "Tu"]
+  expect tab.texts(css(".faint")) == ["tomate", "vela", "hace"]
 }
 
 test "a woman's lo is asked about on an earlier verb, or across an aside" {
@@ -339,6 +368,19 @@ test "a woman's lo is asked about on an earlier verb, or across an aside" {
     == "Disculpe por no haberla llamado. Esperamos poderla ayudar. La vamos, sin falta, a llamar. La re esperamos."
   tab.type("Draft", "Lo revisamos y la llamamos.")
   expect ticks(tab).1
+}
+
+test "a title's period doesn't stop the search for a lo's verb, but an answer looks no further" {
+  tab = open_pasted("Lo paso a ver, Sra. Paz, para saludar.", usted_client)
+  set_gender(tab, "a woman")
+  expect tab.texts(css(".question")) == ["Lo"]
+  tab.click("La: direct object, to a woman")
+  tab.press_in("Draft", "ctrl+end")
+  tab.press("arrowleft")
+  tab.paste("Draft", " hoy")
+  expect letter(tab) == "La paso a ver, Sra. Paz, para saludar hoy." and ticks(tab).1
+  tab.type("Draft", "Lo paso a ver. Voy a saludar.")
+  expect tab.count(css(".question")) == 0
 }
 
 test "so is a man's la on an earlier verb, but not one that stands alone" {
