@@ -1,13 +1,12 @@
 // The words that the page can't convert or ask about, so that the writer has to check them by hand.
-import ./conversion { Converted, convert, converts_unasked }
+import ./conversion { Converted, convert, verdict }
 import ./draft { Answers }
 import ./grammar/address { Address }
 import ./grammar/gender { Gender, ends_like_lo }
 import ./grammar/lexicon { Lexicon }
-import ./questions { is_pressing }
 import ./reading/context { lookup_key, tokens }
 import ./reading/guess { Grounds }
-import ./reading/pieces { may_call_her_lo, read_guesses }
+import ./reading/pieces { Piece, may_call_her_lo, read_guesses }
 import ./reading/spans { scan }
 
 pub type Reason = unlisted_verb | other_gender | in_guess(Grounds)
@@ -39,13 +38,21 @@ pub fn words_to_check(
   }
 
   for piece in read_guesses(lexicon, words.map(word => word.piece.span), gender) {
-    has_other_gender = piece.mention is some(it) and it.has_other_gender() and not it.is_unlikely
-    if piece.span.guess is some(guess) and (converts_unasked(piece, target) or has_other_gender) {
+    if piece.span.guess is some(guess) and is_wrong_in_prose(piece, target) {
       checks.push(Check { word: piece.span.text, reason: :in_guess(guess.grounds) })
     }
   }
 
   checks
+}
+
+// Whether the word would have been converted unasked, or asked about for having the other gender.
+fn is_wrong_in_prose(piece: Piece, target: Address) -> Bool {
+  match verdict(piece, target, none) {
+    :settled(text) => text != piece.span.text
+    :asked => piece.mention is some(mention) and mention.has_other_gender()
+    else => false
+  }
 }
 
 // An uncertain pronoun that suits the client, as "le" does, counts unless it's left as typed. The
@@ -55,15 +62,14 @@ fn is_reader(pronoun: Converted, gender: Gender) -> Bool {
     pronoun.piece.mention else return lookup_key(pronoun.text()).ends_with(gender.put_on("lo"))
 
   match pronoun.verdict {
-    :settled(_) => true
-    :moot => not mention.is_unlikely
+    :settled(_) | :moot => true
     else => mention.doubt is none
   }
 }
 
 // Whether the letter gets its tick.
 pub fn is_finished(words: [Converted], checks: [Check]) -> Bool {
-  checks.is_empty() and not words.any(is_pressing)
+  checks.is_empty() and not words.any(word => word.verdict is :asked)
 }
 
 // A letter to a woman has no tick while it may call her "lo", unless the writer left that word.

@@ -9,15 +9,20 @@ import ./reading/doubts { needs_an_answer }
 import ./reading/pieces { Mention, Piece, heeds_gender, is_cautious, is_listed, read }
 import ./reading/spans { Span, is_on_quoted_line }
 
+// What becomes of a word for one client. The letter's marks, questions and tick all go by this.
 pub type Verdict =
   // It doesn't address the reader.
   | plain
   // It addresses the reader, and this is how the client expects it.
   | settled(Text)
-  // It's uncertain, and needs an answer.
-  | waiting
+  // It's uncertain, and has a question, which holds back the tick.
+  | asked
+  // It's uncertain, but probably not about the reader, so it has no question.
+  | set_aside
   // It's uncertain, but would be spelled the same whatever the answer, a missing accent aside.
   | moot
+  // It's both moot and set aside, so there's no reason to point it out.
+  | ignored
   // The writer said to leave it.
   | left
 
@@ -85,11 +90,7 @@ pub fn whole_text(converted: [Converted]) -> Text {
   text
 }
 
-pub fn converts_unasked(piece: Piece, target: Address) -> Bool {
-  verdict(piece, target, none) is :settled(text) and text != piece.span.text
-}
-
-fn verdict(piece: Piece, target: Address, answer: Answer?) -> Verdict {
+pub fn verdict(piece: Piece, target: Address, answer: Answer?) -> Verdict {
   mention = piece.mention else return :plain
   if answer is some(:leave) { return :left }
   if chosen_forms(mention, answer) is some(forms) {
@@ -103,7 +104,12 @@ fn verdict(piece: Piece, target: Address, answer: Answer?) -> Verdict {
   }
 
   is_moot = mention.meanings.all(meaning => meaning.is_spelled(target, piece.span.text))
-  if is_moot and not mention.has_other_gender() { :moot } else { :waiting }
+  match (is_moot and not mention.has_other_gender(), mention.is_set_aside) {
+    (false, false) => :asked
+    (false, true) => :set_aside
+    (true, false) => :moot
+    (true, true) => :ignored
+  }
 }
 
 // An answer lapses if the words around it change so that it's no longer possible.
@@ -160,7 +166,10 @@ pub proof fn converts_what_is_known(
     lacks_only_accent =
       meaning.lacks_accent and lookup_key(word.text()) == unaccented(lookup_key(wanted))
     if answer is none and word.text() != wanted {
-      word.verdict == :waiting or lacks_only_accent or is_presumed
+      word.verdict is :asked | :set_aside or lacks_only_accent or is_presumed
     }
   }
+
+  // Such a word goes without a question only on a hunch.
+  claim if word.verdict is :set_aside { mention.is_set_aside }
 }

@@ -6,14 +6,13 @@ import ./grammar/conjugation { Person, Tense, Verb }
 import ./grammar/helpers { known_words, lookalike_sentences, reference_lookalikes, reference_verbs }
 import ./grammar/models { Model }
 import ./grammar/verb_list { verbs }
-import ./helpers as page { lexicon_with, marked, ten_verbs }
-import ./questions { is_pressing }
+import ./helpers as page { lexicon_with, marked, ten_verbs, waits }
 import ./verb_lines
 
 // A word that waits for an answer is put in brackets.
 fn shown(lexicon: Lexicon, message: Str, target: Address, answers: Answers = Map()) -> Text {
   convert(lexicon, message, target, answers)
-    .map(word => if word.verdict == :waiting { "[{word.text()}]" } else { Text(word.text()) })
+    .map(word => if waits(word) { "[{word.text()}]" } else { Text(word.text()) })
     .join("")
 }
 
@@ -226,9 +225,9 @@ test "no form for vos or tú passes unmarked or converts unasked with its accent
     word = convert(known_words, typed, target, Map())[0]
     suits_client = hastily(word.text()) == hastily(forms.said_to(target))
     if spelled_right.has(typed) {
-      expect (typed, suits_client or word.verdict == :waiting) == (typed, true)
+      expect (typed, suits_client or waits(word)) == (typed, true)
     } else {
-      is_asked = is_pressing(word) or (reference_lookalikes.has(typed) and word.verdict == :waiting)
+      is_asked = word.verdict is :asked or (reference_lookalikes.has(typed) and waits(word))
       expect (word.text(), suits_client or is_asked) == (typed, true)
     }
   }
@@ -543,7 +542,7 @@ fn expect_same_or_waiting(word: Str, rival: Verb) {
     after = convert(lexicon, message, target, Map(), gender: gender)
     for index, before in convert(with_earlier_verbs, message, target, Map(), gender: gender) {
       expect_answers_fit(before.piece, after[index].piece)
-      if not before.is_changed() or after[index].verdict == :waiting { continue }
+      if not before.is_changed() or waits(after[index]) { continue }
       expect (rival.infinitive, index, after[index].text())
         == (rival.infinitive, index, before.text())
     }

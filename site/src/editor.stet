@@ -27,14 +27,15 @@ pub live prevailing = main_address(@usages, @target)
 pub live strays =
   @words.filter(word => usage(word.piece, @answers)?.strays_from(@prevailing) else false)
 
-pub live waiting = open_questions(@words)
+// The starts of the words that have a question.
+pub live to_answer = open_questions(@words)
 pub live to_check = checks.words_to_check(verb_book.known_words, @words, @target, gender: @gender)
 pub live is_finished = checks.is_finished(@words, @to_check)
 
-// The word that was clicked, or else the first that waits. A change to the verbs can leave the one
+// The word that was clicked, or else the first to answer. A change to the verbs can leave the one
 // that was clicked with nothing to ask.
 pub live question =
-  [@picked, @waiting.first()].filter_map(start => question_at(@words, try start)).first()
+  [@picked, @to_answer.first()].filter_map(start => question_at(@words, try start)).first()
 
 pub fn write(typed: Str, caret: Int) {
   @picked = none

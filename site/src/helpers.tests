@@ -1,10 +1,9 @@
 import test_tabs { BrowserTab, css, open_tab }
 import ./added_verbs { AddedVerbs }
-import ./conversion { convert }
+import ./conversion { Converted, convert }
 import ./grammar/address { Address }
 import ./grammar/gender { Gender }
 import ./grammar/lexicon { Lexicon }
-import ./questions { is_pressing }
 import ./verb_lines
 
 pub const vos_client = "La cooperativa, vos"
@@ -70,8 +69,8 @@ pub fn lexicon_with(lines: Str) -> Lexicon {
   Lexicon(added.conjugated())
 }
 
-// The letter, with brackets round each word that's asked about and parentheses round each that
-// waits with only a faint line.
+// The letter, with brackets round each word that's asked about and parentheses round each that's
+// set aside.
 pub fn marked(
   lexicon: Lexicon,
   message: Str,
@@ -79,14 +78,13 @@ pub fn marked(
   gender: Gender = :not_said,
 ) -> Text {
   convert(lexicon, message, target, Map(), gender: gender)
-    .map(word => {
-      if is_pressing(word) {
-        "[{word.text()}]"
-      } else if word.verdict == :waiting {
-        "({word.text()})"
-      } else {
-        Text(word.text())
-      }
+    .map(word => match word.verdict {
+      :asked => "[{word.text()}]"
+      :set_aside => "({word.text()})"
+      else => Text(word.text())
     })
     .join("")
 }
+
+// Whether the word may be wrong for the client, and stays as typed until it's answered.
+pub fn waits(word: Converted) -> Bool { word.verdict is :asked | :set_aside }

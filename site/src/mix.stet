@@ -7,7 +7,7 @@ import ./reading/pieces { Piece }
 // The addresses that a word is right for as it was typed. "Te" is right for both vos and tú.
 pub data Usage { addresses: List<Address>, is_certain: Bool }
 
-// Returns none for a word that doesn't address the reader, or is unlikely to.
+// Returns none for a word that doesn't address the reader, or is set aside.
 pub fn usage(piece: Piece, answers: Answers) -> Usage? {
   // A word is never held against a message on a guess.
   claim if result is some(used) and used.is_certain {
@@ -18,7 +18,7 @@ pub fn usage(piece: Piece, answers: Answers) -> Usage? {
   // An unanswered word that's beyond doubt suits just the addresses that could have typed it.
   claim if piece.mention is some(found)
       and found.doubt is none
-      and not found.is_unlikely
+      and not found.is_set_aside
       and not answers.has(piece.span.start) {
     result is some(used) and used.is_certain and every address: Address {
       used.addresses.has(address)
@@ -29,7 +29,7 @@ pub fn usage(piece: Piece, answers: Answers) -> Usage? {
   mention = try piece.mention
   answer = answers.get(piece.span.start)
   chosen = chosen_forms(mention, answer)
-  if answer is some(:leave) or (mention.is_unlikely and chosen is none) { return none }
+  if answer is some(:leave) or (mention.is_set_aside and chosen is none) { return none }
 
   possible = if chosen is some(forms) {
     mention.meanings_chosen_by(forms)

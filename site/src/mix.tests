@@ -2,6 +2,7 @@ import ./conversion { convert, whole_text }
 import ./grammar/address { Forms }
 import ./grammar/helpers { known_words }
 import ./grammar/lexicon { Lexicon }
+import ./helpers as page { waits }
 import ./reading/pieces { read }
 
 // The main address, and then the strays.
@@ -51,7 +52,7 @@ test "once its questions are answered, a converted message has no strays" (
   message = picks.map(pick => phrases[Int(pick) % phrases.size]).join(", ")
   var answers: Answers = Map()
   for word in convert(known_words, message, target, Map()) {
-    if word.verdict == :waiting and word.piece.mention is some(mention) {
+    if waits(word) and word.piece.mention is some(mention) {
       answers[word.piece.span.start] = :reader(mention.meanings[0].forms)
     }
   }

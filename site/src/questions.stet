@@ -1,4 +1,4 @@
-// Turns the words that wait into questions. One question may cover several, as in "se preocupe".
+// The questions about uncertain words. One may cover several words, as in "se preocupe".
 import ./conversion { Converted, chosen_forms, convert }
 import ./draft { Answer, Answers }
 import ./grammar/address { Address, Forms }
@@ -12,12 +12,7 @@ const context_size = 8
 // The start of the word that carries this one's question.
 pub fn asked_at(word: Converted) -> Int { word.piece.mention?.leader else word.piece.span.start }
 
-// A word that's unlikely to be about the reader waits too, but isn't brought up.
-pub fn is_pressing(word: Converted) -> Bool {
-  word.verdict == :waiting and word.piece.mention is some(mention) and not mention.is_unlikely
-}
-
-// A word that converts unasked in one message never waits without a question in another.
+// A word that converts unasked in one message is never set aside in another.
 pub proof fn never_sets_aside_what_converts_elsewhere(
   lexicon: Lexicon,
   one: Str,
@@ -29,17 +24,17 @@ pub proof fn never_sets_aside_what_converts_elsewhere(
   claim every here in convert(lexicon, one, target, Map(), gender: gender) {
     every there in convert(lexicon, another, target, answers, gender: gender) {
       is_same_word = lookup_key(here.piece.span.text) == lookup_key(there.piece.span.text)
-      if is_same_word and here.is_changed() and there.verdict == :waiting { is_pressing(there) }
+      if is_same_word and here.is_changed() { there.verdict is not :set_aside }
     }
   }
 }
 
 pub fn open_questions(words: [Converted]) -> List<Int> {
-  claim every word in words { not is_pressing(word) or result.has(asked_at(word)) }
+  claim every word in words { word.verdict is not :asked or result.has(asked_at(word)) }
 
   var starts = List<Int>()
   for word in words {
-    if is_pressing(word) and not starts.has(asked_at(word)) { starts.push(asked_at(word)) }
+    if word.verdict is :asked and not starts.has(asked_at(word)) { starts.push(asked_at(word)) }
   }
 
   starts

@@ -11,7 +11,7 @@ test "however a sentence is laid out, its words are converted or asked about" {
         line = "{lead}{marker}{sentence}{ending}"
         message = "Hola:\n\n{line}\n{line}"
         words = convert(known_words, message, :usted, Map())
-        expect (message, words.count(word => word.is_changed() or is_pressing(word)))
+        expect (message, words.count(word => word.is_changed() or word.verdict is :asked))
           == (message, 2)
       }
     }

@@ -1,5 +1,5 @@
 // Guesses at which uncertain words aren't worth a question, such as "pruebas" in "las pruebas". A
-// hunch never converts anything. It only makes a word's mark fainter.
+// hunch never converts anything. It only sets the word aside.
 import ../grammar/lexicon { Lexicon, Pronouns, direct_pronouns, object_pronouns }
 import ../grammar/lookalikes { lookalikes, rarely_reader }
 import ./added_nouns { is_ordinary, is_shaped_like_noun }
@@ -8,8 +8,8 @@ import ./te
 import ./verbs { rules_out_command }
 import ./word_classes
 
-pub fn is_unlikely(lexicon: Lexicon, context: Context) -> Bool {
-  if leading_verb(lexicon, context) is some(verb) { return is_unlikely_verb(lexicon, verb) }
+pub fn sets_aside(lexicon: Lexicon, context: Context) -> Bool {
+  if leading_verb(lexicon, context) is some(verb) { return sets_aside_verb(lexicon, verb) }
 
   (word, next) = (context.word(), context.next())
   if word.ends_with("s") and rules_out_plural(context.previous()) { return false }
@@ -21,7 +21,7 @@ pub fn is_unlikely(lexicon: Lexicon, context: Context) -> Bool {
     _ if lexicon.forms_of(word).is_empty() => {
       is_ordinary(word) or rarely_reader.has(word) or looks_like_noun(lexicon, context)
     }
-    else => is_unlikely_verb(lexicon, context)
+    else => sets_aside_verb(lexicon, context)
   }
 }
 
@@ -53,7 +53,7 @@ pub fn leading_verb(lexicon: Lexicon, context: Context) -> Context? {
   if is_auxiliary { verb } else { none }
 }
 
-fn is_unlikely_verb(lexicon: Lexicon, context: Context) -> Bool {
+fn sets_aside_verb(lexicon: Lexicon, context: Context) -> Bool {
   word = context.word()
 
   // This comes first, for the sake of "para usted".
@@ -115,7 +115,7 @@ fn follows_verb(lexicon: Lexicon, context: Context) -> Bool {
 
 // As "la" is in "gracias por la ayuda". A man may be called "la" in "Ana la espera", so the noun
 // after it isn't enough.
-pub fn is_likely_article(lexicon: Lexicon, context: Context) -> Bool {
+pub fn sets_aside_as_article(lexicon: Lexicon, context: Context) -> Bool {
   (previous, next) = (context.previous().word(), context.next().word())
   is_object = word_classes.is_preposition(previous)
     or previous == "toda"

@@ -30,7 +30,7 @@ pub data Mention {
   presumed: Forms?,
   doubt: Doubt?,
   // It's in doubt wherever it stands, and the words around it suggest that it isn't the reader.
-  is_unlikely: Bool,
+  is_set_aside: Bool,
   // The start of the verb whose answer goes for this word too.
   leader: Int?,
 }
@@ -98,7 +98,7 @@ pub spec fn is_cautious(lexicon: Lexicon, piece: Piece) -> Bool {
       and is_listed(lexicon, word)
       and (mention.doubt is not none or not needs_an_answer(lexicon, word))
       and if doubt_in_spelling(lexicon, word) is none {
-        not mention.is_unlikely
+        not mention.is_set_aside
       } else {
         mention.doubt is not none
       }
@@ -115,7 +115,7 @@ spec fn suits_gender(lexicon: Lexicon, piece: Piece, words: [Token], gender: Gen
   may_be_her = gender == :woman and may_call_her_lo(lexicon, piece.span, words)
   mention = piece.mention else return not may_be_her
   is_asked = mention.doubt is not none
-    and not mention.is_unlikely
+    and not mention.is_set_aside
     and mention.earlier_meanings.is_empty()
     and mention.meanings is [only]
     and only.gender == :man
@@ -153,7 +153,7 @@ fn mention_in(lexicon: Lexicon, span: Span, words: [Token], gender: Gender) -> M
       gender,
       presumed: none,
       doubt: :third_person,
-      is_unlikely: word == "la" and hunches.is_likely_article(lexicon, context),
+      is_set_aside: word == "la" and hunches.sets_aside_as_article(lexicon, context),
       leader: none,
     }
   }
@@ -178,7 +178,7 @@ fn mention_in(lexicon: Lexicon, span: Span, words: [Token], gender: Gender) -> M
     } else {
       in_spelling
     },
-    is_unlikely: in_spelling is not none and hunches.is_unlikely(lexicon, context),
+    is_set_aside: in_spelling is not none and hunches.sets_aside(lexicon, context),
     leader: hunches.leading_verb(lexicon, context)?.start(),
   }
 }

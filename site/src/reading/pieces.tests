@@ -54,7 +54,7 @@ test "an accent that's typed after its vowel is understood" {
 // The uncertain words that are worth a question.
 fn questions(lexicon: Lexicon, message: Str) -> Text {
   read(lexicon, message)
-    .filter(piece => piece.mention is some(it) and it.doubt is not none and not it.is_unlikely)
+    .filter(piece => piece.mention is some(it) and it.doubt is not none and not it.is_set_aside)
     .map(piece => piece.span.text)
     .join(" ")
 }

@@ -5,7 +5,7 @@ import ../checks
 import ../client_book
 import ../conversion { Converted, whole_text }
 import ../editor
-import ../questions { asked_at, is_pressing }
+import ../questions { asked_at }
 import ../reading/unlisted { guess_infinitive }
 import ./verb_dialog { offer_to_add }
 import ./word_card { WordCard }
@@ -28,9 +28,9 @@ action copy_letter() {
 
 fn loose_ends() -> List<Text> {
   var found = List<Text>()
-  waiting = editor.waiting.size
-  if waiting > 0 {
-    found.push("{waiting.with_noun("uncertain word", "uncertain words")} still as typed")
+  unanswered = editor.to_answer.size
+  if unanswered > 0 {
+    found.push("{unanswered.with_noun("uncertain word", "uncertain words")} still as typed")
   }
 
   if not editor.to_check.is_empty() { found.push(checks.counted(editor.to_check)) }
@@ -107,8 +107,8 @@ fn offer_verb(word: Converted) { offer_to_add(guess_infinitive(word.text())) }
 fn mark(word: Converted) -> Literal {
   match word.verdict {
     :settled(_) => if word.is_changed() { "changed" } else { "kept" }
-    :waiting if is_pressing(word) => "question"
-    :moot if word.piece.mention?.is_unlikely else false => "unmarked"
-    else => "faint"
+    :asked => "question"
+    :set_aside | :moot | :left => "faint"
+    :ignored | :plain => "unmarked"
   }
 }

@@ -5,7 +5,7 @@ import ../conversion { chosen_forms }
 import ../draft { Answer }
 import ../editor
 import ../grammar/address { Address, Forms }
-import ../questions { Question, is_pressing }
+import ../questions { Question }
 import ../reading/doubts { Doubt }
 import ../reading/unlisted { guess_infinitive }
 import ./verb_dialog { offer_to_add }
@@ -73,8 +73,8 @@ view Asking(question: Question) {
     <p class="snippet" lang="es">
       {question.before} <b>{question.as_typed()}</b> {question.after}
     </p>
-    if editor.waiting.has(question.start()) {
-      <span class="count">"{editor.waiting.size} to answer"</span>
+    if editor.to_answer.has(question.start()) {
+      <span class="count">"{editor.to_answer.size} to answer"</span>
     } else {
       <button class="ghost icon small" aria-label="Close" on.click={editor.put_back()}>
         <Icon name={icons.x}/>
@@ -140,7 +140,7 @@ view ThreeForms(forms: Forms) {
 
 view Summary() {
   live changed = editor.words.count(word => word.is_changed())
-  live set_aside = editor.words.filter(word => word.verdict == :waiting and not is_pressing(word))
+  live set_aside = editor.words.filter(word => word.verdict is :set_aside)
   live left_to_do = if editor.to_check.is_empty() {
     "no questions left"
   } else {
