@@ -93,14 +93,12 @@ pub fn whole_text(converted: [Converted]) -> Text {
 pub fn verdict(piece: Piece, target: Address, answer: Answer?) -> Verdict {
   mention = piece.mention else return :plain
   if answer is some(:leave) { return :left }
-  if chosen_forms(mention, answer) is some(forms) {
-    return :settled(mention.for_client(forms).said_to(target))
-  }
+  if forms_in_use(mention, answer) is some(forms) { return :settled(forms.said_to(target)) }
 
+  // It needn't be known which meaning it has, if this client gets them all spelled alike.
   if mention.doubt is none and mention.meanings.first() is some(first) {
     spelling = first.forms.said_to(target)
     if is_always(mention, target, spelling) { return :settled(spelling) }
-    if mention.presumed is some(forms) { return :settled(forms.said_to(target)) }
   }
 
   is_moot = mention.meanings.all(meaning => meaning.is_spelled(target, piece.span.text))
@@ -110,6 +108,13 @@ pub fn verdict(piece: Piece, target: Address, answer: Answer?) -> Verdict {
     (true, false) => :moot
     (true, true) => :ignored
   }
+}
+
+// The forms that a word is converted by, if it's known which meaning it has.
+pub fn forms_in_use(mention: Mention, answer: Answer?) -> Forms? {
+  if chosen_forms(mention, answer) is some(forms) { return mention.for_client(forms) }
+  if answer is some(:leave) or mention.doubt is not none { return none }
+  if mention.meanings is [only] { only.forms } else { mention.presumed }
 }
 
 // An answer lapses if the words around it change so that it's no longer possible.

@@ -5,6 +5,7 @@ import ./grammar/address { Address, Forms }
 import ./grammar/gender { Gender }
 import ./grammar/lexicon { Lexicon }
 import ./reading/context { lookup_key }
+import ./reading/meaning { Meaning }
 import ./reading/pieces { Mention }
 
 const context_size = 8
@@ -100,6 +101,24 @@ pub fn Question.phrase_forms(self, forms: Forms) -> Forms {
   }
 
   whole
+}
+
+// How the client gets the whole phrase, if this meaning is chosen.
+pub fn Question.spelling(self, meaning: Meaning, target: Address) -> Text {
+  @phrase_forms(@mention.for_client(meaning.forms)).said_to(target)
+}
+
+pub type Advice = same_either_way | choose_a_meaning | only_if_reader
+
+// What to tell the writer while no meaning is in use. A word that's beyond question gets none.
+pub fn Question.advice(self, target: Address) -> Advice? {
+  if @mention.doubt is none and @mention.meanings.size == 1 { return none }
+
+  // This is stricter than a moot verdict. Each choice has to read just as the phrase was typed,
+  // so an answer that would only put an accent back still makes a difference.
+  is_same = @mention.meanings.all(meaning => @spelling(meaning, target) == @as_typed())
+  if is_same { return :same_either_way }
+  if @mention.doubt is none { :choose_a_meaning } else { :only_if_reader }
 }
 
 // What one answer says about each word that the question covers.

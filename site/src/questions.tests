@@ -1,4 +1,4 @@
-import ./conversion { convert, whole_text }
+import ./conversion { Verdict, convert, whole_text }
 import ./grammar/address { Address }
 import ./grammar/gender { Gender }
 import ./grammar/helpers { known_words }
@@ -101,4 +101,19 @@ test "a letter that's passed from client to client ends up with each one's gende
       expect text == for_her.replace("la ", "lo ").replace("rla", "rlo").replace("dola", "dolo")
     }
   }
+}
+
+fn verdict_and_advice(message: Str, target: Address) -> (Verdict, Advice?) {
+  words = convert(known_words, message, target, Map())
+  question = question_at(words, 0) else panic("the first word can't be clicked")
+  (question.word.verdict, question.advice(target))
+}
+
+test "the advice goes by how each choice reads, so it may differ from the verdict" {
+  expect verdict_and_advice("puede", :usted) is (:moot, some(:same_either_way))
+  expect verdict_and_advice("podes", :vos) is (:moot, some(:only_if_reader))
+  expect verdict_and_advice("puede", :vos) is (:asked, some(:only_if_reader))
+  expect verdict_and_advice("te llamo", :usted) is (:asked, some(:choose_a_meaning))
+  expect verdict_and_advice("te llamo", :tu) is (:settled(_), some(:same_either_way))
+  expect verdict_and_advice("podés", :tu) is (:settled(_), none)
 }

@@ -1,11 +1,11 @@
 // The card under the message. It asks about an uncertain word, or explains one that was clicked.
 import icons { Icon }
 import ../checks { Reason }
-import ../conversion { chosen_forms }
+import ../conversion { forms_in_use }
 import ../draft { Answer }
 import ../editor
 import ../grammar/address { Address, Forms }
-import ../questions { Question }
+import ../questions { Advice, Question }
 import ../reading/doubts { Doubt }
 import ../reading/unlisted { guess_infinitive }
 import ./verb_dialog { offer_to_add }
@@ -29,18 +29,10 @@ table heading(reason: Reason) -> Str {
   :in_guess(:joined_words)       => "Run together with another word"
 }
 
-fn advise(question: Question, target: Address) -> Str {
-  is_moot = question.mention.meanings.all(meaning => {
-    question.phrase_forms(question.mention.for_client(meaning.forms)).said_to(target)
-      == question.as_typed()
-  })
-
-  if is_moot { return "For this client it's spelled the same either way." }
-  if question.mention.doubt is none {
-    "Which is it?"
-  } else {
-    "Convert it only if it's about your reader."
-  }
+table advise(advice: Advice) -> Str {
+  :same_either_way  => "For this client it's spelled the same either way."
+  :choose_a_meaning => "Which is it?"
+  :only_if_reader   => "Convert it only if it's about your reader."
 }
 
 pub view WordCard() {
@@ -55,19 +47,7 @@ pub view WordCard() {
 }
 
 view Asking(question: Question) {
-  live given = editor.answers.get(question.start())
-  live is_plain = question.mention.doubt is none and question.mention.meanings.size == 1
-
-  // The forms that the word is being converted by, if that's settled.
-  live in_use = if chosen_forms(question.mention, @given) is some(forms) {
-    some(question.mention.for_client(forms))
-  } else if question.mention.doubt is not none or @given is some(:leave) {
-    none
-  } else if @is_plain {
-    some(question.mention.meanings[0].forms)
-  } else {
-    question.mention.presumed
-  }
+  live in_use = forms_in_use(question.mention, editor.answers.get(question.start()))
 
   <header>
     <p class="snippet" lang="es">
@@ -83,20 +63,17 @@ view Asking(question: Question) {
   </header>
   if @in_use is some(forms) {
     <ThreeForms forms={question.phrase_forms(forms)}/>
-  } else if not @is_plain {
-    <p class="why" aria-live="polite">
-      "{explain(question.mention.doubt)} {advise(question, editor.target)}"
-    </p>
+  } else if question.advice(editor.target) is some(advice) {
+    <p class="why" aria-live="polite">"{explain(question.mention.doubt)} {advise(advice)}"</p>
   }
   <div class="choices" data-address={editor.target.name}>
     for index, meaning in question.mention.meanings key index {
-      forms = question.mention.for_client(meaning.forms)
       <Choice
         question={question}
         answer={:reader(meaning.forms)}
-        spelling={question.phrase_forms(forms).said_to(editor.target)}
+        spelling={question.spelling(meaning, editor.target)}
         gloss={meaning.gloss}
-        is_chosen={@in_use == forms}
+        is_chosen={@in_use == question.mention.for_client(meaning.forms)}
       />
     }
     <Choice
@@ -104,7 +81,7 @@ view Asking(question: Question) {
       answer={:leave}
       spelling={question.as_typed()}
       gloss="leave as typed"
-      is_chosen={@given is some(:leave)}
+      is_chosen={question.word.verdict is :left}
     />
   </div>
 }
