@@ -6,7 +6,8 @@ import ../grammar/gender { Gender }
 import ../grammar/lexicon { Form, Infinitive, Lexicon, direct_pronouns }
 import ./context { Context }
 import ./meaning { Meaning }
-import ./word_classes { is_article, is_auxiliary, is_link, takes_lo_or_la }
+import ./ten_verbs { takes_lo_or_la }
+import ./word_classes { is_article, is_auxiliary, is_link }
 
 pub type Subject = reader | someone_else | unknown
 
@@ -58,7 +59,7 @@ pub fn presumed(lexicon: Lexicon, context: Context, possible: [Meaning], gender:
   }
 
   // In "te llamo un taxi", the direct object is the taxi.
-  if not takes_lo_or_la(verb.infinitive) or is_article(at.next().word()) { return none }
+  if not takes_lo_or_la(verb) or is_article(at.next().word()) { return none }
   possible.first_where(meaning => meaning.gender == gender)?.forms
 }
 

@@ -59,9 +59,3 @@ pub fn is_auxiliary(infinitive: Str) -> Bool {
 
 // What may stand between an auxiliary and its infinitive.
 pub fn is_link(word: Str) -> Bool { word is "a" | "que" }
-
-// With these verbs, the reader is a direct object: "lo" for a man and "la" for a woman.
-pub fn takes_lo_or_la(infinitive: Str) -> Bool {
-  infinitive is "acompañar" | "atender" | "ayudar" | "contactar" | "escuchar" | "esperar"
-    | "invitar" | "llamar" | "mantener" | "saludar"
-}
