@@ -4,12 +4,13 @@ import ./draft { Answers }
 import ./grammar/address { Address }
 import ./grammar/gender { Gender, ends_like_lo }
 import ./grammar/lexicon { Lexicon }
-import ./reading/context { lookup_key, tokens }
+import ./informado
+import ./reading/context { tokens }
 import ./reading/guess { Grounds }
 import ./reading/pieces { Piece, may_call_her_lo, read_guesses }
 import ./reading/spans { scan }
 
-pub type Reason = unlisted_verb | other_gender | in_guess(Grounds)
+pub type Reason = unlisted_verb | informado | in_guess(Grounds)
 
 pub data Check { word: Text, reason: Reason }
 
@@ -25,15 +26,15 @@ pub fn words_to_check(
     }
   }
 
+  wrong_informados = informado.in_wrong_gender(lexicon, words, gender)
   var checks = List<Check>()
   for word in words {
     if word.piece.is_unlisted_verb {
       checks.push(Check { word: word.piece.span.text, reason: :unlisted_verb })
     }
 
-    if word.piece.describes is some(start)
-        and is_reader(words[words.partition_point(it => it.piece.span.start < start)], gender) {
-      checks.push(Check { word: word.piece.span.text, reason: :other_gender })
+    if wrong_informados.has(word.piece.span.start) {
+      checks.push(Check { word: word.piece.span.text, reason: :informado })
     }
   }
 
@@ -52,18 +53,6 @@ fn is_wrong_in_prose(piece: Piece, target: Address) -> Bool {
     :settled(text) => text != piece.span.text
     :asked => piece.mention is some(mention) and mention.has_other_gender()
     else => false
-  }
-}
-
-// An uncertain pronoun that suits the client, as "le" does, counts unless it's left as typed. The
-// client's own lo or la counts even where it has no mark, as in "haberla mantenido".
-fn is_reader(pronoun: Converted, gender: Gender) -> Bool {
-  mention =
-    pronoun.piece.mention else return lookup_key(pronoun.text()).ends_with(gender.put_on("lo"))
-
-  match pronoun.verdict {
-    :settled(_) | :moot => true
-    else => mention.doubt is none
   }
 }
 

@@ -3,7 +3,6 @@ import unicode
 import ../grammar/address { Forms }
 import ../grammar/gender { Gender }
 import ../grammar/lexicon { Lexicon }
-import ./agreement
 import ./context { Context, Token, lookup_key, tokens }
 import ./doubts { Doubt, doubt_in_context, doubt_in_spelling, needs_an_answer }
 import ./hunches
@@ -50,13 +49,7 @@ pub fn Mention.has_other_gender(self) -> Bool {
   @meanings.any(meaning => meaning.gender.is_opposite_of(@gender))
 }
 
-pub data Piece {
-  span: Span,
-  mention: Mention?,
-  is_unlisted_verb: Bool = false,
-  // The word has the wrong gender for the client, if the pronoun that starts here is the reader.
-  describes: Int? = none,
-}
+pub data Piece { span: Span, mention: Mention?, is_unlisted_verb: Bool = false }
 
 pub fn read(lexicon: Lexicon, message: Str, gender: Gender = :not_said) -> List<Piece> {
   claim result.map(piece => piece.span) == scan(message)
@@ -75,7 +68,6 @@ pub fn read(lexicon: Lexicon, message: Str, gender: Gender = :not_said) -> List<
       mention,
       is_unlisted_verb: unlisted.looks_familiar(lexicon, context)
         or other_gender.is_on_unlisted_verb(lexicon, context, gender),
-      describes: agreement.pronoun_described(lexicon, context, gender),
     }
   })
 }

@@ -22,7 +22,7 @@ table explain(doubt: Doubt?) -> Str {
 
 table heading(reason: Reason) -> Str {
   :unlisted_verb                 => "Not on the verb list"
-  :other_gender                  => "Not in this client's gender"
+  :informado                     => "Not in this client's gender"
   :in_guess(:unclosed_quotation) => "After a quotation mark that's never closed"
   :in_guess(:unclosed_code)      => "After a backtick or a fence that's never closed"
   :in_guess(:statement)          => "On a line that was taken for code"

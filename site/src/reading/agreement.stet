@@ -1,55 +1,0 @@
-// "Informado" takes the gender of whoever is kept informed. The page doesn't change it, but finds
-// whose it is.
-import ../grammar/accents { unaccented }
-import ../grammar/gender { Gender }
-import ../grammar/lexicon { Lexicon, Pronouns, direct_pronouns, object_pronouns }
-import ./context { Context }
-import ./word_classes { is_article, is_auxiliary, is_link }
-
-// For an "informado" or "informada" that doesn't suit the client and comes straight after a form of
-// mantener, the start of the word that has that verb's pronoun.
-pub fn pronoun_described(lexicon: Lexicon, context: Context, client: Gender) -> Int? {
-  if (context.word(), client) is not ("informado", :woman) | ("informada", :man) { return none }
-
-  // Going by its stem finds it with an accent missing too.
-  verb = context.previous()
-  if not ["manten", "mantien", "mantuv"].any(stem => unaccented(verb.word()).starts_with(stem)) {
-    return none
-  }
-
-  // On a command, only a reflexive pronoun is the reader.
-  is_reflexive = lexicon.commands_in(verb.word()).any(it => it.pronouns.text() is "te" | "se")
-  if is_reflexive or has_pronoun_attached(lexicon, verb.word()) { return verb.start() }
-  if verb.word() is "mantener" | "manteniendo" | "mantenido" {
-    next = context.next().word()
-    return earlier_pronoun(lexicon, verb, next is "a" | "al" or is_article(next))
-  }
-
-  if object_pronouns.has(verb.previous().word()) { verb.previous().start() } else { none }
-}
-
-// The nearest in the sentence, as in "te vamos, sin falta, a mantener". If an object may follow, as
-// in "te pido mantener informado al equipo", only auxiliaries can lead to it.
-fn earlier_pronoun(lexicon: Lexicon, verb: Context, may_have_object: Bool) -> Int? {
-  var at = verb
-  loop {
-    at = try at.previous_in_sentence()
-    word = at.word()
-
-    // The "la" of "toda la semana" is an article.
-    is_pronoun = object_pronouns.has(word)
-      and not (direct_pronouns.has(word) and lexicon.forms_of(at.next().word()).is_empty())
-    if is_pronoun or has_pronoun_attached(lexicon, word) { return at.start() }
-    if may_have_object and not (is_link(word) or is_from_auxiliary(lexicon, word)) { return none }
-  }
-}
-
-fn has_pronoun_attached(lexicon: Lexicon, word: Str) -> Bool {
-  lexicon.infinitive(word) is some(infinitive) and infinitive.pronouns != Pronouns {}
-}
-
-fn is_from_auxiliary(lexicon: Lexicon, word: Str) -> Bool {
-  lexicon.forms_of(word).any(form => is_auxiliary(form.verb.infinitive))
-    or (lexicon.infinitive(word)?.verb else lexicon.participle(word)) is some(verb)
-      and is_auxiliary(verb.infinitive)
-}
