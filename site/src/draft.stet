@@ -13,15 +13,15 @@ pub type Answers = Map<Int, Answer>
 pub data Draft { text: Text = "", answers: Answers = Map() }
 pub Draft is Json
 
-// An answer follows its word through an edit. It's forgotten if its sentence changes, since neither
+// An answer follows its word through an edit. It's forgotten if its passage changes, since neither
 // "Ana puede" nor "puede que llueva" is what was asked about "puede". The caret is where the edit
-// ended in the new text. It only tells identical sentences apart, since an undo may leave it
+// ended in the new text. It only tells identical passages apart, since an undo may leave it
 // elsewhere.
 pub fn Draft.edited(self, text: Str, caret: Int) -> Draft {
   claim result.text == text
   claim every start, answer in result.answers {
     any old_start, old_answer in @answers {
-      answer == old_answer and sentence_around(text, start) == sentence_around(@text, old_start)
+      answer == old_answer and passage_around(text, start) == passage_around(@text, old_start)
     }
   }
 
@@ -40,18 +40,18 @@ pub fn Draft.edited(self, text: Str, caret: Int) -> Draft {
   Draft { text, answers }
 }
 
-// Where a word is now, if its sentence lies before or after what changed, and whether the caret
+// Where a word is now, if its passage lies before or after what changed, and whether the caret
 // bears that out.
 fn place_after_edit(before: Str, after: Str, start: Int, caret: Int) -> (Int, Bool)? {
-  sentence = try sentence_around(before, start)
+  passage = try passage_around(before, start)
   moved = start + after.size - before.size
-  may_stay = after.starts_with(before[..start]) and sentence_around(after, start) == sentence
-  may_move = after.ends_with(before[start..]) and sentence_around(after, moved) == sentence
+  may_stay = after.starts_with(before[..start]) and passage_around(after, start) == passage
+  may_move = after.ends_with(before[start..]) and passage_around(after, moved) == passage
   if may_move and (moved >= caret or not may_stay) { return (moved, moved >= caret) }
   if may_stay { (start, start < caret) } else { none }
 }
 
-// An edit puts `typed` in place of `selected`. It keeps each answer whose sentence ends before
+// An edit puts `typed` in place of `selected`. It keeps each answer whose passage ends before
 // that, or starts after it.
 pub proof fn keeps_answers_outside_an_edit(
   draft: Draft,
@@ -86,15 +86,17 @@ pub proof fn keeps_answers_outside_an_edit(
   }
 }
 
-const sentence_ends = ascii_set(".!?\n")
+// A passage is the text that an answer depends on. It's like a sentence, but ends at every one of
+// these marks, even the period of "Sra.", so that it can be found without reading the message.
+const passage_ends = ascii_set(".!?\n")
 
-// The sentence that `at` is in, as its parts before and after that.
-fn sentence_around(text: Str, at: Int) -> (Str, Str)? {
+// The passage that `at` is in, as its parts before and after that.
+fn passage_around(text: Str, at: Int) -> (Str, Str)? {
   _ = try text.slice(at, text.size)
-  (text[sentence_start(text, at)..at].trim_start(), text[at..sentence_end(text, at)].trim_end())
+  (text[passage_start(text, at)..at].trim_start(), text[at..passage_end(text, at)].trim_end())
 }
 
-fn sentence_start(text: Str, inside: Int) -> Int {
+fn passage_start(text: Str, inside: Int) -> Int {
   require 0 <= inside <= text.size
 
   // The claim on `edited` rests on this and the next, so they name the marks themselves.
@@ -103,19 +105,19 @@ fn sentence_start(text: Str, inside: Int) -> Int {
   claim every at in result..inside { text[at] is not '.' | '!' | '?' | '\n' }
 
   var start = inside
-  while start > 0 and not sentence_ends.has(text[start - 1]) { start -= 1 }
+  while start > 0 and not passage_ends.has(text[start - 1]) { start -= 1 }
 
   start
 }
 
-fn sentence_end(text: Str, inside: Int) -> Int {
+fn passage_end(text: Str, inside: Int) -> Int {
   require 0 <= inside <= text.size
   claim inside <= result <= text.size
   claim result == text.size or text[result] is '.' | '!' | '?' | '\n'
   claim every at in inside..result { text[at] is not '.' | '!' | '?' | '\n' }
 
   var end = inside
-  while end < text.size and not sentence_ends.has(text[end]) { end += 1 }
+  while end < text.size and not passage_ends.has(text[end]) { end += 1 }
 
   end
 }

@@ -1,25 +1,25 @@
 // What stands around a word: its neighbors, and its place in the sentence.
 import unicode
+import ./boundaries { Boundary, is_spacing }
 import ./code
 import ./letters { first_line, word_size }
 import ./spans { Span }
 import ./word_classes { is_title }
 
-// A word, a quotation, some code, or a mark that ends a clause. Spaces are left out.
+// A word, a quotation, some code, or a mark or line break that ends a clause. Spaces are left out.
 pub data Token {
   start: Int,
-  // This is empty for punctuation.
+  // This is empty for a mark or a line break.
   word: Text,
   // What code starts with, since "llamo/escribo" is taken for code.
   first_word: Text? = none,
+  // These four are about the boundary before it, and boundaries.stet says what each is for.
   starts_sentence: Bool = false,
-  // The sentence before it is over, and not just broken by a colon, an aside or an abbreviation.
-  follows_full_stop: Bool = false,
-  is_capitalized: Bool = false,
-  // It has a capital that the sentence doesn't call for, or it's a quotation or code.
-  is_name: Bool = false,
-  // It has a capital after the period of "Sra." or another title, so it may not start a sentence.
+  expects_capital: Bool = false,
+  calls_for_period: Bool = false,
   may_be_surname: Bool = false,
+  // It has a capital that isn't expected, or it's a quotation or code.
+  is_name: Bool = false,
   is_number: Bool = false,
   might_be_code: Bool = false,
 }
@@ -28,89 +28,57 @@ pub data Token {
 pub fn lookup_key(text: Str) -> Text { unicode.nfc(unicode.lower(unicode.words(text).join(" "))) }
 
 pub fn tokens(message: Str, spans: [Span]) -> List<Token> {
-  var found = List<Token>(), starts_sentence = true, line_breaks = 0
-  var follows_title = false, may_have_stopped = false
+  var found = List<Token>()
   var is_laid_out_as_code = code.is_laid_out_as_code(first_line(message), false)
-  for span in spans {
+  for index, span in spans {
     if span.text.bytes.find_last('\n') is some(at) {
       line = first_line(message[span.start + at + 1..])
       is_laid_out_as_code = code.is_laid_out_as_code(line, is_laid_out_as_code)
     }
 
-    if span.kind == :gap and is_spacing(span.text) {
-      if span.text == "\n" { line_breaks += 1 }
-      continue
+    if is_spacing(span) { continue }
+    boundary = Boundary(spans, index)
+    if boundary.breaks_clause() {
+      found.push(Token { start: span.start - 1, word: "", calls_for_period: true })
     }
 
-    var token = token_for(message, span, starts_sentence or line_breaks > 0)
+    var token = token_for(message, span, boundary)
 
     // A word from inside a guess is read as prose, whatever its line looks like.
     if is_laid_out_as_code and span.guess is none { token.might_be_code = true }
-
-    token.may_be_surname = token.is_capitalized and follows_title and line_breaks < 2
-    follows_title =
-      span.text == "." and found.last() is some(last) and is_title(last.first_word else last.word)
-
-    // A line that was only wrapped goes on in lower case.
-    goes_on = span.kind == :word and not token.is_capitalized and not token.is_number
-    if line_breaks > 1 or (line_breaks == 1 and not goes_on) {
-      found.push(Token { start: span.start - 1, word: "", starts_sentence: true })
-    }
-
-    // A sentence too goes on in lower case, as after "etc." or an ellipsis.
-    if line_breaks > 0 { may_have_stopped = true }
-    starts_anew = span.kind != :gap and not goes_on and not token.may_be_surname
-    token.follows_full_stop = line_breaks > 1 or (may_have_stopped and starts_anew)
-    may_have_stopped = match span.kind {
-      :word => span.text.ends_with(".")
-      :gap => may_have_stopped or span.text is "." | "!" | "?"
-      :quotation | :code => false
-    }
-
-    starts_sentence = match span.kind {
-      :word => span.text.ends_with(".")
-      :gap => span.text is not "," | ";"
-      :quotation | :code => true
-    }
-
-    line_breaks = 0
     found.push(token)
   }
 
   found
 }
 
-// Markdown's marks for emphasis don't come between two words.
-fn is_spacing(gap: Str) -> Bool { gap is "*" | "_" or unicode.trim(gap).is_empty() }
+fn token_for(message: Str, span: Span, boundary: Boundary) -> Token {
+  var token = Token {
+    start: span.start,
+    word: "",
+    starts_sentence: boundary.ends_sentence(),
+    expects_capital: boundary.expects_capital(),
+    calls_for_period: boundary.calls_for_period(),
+    may_be_surname: boundary.may_precede_surname(),
+  }
 
-fn token_for(message: Str, span: Span, starts_sentence: Bool) -> Token {
-  start = span.start
+  if span.kind == :gap { return token }
 
   // With a period in it, as in "1.200", a number is cut out as code.
-  is_number = span.text.bytes.all(byte => byte.is_digit() or byte == '.')
-  match span.kind {
-    :gap => Token { start, word: "", starts_sentence: span.text is "¿" | "¡" }
-    :quotation | :code => {
-      first_word = lookup_key(span.text[..word_size(span.text)])
-      Token { start, word: "…", first_word, is_name: true, is_number }
-    }
-    :word => {
-      letters = span.text.char_list()
-      is_capitalized = unicode.is_upper(letters[0])
-      is_name = letters[if starts_sentence { 1 } else { 0 }..].any(unicode.is_upper)
-      might_be_code =
-        code.touches_symbol(message[..start], span.text, message[start + span.text.size..])
-      Token {
-        start,
-        word: lookup_key(span.text),
-        starts_sentence,
-        is_capitalized,
-        is_name,
-        is_number,
-        might_be_code,
-      }
-    }
+  token.is_number = span.text.bytes.all(byte => byte.is_digit() or byte == '.')
+  if span.kind == :word {
+    first_unexpected = if token.expects_capital { 1 } else { 0 }
+    token.word = lookup_key(span.text)
+    token.is_name = span.text.char_list()[first_unexpected..].any(unicode.is_upper)
+    token.might_be_code =
+      code.touches_symbol(message[..span.start], span.text, message[span.end()..])
+  } else {
+    token.word = "…"
+    token.first_word = lookup_key(span.text[..word_size(span.text)])
+    token.is_name = true
   }
+
+  token
 }
 
 pub type Context { tokens: [Token], at: Int }
@@ -125,7 +93,7 @@ pub fn Context.next(self) -> Context { Context { tokens: @tokens, at: @at + 1 } 
 // The sentence's next word, whatever marks come between.
 pub fn Context.next_in_sentence(self) -> Context? {
   var at = @next()
-  while not (try @tokens.get(at.at)).follows_full_stop {
+  while not (try @tokens.get(at.at)).starts_sentence {
     if not at.word().is_empty() { return at }
     at = at.next()
   }
@@ -135,7 +103,7 @@ pub fn Context.next_in_sentence(self) -> Context? {
 
 pub fn Context.previous_in_sentence(self) -> Context? {
   var at = self
-  while not (try @tokens.get(at.at)).follows_full_stop {
+  while not (try @tokens.get(at.at)).starts_sentence {
     at = at.previous()
     if not at.word().is_empty() { return at }
   }
@@ -152,13 +120,19 @@ pub fn Context.first_word(self) -> Text { @tokens.get(@at)?.first_word else Text
 
 pub fn Context.start(self) -> Int { @tokens[@at].start }
 pub fn Context.is_name(self) -> Bool { @tokens.get(@at)?.is_name else false }
-pub fn Context.may_be_surname(self) -> Bool { @tokens[@at].may_be_surname }
 pub fn Context.is_number(self) -> Bool { @tokens.get(@at)?.is_number else false }
 pub fn Context.might_be_code(self) -> Bool { @tokens[@at].might_be_code }
-pub fn Context.starts_sentence(self) -> Bool { @tokens[@at].starts_sentence }
+pub fn Context.expects_capital(self) -> Bool { @tokens[@at].expects_capital }
 
 // Whether the period of an abbreviation here is also the sentence's.
-pub fn Context.ends_sentence(self) -> Bool {
-  next = @tokens.get(@at + 1) else return true
-  next.is_capitalized or (next.word.is_empty() and next.starts_sentence)
+pub fn Context.keeps_period(self) -> Bool { @tokens.get(@at + 1)?.calls_for_period else true }
+
+// A name after a title is found in two ways. This one raises a question about a listed word, as in
+// "Dr. Vives". It needs the period and a capital, but one line break may come between.
+pub fn Context.may_be_surname(self) -> Bool { @tokens[@at].may_be_surname }
+
+// This one keeps "Sra. Olarte" from being named as an unlisted verb. It takes a word in any case,
+// and most marks or a line break in place of the period, but not both a period and a new line.
+pub fn Context.loosely_follows_title(self) -> Bool {
+  @expects_capital() and is_title(@previous().previous().word())
 }

@@ -196,7 +196,7 @@ fn styled(form: Str, typed: Str, context: Context) -> Text {
   if form == context.word() { return typed }
   if typed == unicode.upper(typed) { return unicode.upper(form) }
 
-  is_only_polite = is_usted(context.word()) and not context.starts_sentence()
+  is_only_polite = is_usted(context.word()) and not context.expects_capital()
   if typed.first_chars(1) == unicode.lower(typed.first_chars(1)) or is_only_polite { return form }
   (marks, letters) = unicode.split_prefix_where(form, letter => not is_word_letter(letter))
   marks + unicode.upper(letters.first_chars(1)) + letters[letters.first_chars(1).size..]

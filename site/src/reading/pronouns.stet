@@ -135,7 +135,7 @@ fn with_you(word: Str, context: Context) -> Meaning {
 
 // In "Depende de Ud." one period does two jobs, so it has to outlast the abbreviation.
 fn with_full_stop(forms: Forms, word: Str, context: Context) -> Forms {
-  if not (word.ends_with(".") and context.ends_sentence()) { return forms }
+  if not (word.ends_with(".") and context.keeps_period()) { return forms }
   Forms { ..forms, vos: "{forms.vos}.", tu: "{forms.tu}." }
 }
 

@@ -2,7 +2,6 @@
 import ../grammar/accents
 import ../grammar/lexicon { Lexicon, direct_pronouns }
 import ./context { Context, lookup_key }
-import ./word_classes { is_title }
 
 pub fn looks_familiar(lexicon: Lexicon, context: Context) -> Bool {
   word = context.word()
@@ -16,7 +15,7 @@ pub fn looks_familiar(lexicon: Lexicon, context: Context) -> Bool {
   follows_subject
     or ["ás", "és", "ís", "aste", "iste"].any(ending => word.ends_with(ending))
     or (word.ends_with("á") and not is_future)
-    or (ends_in_te(word) and not only_seems_to_have_te(word) and not follows_title(context))
+    or (ends_in_te(word) and not only_seems_to_have_te(word) and not context.loosely_follows_title())
 }
 
 // Each ending has what replaces it in the infinitive, and the first that fits is used.
@@ -74,11 +73,6 @@ pub fn only_seems_to_have_te(word: Str) -> Bool {
     | "acierte" | "advierte" | "convierte" | "despierte" | "divierte" | "invierte" | "revierte"
     | "vierte" | "alerte" | "inserte" | "oferte" | "grandote" | "cartela" | "cartelas" | "duarte"
     | "iriarte" | "marte" | "ugarte" | "uriarte"
-}
-
-// The period of "Sra." hides that the capital after it is a name's.
-fn follows_title(context: Context) -> Bool {
-  context.starts_sentence() and is_title(context.previous().previous().word())
 }
 
 pub fn is_never_a_verb(word: Str) -> Bool {
