@@ -2,11 +2,12 @@
 // around it can settle one.
 import ../grammar/accents { unaccented }
 import ../grammar/lexicon { Form, Lexicon }
-import ../grammar/lookalikes { lookalikes, rarely_reader }
-import ./added_nouns { is_ordinary, is_shaped_like_noun }
+import ../grammar/lookalikes {
+  is_ordinary, lookalikes, ordinary_plurals, ordinary_words, rarely_reader,
+}
 import ./context { Context }
+import ./nouns { is_shaped_like_noun }
 import ./pronouns { might_name_an_address }
-import ./unlisted { is_never_a_verb, only_seems_to_have_te }
 import ./word_classes { is_determiner, is_quantity, is_usted }
 
 pub type Doubt = third_person | speaker | noun | name | missing_accent | code
@@ -14,6 +15,9 @@ pub type Doubt = third_person | speaker | noun | name | missing_accent | code
 // The doubt that a word has wherever it stands.
 pub fn doubt_in_spelling(lexicon: Lexicon, word: Str) -> Doubt? {
   claim if needs_an_answer(lexicon, word) { result is not none }
+
+  // The claim names these words itself, and the prover has to be shown that they're on the lists.
+  prove ["para", "sobre", "una", "unas", "nada", "tarde", "tardes"].all(it => is_ordinary(it))
 
   forms = lexicon.forms_of(word)
   if lookalikes.has(word) or is_ordinary(word) { return :noun }
@@ -55,8 +59,8 @@ spec fn might_be_unchecked_noun(lexicon: Lexicon, word: Str) -> Bool {
   ((is_form or is_command or is_infinitive) and (word.ends_with("as") or word.ends_with("es")))
     or (is_command and unaccented(word) == word)
     or word is "para" | "sobre" | "una" | "unas" | "nada" | "tarde" | "tardes"
-    or is_never_a_verb(word)
-    or only_seems_to_have_te(word)
+    or ordinary_words.has(word)
+    or ordinary_plurals.has(word)
 }
 
 spec fn is_verb_only_with_accent(lexicon: Lexicon, word: Str) -> Bool {

@@ -1,9 +1,9 @@
 // Guesses at which uncertain words aren't worth a question, such as "pruebas" in "las pruebas". A
 // hunch never converts anything. It only sets the word aside.
 import ../grammar/lexicon { Lexicon, Pronouns, direct_pronouns, object_pronouns }
-import ../grammar/lookalikes { lookalikes, rarely_reader }
-import ./added_nouns { is_ordinary, is_shaped_like_noun }
+import ../grammar/lookalikes { is_ordinary, rarely_reader }
 import ./context { Context }
+import ./nouns { is_lookalike, is_lookalike_or_its_singular }
 import ./te
 import ./verbs { rules_out_command }
 import ./word_classes
@@ -17,7 +17,7 @@ pub fn sets_aside(lexicon: Lexicon, context: Context) -> Bool {
     "se" if direct_pronouns.has(next.word()) => te.subject(lexicon, next.next().word()) == :reader
     "se" => true
     "le" => te.subject(lexicon, next.word()) == :reader
-    "lo" | "la" => is_also_noun(lexicon, next.word()) and word == "la"
+    "lo" | "la" => is_lookalike_or_its_singular(lexicon, next.word()) and word == "la"
     _ if lexicon.forms_of(word).is_empty() => {
       is_ordinary(word) or rarely_reader.has(word) or looks_like_noun(lexicon, context)
     }
@@ -80,17 +80,6 @@ fn sets_aside_verb(lexicon: Lexicon, context: Context) -> Bool {
   has_te(lexicon, context) or has_other_subject(context)
 }
 
-// Adding vengar doesn't make a likely noun of "vengas", which was checked as a form of venir.
-fn is_lookalike(lexicon: Lexicon, word: Str) -> Bool {
-  if lookalikes.has(word) { return true }
-  is_shaped_like_noun(lexicon, word)
-    and lexicon.forms_of(word).all(form => form.verb.is_added or form.lacks_accent)
-}
-
-fn is_also_noun(lexicon: Lexicon, word: Str) -> Bool {
-  is_lookalike(lexicon, word) or is_lookalike(lexicon, "{word}s")
-}
-
 fn looks_like_noun(lexicon: Lexicon, context: Context) -> Bool {
   previous = context.previous().word()
   may_be_determiner =
@@ -98,7 +87,7 @@ fn looks_like_noun(lexicon: Lexicon, context: Context) -> Bool {
   may_precede_noun =
     (may_be_determiner and previous != "lo") or word_classes.is_preposition(previous)
   word_classes.is_determiner(previous)
-    or (may_precede_noun and is_also_noun(lexicon, context.word()))
+    or (may_precede_noun and is_lookalike_or_its_singular(lexicon, context.word()))
 }
 
 // Two conjugated verbs don't stand together, so "dudas" in "tienes dudas" is a noun.
@@ -121,7 +110,7 @@ pub fn sets_aside_as_article(lexicon: Lexicon, context: Context) -> Bool {
     or previous == "toda"
     or follows_verb(lexicon, context)
     or lexicon.infinitive(previous) is not none
-  is_object and (is_also_noun(lexicon, next) or lexicon.forms_of(next).is_empty())
+  is_object and (is_lookalike_or_its_singular(lexicon, next) or lexicon.forms_of(next).is_empty())
 }
 
 // If the reader is the object, as in "te llega" or "quería avisarte", the subject is someone else.

@@ -134,3 +134,8 @@ test "names, listed verbs, ordinary words and commands aren't marked for ending 
     """)
     == ["oírte"]
 }
+
+test "after vos, tú or te, an ordinary word is marked as unlisted only if it may be a plural" {
+  expect unlisted_verbs("tardes, cartelas, no te tardes, vos unas, vos antes, tú entonces")
+    == ["tardes", "unas"]
+}

@@ -2,11 +2,11 @@
 import ../grammar/accents { unaccented }
 import ../grammar/address { Forms, shared }
 import ../grammar/lexicon { Infinitive, Lexicon, object_pronouns }
-import ../grammar/lookalikes { lookalikes }
-import ./added_nouns { is_ordinary }
+import ../grammar/lookalikes { is_ordinary }
 import ./context { Context }
 import ./letters { emphasis }
 import ./meaning { Meaning }
+import ./nouns { is_command_and_no_noun }
 import ./te
 import ./word_classes {
   is_conjunction, is_determiner, is_preposition, is_usted, may_follow_subject,
@@ -168,30 +168,4 @@ fn with_subject(lexicon: Lexicon, possessive: Meaning, next: Str) -> List<Meanin
     or next is "" | "qué" | "cómo" | "cuándo" | "dónde"
     or unaccented(next) is "siempre" | "nunca" | "jamas" | "tampoco" | "todavia"
   if is_verb or is_small_word { [subject, possessive] } else { [possessive] }
-}
-
-// As "dime" and "avisa" are, unlike "cuenta". Each verb's reading is judged apart, so that adding
-// another never takes a question away.
-fn is_command_and_no_noun(lexicon: Lexicon, word: Str) -> Bool {
-  if may_be_owned(word) { return false }
-
-  // "Haces" and "Tomás" aren't the plurals of these two.
-  is_listed_noun =
-    (lookalikes.has(word) or lookalikes.has("{word}s")) and word is not "hace" | "tomá"
-  ends_like_noun = word.ends_with("a") or word.ends_with("e")
-  is_bare_command = lexicon.forms_of(word).any(form => {
-    form.tense == :command
-      and not (if form.verb.is_added { ends_like_noun } else { is_listed_noun })
-  })
-
-  // An added verb's "regalo" may be a noun, but "tu" can't own a plural.
-  is_shaped_like_singular = word == unaccented(word) and not word.ends_with("s")
-  is_bare_command
-    or lexicon.commands_in(word).any(it => not (it.form.verb.is_added and is_shaped_like_singular))
-}
-
-// The nouns that are spelled as a built-in command with a pronoun, and one adjective.
-fn may_be_owned(word: Str) -> Bool {
-  word is "estela" | "léame" | "léeme" | "mandala" | "mándala" | "sépalo" | "tomate" | "vela"
-    | "velo" | "continua"
 }

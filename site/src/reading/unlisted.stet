@@ -1,11 +1,12 @@
 // Spots verbs that aren't on the list by their endings, so that the writer can check them by hand.
 import ../grammar/accents
 import ../grammar/lexicon { Lexicon, direct_pronouns }
+import ../grammar/lookalikes { nouns_in_lo_or_la, ordinary_plurals, ordinary_words }
 import ./context { Context, lookup_key }
 
 pub fn looks_familiar(lexicon: Lexicon, context: Context) -> Bool {
   word = context.word()
-  if context.is_name() or word.char_count() < 4 or is_never_a_verb(word) { return false }
+  if context.is_name() or word.char_count() < 4 or ordinary_words.has(word) { return false }
   if not lexicon.forms_of(word).is_empty() { return false }
 
   is_future = ["ará", "erá", "irá", "drá"].any(ending => word.ends_with(ending))
@@ -15,7 +16,7 @@ pub fn looks_familiar(lexicon: Lexicon, context: Context) -> Bool {
   follows_subject
     or ["ás", "és", "ís", "aste", "iste"].any(ending => word.ends_with(ending))
     or (word.ends_with("á") and not is_future)
-    or (ends_in_te(word) and not only_seems_to_have_te(word) and not context.loosely_follows_title())
+    or (ends_in_te(word) and not ordinary_plurals.has(word) and not context.loosely_follows_title())
 }
 
 // Each ending has what replaces it in the infinitive, and the first that fits is used.
@@ -52,33 +53,11 @@ fn ends_in_te(word: Str) -> Bool {
 
 // The infinitive or gerund that a word such as "lograrlo" seems to be, without its accents.
 pub fn before_lo_or_la(word: Str) -> Text? {
-  if only_seems_to_have_lo_or_la(word) { return none }
+  if nouns_in_lo_or_la.has(word) { return none }
   host = accents.unaccented(word.strip_suffix("lo") else try word.strip_suffix("la"))
   if ends_like_infinitive_or_gerund(host) { host } else { none }
 }
 
 fn ends_like_infinitive_or_gerund(bare: Str) -> Bool {
   ["ar", "er", "ir", "ando", "endo"].any(ending => bare.ends_with(ending))
-}
-
-fn only_seems_to_have_lo_or_la(word: Str) -> Bool {
-  word is "charla" | "perla" | "mirlo" | "carla" | "karla" | "carlo" | "giancarlo" | "merlo"
-    | "montecarlo"
-}
-
-// The names are here because a capital says nothing at the start of a sentence.
-pub fn only_seems_to_have_te(word: Str) -> Bool {
-  word is "arte" | "parte" | "aparte" | "contraparte" | "autoparte" | "baluarte" | "estandarte"
-    | "descarte" | "encarte" | "imparte" | "reparte" | "fuerte" | "suerte" | "muerte" | "inerte"
-    | "acierte" | "advierte" | "convierte" | "despierte" | "divierte" | "invierte" | "revierte"
-    | "vierte" | "alerte" | "inserte" | "oferte" | "grandote" | "cartela" | "cartelas" | "duarte"
-    | "iriarte" | "marte" | "ugarte" | "uriarte"
-}
-
-pub fn is_never_a_verb(word: Str) -> Bool {
-  word is "además" | "atrás" | "demás" | "detrás" | "jamás" | "quizás" | "quizá" | "compás" | "allá"
-    | "ojalá" | "mamá" | "papá" | "sofá" | "después" | "través" | "interés" | "inglés" | "francés"
-    | "portugués" | "japonés" | "revés" | "estrés" | "cortés" | "exprés" | "país" | "contraste"
-    | "desgaste" | "chiste" | "triste" | "existe" | "consiste" | "insiste" | "persiste" | "asiste"
-    | "andrés" | "inés" | "nicolás" | "antes" | "entonces" | "mientras"
 }

@@ -80,3 +80,12 @@ test "quotations and code stay as typed around an added verb" {
   expect marked(taught, "Pará el servidor para Ana. Deployá con `deployá`, no con «deployá».")
     == "Pare el servidor (para) Ana. Deploye con `deployá`, no con «deployá»."
 }
+
+test "a false singular is a likely noun to a hunch, but doesn't make a possessive of tu" {
+  for word in ["hace", "tomá"] {
+    expect is_lookalike_or_its_singular(known_words, word)
+    expect is_command_and_no_noun(known_words, word)
+  }
+
+  expect marked(known_words, "tu tomá, tu toma") == "[tu] tome, su (toma)"
+}
