@@ -6,7 +6,8 @@ import ./grammar/gender { Gender }
 import ./grammar/lexicon { Lexicon }
 import ./reading/context { lookup_key }
 import ./reading/doubts { needs_an_answer }
-import ./reading/pieces { Mention, Piece, heeds_gender, is_cautious, is_listed, read }
+import ./reading/mention { Mention }
+import ./reading/pieces { Piece, heeds_gender, is_cautious, is_listed, read }
 import ./reading/spans { Span, is_on_quoted_line }
 
 // What becomes of a word for one client. The letter's marks, questions and tick all go by this.
@@ -148,7 +149,9 @@ pub proof fn converts_what_is_known(
   }
 
   // An answer is obeyed, but for a lo or a la of the other gender, which becomes the client's.
-  claim every meaning in mention.meanings + mention.earlier_meanings {
+  claim every meaning in mention.meanings
+      + mention.in_other_gender
+      + mention.before_verb_was_added {
     is_opposite = target == :usted
       and mention.meanings_chosen_by(meaning.forms)
         .any(it => it.gender.is_opposite_of(mention.gender))

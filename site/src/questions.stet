@@ -6,7 +6,7 @@ import ./grammar/gender { Gender }
 import ./grammar/lexicon { Lexicon }
 import ./reading/context { lookup_key }
 import ./reading/meaning { Meaning }
-import ./reading/pieces { Mention }
+import ./reading/mention { Mention }
 
 const context_size = 8
 

@@ -5,12 +5,24 @@ import ../grammar/lexicon { Form, Lexicon }
 import ../grammar/lookalikes {
   is_ordinary, lookalikes, ordinary_plurals, ordinary_words, rarely_reader,
 }
+import ./capitals { is_all_capitals }
 import ./context { Context }
+import ./hunches
 import ./nouns { is_shaped_like_noun }
 import ./pronouns { might_name_an_address }
 import ./word_classes { is_determiner, is_quantity, is_usted }
 
 pub type Doubt = third_person | speaker | noun | name | missing_accent | code
+
+// The doubt about a word, and whether it's set aside, which only a doubt in its spelling allows.
+// `is_presumed` says that it has a "te" which the client's gender settles.
+pub fn doubt_about(lexicon: Lexicon, word: Str, typed: Str, context: Context, is_presumed: Bool) -> (Doubt?, Bool) {
+  if doubt_in_spelling(lexicon, word) is some(doubt) {
+    (doubt, hunches.sets_aside(lexicon, context))
+  } else {
+    (doubt_in_context(word, typed, context, is_presumed), false)
+  }
+}
 
 // The doubt that a word has wherever it stands.
 pub fn doubt_in_spelling(lexicon: Lexicon, word: Str) -> Doubt? {
@@ -29,19 +41,22 @@ pub fn doubt_in_spelling(lexicon: Lexicon, word: Str) -> Doubt? {
 }
 
 // The doubt that a word's neighbors or its capitals raise.
-pub fn doubt_in_context(word: Str, context: Context, ignores_capitals: Bool) -> Doubt? {
+fn doubt_in_context(word: Str, typed: Str, context: Context, is_presumed: Bool) -> Doubt? {
   if context.might_be_code() { return :code }
-
-  // People write "Usted" with a capital out of respect.
-  is_name = context.is_name() or context.may_be_surname()
-  if is_name and not ignores_capitals and not is_usted(word.trim_prefix("con ")) { return :name }
-
+  if might_be_name(word, typed, context, is_presumed) { return :name }
   if might_name_an_address(word, context) { return :noun }
   if is_determiner(context.previous().word()) or might_be_counted(word, context) {
     :noun
   } else {
     none
   }
+}
+
+fn might_be_name(word: Str, typed: Str, context: Context, is_presumed: Bool) -> Bool {
+  if not (context.is_name() or context.may_be_surname()) { return false }
+
+  // People write "Usted" with a capital out of respect, and "TE ESPERO" is only shouted.
+  not is_usted(word.trim_prefix("con ")) and not (is_presumed and is_all_capitals(typed))
 }
 
 // What must never be converted without asking.

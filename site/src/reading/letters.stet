@@ -1,4 +1,4 @@
-// Small questions about characters, and the capitals that a converted word has to keep.
+// Small questions about characters, and where a word, a line or a paragraph ends.
 import unicode
 
 // Markdown's marks for emphasis.

@@ -2,10 +2,23 @@
 import ../grammar/address { shared }
 import ../grammar/gender { Gender }
 import ../grammar/lexicon { Lexicon }
+import ./capitals
 import ./context { Context }
+import ./hunches
 import ./meaning { Meaning }
+import ./mention { Mention }
 import ./ten_verbs { is_near_one, is_object_of_one, takes_lo_or_la }
 import ./unlisted
+
+// Such a pronoun has one meaning, and is always in doubt, since "lo llamo" may be about Juan.
+pub fn mention(lexicon: Lexicon, word: Str, typed: Str, context: Context, client: Gender) -> Mention? {
+  Mention {
+    meanings: capitals.as_typed([try meaning(lexicon, word, context, client)], typed, context),
+    gender: client,
+    doubt: :third_person,
+    is_set_aside: word == "la" and hunches.sets_aside_as_article(lexicon, context),
+  }
+}
 
 // What the word means if it's a "lo" that stands for a woman, or a "la" that stands for a man. Its
 // forms have the pronoun as it was typed, so an answer to it suits a client of any gender.

@@ -1,13 +1,12 @@
 // Reads a message, and finds every word that may address its reader.
-import unicode
-import ../grammar/address { Forms }
 import ../grammar/gender { Gender }
 import ../grammar/lexicon { Lexicon }
+import ./capitals
 import ./context { Context, Token, lookup_key, tokens }
-import ./doubts { Doubt, doubt_in_context, doubt_in_spelling, needs_an_answer }
+import ./doubts { doubt_about, doubt_in_spelling, needs_an_answer }
 import ./hunches
-import ./letters { is_word_letter }
 import ./meaning { Meaning, distinct }
+import ./mention { Mention, suited_to }
 import ./other_gender
 import ./pronouns
 import ./prose
@@ -15,39 +14,6 @@ import ./spans { Span, scan }
 import ./te
 import ./unlisted
 import ./verbs
-import ./word_classes { is_usted }
-
-// A word that addresses the reader, or may. The forms of its meanings have the word's own capitals.
-pub data Mention {
-  meanings: List<Meaning>,
-  // These aren't offered to a client of this gender, or now that a verb has been added, but an
-  // answer from before still stands.
-  earlier_meanings: List<Meaning>,
-  // The client's.
-  gender: Gender,
-  // What the client's gender makes of a "te", unless there's a doubt or an answer.
-  presumed: Forms?,
-  doubt: Doubt?,
-  // It's in doubt wherever it stands, and the words around it suggest that it isn't the reader.
-  is_set_aside: Bool,
-  // The start of the verb whose answer goes for this word too.
-  leader: Int?,
-}
-
-pub fn Mention.meanings_chosen_by(self, answer: Forms) -> List<Meaning> {
-  (@meanings + @earlier_meanings).filter(meaning => meaning.is_chosen_by(answer))
-}
-
-// An answer is kept as it was clicked, and its lo or la follows whichever client is chosen.
-pub fn Mention.for_client(self, forms: Forms) -> Forms {
-  is_opposite = @meanings_chosen_by(forms).any(meaning => meaning.gender.is_opposite_of(@gender))
-  if is_opposite { Forms { ..forms, usted: @gender.put_on(forms.usted) } } else { forms }
-}
-
-// Whether the word as it's typed may give the reader the wrong gender.
-pub fn Mention.has_other_gender(self) -> Bool {
-  @meanings.any(meaning => meaning.gender.is_opposite_of(@gender))
-}
 
 pub data Piece { span: Span, mention: Mention?, is_unlisted_verb: Bool = false }
 
@@ -108,7 +74,8 @@ spec fn suits_gender(lexicon: Lexicon, piece: Piece, words: [Token], gender: Gen
   mention = piece.mention else return not may_be_her
   is_asked = mention.doubt is not none
     and not mention.is_set_aside
-    and mention.earlier_meanings.is_empty()
+    and mention.in_other_gender.is_empty()
+    and mention.before_verb_was_added.is_empty()
     and mention.meanings is [only]
     and only.gender == :man
   mention.gender == gender
@@ -138,39 +105,24 @@ fn mention_in(lexicon: Lexicon, span: Span, words: [Token], gender: Gender) -> M
 
   if span.kind != :word { return none }
   (word, context) = (lookup_key(span.text), Context(words, span.start))
-  if other_gender.meaning(lexicon, word, context, gender) is some(meaning) {
-    return Mention {
-      meanings: all_styled([meaning], span.text, context),
-      earlier_meanings: [],
-      gender,
-      presumed: none,
-      doubt: :third_person,
-      is_set_aside: word == "la" and hunches.sets_aside_as_article(lexicon, context),
-      leader: none,
-    }
-  }
+  if other_gender.mention(lexicon, word, span.text, context, gender) is some(found) { return found }
 
   meanings = meanings_of(lexicon, word, context)
   if meanings.is_empty() { return none }
 
-  possible = all_styled(distinct(meanings), span.text, context)
+  possible = capitals.as_typed(distinct(meanings), span.text, context)
   presumed = te.presumed(lexicon, context, possible, gender)
-
-  // "TE ESPERO" is shouted, and isn't a name.
-  is_shouted = presumed is not none and span.text == unicode.upper(span.text)
-  in_spelling = doubt_in_spelling(lexicon, word)
+  (doubt, is_set_aside) = doubt_about(lexicon, word, span.text, context, presumed is not none)
   Mention {
-    meanings: possible.filter(meaning => not meaning.gender.is_opposite_of(gender)),
-    earlier_meanings: possible.filter(meaning => meaning.gender.is_opposite_of(gender))
-      + all_styled(te.before_it_was_added(lexicon, context), span.text, context),
-    gender,
+    ..suited_to(gender, possible),
+    before_verb_was_added: capitals.as_typed(
+      te.before_it_was_added(lexicon, context),
+      span.text,
+      context,
+    ),
     presumed,
-    doubt: if in_spelling is none {
-      doubt_in_context(word, context, is_shouted)
-    } else {
-      in_spelling
-    },
-    is_set_aside: in_spelling is not none and hunches.sets_aside(lexicon, context),
+    doubt,
+    is_set_aside,
     leader: hunches.leading_verb(lexicon, context)?.start(),
   }
 }
@@ -185,19 +137,4 @@ fn meanings_of(lexicon: Lexicon, word: Str, context: Context) -> List<Meaning> {
   // "Verte" is both, once verter is added.
   infinitive = lexicon.infinitive(word) else return conjugated
   pronouns.infinitive_meanings(lexicon, infinitive, context) + conjugated
-}
-
-fn all_styled(meanings: [Meaning], typed: Str, context: Context) -> List<Meaning> {
-  meanings.map(it => Meaning { ..it, forms: it.forms.map(form => styled(form, typed, context)) })
-}
-
-// Writes a form the way that the word it replaces was typed.
-fn styled(form: Str, typed: Str, context: Context) -> Text {
-  if form == context.word() { return typed }
-  if typed == unicode.upper(typed) { return unicode.upper(form) }
-
-  is_only_polite = is_usted(context.word()) and not context.expects_capital()
-  if typed.first_chars(1) == unicode.lower(typed.first_chars(1)) or is_only_polite { return form }
-  (marks, letters) = unicode.split_prefix_where(form, letter => not is_word_letter(letter))
-  marks + unicode.upper(letters.first_chars(1)) + letters[letters.first_chars(1).size..]
 }
