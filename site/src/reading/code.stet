@@ -1,5 +1,5 @@
-// Finds code, addresses and identifiers. Each public function that takes a `rest` gives the size of
-// the code that it starts with.
+// Finds code, addresses and identifiers. Each public function that takes a `rest` gives the extent
+// of the code that it starts with.
 import unicode
 import ./guess { Extent, Guess }
 import ./letters {
@@ -13,13 +13,13 @@ pub fn tilde_fence(rest: Str) -> Extent? {
   if fence.size >= 3 { between_tildes(rest, fence) } else { none }
 }
 
-pub fn indented_block(before: Str, rest: Str) -> Int? {
+pub fn indented_block(before: Str, rest: Str) -> Extent? {
   line = first_line(rest)
   if line.is_blank() or not is_indented(line) or is_list_item(line) { return none }
   if not follows_blank_line(before) { return none }
 
   size = indented_size(rest)
-  if rest[..size].lines().all(reads_as_sentence) { none } else { size }
+  if rest[..size].lines().all(reads_as_sentence) { none } else { Extent { size } }
 }
 
 pub fn statement(rest: Str) -> Extent? {

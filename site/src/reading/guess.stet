@@ -6,5 +6,5 @@ pub type Grounds = unclosed_quotation | unclosed_code | statement | joined_words
 // has an unclosed mark in it.
 pub data Guess { grounds: Grounds, sure_size: Int = 0 }
 
-// How far a quotation or some code goes.
+// How many bytes a quotation or some code takes up, and whether that's only a guess.
 pub data Extent { size: Int, guess: Guess? = none }

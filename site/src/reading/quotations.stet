@@ -1,12 +1,12 @@
-// Finds other people's words. Each function gives the size of the quotation that `rest` starts
-// with.
+// Finds other people's words. Each public function gives the extent of the quotation that `rest`
+// starts with.
 import ./guess { Extent, Guess }
 import ./letters { ends_with_letter, first_line, first_paragraph, starts_with_letter }
 
 // A line of the e-mail that's being answered.
-pub fn quoted_line(rest: Str) -> Int? {
+pub fn quoted_line(rest: Str) -> Extent? {
   line = first_line(rest)
-  if line.trim_start().starts_with(">") { line.size } else { none }
+  if line.trim_start().starts_with(">") { Extent { size: line.size } } else { none }
 }
 
 pub fn quotation(before: Str, rest: Str) -> Extent? {
@@ -38,16 +38,18 @@ pub fn quotation(before: Str, rest: Str) -> Extent? {
 }
 
 // A single mark that's never closed is an apostrophe, as in "los '90".
-pub fn single_quoted(before: Str, rest: Str) -> Int? {
+pub fn single_quoted(before: Str, rest: Str) -> Extent? {
   if rest.first_chars(1) is not "'" | "‘" or ends_with_letter(before) { return none }
 
   paragraph = first_paragraph(rest)
-  if enclosed(paragraph, single_mark) is some(size) { return size }
+  if enclosed(paragraph, single_mark) is some(size) { return Extent { size } }
 
   // What seemed to open another quotation inside this one may have been an apostrophe.
-  enclosed(paragraph, (start, letter, after) => {
+  size = try enclosed(paragraph, (start, letter, after) => {
     if single_mark(start, letter, after) is some(:closes) { :closes } else { none }
   })
+
+  Extent { size }
 }
 
 // Each of these marks is two characters.

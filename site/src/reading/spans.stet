@@ -75,10 +75,7 @@ fn next_span(message: Str, start: Int, is_new_line: Bool) -> (Kind, Extent) {
 
   (before, rest) = (message[..start], message[start..])
   if quotations.quotation(before, rest) is some(found) { return quoted(message, start, found) }
-  if quotations.single_quoted(before, rest) is some(size) {
-    return quoted(message, start, Extent { size })
-  }
-
+  if quotations.single_quoted(before, rest) is some(found) { return quoted(message, start, found) }
   if code.in_backticks(rest) is some(found) { return (:code, found) }
   if code.identifier(rest) is some(found) { return (:code, found) }
   if word_size(rest) > 0 {
@@ -118,8 +115,8 @@ fn unfenced_lines(before: Str, lines: Str) -> (Kind, Extent)? {
   claim if result is some((kind, found)) { kind != :word and found.size >= first_line(lines).size }
   claim if lines.starts_with(">") { result is not none }
 
-  if code.indented_block(before, lines) is some(size) { return (:code, Extent { size }) }
-  if quotations.quoted_line(lines) is some(size) { return (:quotation, Extent { size }) }
+  if code.indented_block(before, lines) is some(found) { return (:code, found) }
+  if quotations.quoted_line(lines) is some(found) { return (:quotation, found) }
   (:code, try code.statement(lines))
 }
 
