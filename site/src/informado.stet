@@ -16,17 +16,17 @@ pub fn in_wrong_gender(lexicon: Lexicon, words: [Converted], client: Gender) -> 
     :not_said => return Set()
   }
 
-  suspects = words.filter(word => {
-    word.piece.span.kind == :word
-      and word.verdict is :plain
-      and word.text().equals_no_case_ascii(wrong)
+  suspects = words.filter_map(word => {
+    span = word.piece.span
+    is_plain_word = span.kind == :word and word.verdict is :plain
+    if is_plain_word and span.text.equals_no_case_ascii(wrong) { span.start } else { none }
   })
 
   if suspects.is_empty() { return Set() }
 
   spans = words.map(word => word.piece.span)
   all_tokens = tokens(text_of(spans), spans)
-  Set.of(suspects.map(word => word.piece.span.start).filter(start => {
+  Set.of(suspects.filter(start => {
     pronoun = pronoun_of_mantener(lexicon, Context(all_tokens, start)) else return false
     is_reader(words[spans.partition_point(span => span.start < pronoun)], client)
   }))

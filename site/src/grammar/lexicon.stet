@@ -36,6 +36,9 @@ pub const object_pronouns: List<Text> = personal_pronouns + ["le", "les"] + dire
 const endings: List<Pronouns> = object_pronouns.map(first => Pronouns { first })
   + personal_pronouns.flat_map(first => direct_pronouns.map(second => Pronouns { first, second }))
 
+// Every word is tried against these, so they're joined only once.
+const spelled_endings = endings.map(pronouns => (pronouns.text(), pronouns))
+
 // Every lookup takes a word in lower case.
 pub type Lexicon {
   forms: Map<Text, List<Form>> = Map(),
@@ -151,8 +154,8 @@ fn is_spelling_of(word: Str, verb: Str, pronouns: Pronouns) -> Bool {
 fn splits(word: Str) -> List<(Text, Pronouns)> {
   bare = accents.unaccented(word)
   var found = List<(Text, Pronouns)>()
-  for pronouns in endings {
-    if bare.strip_suffix(pronouns.text()) is some(host) { found.push((host, pronouns)) }
+  for (spelling, pronouns) in spelled_endings {
+    if bare.strip_suffix(spelling) is some(host) { found.push((host, pronouns)) }
   }
 
   found

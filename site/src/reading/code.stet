@@ -74,13 +74,18 @@ pub fn is_laid_out_as_code(line: Str, follows_code: Bool) -> Bool {
 pub fn touches_symbol(before: Str, word: Str, after: Str) -> Bool {
   is_bulleted = (before == "-" or before.ends_with("\n-")) and word != unicode.lower(word)
   is_broken = before.ends_with("-\n") and ends_with_letter(before.trim_suffix("-\n"))
+  var earlier = before, later = after
   is_broken
-    or (symbols.any(symbol => before.ends_with(symbol)) and not is_bulleted)
-    or (symbols.any(symbol => after.starts_with(symbol)) and not starts_with_keycap(after))
+    or (earlier.next_back() is some(last) and is_symbol(last) and not is_bulleted)
+    or (later.next_char() is some(next) and is_symbol(next) and not starts_with_keycap(after))
 }
 
 // The last is a soft hyphen, which can't be seen.
-const symbols = "#$%&'+-/<=>@[\\]^\{|}~\u{ad}".char_list().map(symbol => "{symbol}")
+fn is_symbol(letter: Char) -> Bool {
+  letter is '#' | '$' | '%' | '&' | '\'' | '+' | '-' | '/' | '<' | '=' | '>' | '@' | '[' | '\\' | ']'
+    | '^' | '{' | '|' | '}' | '~' | '\u{ad}'
+}
+
 const code_signs = ascii_set("=\{}[]<>\\|")
 const label_ends = ascii_set(".)")
 const backtick = ascii_set("`")
