@@ -82,8 +82,8 @@ pub fn touches_symbol(before: Str, word: Str, after: Str) -> Bool {
 
 // The last is a soft hyphen, which can't be seen.
 fn is_symbol(letter: Char) -> Bool {
-  letter is '#' | '$' | '%' | '&' | '\'' | '+' | '-' | '/' | '<' | '=' | '>' | '@' | '[' | '\\' | ']'
-    | '^' | '{' | '|' | '}' | '~' | '\u{ad}'
+  letter is '#' | '$' | '%' | '&' | '\'' | '+' | '-' | '/' | '<' | '=' | '>' | '@' | '[' | '\\'
+    | ']' | '^' | '{' | '|' | '}' | '~' | '\u{ad}'
 }
 
 const code_signs = ascii_set("=\{}[]<>\\|")

@@ -16,7 +16,13 @@ pub type Doubt = third_person | speaker | noun | name | missing_accent | code
 
 // The doubt about a word, and whether it's set aside, which only a doubt in its spelling allows.
 // `is_presumed` says that it has a "te" which the client's gender settles.
-pub fn doubt_about(lexicon: Lexicon, word: Str, typed: Str, context: Context, is_presumed: Bool) -> (Doubt?, Bool) {
+pub fn doubt_about(
+  lexicon: Lexicon,
+  word: Str,
+  typed: Str,
+  context: Context,
+  is_presumed: Bool,
+) -> (Doubt?, Bool) {
   if doubt_in_spelling(lexicon, word) is some(doubt) {
     (doubt, hunches.sets_aside(lexicon, context))
   } else {

@@ -32,7 +32,9 @@ pub fn suited_to(client: Gender, possible: [Meaning]) -> Mention {
 }
 
 pub fn Mention.meanings_chosen_by(self, answer: Forms) -> List<Meaning> {
-  (@meanings + @in_other_gender + @before_verb_was_added).filter(meaning => meaning.is_chosen_by(answer))
+  (@meanings + @in_other_gender + @before_verb_was_added).filter(
+    meaning => meaning.is_chosen_by(answer)
+  )
 }
 
 // An answer is kept as it was clicked, and its lo or la follows whichever client is chosen.

@@ -11,7 +11,13 @@ import ./ten_verbs { is_near_one, is_object_of_one, takes_lo_or_la }
 import ./unlisted
 
 // Such a pronoun has one meaning, and is always in doubt, since "lo llamo" may be about Juan.
-pub fn mention(lexicon: Lexicon, word: Str, typed: Str, context: Context, client: Gender) -> Mention? {
+pub fn mention(
+  lexicon: Lexicon,
+  word: Str,
+  typed: Str,
+  context: Context,
+  client: Gender,
+) -> Mention? {
   Mention {
     meanings: capitals.as_typed([try meaning(lexicon, word, context, client)], typed, context),
     gender: client,
