@@ -1,20 +1,13 @@
-import ./conversion { convert, whole_text }
+import ./conversion { convert }
 import ./grammar/address { Address, shared }
 import ./grammar/helpers { known_words }
-
-fn checks_in(message: Str, target: Address = :usted) -> List<Check> {
-  words_to_check(known_words, convert(known_words, message, target, Map()), target)
-}
-
-fn named(message: Str, target: Address = :usted) -> List<Text> {
-  checks_in(message, target).map(check => check.word)
-}
+import ./helpers as page { checks_in, named, unasked }
 
 // The message has to stay as typed, and name just the words that are converted in the prose.
 fn expect_named_as_in(prose: Str, message: Str, target: Address) {
   changed = convert(known_words, prose, target, Map()).filter(word => word.is_changed())
   expect (message, named(message, target)) == (message, changed.map(word => word.piece.span.text))
-  expect whole_text(convert(known_words, message, target, Map())) == message
+  expect unasked(message, target) == message
 }
 
 table Hiding         | before: Str       | after: Str {
@@ -138,9 +131,8 @@ test "in any guess, a pronoun that's wrong for the client's gender is named" {
     each((Gender.woman, "te lo saludarlo"), (Gender.man, "te la"), (Gender.not_said, ""))
   for hiding in Hiding.all {
     message = "{hiding.before}{prose}{hiding.after}"
-    words = convert(known_words, message, :usted, Map(), gender: gender)
-    checks = words_to_check(known_words, words, :usted, gender: gender)
-    expect (whole_text(words), checks.map(check => check.word).join(" ")) == (message, expected)
+    expect unasked(message, gender: gender) == message
+    expect (message, named(message, gender: gender).join(" ")) == (message, expected)
   }
 }
 
@@ -175,11 +167,6 @@ table Keeping   | text: Str                              | is_reader: Bool {
   not_mantener  | "Te tengo"                             | false
 }
 
-fn named_for(message: Str, gender: Gender, answers: Answers = Map()) -> List<Text> {
-  words = convert(known_words, message, :usted, answers, gender: gender)
-  words_to_check(known_words, words, :usted, gender: gender).map(check => check.word)
-}
-
 test "informado is named just if it's the other gender's, and mantener's pronoun is the reader" {
   (word, suits) = each(
     ("informado", Gender.man),
@@ -191,19 +178,19 @@ test "informado is named just if it's the other gender's, and mantener's pronoun
     for gender in Gender.all {
       for message in ["{keeping.text} {word}.", "{keeping.text} *{word}* de todo"] {
         is_due = keeping.is_reader and gender != suits and gender != :not_said
-        expect (message, named_for(message, gender)) == (message, if is_due { [word] } else { [] })
-        expect whole_text(convert(known_words, message, :usted, Map(), gender: gender))
-          .contains(word)
+        expect (message, named(message, gender: gender))
+          == (message, if is_due { [word] } else { [] })
+        expect unasked(message, gender: gender).contains(word)
       }
     }
   }
 }
 
 test "an informado that has its own object isn't the reader's for following a te" {
-  expect named_for("Te pido mantener informado al equipo, y mantener informado a Juan", :woman)
+  expect named("Te pido mantener informado al equipo, y mantener informado a Juan", gender: :woman)
     == []
-  expect named_for("Te escribo para mantener informada la lista", :man) == []
-  expect named_for("Te vamos a mantener informado a diario", :woman) == ["informado"]
+  expect named("Te escribo para mantener informada la lista", gender: :man) == []
+  expect named("Te vamos a mantener informado a diario", gender: :woman) == ["informado"]
 }
 
 test "after a pronoun that may be someone else, informado goes by the answer" {
@@ -214,20 +201,20 @@ test "after a pronoun that may be someone else, informado goes by the answer" {
     ("Para poderlo mantener informado", 5, shared("poderte", "poderlo")),
   )
   var answers: Answers = Map()
-  expect named_for(message, :woman, answers: answers) == []
+  expect named(message, gender: :woman, answers: answers) == []
   answers[start] = :reader(forms)
-  expect named_for(message, :woman, answers: answers) == ["informado"]
-  expect named_for(message, :man, answers: answers) == []
+  expect named(message, gender: :woman, answers: answers) == ["informado"]
+  expect named(message, gender: :man, answers: answers) == []
   answers[start] = :leave
-  expect named_for(message, :woman, answers: answers) == []
+  expect named(message, gender: :woman, answers: answers) == []
 }
 
 test "the client's own pronoun is the reader until it's left as typed, and te even then" {
   var answers: Answers = Map()
-  expect named_for("La mantendremos informado", :woman) == ["informado"]
-  expect named_for("Lo mantendremos informada", :man) == ["informada"]
-  expect named_for("Por no haberla mantenido informado", :woman) == ["informado"]
+  expect named("La mantendremos informado", gender: :woman) == ["informado"]
+  expect named("Lo mantendremos informada", gender: :man) == ["informada"]
+  expect named("Por no haberla mantenido informado", gender: :woman) == ["informado"]
   answers[0] = :leave
-  expect named_for("Le mantendremos informado", :woman, answers: answers) == []
-  expect named_for("Te mantendremos informado", :woman, answers: answers) == ["informado"]
+  expect named("Le mantendremos informado", gender: :woman, answers: answers) == []
+  expect named("Te mantendremos informado", gender: :woman, answers: answers) == ["informado"]
 }

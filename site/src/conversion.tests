@@ -6,85 +6,72 @@ import ./grammar/conjugation { Person, Tense, Verb }
 import ./grammar/helpers { known_words, lookalike_sentences, reference_lookalikes, reference_verbs }
 import ./grammar/models { Model }
 import ./grammar/verb_list { verbs }
-import ./helpers as page { lexicon_with, marked, ten_verbs, waits }
+import ./helpers as page { lexicon_with, marked, ten_verbs, to_her, to_him, unasked, waits }
 import ./verb_lines
 
-// A word that waits for an answer is put in brackets.
-fn shown(lexicon: Lexicon, message: Str, target: Address, answers: Answers = Map()) -> Text {
-  convert(lexicon, message, target, answers)
-    .map(word => if waits(word) { "[{word.text()}]" } else { Text(word.text()) })
-    .join("")
-}
-
 test "the brief's example, from any of the three to any other" {
-  lexicon = Lexicon()
   for word in ["avisame", "avísame", "avíseme"] {
-    expect Address.all.map(target => shown(lexicon, word, target))
+    expect Address.all.map(target => marked(known_words, word, target))
       == ["avisame", "avísame", "avíseme"]
   }
 }
 
 test "a whole message" {
-  lexicon = Lexicon()
   message = "¿Vos podés? Te lo mando a tu casa, fijate y decímelo. No te olvides: cuento con vos."
-  expect shown(lexicon, message, :vos) == message
-  expect shown(lexicon, message, :tu)
+  expect marked(known_words, message, :vos) == message
+  expect marked(known_words, message, :tu)
     == "¿Tú puedes? Te lo mando a tu casa, fíjate y dímelo. No te olvides: cuento contigo."
-  expect shown(lexicon, message, :usted)
+  expect marked(known_words, message, :usted)
     == "¿Usted puede? Se lo mando a su casa, fíjese y dígamelo. No se olvide: cuento con usted."
 }
 
 test "a doubtful word waits, unless the answer would make no difference" {
-  lexicon = Lexicon()
-  expect shown(lexicon, "si puede, pruebas", :vos) == "si [puede], [pruebas]"
-  expect shown(lexicon, "si puede, pruebas", :tu) == "si [puede], pruebas"
-  expect shown(lexicon, "si puede, pruebas", :usted) == "si puede, [pruebas]"
-  expect shown(lexicon, "te llamo", :tu) == "te llamo"
-  expect shown(lexicon, "te llamo", :usted) == "[te] llamo"
+  expect marked(known_words, "si puede, pruebas", :vos) == "si [puede], [pruebas]"
+  expect marked(known_words, "si puede, pruebas", :tu) == "si [puede], pruebas"
+  expect marked(known_words, "si puede, pruebas", :usted) == "si puede, [pruebas]"
+  expect marked(known_words, "te llamo", :tu) == "te llamo"
+  expect marked(known_words, "te llamo", :usted) == "[te] llamo"
 }
 
 test "an answer settles its own word and no other" {
-  lexicon = Lexicon()
   var answers: Answers = Map()
   answers[0] = :reader(Forms { vos: "podés", tu: "puedes", usted: "puede" })
   answers[12] = :leave
-  expect shown(lexicon, "puede puede puede", :vos, answers) == "podés [puede] puede"
+  expect marked(known_words, "puede puede puede", :vos, answers: answers) == "podés [puede] puede"
 }
 
 test "an answer that the word can't have is ignored" {
   var answers: Answers = Map()
   answers[0] = :reader(shared("te", "la"))
-  expect shown(Lexicon(), "puede", :vos, answers) == "[puede]"
+  expect marked(known_words, "puede", :vos, answers: answers) == "[puede]"
 }
 
 test "quotations, code and other verbs stay as typed" {
   message = "«avisame» \"podés\" `fijate` deployás\n> vos\n```\ntenés\n```\nhttps://x.ar/tu/vos"
-  expect shown(Lexicon(), message, each(Address.all)) == message
+  expect marked(known_words, message, each(Address.all)) == message
 }
 
 test "no form of any verb that another person has is converted unasked" {
   set_time_limit(120s)
-  lexicon = Lexicon()
   for verb in verbs {
     words = Tense.all.flat_map(tense => {
       [Person.yo, :third, :we, :they].filter_map(person => verb.form(tense, person))
     })
 
-    converted = convert(lexicon, words.join(", usted "), :vos, Map())
+    converted = convert(known_words, words.join(", usted "), :vos, Map())
     expect converted.all(word => not word.is_changed() or word.text() == "vos")
   }
 }
 
 test "every command is recognized again after a pronoun is attached" {
   set_time_limit(120s)
-  lexicon = Lexicon()
   for verb in verbs {
     bare = conjugate(verb, :command) else continue
     for pronouns in [shared("me", "me"), shared("noslo", "noslo"), shared("te", "se")] {
       forms = bare.attach(pronouns)
       for address in Address.all {
         mention =
-          read(lexicon, forms.said_to(address))[0].mention else panic("{forms.vos} was missed")
+          read(known_words, forms.said_to(address))[0].mention else panic("{forms.vos} was missed")
         expect mention.meanings.any(meaning => meaning.forms == forms)
       }
     }
@@ -92,16 +79,15 @@ test "every command is recognized again after a pronoun is attached" {
 }
 
 test "a verb that's missing its accent is asked about, unless that's all that would change" {
-  lexicon = Lexicon()
-  expect shown(lexicon, "si podes, digame y avisame", :tu) == "si [podes], [digame] y avísame"
-  expect shown(lexicon, "si podes, digame", :vos) == "si podes, [digame]"
-  expect shown(lexicon, "si podes, digame", :usted) == "si [podes], digame"
+  expect marked(known_words, "si podes, digame y avisame", :tu) == "si [podes], [digame] y avísame"
+  expect marked(known_words, "si podes, digame", :vos) == "si podes, [digame]"
+  expect marked(known_words, "si podes, digame", :usted) == "si [podes], digame"
 }
 
 test "a word that's another tense without its accent waits if the tense matters" {
-  expect shown(known_words, "me avisaras, si avisas", :usted) == "me [avisaras], si avisa"
-  expect shown(known_words, "me avisaras, si avisas", :vos) == "me avisaras, si avisás"
-  expect shown(known_words, "Pone la clave", :usted) == "[Pone] la clave"
+  expect marked(known_words, "me avisaras, si avisas", :usted) == "me [avisaras], si avisa"
+  expect marked(known_words, "me avisaras, si avisas", :vos) == "me avisaras, si avisás"
+  expect marked(known_words, "Pone la clave", :usted) == "[Pone] la clave"
 }
 
 test "se and esta aren't taken for verbs" {
@@ -111,11 +97,7 @@ test "se and esta aren't taken for verbs" {
 test "an answer that was saved with the word as typed is still obeyed" {
   var answers: Answers = Map()
   answers[0] = :reader(Forms { vos: "Tenes", tu: "Tienes", usted: "Tiene" })
-  expect shown(known_words, "Tenes", :usted, answers) == "Tiene"
-}
-
-fn unasked(message: Str, target: Address) -> Text {
-  whole_text(convert(known_words, message, target, Map()))
+  expect marked(known_words, "Tenes", :usted, answers: answers) == "Tiene"
 }
 
 test "a noun that's spelled like a verb is never converted unasked" {
@@ -315,14 +297,14 @@ test "con and its pronoun become contigo across emphasis or a no-break space" {
 }
 
 test "vos waits if it may be either tú or ti" {
-  expect shown(known_words, "Llegamos hasta vos", :tu) == "Llegamos hasta [vos]"
-  expect shown(known_words, "Llegamos hasta vos", :usted) == "Llegamos hasta usted"
-  expect shown(known_words, "El sobre vos lo tenés", :tu) == "El sobre [vos] lo tienes"
+  expect marked(known_words, "Llegamos hasta vos", :tu) == "Llegamos hasta [vos]"
+  expect marked(known_words, "Llegamos hasta vos", :usted) == "Llegamos hasta usted"
+  expect marked(known_words, "El sobre vos lo tenés", :tu) == "El sobre [vos] lo tienes"
 }
 
 test "the name of a way of addressing people isn't converted unasked" {
-  expect shown(known_words, "Podés tratarme de vos", :tu) == "Puedes tratarme de [vos]"
-  expect shown(known_words, "No me hables de usted", :vos) == "No me hables de [usted]"
+  expect marked(known_words, "Podés tratarme de vos", :tu) == "Puedes tratarme de [vos]"
+  expect marked(known_words, "No me hables de usted", :vos) == "No me hables de [usted]"
 }
 
 test "after any preposition, however it's spaced, a pronoun is right for tú or else waits" {
@@ -360,7 +342,7 @@ test "after any preposition, however it's spaced, a pronoun is right for tú or 
         "y {mark}{preposition}{mark}{space}vos",
         "y {mark}{preposition}{space}vos{mark}",
       ] {
-        converted = shown(known_words, message, :tu).replace("[{preposition}]", preposition)
+        converted = marked(known_words, message, :tu).replace("({preposition})", preposition)
         expect converted.count("*") + converted.count("_") == 2 * mark.size
         words = unicode.words(converted.replace("*", "").replace("_", ""))
         expect (message, words.join(" ")) == (message, "y {expected}")
@@ -370,9 +352,9 @@ test "after any preposition, however it's spaced, a pronoun is right for tú or 
 }
 
 test "a tú that's missing its accent isn't converted as a possessive" {
-  expect shown(known_words, "Tu no puedes. ¿Y tu?", :usted) == "[Tu] no puede. ¿Y [tu]?"
-  expect shown(known_words, "Tu me dijiste", :vos) == "[Tu] me dijiste"
-  expect shown(known_words, "Tu dijiste", :tu) == "Tu dijiste"
+  expect marked(known_words, "Tu no puedes. ¿Y tu?", :usted) == "[Tu] no puede. ¿Y [tu]?"
+  expect marked(known_words, "Tu me dijiste", :vos) == "[Tu] me dijiste"
+  expect marked(known_words, "Tu dijiste", :tu) == "Tu dijiste"
 }
 
 test "tu never becomes su unasked when it's the subject of a verb" {
@@ -458,7 +440,7 @@ test "a fence at the end of a line closes its block" {
 }
 
 test "a colloquial subjunctive keeps an irregular stem" {
-  expect shown(known_words, "No me digás que no tengás", :usted) == "No me diga que no tenga"
+  expect marked(known_words, "No me digás que no tengás", :usted) == "No me diga que no tenga"
 }
 
 // What each meaning of the message's last word would be for usted.
@@ -599,9 +581,6 @@ test "only a lo or la that stands for the reader follows the client" {
   expect whole_text(convert(known_words, message, :usted, answers, gender: gender)) == expected
 }
 
-fn to_her(message: Str) -> Text { marked(known_words, message, gender: :woman) }
-fn to_him(message: Str) -> Text { marked(known_words, message, gender: :man) }
-
 test "te becomes lo or la wherever it stands, and le or se as before" {
   expect to_her("Quiero invitarte. Te voy a llamar. Estamos esperándote. Te saluda Ana.")
     == "Quiero invitarla. La voy a llamar. Estamos esperándola. La saluda Ana."
@@ -724,7 +703,7 @@ test "a gerund that's missing its accent gets it along with the client's gender"
   answers[0] = :reader(shared("Esperándote", "Esperándolo"))
   expect whole_text(convert(known_words, "Esperandolo", :usted, answers, gender: :woman))
     == "Esperándola"
-  expect shown(known_words, "Esperandolo, lo suelo llamar", each(Address.all))
+  expect marked(known_words, "Esperandolo, lo suelo llamar", each(Address.all))
     == "Esperandolo, lo suelo llamar"
 }
 

@@ -1,8 +1,11 @@
 import test_tabs { BrowserTab, css, open_tab }
 import ./added_verbs { AddedVerbs }
-import ./conversion { Converted, convert }
+import ./checks { Check, words_to_check }
+import ./conversion { Converted, convert, whole_text }
+import ./draft { Answers }
 import ./grammar/address { Address }
 import ./grammar/gender { Gender }
+import ./grammar/helpers as grammar { known_words }
 import ./grammar/lexicon { Lexicon }
 import ./verb_lines
 
@@ -76,14 +79,43 @@ pub fn marked(
   message: Str,
   target: Address = :usted,
   gender: Gender = :not_said,
+  answers: Answers = Map(),
 ) -> Text {
-  convert(lexicon, message, target, Map(), gender: gender)
+  convert(lexicon, message, target, answers, gender: gender)
     .map(word => match word.verdict {
       :asked => "[{word.text()}]"
       :set_aside => "({word.text()})"
       else => Text(word.text())
     })
     .join("")
+}
+
+pub fn to_her(message: Str) -> Text { marked(known_words, message, gender: :woman) }
+pub fn to_him(message: Str) -> Text { marked(known_words, message, gender: :man) }
+
+// The letter as it's copied before any question is answered.
+pub fn unasked(message: Str, target: Address = :usted, gender: Gender = :not_said) -> Text {
+  whole_text(convert(known_words, message, target, Map(), gender: gender))
+}
+
+pub fn checks_in(
+  message: Str,
+  target: Address = :usted,
+  gender: Gender = :not_said,
+  answers: Answers = Map(),
+) -> List<Check> {
+  words = convert(known_words, message, target, answers, gender: gender)
+  words_to_check(known_words, words, target, gender: gender)
+}
+
+// The words that are named to check by hand.
+pub fn named(
+  message: Str,
+  target: Address = :usted,
+  gender: Gender = :not_said,
+  answers: Answers = Map(),
+) -> List<Text> {
+  checks_in(message, target, gender: gender, answers: answers).map(check => check.word)
 }
 
 // Whether the word may be wrong for the client, and stays as typed until it's answered.

@@ -1,40 +1,36 @@
 import ./conversion { convert, whole_text }
 import ./grammar/address { Forms }
 import ./grammar/helpers { known_words }
-import ./grammar/lexicon { Lexicon }
-import ./helpers as page { waits }
+import ./helpers as page { unasked, waits }
 import ./reading/pieces { read }
 
 // The main address, and then the strays.
-fn mix(lexicon: Lexicon, message: Str, expected: Address, answers: Answers = Map()) -> Text {
-  pieces = read(lexicon, message)
+fn mix(message: Str, expected: Address, answers: Answers = Map()) -> Text {
+  pieces = read(known_words, message)
   main = main_address(pieces.filter_map(piece => usage(piece, answers)), expected)
   found = pieces.filter(piece => usage(piece, answers) is some(it) and it.strays_from(main))
   "{main.label}: {found.map(piece => piece.span.text).join(" ")}"
 }
 
 test "the strays are the words that differ from most of the message" {
-  lexicon = Lexicon()
-  expect mix(lexicon, "Si podés o puedes, fijate y avíseme", :usted) == "vos: puedes avíseme"
-  expect mix(lexicon, "te aviso cuando puedas", :usted) == "vos: "
-  expect mix(lexicon, "te aviso si puedes", :vos) == "tú: "
-  expect mix(lexicon, "", :usted) == "usted: "
+  expect mix("Si podés o puedes, fijate y avíseme", :usted) == "vos: puedes avíseme"
+  expect mix("te aviso cuando puedas", :usted) == "vos: "
+  expect mix("te aviso si puedes", :vos) == "tú: "
+  expect mix("", :usted) == "usted: "
 }
 
 test "a tie goes to the client" {
-  lexicon = Lexicon()
-  expect mix(lexicon, "podés, puedes", :tu) == "tú: podés"
-  expect mix(lexicon, "podés, puedes", :vos) == "vos: puedes"
+  expect mix("podés, puedes", :tu) == "tú: podés"
+  expect mix("podés, puedes", :vos) == "vos: puedes"
 }
 
 test "an uncertain word strays only once it's known to be about the reader" {
-  lexicon = Lexicon()
   var answers: Answers = Map()
-  expect mix(lexicon, "puede, fijate, avisame", :vos, answers) == "vos: "
+  expect mix("puede, fijate, avisame", :vos, answers) == "vos: "
   answers[0] = :reader(Forms { vos: "podés", tu: "puedes", usted: "puede" })
-  expect mix(lexicon, "puede, fijate, avisame", :vos, answers) == "vos: puede"
+  expect mix("puede, fijate, avisame", :vos, answers) == "vos: puede"
   answers[0] = :leave
-  expect mix(lexicon, "puede, fijate, avisame", :vos, answers) == "vos: "
+  expect mix("puede, fijate, avisame", :vos, answers) == "vos: "
 }
 
 const phrases: List<Text> = [
@@ -58,6 +54,6 @@ test "once its questions are answered, a converted message has no strays" (
   }
 
   converted = whole_text(convert(known_words, message, target, answers))
-  expect (converted, mix(known_words, converted, target)) == (converted, "{target.label}: ")
-  expect whole_text(convert(known_words, converted, target, Map())) == converted
+  expect (converted, mix(converted, target)) == (converted, "{target.label}: ")
+  expect unasked(converted, target) == converted
 }

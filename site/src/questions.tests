@@ -2,6 +2,7 @@ import ./conversion { Verdict, convert, whole_text }
 import ./grammar/address { Address }
 import ./grammar/gender { Gender }
 import ./grammar/helpers { known_words }
+import ./helpers as page { unasked }
 
 test "however a sentence is laid out, its words are converted or asked about" {
   lead = each("", "\t", "    ", "        ")
@@ -26,7 +27,7 @@ test "a line that's laid out as code isn't converted unasked, even if it reads l
     "$ 7z x vos",
     "Print (a, vos);",
   )
-  expect whole_text(convert(known_words, message, :usted, Map())) == message
+  expect unasked(message) == message
 }
 
 const vocabulary: List<Text> = [

@@ -1,8 +1,5 @@
 import unicode
-import ../checks { words_to_check }
-import ../conversion { convert }
-import ../grammar/helpers as grammar { known_words }
-import ../helpers { marked }
+import ../helpers { named, to_her }
 
 // The emoji goes in place of each 👉.
 const message = """
@@ -13,17 +10,11 @@ const message = """
       👉Tenés
   """
 
-// The letter to a woman with its marks, and the words to check by hand.
-fn reading(text: Str) -> (Text, List<Text>) {
-  words = convert(known_words, text, :usted, Map(), gender: :woman)
-  checks = words_to_check(known_words, words, :usted, gender: :woman)
-  (marked(known_words, text, gender: :woman), checks.map(check => check.word))
-}
-
 fn expect_read_alike(all_emoji: [Text]) {
-  (letter, to_check) = reading(message)
+  (letter, to_check) = (to_her(message), named(message, gender: :woman))
   for emoji in all_emoji {
-    expect reading(message.replace("👉", emoji)) == (letter.replace("👉", emoji), to_check)
+    typed = message.replace("👉", emoji)
+    expect (to_her(typed), named(typed, gender: :woman)) == (letter.replace("👉", emoji), to_check)
   }
 }
 

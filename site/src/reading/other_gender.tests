@@ -1,7 +1,5 @@
-import ../checks { words_to_check }
-import ../conversion { convert, whole_text }
 import ../grammar/helpers as grammar { known_words, reference_verbs }
-import ../helpers { marked }
+import ../helpers { marked, named, unasked }
 
 // Whatever may follow a pronoun in its sentence, and what it is to the rule.
 type Role = mark | other_word | one_of_ten | bare_one_of_ten
@@ -85,17 +83,17 @@ test "a pronoun on a command, or after a te on its verb, is read as for anyone" 
     == "Revíselo para ayudar. Quiero mandárselo para ayudar."
 }
 
-fn named(message: Str, gender: Gender) -> List<Text> {
-  words = convert(known_words, message, :usted, Map(), gender: gender)
-  expect whole_text(words) == message
-  words_to_check(known_words, words, :usted, gender: gender).map(check => check.word)
-}
-
 test "on an unlisted verb, which has to stay as typed, the pronoun is named to check by hand" {
   host = each("lograr", "Procurándo", "soliendo", "oír")
-  expect named("{host}lo, ya, a ver, llamar", :woman) == ["{host}lo"]
-  expect named("{host}la llamar", :man) == ["{host}la"]
-  expect named("{host}la llamar. {host}lo revisar", :woman) == []
-  expect named("{host}lo llamar", :not_said) == []
-  expect named("Con Carla, su charla o su perla, a ayudar", :man) == []
+  cases: List<(Text, Gender, List<Text>)> = [
+    ("{host}lo, ya, a ver, llamar", :woman, ["{host}lo"]),
+    ("{host}la llamar", :man, ["{host}la"]),
+    ("{host}la llamar. {host}lo revisar", :woman, []),
+    ("{host}lo llamar", :not_said, []),
+    ("Con Carla, su charla o su perla, a ayudar", :man, []),
+  ]
+  for (message, gender, expected) in cases {
+    expect unasked(message, gender: gender) == message
+    expect (message, named(message, gender: gender)) == (message, expected)
+  }
 }

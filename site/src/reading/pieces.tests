@@ -2,8 +2,8 @@ import ../grammar/accents { unaccented }
 import ../grammar/helpers { known_words, reference_verbs }
 
 // Each word that may address the reader, with the reason to doubt it, if there is one.
-fn mentions(lexicon: Lexicon, message: Str) -> Text {
-  read(lexicon, message)
+fn mentions(message: Str) -> Text {
+  read(known_words, message)
     .filter_map(piece => {
       mention = try piece.mention
       if mention.doubt is some(doubt) { "{piece.span.text}:{doubt.name}" } else { piece.span.text }
@@ -11,56 +11,50 @@ fn mentions(lexicon: Lexicon, message: Str) -> Text {
     .join(" ")
 }
 
-fn said_to_tu(lexicon: Lexicon, message: Str) -> List<Text> {
-  read(lexicon, message).filter_map(piece => (try piece.mention).meanings[0].forms.tu)
+fn said_to_tu(message: Str) -> List<Text> {
+  read(known_words, message).filter_map(piece => (try piece.mention).meanings[0].forms.tu)
 }
 
 test "forms that only a reader can have are certain" {
-  expect mentions(Lexicon(), "Vos podés, tú puedes y avíseme usted.")
-    == "Vos podés tú puedes avíseme usted"
+  expect mentions("Vos podés, tú puedes y avíseme usted.") == "Vos podés tú puedes avíseme usted"
 }
 
 test "each kind of doubt" {
-  lexicon = Lexicon()
-  expect mentions(lexicon, "puede darle su clave")
-    == "puede:third_person darle:third_person su:third_person"
-  expect mentions(lexicon, "véase") == "véase:third_person"
-  expect mentions(lexicon, "escribí") == "escribí:speaker"
-  expect mentions(lexicon, "pruebas, tomate, terminales")
-    == "pruebas:noun tomate:noun terminales:noun"
-  expect mentions(lexicon, "el vos") == "vos:noun"
-  expect mentions(lexicon, "equipo de TI, clic en Avisame") == "TI:name Avisame:name"
+  expect mentions("puede darle su clave") == "puede:third_person darle:third_person su:third_person"
+  expect mentions("véase") == "véase:third_person"
+  expect mentions("escribí") == "escribí:speaker"
+  expect mentions("pruebas, tomate, terminales") == "pruebas:noun tomate:noun terminales:noun"
+  expect mentions("el vos") == "vos:noun"
+  expect mentions("equipo de TI, clic en Avisame") == "TI:name Avisame:name"
 }
 
 test "usted next to a verb doesn't settle it" {
-  expect mentions(Lexicon(), "usted puede") == "usted puede:third_person"
+  expect mentions("usted puede") == "usted puede:third_person"
 }
 
 test "quotations, code and other verbs have no mentions" {
-  expect mentions(Lexicon(), "«podés» `podés` deployás, podemos") == ""
+  expect mentions("«podés» `podés` deployás, podemos") == ""
 }
 
 test "capitals are kept, except for a polite Usted" {
-  lexicon = Lexicon()
-  expect said_to_tu(lexicon, "Avisame. ¿PODÉS? Usá, usalo. Usalo")
+  expect said_to_tu("Avisame. ¿PODÉS? Usá, usalo. Usalo")
     == ["Avísame", "PUEDES", "Usa", "úsalo", "Úsalo"]
-  expect said_to_tu(lexicon, "Usted, y solo Usted") == ["Tú", "tú"]
+  expect said_to_tu("Usted, y solo Usted") == ["Tú", "tú"]
 }
 
 test "an accent that's typed after its vowel is understood" {
-  expect said_to_tu(Lexicon(), "pode\u{301}s avi\u{301}same") == ["puedes", "avi\u{301}same"]
+  expect said_to_tu("pode\u{301}s avi\u{301}same") == ["puedes", "avi\u{301}same"]
 }
 
 // The uncertain words that are worth a question.
-fn questions(lexicon: Lexicon, message: Str) -> Text {
-  read(lexicon, message)
+fn questions(message: Str) -> Text {
+  read(known_words, message)
     .filter(piece => piece.mention is some(it) and it.doubt is not none and not it.is_set_aside)
     .map(piece => piece.span.text)
     .join(" ")
 }
 
 test "nouns and other people's verbs are set aside" {
-  lexicon = Lexicon()
   for message in [
     "las pruebas de tu cuenta",
     "un entorno de prueba",
@@ -78,33 +72,32 @@ test "nouns and other people's verbs are set aside" {
     "si tienes dudas",
     "el sitio va a conectarse",
   ] {
-    expect questions(lexicon, message) == ""
+    expect questions(message) == ""
   }
 }
 
 test "words that may well be the reader are asked about" {
-  lexicon = Lexicon()
-  expect questions(lexicon, "usted no es") == "es"
-  expect questions(lexicon, "¿es usted?") == "es"
-  expect questions(lexicon, "esta semana puede") == "puede"
-  expect questions(lexicon, "en el servidor puede") == "puede"
-  expect questions(lexicon, "el informe que envió") == "envió"
-  expect questions(lexicon, "el informe lo puede revisar") == "puede"
-  expect questions(lexicon, "la puede revisar") == "puede"
-  expect questions(lexicon, "el 5 veni") == "veni"
-  expect questions(lexicon, "si lo pruebas") == "pruebas"
-  expect questions(lexicon, "no se preocupe por su clave") == "se preocupe su"
+  expect questions("usted no es") == "es"
+  expect questions("¿es usted?") == "es"
+  expect questions("esta semana puede") == "puede"
+  expect questions("en el servidor puede") == "puede"
+  expect questions("el informe que envió") == "envió"
+  expect questions("el informe lo puede revisar") == "puede"
+  expect questions("la puede revisar") == "puede"
+  expect questions("el 5 veni") == "veni"
+  expect questions("si lo pruebas") == "pruebas"
+  expect questions("no se preocupe por su clave") == "se preocupe su"
 }
 
 test "se goes with its verb" {
-  leaders = read(Lexicon(), "no se preocupe, se lo mando y va a reunirse")
+  leaders = read(known_words, "no se preocupe, se lo mando y va a reunirse")
     .filter_map(piece => piece.mention?.leader)
   expect leaders == [6, 30]
 }
 
 test "verbs that aren't listed are spotted by their endings" {
   pieces =
-    read(Lexicon(), "Después deployá, si te logueas y mergeaste; podés, «commiteás», fallará")
+    read(known_words, "Después deployá, si te logueas y mergeaste; podés, «commiteás», fallará")
   expect pieces.filter(piece => piece.is_unlisted_verb).map(piece => piece.span.text)
     == ["deployá", "logueas", "mergeaste"]
 }
