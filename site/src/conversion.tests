@@ -1,12 +1,14 @@
-import unicode
 import ./added_verbs { AddedVerbs }
 import ./grammar/accents { attach }
 import ./grammar/address { conjugate, shared }
 import ./grammar/conjugation { Person, Tense, Verb }
-import ./grammar/helpers { known_words, lookalike_sentences, reference_lookalikes, reference_verbs }
+import ./grammar/helpers as grammar {
+  hastily, hasty_words, known_words, lookalike_sentences, reference_lookalikes, reference_verbs,
+  reference_words,
+}
 import ./grammar/models { Model }
 import ./grammar/verb_list { verbs }
-import ./helpers as page { lexicon_with, marked, ten_verbs, to_her, to_him, unasked, waits }
+import ./helpers { lexicon_with, marked, ten_verbs, to_her, to_him, unasked, waits }
 import ./verb_lines
 
 test "the brief's example, from any of the three to any other" {
@@ -109,49 +111,6 @@ test "a noun that's spelled like a verb is never converted unasked" {
   }
 }
 
-// What the reference says that a word can be.
-data Readings { for_reader: List<Forms> = [], may_be_someone_else: Bool = false }
-
-fn add_readings(edit words: Map<Text, Readings>, forms: Forms, is_third_person: Bool) {
-  for word in [forms.vos, forms.tu, forms.usted] {
-    words.get_or_insert(word, Readings {}).for_reader.push(forms)
-  }
-
-  if is_third_person {
-    words.get_or_insert(forms.usted, Readings {}).may_be_someone_else = true
-  }
-}
-
-fn reference_words() -> Map<Text, Readings> {
-  var words = Map<Text, Readings>()
-  for verb in reference_verbs {
-    for tense in Tense.all {
-      // "Está" is a command only with a pronoun.
-      if tense == :command and verb.infinitive == "estar" { continue }
-      add_readings(edit words, verb.forms(tense) else continue, true)
-    }
-
-    for pronouns in ["me", "nos", "le", "les", "lo", "las", "melo", "noslas"] {
-      add_readings(edit words, verb.command_with(pronouns, pronouns) else continue, false)
-    }
-
-    // With "se", as in "véase", a command may be to nobody in particular.
-    for (familiar, formal) in [("te", "se"), ("tela", "sela"), ("sela", "sela")] {
-      add_readings(edit words, verb.command_with(familiar, formal) else continue, true)
-    }
-
-    for host in verb.stressed_hosts() {
-      add_readings(edit words, shared("{host}telo", "{host}selo"), true)
-    }
-
-    for word in [verb.preterite[0], verb.preterite[3], "{verb.present[2]}n"] {
-      words.get_or_insert(word, Readings {}).may_be_someone_else = true
-    }
-  }
-
-  words
-}
-
 test "every form in the reference is converted if it's certain, and otherwise left as typed" {
   target = each(Address.all)
   words = reference_words()
@@ -178,26 +137,6 @@ test "every form in the reference offers each of its meanings" {
     offered = (read(known_words, word)[0].mention?.meanings else []).map(meaning => meaning.forms)
     expect readings.for_reader.filter(forms => not offered.has(forms)) == []
   }
-}
-
-fn hastily(word: Str) -> Text {
-  word.replace("á", "a").replace("é", "e").replace("í", "i").replace("ó", "o").replace("ú", "u")
-}
-
-// Each form for vos or tú that has an accent, as it's typed without that, and what it stands for.
-fn hasty_words() -> List<(Text, Forms)> {
-  gerunds = reference_verbs.map(verb => verb.stressed_hosts()[1])
-  all_forms = reference_words().values().flat_map(readings => readings.for_reader)
-    + gerunds.map(gerund => shared("{gerund}te", "{gerund}le"))
-
-  var found = Set<(Text, Forms)>()
-  for forms in all_forms {
-    for word in [forms.vos, forms.tu] {
-      if hastily(word) != word and word is not "sé" | "está" { found.add((hastily(word), forms)) }
-    }
-  }
-
-  found.keys()
 }
 
 test "no form for vos or tú passes unmarked or converts unasked with its accent left off" {
@@ -288,144 +227,6 @@ test "a word that can't be a plural is still converted after a number" {
 test "a quotation in typed angles or other marks stays as typed" {
   message = each("<<avisame si podés venir>>", "‹si podés›", "„si podés“", "”si podés”")
   expect unasked("Leí {message}, avisame", :usted) == "Leí {message}, avíseme"
-}
-
-test "con and its pronoun become contigo across emphasis or a no-break space" {
-  expect unasked("Cuento con *vos* y con\u{a0}usted", :tu) == "Cuento *contigo* y contigo"
-  expect unasked("Con **vos**, sí", :tu) == "**Contigo**, sí"
-  expect unasked("Cuento con *vos*", :usted) == "Cuento con *usted*"
-}
-
-test "vos waits if it may be either tú or ti" {
-  expect marked(known_words, "Llegamos hasta vos", :tu) == "Llegamos hasta [vos]"
-  expect marked(known_words, "Llegamos hasta vos", :usted) == "Llegamos hasta usted"
-  expect marked(known_words, "El sobre vos lo tenés", :tu) == "El sobre [vos] lo tienes"
-}
-
-test "the name of a way of addressing people isn't converted unasked" {
-  expect marked(known_words, "Podés tratarme de vos", :tu) == "Puedes tratarme de [vos]"
-  expect marked(known_words, "No me hables de usted", :vos) == "No me hables de [usted]"
-}
-
-test "after any preposition, however it's spaced, a pronoun is right for tú or else waits" {
-  preposition = each(
-    "a",
-    "ante",
-    "bajo",
-    "con",
-    "contra",
-    "de",
-    "desde",
-    "en",
-    "entre",
-    "hacia",
-    "hasta",
-    "para",
-    "por",
-    "según",
-    "sin",
-    "sobre",
-    "tras",
-  )
-  expected = match preposition {
-    "con" => "contigo"
-    "entre" | "según" => "{preposition} tú"
-    // "Hasta vos" may also mean "even you", and "bajo" is an adjective too.
-    "bajo" | "hasta" => "{preposition} [vos]"
-    else => "{preposition} ti"
-  }
-
-  for space in [" ", "  ", "\t", "\u{a0}", "\n"] {
-    for mark in ["", "*", "**", "_"] {
-      for message in [
-        "y {preposition}{space}{mark}vos{mark}",
-        "y {mark}{preposition}{mark}{space}vos",
-        "y {mark}{preposition}{space}vos{mark}",
-      ] {
-        converted = marked(known_words, message, :tu).replace("({preposition})", preposition)
-        expect converted.count("*") + converted.count("_") == 2 * mark.size
-        words = unicode.words(converted.replace("*", "").replace("_", ""))
-        expect (message, words.join(" ")) == (message, "y {expected}")
-      }
-    }
-  }
-}
-
-test "a tú that's missing its accent isn't converted as a possessive" {
-  expect marked(known_words, "Tu no puedes. ¿Y tu?", :usted) == "[Tu] no puede. ¿Y [tu]?"
-  expect marked(known_words, "Tu me dijiste", :vos) == "[Tu] me dijiste"
-  expect marked(known_words, "Tu dijiste", :tu) == "Tu dijiste"
-}
-
-test "tu never becomes su unasked when it's the subject of a verb" {
-  between = each("", "no ", "me ", "te ", "se lo ", "ya ", "también ", "mismo ", "qué ", "y yo, ")
-  for verb in reference_verbs {
-    for form in [verb.present[1], verb.preterite[1]] {
-      converted = unasked("tu {between}{form}", :usted)
-      expect (converted, converted.starts_with("su ")) == (converted, false)
-    }
-  }
-}
-
-test "tu is asked about before an adverb such as siempre, with or without its accent" {
-  adverb = each("siempre", "nunca", "jamás", "tampoco", "todavía")
-  for typed in [adverb, hastily(adverb)] {
-    expect marked(known_words, "tu {typed} dices") == "[tu] {typed} dice"
-    expect marked(known_words, "tu {typed} dices", :vos) == "[tu] {typed} decís"
-  }
-}
-
-// The commands that can also follow a possessive, as a singular noun or an adjective.
-const commands_like_nouns = """
-  abra adjunta agenda anda arma ayuda borra busca cancela cancele carga cargue cierre cobra cobre
-  coma completa compra consulta contesta conteste continua copia copie cuenta deje descarga
-  descargue disculpa duda empiece entrega escriba escucha espera estela fija firma firme guarda
-  habla haz informe invite léame léeme llama manda mandala mándala mira molesta muestra paga pasa
-  pase perdone pregunta presente prueba publica queda saca sal salude saque sépalo suba suma toma
-  tomate vela velo viva
-  """.words()
-  .list()
-  .map(word => Text(word))
-
-test "tu is asked about before any command, unless that can be a noun" {
-  set_time_limit(120s)
-  for verb in reference_verbs {
-    attached = [
-      ("me", "me"), ("nos", "nos"), ("lo", "lo"), ("la", "la"), ("te", "se"), ("melo", "melo"),
-    ].map(((familiar, formal)) => verb.command_with(familiar, formal))
-    for forms in ([verb.command] + attached).filter_map(it => it) {
-      for word in [forms.vos, forms.tu, forms.usted, hastily(forms.vos), hastily(forms.tu)] {
-        // The page doesn't take these two for verbs.
-        if word is "se" | "esta" { continue }
-        is_asked = marked(known_words, "tu {word}").starts_with("[tu] ")
-        expect (word, is_asked) == (word, not commands_like_nouns.has(word))
-      }
-    }
-  }
-}
-
-test "tu is asked about before an added verb's command, unless that's shaped like a noun" {
-  lexicon = lexicon_with("reservar\nregar like cerrar\npartir")
-  expect marked(lexicon, "tu reservá, tu resérvalas, tu reserva, tu regalo, tu parte")
-    == "[tu] reserve, [tu] (resérvalas), su (reserva), su (regalo), su (parte)"
-}
-
-test "tu becomes su unasked before a noun" {
-  noun = each("cuenta", "equipo", "país", "*pedido*", "`token`", "nueva clave")
-  expect unasked("tu {noun}", :usted) == "su {noun}"
-}
-
-test "Ud. doesn't take a period away from a numbered list's lead-in, or from an ellipsis" {
-  expect unasked("Depende de Ud.\n1. Uno", :tu) == "Depende de ti.\n1. Uno"
-  expect unasked("Y Ud...", :tu) == "Y tú..."
-}
-
-test "a line that ends in Ud. keeps its period, unless the next goes on in lower case" {
-  for next in ["Gracias", "¿Sí?", "- uno", "2 cosas", "«Hola»", "> hola", "`npm`", "🙂", ""] {
-    expect unasked("De Ud.\n{next}", :tu) == "De ti.\n{next}"
-  }
-
-  expect unasked("De Ud.\ndependemos", :tu) == "De ti\ndependemos"
 }
 
 test "backticks in the middle of a line don't close a block" {

@@ -1,5 +1,5 @@
 import unicode
-import ./address { Forms }
+import ./address { Forms, shared }
 import ./conjugation { Tense }
 import ./lexicon { Lexicon }
 
@@ -120,4 +120,68 @@ fn with_last_vowel_accented(word: Str) -> Text {
 // The infinitive and the gerund, as they're written before two pronouns.
 pub fn ReferenceVerb.stressed_hosts(self) -> List<Text> {
   [with_last_vowel_accented(@infinitive), with_last_vowel_accented(@gerund.trim_suffix("o")) + "o"]
+}
+
+// What the reference says that a word can be.
+pub data Readings { for_reader: List<Forms> = [], may_be_someone_else: Bool = false }
+
+fn add_readings(edit words: Map<Text, Readings>, forms: Forms, is_third_person: Bool) {
+  for word in [forms.vos, forms.tu, forms.usted] {
+    words.get_or_insert(word, Readings {}).for_reader.push(forms)
+  }
+
+  if is_third_person {
+    words.get_or_insert(forms.usted, Readings {}).may_be_someone_else = true
+  }
+}
+
+// Each word that the reference gives a verb, with or without pronouns.
+pub fn reference_words() -> Map<Text, Readings> {
+  var words = Map<Text, Readings>()
+  for verb in reference_verbs {
+    for tense in Tense.all {
+      // "Está" is a command only with a pronoun.
+      if tense == :command and verb.infinitive == "estar" { continue }
+      add_readings(edit words, verb.forms(tense) else continue, true)
+    }
+
+    for pronouns in ["me", "nos", "le", "les", "lo", "las", "melo", "noslas"] {
+      add_readings(edit words, verb.command_with(pronouns, pronouns) else continue, false)
+    }
+
+    // With "se", as in "véase", a command may be to nobody in particular.
+    for (familiar, formal) in [("te", "se"), ("tela", "sela"), ("sela", "sela")] {
+      add_readings(edit words, verb.command_with(familiar, formal) else continue, true)
+    }
+
+    for host in verb.stressed_hosts() {
+      add_readings(edit words, shared("{host}telo", "{host}selo"), true)
+    }
+
+    for word in [verb.preterite[0], verb.preterite[3], "{verb.present[2]}n"] {
+      words.get_or_insert(word, Readings {}).may_be_someone_else = true
+    }
+  }
+
+  words
+}
+
+pub fn hastily(word: Str) -> Text {
+  word.replace("á", "a").replace("é", "e").replace("í", "i").replace("ó", "o").replace("ú", "u")
+}
+
+// Each form for vos or tú that has an accent, as it's typed without that, and what it stands for.
+pub fn hasty_words() -> List<(Text, Forms)> {
+  gerunds = reference_verbs.map(verb => verb.stressed_hosts()[1])
+  all_forms = reference_words().values().flat_map(readings => readings.for_reader)
+    + gerunds.map(gerund => shared("{gerund}te", "{gerund}le"))
+
+  var found = Set<(Text, Forms)>()
+  for forms in all_forms {
+    for word in [forms.vos, forms.tu] {
+      if hastily(word) != word and word is not "sé" | "está" { found.add((hastily(word), forms)) }
+    }
+  }
+
+  found.keys()
 }

@@ -1,6 +1,8 @@
+import unicode
 import ../grammar/conjugation { Person, Tense }
-import ../grammar/helpers as grammar { known_words }
+import ../grammar/helpers as grammar { hastily, known_words, reference_verbs }
 import ../grammar/verb_list { verbs }
+import ../helpers as page { lexicon_with, marked, unasked }
 import ./helpers { meanings_at }
 
 fn meanings(sentence: Str) -> List<Text> {
@@ -89,4 +91,142 @@ test "no word before para rules out the reader, unless it says why the writer is
       }
     }
   }
+}
+
+test "con and its pronoun become contigo across emphasis or a no-break space" {
+  expect unasked("Cuento con *vos* y con\u{a0}usted", :tu) == "Cuento *contigo* y contigo"
+  expect unasked("Con **vos**, sí", :tu) == "**Contigo**, sí"
+  expect unasked("Cuento con *vos*", :usted) == "Cuento con *usted*"
+}
+
+test "vos waits if it may be either tú or ti" {
+  expect marked(known_words, "Llegamos hasta vos", :tu) == "Llegamos hasta [vos]"
+  expect marked(known_words, "Llegamos hasta vos", :usted) == "Llegamos hasta usted"
+  expect marked(known_words, "El sobre vos lo tenés", :tu) == "El sobre [vos] lo tienes"
+}
+
+test "the name of a way of addressing people isn't converted unasked" {
+  expect marked(known_words, "Podés tratarme de vos", :tu) == "Puedes tratarme de [vos]"
+  expect marked(known_words, "No me hables de usted", :vos) == "No me hables de [usted]"
+}
+
+test "after any preposition, however it's spaced, a pronoun is right for tú or else waits" {
+  preposition = each(
+    "a",
+    "ante",
+    "bajo",
+    "con",
+    "contra",
+    "de",
+    "desde",
+    "en",
+    "entre",
+    "hacia",
+    "hasta",
+    "para",
+    "por",
+    "según",
+    "sin",
+    "sobre",
+    "tras",
+  )
+  expected = match preposition {
+    "con" => "contigo"
+    "entre" | "según" => "{preposition} tú"
+    // "Hasta vos" may also mean "even you", and "bajo" is an adjective too.
+    "bajo" | "hasta" => "{preposition} [vos]"
+    else => "{preposition} ti"
+  }
+
+  for space in [" ", "  ", "\t", "\u{a0}", "\n"] {
+    for mark in ["", "*", "**", "_"] {
+      for message in [
+        "y {preposition}{space}{mark}vos{mark}",
+        "y {mark}{preposition}{mark}{space}vos",
+        "y {mark}{preposition}{space}vos{mark}",
+      ] {
+        converted = marked(known_words, message, :tu).replace("({preposition})", preposition)
+        expect converted.count("*") + converted.count("_") == 2 * mark.size
+        words = unicode.words(converted.replace("*", "").replace("_", ""))
+        expect (message, words.join(" ")) == (message, "y {expected}")
+      }
+    }
+  }
+}
+
+test "a tú that's missing its accent isn't converted as a possessive" {
+  expect marked(known_words, "Tu no puedes. ¿Y tu?", :usted) == "[Tu] no puede. ¿Y [tu]?"
+  expect marked(known_words, "Tu me dijiste", :vos) == "[Tu] me dijiste"
+  expect marked(known_words, "Tu dijiste", :tu) == "Tu dijiste"
+}
+
+test "tu never becomes su unasked when it's the subject of a verb" {
+  between = each("", "no ", "me ", "te ", "se lo ", "ya ", "también ", "mismo ", "qué ", "y yo, ")
+  for verb in reference_verbs {
+    for form in [verb.present[1], verb.preterite[1]] {
+      converted = unasked("tu {between}{form}", :usted)
+      expect (converted, converted.starts_with("su ")) == (converted, false)
+    }
+  }
+}
+
+test "tu is asked about before an adverb such as siempre, with or without its accent" {
+  adverb = each("siempre", "nunca", "jamás", "tampoco", "todavía")
+  for typed in [adverb, hastily(adverb)] {
+    expect marked(known_words, "tu {typed} dices") == "[tu] {typed} dice"
+    expect marked(known_words, "tu {typed} dices", :vos) == "[tu] {typed} decís"
+  }
+}
+
+// The commands that can also follow a possessive, as a singular noun or an adjective.
+const commands_like_nouns = """
+  abra adjunta agenda anda arma ayuda borra busca cancela cancele carga cargue cierre cobra cobre
+  coma completa compra consulta contesta conteste continua copia copie cuenta deje descarga
+  descargue disculpa duda empiece entrega escriba escucha espera estela fija firma firme guarda
+  habla haz informe invite léame léeme llama manda mandala mándala mira molesta muestra paga pasa
+  pase perdone pregunta presente prueba publica queda saca sal salude saque sépalo suba suma toma
+  tomate vela velo viva
+  """.words()
+  .list()
+  .map(word => Text(word))
+
+test "tu is asked about before any command, unless that can be a noun" {
+  set_time_limit(120s)
+  for verb in reference_verbs {
+    attached = [
+      ("me", "me"), ("nos", "nos"), ("lo", "lo"), ("la", "la"), ("te", "se"), ("melo", "melo"),
+    ].map(((familiar, formal)) => verb.command_with(familiar, formal))
+    for forms in ([verb.command] + attached).filter_map(it => it) {
+      for word in [forms.vos, forms.tu, forms.usted, hastily(forms.vos), hastily(forms.tu)] {
+        // The page doesn't take these two for verbs.
+        if word is "se" | "esta" { continue }
+        is_asked = marked(known_words, "tu {word}").starts_with("[tu] ")
+        expect (word, is_asked) == (word, not commands_like_nouns.has(word))
+      }
+    }
+  }
+}
+
+test "tu is asked about before an added verb's command, unless that's shaped like a noun" {
+  lexicon = lexicon_with("reservar\nregar like cerrar\npartir")
+  expect marked(lexicon, "tu reservá, tu resérvalas, tu reserva, tu regalo, tu parte")
+    == "[tu] reserve, [tu] (resérvalas), su (reserva), su (regalo), su (parte)"
+}
+
+test "tu becomes su unasked before a noun" {
+  noun = each("cuenta", "equipo", "país", "*pedido*", "`token`", "nueva clave")
+  expect unasked("tu {noun}", :usted) == "su {noun}"
+}
+
+test "Ud. doesn't take a period away from a numbered list's lead-in, or from an ellipsis" {
+  expect unasked("Depende de Ud.\n1. Uno", :tu) == "Depende de ti.\n1. Uno"
+  expect unasked("Y Ud...", :tu) == "Y tú..."
+}
+
+test "a line that ends in Ud. keeps its period, unless the next goes on in lower case" {
+  for next in ["Gracias", "¿Sí?", "- uno", "2 cosas", "«Hola»", "> hola", "`npm`", "🙂", ""] {
+    expect unasked("De Ud.\n{next}", :tu) == "De ti.\n{next}"
+  }
+
+  expect unasked("De Ud.\ndependemos", :tu) == "De ti\ndependemos"
 }
