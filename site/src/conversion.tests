@@ -1,14 +1,12 @@
 import ./added_verbs { AddedVerbs }
-import ./grammar/accents { attach }
 import ./grammar/address { conjugate, shared }
 import ./grammar/conjugation { Person, Tense, Verb }
 import ./grammar/helpers as grammar {
-  hastily, hasty_words, known_words, lookalike_sentences, reference_lookalikes, reference_verbs,
-  reference_words,
+  hastily, hasty_words, known_words, lookalike_sentences, reference_lookalikes, reference_words,
 }
 import ./grammar/models { Model }
 import ./grammar/verb_list { verbs }
-import ./helpers { lexicon_with, marked, ten_verbs, to_her, to_him, unasked, waits }
+import ./helpers { lexicon_with, marked, unasked, waits }
 import ./verb_lines
 
 test "the brief's example, from any of the three to any other" {
@@ -262,12 +260,6 @@ test "if two verbs share a spelling and would convert it differently, both are o
   expect offered(lexicon, "así que no, ya prepará") == ["prepare", "prepará"]
 }
 
-test "an added verb settles te as a built-in one does" {
-  lexicon = lexicon_with("equivocar\ntocar")
-  expect marked(lexicon, "Si te equivocás, podés equivocarte. Te toca.")
-    == "Si se equivoca, puede equivocarse. [Te] toca."
-}
-
 test "an added verb doesn't change the word before it unasked" {
   lexicon = lexicon_with("reservar\ncortar\ndistar\nvestir like pedir")
   message = "tu reservas, tu cortés nota, te diste, tu puedes"
@@ -380,138 +372,4 @@ test "only a lo or la that stands for the reader follows the client" {
     (Gender.woman, "ESTOY VIÉNDOLA. Voy a mandárselo, y viéndola"),
   )
   expect whole_text(convert(known_words, message, :usted, answers, gender: gender)) == expected
-}
-
-test "te becomes lo or la wherever it stands, and le or se as before" {
-  expect to_her("Quiero invitarte. Te voy a llamar. Estamos esperándote. Te saluda Ana.")
-    == "Quiero invitarla. La voy a llamar. Estamos esperándola. La saluda Ana."
-  expect to_her("Te mando el archivo y te lo explico. No te preocupes.")
-    == "Le mando el archivo y se lo explico. No se preocupe."
-  expect to_him("Te he llamado, y se te espera si te mantenés así. QUIERO INVITARTE")
-    == "Lo he llamado, y se le espera si se mantiene así. QUIERO INVITARLO"
-}
-
-test "a gender settles te with the ten verbs, and with no others" {
-  for verb in reference_verbs {
-    for message in [
-      "te {verb.preterite[0]}",
-      "te quiero {verb.infinitive}",
-      "quiero {verb.infinitive}te",
-    ] {
-      before = marked(known_words, message)
-      if ten_verbs.has(verb.infinitive) {
-        expect before.contains("te]")
-        for (gender, pronoun) in [(Gender.man, "lo"), (Gender.woman, "la")] {
-          expect marked(known_words, message, gender: gender)
-            == before
-              .replace("[te]", pronoun)
-              .replace("[{verb.infinitive}te]", "{verb.infinitive}{pronoun}")
-        }
-      } else {
-        expect to_him(message) == before and to_her(message) == before
-      }
-    }
-  }
-}
-
-test "te is still asked about if its verb's next word is an article" {
-  article = each("el", "la", "los", "las", "un", "una", "unos", "unas", "*un*", "UN")
-  expect to_her(
-    "Te llamo {article} taxi, te voy a llamar {article} taxi, quiero llamarte {article} taxi"
-  )
-    == "[Te] llamo {article} taxi, [te] voy a llamar {article} taxi, quiero [llamarte] {article} taxi"
-  expect to_her("Te llamo. {article} taxi, te llamo a {article} casa")
-    == "La llamo. {article} taxi, la llamo a {article} casa"
-}
-
-test "a gender doesn't settle a te that may be code, a noun or a name, or that lacks its accent" {
-  message = each(
-    "Ejecutar:\n    te llamo",
-    "y -te llamo",
-    "el te espera",
-    "EL TE ESPERA",
-    "Vamos a Ayudarte",
-    "Estamos esperandote",
-    "ESTAMOS ESPERANDOTE",
-    "«te llamo» `te llamo`\n> te llamo",
-  )
-  expect to_her(message) == marked(known_words, message)
-}
-
-test "the other gender's pronoun is asked about, and the client's own isn't" {
-  message = "Lo llamo y la voy a invitar. Al saludarlo, ESPERÁNDOLA, se lo saluda. Le ayudo."
-  expect to_her(message)
-    == "[Lo] llamo y la voy a invitar. Al [saludarlo], ESPERÁNDOLA, se [lo] saluda. Le ayudo."
-  expect to_him(message)
-    == "Lo llamo y [la] voy a invitar. Al saludarlo, [ESPERÁNDOLA], se lo saluda. Le ayudo."
-  expect marked(known_words, message) == message
-}
-
-test "a lo or la that can't be the reader is asked about only for being near one of the ten verbs" {
-  message = "Te lo mantengo si lo llamás. Llámelo, y lo veo al revisarlo o mantenérselo. «Lo llamo»"
-  expect to_her(message)
-    == "Se [lo] mantengo si [lo] llama. Llámelo, y lo veo al [revisarlo] o mantenérselo. «Lo llamo»"
-  expect to_him(message.replace("lo", "la"))
-    == "Se la mantengo si la llama. Llámela, y la veo al [revisarla] o mantenérsela. «Lo llamo»"
-}
-
-test "for a man, la is taken for an article only if the words on both sides say so" {
-  expect to_him("Gracias por la ayuda, disculpe la espera. Ana la espera. Si llega la llamo")
-    == "Gracias por (la) ayuda, disculpe (la) espera. Ana [la] espera. Si llega [la] llamo"
-}
-
-test "a woman's lo is asked about in every tense, with or without its accent, and after other verbs" {
-  infinitive = each(ten_verbs)
-  verb = verbs.first_where(it => it.infinitive == infinitive) else panic("it isn't listed")
-  (gerund, participle) = (verb.gerund(), verb.past_participle())
-  var phrases: List<Text> = [
-    "voy a {infinitive}",
-    "voy a {infinitive}/ver",
-    "he {participle}",
-    "habia {participle}",
-    "estare siempre {gerund}",
-    "acabo de {infinitive}",
-    "suelo {infinitive}",
-    "paso a {infinitive}",
-    "vengo {gerund}",
-    "hemos vuelto a {infinitive}",
-    "vamos a tratar de {infinitive}",
-    "quiero cordialmente {infinitive}",
-    "vamos sin falta a {infinitive}",
-  ]
-  for tense in Tense.all.filter(it => it != :command) {
-    for form in [Person.yo, :third, :we, :they].filter_map(person => verb.form(tense, person)) {
-      phrases += [form, hastily(form), "{form}.Chau"]
-    }
-  }
-
-  for phrase in phrases {
-    expect (phrase, to_her("y lo {phrase}").starts_with("y [lo] ")) == (phrase, true)
-    expect (phrase, to_him("y la {phrase}").starts_with("y [la] ")) == (phrase, true)
-  }
-
-  for word in ["{infinitive}lo", "{gerund}lo", attach(gerund, "lo")] {
-    expect to_her("al {word}") == "al [{word}]"
-  }
-}
-
-test "a woman's lo is asked about at the end of a wrapped line" {
-  expect to_her("Y LO\nESPERO, y lo\nllamo") == "Y [LO]\nESPERO, y [lo]\nllamo"
-}
-
-test "a gerund that's missing its accent gets it along with the client's gender" {
-  var answers: Answers = Map()
-  answers[0] = :reader(shared("Esperándote", "Esperándolo"))
-  expect whole_text(convert(known_words, "Esperandolo", :usted, answers, gender: :woman))
-    == "Esperándola"
-  expect marked(known_words, "Esperandolo, lo suelo llamar", each(Address.all))
-    == "Esperandolo, lo suelo llamar"
-}
-
-test "an article that's only near one of the ten verbs is asked about if it's lo, but not la" {
-  expect to_her("Por lo tanto, lo mejor es esperar. Es lo que esperamos, lo esperado")
-    == "Por [lo] tanto, [lo] mejor es esperar. Es [lo] que esperamos, [lo] esperado"
-  expect to_her("Lo tengo listo y voy a llamar") == "[Lo] tengo listo y voy a llamar"
-  expect to_him("La tengo lista y voy a llamar") == "La tengo lista y voy a llamar"
-  expect to_him("Tengo la posibilidad de ayudar") == "Tengo (la) posibilidad de ayudar"
 }

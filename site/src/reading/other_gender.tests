@@ -1,5 +1,11 @@
-import ../grammar/helpers as grammar { known_words, reference_verbs }
-import ../helpers { marked, named, unasked }
+import ../conversion { convert, whole_text }
+import ../draft { Answers }
+import ../grammar/accents { attach }
+import ../grammar/address { Address }
+import ../grammar/conjugation { Person, Tense }
+import ../grammar/helpers as grammar { hastily, known_words, reference_verbs }
+import ../grammar/verb_list { verbs }
+import ../helpers { marked, named, ten_verbs, to_her, to_him, unasked }
 
 // Whatever may follow a pronoun in its sentence, and what it is to the rule.
 type Role = mark | other_word | one_of_ten | bare_one_of_ten
@@ -64,13 +70,11 @@ test "that goes for each of the ten verbs and no other, and for a pronoun on any
       "serlo es estar siempre {verb.gerund}",
       "tenerlo muy bien {verb.participle}",
     ] {
-      expect (message, is_asked(message, :woman))
-        == (message, helpers.ten_verbs.has(verb.infinitive))
+      expect (message, is_asked(message, :woman)) == (message, ten_verbs.has(verb.infinitive))
     }
 
     feminine = "tenerla muy bien {verb.participle.trim_suffix("o")}a"
-    expect (feminine, is_asked(feminine, :man))
-      == (feminine, helpers.ten_verbs.has(verb.infinitive))
+    expect (feminine, is_asked(feminine, :man)) == (feminine, ten_verbs.has(verb.infinitive))
     for host in [verb.infinitive, verb.stressed_hosts()[1]] {
       expect is_asked("{host}lo a saludar", :woman) and is_asked("{host}la a saludar", :man)
     }
@@ -96,4 +100,82 @@ test "on an unlisted verb, which has to stay as typed, the pronoun is named to c
     expect unasked(message, gender: gender) == message
     expect (message, named(message, gender: gender)) == (message, expected)
   }
+}
+
+test "the other gender's pronoun is asked about, and the client's own isn't" {
+  message = "Lo llamo y la voy a invitar. Al saludarlo, ESPERÁNDOLA, se lo saluda. Le ayudo."
+  expect to_her(message)
+    == "[Lo] llamo y la voy a invitar. Al [saludarlo], ESPERÁNDOLA, se [lo] saluda. Le ayudo."
+  expect to_him(message)
+    == "Lo llamo y [la] voy a invitar. Al saludarlo, [ESPERÁNDOLA], se lo saluda. Le ayudo."
+  expect marked(known_words, message) == message
+}
+
+test "a lo or la that can't be the reader is asked about only for being near one of the ten verbs" {
+  message = "Te lo mantengo si lo llamás. Llámelo, y lo veo al revisarlo o mantenérselo. «Lo llamo»"
+  expect to_her(message)
+    == "Se [lo] mantengo si [lo] llama. Llámelo, y lo veo al [revisarlo] o mantenérselo. «Lo llamo»"
+  expect to_him(message.replace("lo", "la"))
+    == "Se la mantengo si la llama. Llámela, y la veo al [revisarla] o mantenérsela. «Lo llamo»"
+}
+
+test "for a man, la is taken for an article only if the words on both sides say so" {
+  expect to_him("Gracias por la ayuda, disculpe la espera. Ana la espera. Si llega la llamo")
+    == "Gracias por (la) ayuda, disculpe (la) espera. Ana [la] espera. Si llega [la] llamo"
+}
+
+test "a woman's lo is asked about in every tense, with or without its accent, and after other verbs" {
+  infinitive = each(ten_verbs)
+  verb = verbs.first_where(it => it.infinitive == infinitive) else panic("it isn't listed")
+  (gerund, participle) = (verb.gerund(), verb.past_participle())
+  var phrases: List<Text> = [
+    "voy a {infinitive}",
+    "voy a {infinitive}/ver",
+    "he {participle}",
+    "habia {participle}",
+    "estare siempre {gerund}",
+    "acabo de {infinitive}",
+    "suelo {infinitive}",
+    "paso a {infinitive}",
+    "vengo {gerund}",
+    "hemos vuelto a {infinitive}",
+    "vamos a tratar de {infinitive}",
+    "quiero cordialmente {infinitive}",
+    "vamos sin falta a {infinitive}",
+  ]
+  for tense in Tense.all.filter(it => it != :command) {
+    for form in [Person.yo, :third, :we, :they].filter_map(person => verb.form(tense, person)) {
+      phrases += [form, hastily(form), "{form}.Chau"]
+    }
+  }
+
+  for phrase in phrases {
+    expect (phrase, to_her("y lo {phrase}").starts_with("y [lo] ")) == (phrase, true)
+    expect (phrase, to_him("y la {phrase}").starts_with("y [la] ")) == (phrase, true)
+  }
+
+  for word in ["{infinitive}lo", "{gerund}lo", attach(gerund, "lo")] {
+    expect to_her("al {word}") == "al [{word}]"
+  }
+}
+
+test "a woman's lo is asked about at the end of a wrapped line" {
+  expect to_her("Y LO\nESPERO, y lo\nllamo") == "Y [LO]\nESPERO, y [lo]\nllamo"
+}
+
+test "a gerund that's missing its accent gets it along with the client's gender" {
+  var answers: Answers = Map()
+  answers[0] = :reader(shared("Esperándote", "Esperándolo"))
+  expect whole_text(convert(known_words, "Esperandolo", :usted, answers, gender: :woman))
+    == "Esperándola"
+  expect marked(known_words, "Esperandolo, lo suelo llamar", each(Address.all))
+    == "Esperandolo, lo suelo llamar"
+}
+
+test "an article that's only near one of the ten verbs is asked about if it's lo, but not la" {
+  expect to_her("Por lo tanto, lo mejor es esperar. Es lo que esperamos, lo esperado")
+    == "Por [lo] tanto, [lo] mejor es esperar. Es [lo] que esperamos, [lo] esperado"
+  expect to_her("Lo tengo listo y voy a llamar") == "[Lo] tengo listo y voy a llamar"
+  expect to_him("La tengo lista y voy a llamar") == "La tengo lista y voy a llamar"
+  expect to_him("Tengo la posibilidad de ayudar") == "Tengo (la) posibilidad de ayudar"
 }
