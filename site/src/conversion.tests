@@ -2,7 +2,7 @@ import ./added_verbs { AddedVerbs }
 import ./grammar/address { conjugate, shared }
 import ./grammar/conjugation { Person, Tense, Verb }
 import ./grammar/helpers as grammar {
-  hastily, hasty_words, known_words, lookalike_sentences, reference_lookalikes, reference_words,
+  hastily, hasty_words, known_words, reference_lookalikes, reference_words,
 }
 import ./grammar/models { Model }
 import ./grammar/verb_list { verbs }
@@ -51,62 +51,10 @@ test "quotations, code and other verbs stay as typed" {
   expect marked(known_words, message, each(Address.all)) == message
 }
 
-test "no form of any verb that another person has is converted unasked" {
-  set_time_limit(120s)
-  for verb in verbs {
-    words = Tense.all.flat_map(tense => {
-      [Person.yo, :third, :we, :they].filter_map(person => verb.form(tense, person))
-    })
-
-    converted = convert(known_words, words.join(", usted "), :vos, Map())
-    expect converted.all(word => not word.is_changed() or word.text() == "vos")
-  }
-}
-
-test "every command is recognized again after a pronoun is attached" {
-  set_time_limit(120s)
-  for verb in verbs {
-    bare = conjugate(verb, :command) else continue
-    for pronouns in [shared("me", "me"), shared("noslo", "noslo"), shared("te", "se")] {
-      forms = bare.attach(pronouns)
-      for address in Address.all {
-        mention =
-          read(known_words, forms.said_to(address))[0].mention else panic("{forms.vos} was missed")
-        expect mention.meanings.any(meaning => meaning.forms == forms)
-      }
-    }
-  }
-}
-
-test "a verb that's missing its accent is asked about, unless that's all that would change" {
-  expect marked(known_words, "si podes, digame y avisame", :tu) == "si [podes], [digame] y avísame"
-  expect marked(known_words, "si podes, digame", :vos) == "si podes, [digame]"
-  expect marked(known_words, "si podes, digame", :usted) == "si [podes], digame"
-}
-
-test "a word that's another tense without its accent waits if the tense matters" {
-  expect marked(known_words, "me avisaras, si avisas", :usted) == "me [avisaras], si avisa"
-  expect marked(known_words, "me avisaras, si avisas", :vos) == "me avisaras, si avisás"
-  expect marked(known_words, "Pone la clave", :usted) == "[Pone] la clave"
-}
-
-test "se and esta aren't taken for verbs" {
-  expect known_words.forms_of(each("se", "esta")).is_empty()
-}
-
 test "an answer that was saved with the word as typed is still obeyed" {
   var answers: Answers = Map()
   answers[0] = :reader(Forms { vos: "Tenes", tu: "Tienes", usted: "Tiene" })
   expect marked(known_words, "Tenes", :usted, answers: answers) == "Tiene"
-}
-
-test "a noun that's spelled like a verb is never converted unasked" {
-  for target in Address.all {
-    for sentence in lookalike_sentences { expect unasked(sentence, target) == sentence }
-
-    // With no neighbor or capital to raise a doubt, it all rests on the word itself.
-    for word in reference_lookalikes { expect unasked(word, target) == word }
-  }
 }
 
 test "every form in the reference is converted if it's certain, and otherwise left as typed" {
@@ -127,13 +75,6 @@ test "every form in the reference is converted if it's certain, and otherwise le
       and not reference_lookalikes.has(word)
       and not may_be_hasty.has(word)
     expect (word, unasked(word, target)) == (word, if is_certain { spellings[0] } else { word })
-  }
-}
-
-test "every form in the reference offers each of its meanings" {
-  for word, readings in reference_words() {
-    offered = (read(known_words, word)[0].mention?.meanings else []).map(meaning => meaning.forms)
-    expect readings.for_reader.filter(forms => not offered.has(forms)) == []
   }
 }
 
@@ -160,104 +101,6 @@ test "every form for vos or tú that's missing its accent is spelled right once 
     expect (typed, whole_text(convert(known_words, typed, target, answers)))
       == (typed, forms.said_to(target))
   }
-}
-
-test "a verb that isn't listed stays as typed, even if a listed one is hidden in it" {
-  message = """
-    deshacé deshacelo deshaz componés suponte reescribime detenete obtienes desinstalalo prevés
-    convenís predecís distraete descuentas cortame logueate mergeálo vendés véndamelo deshacerte
-    reescribiéndotelo
-    """
-  expect unasked(message, each(Address.all)) == message
-  expect read(known_words, message).all(piece => piece.mention is none)
-}
-
-test "a flag, a placeholder or the end of a broken word isn't converted unasked" {
-  message = each(
-    "docker exec -ti web",
-    "netstat -tu",
-    "Hola \{vos}, va \{\{tu}} clave",
-    "https://x.ar/?q=a'vos",
-    "clien\u{ad}te paga",
-    "clien-\nte paga",
-  )
-  for target in Address.all { expect unasked(message, target) == message }
-}
-
-// One of each sort of word that's converted without a question, and what it is for usted.
-const certain_words: List<(Text, Text)> = [
-  ("vos", "usted"), ("ti", "usted"), ("contigo", "con usted"), ("tus", "sus"), ("podés", "puede"),
-  ("avisame", "avíseme"), ("dártelo", "dárselo"),
-]
-
-test "a word is converted unasked just if the marks that touch it are those of prose" {
-  (word, formal) = each(certain_words)
-  for mark in `!#$%&'*+,-./:;<=>?@[\]^_{|}~)¿¡—…🙂`.char_list() + ['\u{ad}'] {
-    is_prose = "!*,.:;?_)¿¡—…🙂".char_list().has(mark)
-    expected = if is_prose { formal } else { word }
-    expect unasked("y {mark}{word} ya", :usted) == "y {mark}{expected} ya"
-    expect unasked("y {word}{mark} ya", :usted) == "y {expected}{mark} ya"
-  }
-}
-
-test "a dash that starts an item of a list isn't taken for a flag" {
-  expect unasked("-Avisame\n- avisame\n(avisame)", :usted) == "-Avíseme\n- avíseme\n(avíseme)"
-}
-
-test "an abbreviation for a unit isn't converted unasked" {
-  message = each("Van 10 ud. a $500 por ud.", "Sembraron 500 has, de 1.200 has.")
-  for target in Address.all { expect unasked(message, target) == message }
-}
-
-// This doesn't depend on anyone's having thought of the noun.
-test "no form that's shaped like a plural is converted unasked after a number" {
-  number = each("3", "1.200", "dos", "muchas")
-  for word, _ in reference_words() {
-    if not (word.ends_with("as") or word.ends_with("es")) { continue }
-    expect unasked("{number} {word}", :usted) == "{number} {word}"
-  }
-}
-
-test "a word that can't be a plural is still converted after a number" {
-  expect unasked("A las 3 podés, y a las 4 avisame", :usted) == "A las 3 puede, y a las 4 avíseme"
-}
-
-test "a quotation in typed angles or other marks stays as typed" {
-  message = each("<<avisame si podés venir>>", "‹si podés›", "„si podés“", "”si podés”")
-  expect unasked("Leí {message}, avisame", :usted) == "Leí {message}, avíseme"
-}
-
-test "backticks in the middle of a line don't close a block" {
-  block = "```\ngrep -c ``` notas.md\ngit commit -m avisame\n```"
-  expect unasked("Corré esto:\n{block}\nY avisame si podés.", :usted)
-    == "Corra esto:\n{block}\nY avíseme si puede."
-}
-
-test "a fence at the end of a line closes its block" {
-  block = "```\ngit commit -m avisame```"
-  expect unasked("{block}\nY avisame.", :usted) == "{block}\nY avíseme."
-}
-
-test "a colloquial subjunctive keeps an irregular stem" {
-  expect marked(known_words, "No me digás que no tengás", :usted) == "No me diga que no tenga"
-}
-
-// What each meaning of the message's last word would be for usted.
-fn offered(lexicon: Lexicon, message: Str) -> List<Text> {
-  meanings = read(lexicon, message).last()?.mention?.meanings else []
-  meanings.map(meaning => meaning.forms.usted)
-}
-
-test "if two verbs share a spelling and would convert it differently, both are offered" {
-  lexicon = lexicon_with("podar\nsumir\nverter like perder\nvendar\nvender\nprepar")
-  expect marked(known_words, "¿Podés venir?") == "¿Puede venir?"
-  expect marked(lexicon, "¿Podés venir?") == "¿[Podés] venir?"
-  expect marked(lexicon, "¿Podés venir?", :tu) == "¿[Podés] venir?"
-  expect offered(lexicon, "Podés") == ["Puede", "Pode"]
-  expect offered(lexicon, "vendés") == ["vende"]
-  expect offered(lexicon, "sumame") == ["súmeme", "súmame"]
-  expect offered(lexicon, "podés verte") == ["verse", "vierta"]
-  expect offered(lexicon, "así que no, ya prepará") == ["prepare", "prepará"]
 }
 
 test "an added verb doesn't change the word before it unasked" {

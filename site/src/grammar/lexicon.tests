@@ -32,3 +32,7 @@ test "pronouns come off infinitives and gerunds" {
   expect known_words.infinitive("avisándote")?.bare == "avisando"
   expect known_words.infinitive("suerte") is none
 }
+
+test "se and esta aren't taken for verbs" {
+  expect known_words.forms_of(each("se", "esta")).is_empty()
+}

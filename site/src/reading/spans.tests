@@ -1,3 +1,4 @@
+import ../helpers { unasked }
 import ./prose { as_prose }
 
 fn found(message: Str, kind: Kind) -> List<Text> {
@@ -14,6 +15,11 @@ test "every kind of quotation mark" {
   expect found(`a "b" c «d» e “f” g 'h i' j ‘k’`, :quotation)
     == [`"b"`, "«d»", "“f”", "'h i'", "‘k’"]
   expect found("> ¿Podés?\nSí", :quotation) == ["> ¿Podés?"]
+}
+
+test "a quotation in typed angles or other marks stays as typed" {
+  message = each("<<avisame si podés venir>>", "‹si podés›", "„si podés“", "”si podés”")
+  expect unasked("Leí {message}, avisame", :usted) == "Leí {message}, avíseme"
 }
 
 test "a quotation may hold another, or run over paragraphs" {
@@ -116,6 +122,17 @@ test "backticks close a block just if they start or end their line" {
       }
     }
   }
+}
+
+test "backticks in the middle of a line don't close a block" {
+  block = "```\ngrep -c ``` notas.md\ngit commit -m avisame\n```"
+  expect unasked("Corré esto:\n{block}\nY avisame si podés.", :usted)
+    == "Corra esto:\n{block}\nY avíseme si puede."
+}
+
+test "a fence at the end of a line closes its block" {
+  block = "```\ngit commit -m avisame```"
+  expect unasked("{block}\nY avisame.", :usted) == "{block}\nY avíseme."
 }
 
 test "backticks that have code on their first line close in the middle of any line" {
