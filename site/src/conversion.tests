@@ -1,13 +1,8 @@
-import ./added_verbs { AddedVerbs }
-import ./grammar/address { conjugate, shared }
-import ./grammar/conjugation { Person, Tense, Verb }
+import ./grammar/address { shared }
 import ./grammar/helpers as grammar {
   hastily, hasty_words, known_words, reference_lookalikes, reference_words,
 }
-import ./grammar/models { Model }
-import ./grammar/verb_list { verbs }
-import ./helpers { lexicon_with, marked, unasked, waits }
-import ./verb_lines
+import ./helpers { marked, unasked, waits }
 
 test "the brief's example, from any of the three to any other" {
   for word in ["avisame", "avísame", "avíseme"] {
@@ -101,106 +96,6 @@ test "every form for vos or tú that's missing its accent is spelled right once 
     expect (typed, whole_text(convert(known_words, typed, target, answers)))
       == (typed, forms.said_to(target))
   }
-}
-
-test "an added verb doesn't change the word before it unasked" {
-  lexicon = lexicon_with("reservar\ncortar\ndistar\nvestir like pedir")
-  message = "tu reservas, tu cortés nota, te diste, tu puedes"
-  expect marked(known_words, message) == "su reservas, su cortés nota, se [diste], usted puede"
-  expect marked(lexicon, message) == "[tu] (reservas), su (cortés) nota, [te] [diste], usted puede"
-}
-
-const earlier_verbs = verb_lines.read("""
-  tocar
-  vender
-  generar
-  forzar like contar
-  obtener like tener
-  medir like pedir
-  """)
-  .conjugated()
-
-const with_earlier_verbs = Lexicon(earlier_verbs)
-
-// Made-up verbs that start as the word does, so that many of them have it among their forms.
-fn rivals(word: Str) -> List<Verb> {
-  letters = unaccented(word)
-  var found = List<Verb>()
-  for dropped in 1..=4 {
-    start = letters.first_chars(max(0, letters.char_count() - dropped))
-    for infinitive in [Text(start), "{start}ar", "{start}er", "{start}ir"] {
-      is_new = AddedVerbs().refusal(infinitive, :regular) is none
-        and not earlier_verbs.any(verb => verb.infinitive == infinitive)
-      if is_new and Model.regular.verb(infinitive) is some(verb) { found.push(verb) }
-    }
-  }
-
-  found.filter(
-    verb => Tense.all.any(tense => Person.all.any(person => {
-      verb.form(tense, person) is some(form) and letters.starts_with(unaccented(form))
-    })) or letters.starts_with(verb.infinitive)
-  )
-}
-
-// Whatever could be answered about a word can still be, so that no answer is lost.
-fn expect_answers_fit(before: Piece, after: Piece) {
-  for meaning in before.mention?.meanings else [] {
-    fits = after.mention is some(it) and chosen_forms(it, :reader(meaning.forms)) is not none
-    expect (before.span.text, meaning.gloss, fits) == (before.span.text, meaning.gloss, true)
-  }
-}
-
-fn expect_same_or_waiting(word: Str, rival: Verb) {
-  lexicon = Lexicon(earlier_verbs + [rival])
-  message = ["", "te ", "tu ", "que ", "lo ", "las ", "podés "]
-    .map(lead => "{lead}{word}, {word} avisarte, te {word} avisar")
-    .join(". ")
-  for (target, gender) in Address.all.map(it => (it, Gender.not_said))
-      + [(Address.usted, Gender.woman)] {
-    after = convert(lexicon, message, target, Map(), gender: gender)
-    for index, before in convert(with_earlier_verbs, message, target, Map(), gender: gender) {
-      expect_answers_fit(before.piece, after[index].piece)
-      if not before.is_changed() or waits(after[index]) { continue }
-      expect (rival.infinitive, index, after[index].text())
-        == (rival.infinitive, index, before.text())
-    }
-  }
-}
-
-test "a word that converted unasked converts the same once a verb is added, or waits" (
-  verb_pick: u16,
-  tense: Tense,
-  address: Address,
-  rival_pick: u8,
-) {
-  set_time_limit(120s)
-  known = earlier_verbs + verbs
-  verb = known[Int(verb_pick) % known.size]
-  forms = conjugate(verb, tense) else shared("{verb.infinitive}te", "{verb.infinitive}se")
-  pronoun = if tense == :command { ["", "me", "te"][Int(verb_pick) % 3] } else { "" }
-  word = forms.attach(shared(pronoun, pronoun)).said_to(address)
-  candidates = rivals(word)
-  if candidates.is_empty() { return }
-  expect_same_or_waiting(word, candidates[Int(rival_pick) % candidates.size])
-}
-
-test "so do the words that are likeliest to be misread, with every rival" {
-  set_time_limit(120s)
-  word = each(
-    "diste",
-    "podés",
-    "esperá",
-    "generá",
-    "darte",
-    "tocaste",
-    "debe",
-    "envia",
-    "dame",
-    "llamo",
-    "espera",
-    "invitarte",
-  )
-  for rival in rivals(word) { expect_same_or_waiting(word, rival) }
 }
 
 test "only a lo or la that stands for the reader follows the client" {

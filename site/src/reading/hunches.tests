@@ -3,6 +3,7 @@ import ../grammar/helpers as grammar { known_words }
 import ../grammar/verb_list { verbs }
 import ../helpers { lexicon_with, marked }
 import ../verb_lines
+import ./pieces { read }
 
 // Among their forms are words that are nearly always something else: "unas", "cortés" and "velas".
 const added_lines = "editar\nreservar\nunir\ntardar\ncortar\nvelar\nforzar like contar"
@@ -31,4 +32,53 @@ test "a noun that fits its article is still set aside" {
     == "Las (pruebas), no. Las (firmas) y los (informes)"
   expect marked(taught, "no la prueba, sino las reservas", :vos)
     == "no la (prueba), sino las (reservas)"
+}
+
+// The uncertain words that are worth a question.
+fn questions(message: Str) -> Text {
+  read(known_words, message)
+    .filter(piece => piece.mention is some(it) and it.doubt is not none and not it.is_set_aside)
+    .map(piece => piece.span.text)
+    .join(" ")
+}
+
+test "nouns and other people's verbs are set aside" {
+  for message in [
+    "las pruebas de tu cuenta",
+    "un entorno de prueba",
+    "el módulo de pagos ya está listo",
+    "creo que Ana puede",
+    "`npm` tiene un error",
+    "ya te escribí",
+    "ya te escribi",
+    "el sistema envia",
+    "quería avisarte que te llega hoy",
+    "es importante",
+    "se rompió",
+    "se lo mandás y le avisás",
+    "dale",
+    "si tienes dudas",
+    "el sitio va a conectarse",
+  ] {
+    expect questions(message) == ""
+  }
+}
+
+test "words that may well be the reader are asked about" {
+  expect questions("usted no es") == "es"
+  expect questions("¿es usted?") == "es"
+  expect questions("esta semana puede") == "puede"
+  expect questions("en el servidor puede") == "puede"
+  expect questions("el informe que envió") == "envió"
+  expect questions("el informe lo puede revisar") == "puede"
+  expect questions("la puede revisar") == "puede"
+  expect questions("el 5 veni") == "veni"
+  expect questions("si lo pruebas") == "pruebas"
+  expect questions("no se preocupe por su clave") == "se preocupe su"
+}
+
+test "se goes with its verb" {
+  leaders = read(known_words, "no se preocupe, se lo mando y va a reunirse")
+    .filter_map(piece => piece.mention?.leader)
+  expect leaders == [6, 30]
 }
