@@ -151,7 +151,7 @@ test "a word that converted unasked converts the same once a verb is added, or w
   expect_same_or_waiting(word, candidates[Int(rival_pick) % candidates.size])
 }
 
-test "so do the words that are likeliest to be misread, with every rival" {
+test "the words that are likeliest to be misread convert the same with any rival verb, or wait" {
   set_time_limit(120s)
   word = each(
     "diste",

@@ -61,7 +61,7 @@ fn copied_letter(tab: BrowserTab) -> Text {
   tab.copied() else ""
 }
 
-test "the first example, for a bank" {
+test "the first example is converted for a bank" {
   tab = open_tab("/")
   tab.click(usted_client)
   expect copied_letter(tab) == """
@@ -75,7 +75,7 @@ test "the first example, for a bank" {
     """
 }
 
-test "the formal proposal, for the cooperative" {
+test "the formal proposal is converted for the cooperative" {
   tab = open_tab("/")
   tab.click("Examples")
   tab.click("A formal proposal")
@@ -103,7 +103,7 @@ test "the formal proposal, for the cooperative" {
   expect tab.texts(css(".done")) == ["12 words converted, and no questions left."]
 }
 
-test "the instructions, for Mexico" {
+test "the instructions are converted for Mexico" {
   tab = open_tab("/")
   tab.click("Examples")
   tab.click("Instructions, with code")

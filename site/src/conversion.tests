@@ -4,14 +4,14 @@ import ./grammar/helpers as grammar {
 }
 import ./helpers { marked, unasked, waits }
 
-test "the brief's example, from any of the three to any other" {
+test "the brief's avisame converts from any of the three to any other" {
   for word in ["avisame", "avísame", "avíseme"] {
     expect Address.all.map(target => marked(known_words, word, target))
       == ["avisame", "avísame", "avíseme"]
   }
 }
 
-test "a whole message" {
+test "a whole message is converted for each of the three" {
   message = "¿Vos podés? Te lo mando a tu casa, fijate y decímelo. No te olvides: cuento con vos."
   expect marked(known_words, message, :vos) == message
   expect marked(known_words, message, :tu)

@@ -8,7 +8,7 @@ fn row(infinitive: Str, tense: Tense) -> Text {
   Person.all.filter_map(person => listed(infinitive).form(tense, person)).join(" ")
 }
 
-test "a regular verb in every tense" {
+test "a regular verb is conjugated in every tense" {
   expect Tense.all.map(tense => row("avisar", tense)) == [
     "aviso avisás avisas avisa avisamos avisan",
     "avisá avisa avise",
@@ -65,7 +65,7 @@ test "spelling follows the sound in verbs that aren't built in" {
   expect regular_row("rehusar", :present) == "rehúso rehusás rehúsas rehúsa rehusamos rehúsan"
 }
 
-test "irregular verbs" {
+test "irregular verbs have their own forms" {
   expect row("tener", :present) == "tengo tenés tienes tiene tenemos tienen"
   expect row("tener", :future) == "tendré tendrás tendrás tendrá tendremos tendrán"
   expect row("decir", :command) == "decí di diga"
@@ -77,7 +77,7 @@ test "irregular verbs" {
   expect row("poder", :command) == ""
 }
 
-test "the forms that have no person" {
+test "gerunds and participles are formed" {
   expect ["pedir", "leer", "decir", "ir", "ser", "traer"].map(name => listed(name).gerund())
     == ["pidiendo", "leyendo", "diciendo", "yendo", "siendo", "trayendo"]
   expect ["leer", "incluir", "ir", "ver"].map(name => listed(name).past_participle())

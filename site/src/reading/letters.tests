@@ -29,7 +29,7 @@ test "words are read alike beside each of Unicode's emoji, in either style" {
   }
 }
 
-test "and beside keycaps, flags, skin tones and joined emoji" {
+test "words are read alike beside keycaps, flags, skin tones and joined emoji" {
   for key in "0123456789#*".char_list() {
     expect_read_alike(["{key}\u{fe0f}\u{20e3}", "{key}\u{20e3}"])
   }

@@ -20,7 +20,7 @@ const taught = lexicon_with("""
   vengar
   """)
 
-test "a word that's shaped like a noun waits, for every client" {
+test "an added verb's word that's shaped like a noun waits, for every client" {
   message = "Reservas y condiciones generales: un regalo cortés."
   for target in Address.all {
     expect whole_text(convert(taught, message, target, Map())) == message
@@ -29,19 +29,19 @@ test "a word that's shaped like a noun waits, for every client" {
   expect marked(taught, message) == "[Reservas] y condiciones [generales]: un (regalo) (cortés)."
 }
 
-test "so does any other that ends in -as or -es, or is a command with a pronoun and no accent" {
+test "an added verb's word waits if it ends in -as or -es, or is an unaccented command with a pronoun" {
   word = each("toques", "tocabas", "tocarías", "tócalas", "tocártelas", "tocalo", "tocate")
   expect marked(taught, word) == "[{word}]"
   expect marked(taught, "toquelo", :tu) == "[toquelo]"
 }
 
-test "its other words are converted unasked, and built-in verbs are as they were" {
+test "an added verb's word that isn't shaped like a noun converts unasked, as built-in ones still do" {
   expect marked(taught, "Tocá, tocás, tocarás, tocaste, tócalo, tocámelo y tocártelo.")
     == "Toque, toca, tocará, tocó, tóquelo, tóquemelo y tocárselo."
   expect marked(taught, "Si avisas, avisame.") == "Si avisa, avíseme."
 }
 
-test "where a noun is likely, it gets the faint line as a built-in lookalike does" {
+test "where a noun is likely, an added verb's word is set aside as a built-in lookalike is" {
   for lead in ["las", "estas", "sin", "tienes", "hay", "si lo", "si", "dos"] {
     expect marked(taught, "{lead} reservas").replace("reservas", "pruebas")
       == marked(taught, "{lead} pruebas")

@@ -62,7 +62,7 @@ test "a pronoun asks just if one of the ten verbs is in its next two words, or b
   }
 }
 
-test "that goes for each of the ten verbs and no other, and for a pronoun on any verb" {
+test "a pronoun on any verb asks before each of the ten verbs, and before no other" {
   for verb in reference_verbs {
     for message in [
       "lo, ya {verb.preterite[0]}",

@@ -14,7 +14,7 @@ test "forms that only a reader can have are certain" {
   expect mentions("Vos podés, tú puedes y avíseme usted.") == "Vos podés tú puedes avíseme usted"
 }
 
-test "each kind of doubt" {
+test "each kind of doubt is raised by its own words" {
   expect mentions("puede darle su clave") == "puede:third_person darle:third_person su:third_person"
   expect mentions("véase") == "véase:third_person"
   expect mentions("escribí") == "escribí:speaker"

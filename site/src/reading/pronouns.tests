@@ -35,7 +35,7 @@ test "the period of Ud. stays if it ends the sentence" {
   expect meanings("cuento ^con Ud.") == ["con vos./contigo./con ud."]
 }
 
-test "possessives" {
+test "a possessive has its three forms, and tu before a verb is a subject" {
   expect meanings("tu cuenta") == ["tu/tu/su"]
   expect meanings("suyas") == ["tuyas/tuyas/suyas"]
   expect meanings("tu puedes") == ["vos/tu/usted"]
@@ -59,7 +59,7 @@ test "te keeps every possibility where it can't be settled" {
   expect formal("te logueás") == "le se lo la"
 }
 
-test "te on an infinitive or a gerund" {
+test "te on an infinitive or a gerund goes by the verb before it" {
   expect formal("quería ^contarte") == "contarle"
   expect formal("escribo para ^contarte") == "contarle"
   expect formal("tenés que ^conectarte") == "conectarse"

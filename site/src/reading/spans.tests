@@ -11,7 +11,7 @@ test "words are cut at punctuation, and keep their accents" {
   expect found("con vos, con Ud. o con voseo", :word) == ["con vos", "con Ud.", "o", "con", "voseo"]
 }
 
-test "every kind of quotation mark" {
+test "every kind of quotation mark makes a quotation" {
   expect found(`a "b" c «d» e “f” g 'h i' j ‘k’`, :quotation)
     == [`"b"`, "«d»", "“f”", "'h i'", "‘k’"]
   expect found("> ¿Podés?\nSí", :quotation) == ["> ¿Podés?"]
@@ -40,21 +40,21 @@ test "a shift or an arrow that's never closed isn't a quotation" {
   expect found(each("a << 2 y vos\n\nb >> 1", "‹ Volver y vos"), :quotation).is_empty()
 }
 
-test "code between backticks or fences" {
+test "code is found between backticks or fences" {
   expect found("a `b c` d ``e ` f`` g", :code) == ["`b c`", "``e ` f``"]
   expect found("a\n```js\nb\n\nc\n```\nd", :code) == ["```js\nb\n\nc\n```"]
   expect found("a\n~~~\nb\n~~~\nd", :code) == ["~~~\nb\n~~~"]
   expect found("a\n```\nb\n\nc", :code) == ["```\nb\n\nc"]
 }
 
-test "lines that are plainly code" {
+test "lines that are plainly code are found" {
   expect found("a\n\n    tu b\n\tc\nd", :code) == ["    tu b\n\tc"]
   expect found("$ git te\nlet tu = 1\nif (vos) \{\nhola", :code)
     == ["$ git te", "let tu = 1", "if (vos) \{"]
   expect found("a\n\n    - avisame", :code).is_empty()
 }
 
-test "addresses and identifiers" {
+test "addresses and identifiers are code" {
   name = each(
     "https://x.ar/tu?te=1",
     "vos@coop.ar",

@@ -1,7 +1,7 @@
 import ../grammar/helpers as grammar { known_words, reference_verbs }
 import ../helpers { lexicon_with, marked, ten_verbs, to_her, to_him }
 
-test "te becomes lo or la wherever it stands, and le or se as before" {
+test "a gender makes te lo or la wherever it stands, but leaves its le and se alone" {
   expect to_her("Quiero invitarte. Te voy a llamar. Estamos esperándote. Te saluda Ana.")
     == "Quiero invitarla. La voy a llamar. Estamos esperándola. La saluda Ana."
   expect to_her("Te mando el archivo y te lo explico. No te preocupes.")

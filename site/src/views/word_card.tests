@@ -383,7 +383,7 @@ test "a title's period doesn't stop the search for a lo's verb, but an answer lo
   expect tab.count(css(".question")) == 0
 }
 
-test "so is a man's la on an earlier verb, but not one that stands alone" {
+test "a man's la is asked about on an earlier verb, but not if it stands alone" {
   tab = open_pasted("Disculpe por no haberla llamado.", usted_client)
   set_gender(tab, "a man")
   expect tab.texts(css(".count")) == ["1 to answer"]
