@@ -61,6 +61,20 @@ fn copied_letter(tab: BrowserTab) -> Text {
   tab.copied() else ""
 }
 
+test "the example in README.md runs as it's shown" {
+  tab = open_tab("/")
+  tab.click("Clear")
+  tab.type("Draft", "Hola, Ana. Si podés, avisame cuando tengas tu clave. Mañana te llamo.")
+  tab.click(tu_client)
+  expect letter(tab) == "Hola, Ana. Si puedes, avísame cuando tengas tu clave. Mañana te llamo."
+  tab.click(usted_client)
+  expect tab.texts(css(".question")) == ["te"]
+  tab.click("la: direct object, to a woman")
+  expect ticks(tab).1
+  expect copied_letter(tab)
+    == "Hola, Ana. Si puede, avíseme cuando tenga su clave. Mañana la llamo."
+}
+
 test "the first example is converted for a bank" {
   tab = open_tab("/")
   tab.click(usted_client)
