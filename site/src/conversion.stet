@@ -149,9 +149,8 @@ pub proof fn converts_what_is_known(
   }
 
   // An answer is obeyed, but for a lo or a la of the other gender, which becomes the client's.
-  claim every meaning in mention.meanings
-      + mention.in_other_gender
-      + mention.before_verb_was_added {
+  spec not_offered = mention.in_other_gender + mention.before_verb_was_added
+  claim every meaning in mention.meanings + not_offered {
     is_opposite = target == :usted
       and mention.meanings_chosen_by(meaning.forms)
         .any(it => it.gender.is_opposite_of(mention.gender))
